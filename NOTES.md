@@ -1,0 +1,36 @@
+# Notes
+
+## Open questions
+The brief leaves these open. Each has the answer that the app gives today.
+
+- **Does "needed machining" dispute "bolted on"?** Yes. Any two different results for the same part on the same car are a disagreement, however many mechanics are on each side.
+- **Is a machined part "successful"?** Not for leads, since those "rest only on undisputed bolt-on fits". It doesn't pair two cars, and it isn't passed on to a partner.
+- **May a mechanic take back their own result?** Yes, so that a slip of the thumb isn't permanent. A "wouldn't fit" that its author has changed or withdrawn no longer counts, so that part may be suggested again.
+- **May the name of a car or a part be corrected once it has results?** No, since that would turn other mechanics' results into results for something else. Its notes can still be edited.
+- **May anyone join?** No. One result is enough to dispute a swap, and nobody else can remove it, so a senior mechanic invites each person.
+- **May a senior mechanic report too?** Yes, and their result counts the same as anyone's.
+
+## Rules that always hold
+Who may see and do what:
+- A visitor sees only the forms for signing in.
+- A mechanic sees every car, part, result and lead, and reports their own results.
+- A senior mechanic also lists cars, kinds and parts, invites mechanics and disables them. Nobody below that rank can change the lists, or see another person's email address.
+- An admin also gives out roles.
+
+Results:
+- Nobody can add, overwrite or remove a result in another mechanic's name, not even an admin.
+- Opposing results stay visible together. No majority or rank settles them.
+- A result always names a listed car and a listed part. While it stands, neither can be removed or renamed.
+
+Leads:
+- A swap is proven when someone has reported that it bolted on, and nobody has reported anything else.
+- Two car models are partners in a kind when the same two parts of that kind, or more, are proven on both.
+- Each part of that kind that's proven on one partner, and untried on the other, is a lead for the other. Nothing else is a lead.
+- A lead never rests on another lead.
+- A part that's reported not to fit a car is never suggested for it.
+
+## Other rules
+- A mechanic has one result for each part on each car.
+- A disabled mechanic's results stay, and still count.
+- No two cars have the same year and model, no two kinds the same name, and no two parts the same donor and name. Case, accents and extra spaces make no difference.
+- A part can be moved to another kind at any time, and the leads follow. A kind can be removed only when it has no parts.
