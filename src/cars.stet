@@ -1,0 +1,45 @@
+// The list of car models, which senior mechanics keep.
+import calls
+import unicode
+import extra/text_order
+import server/backend { Staff, Tx, User }
+import ./access
+import ./rows { Name, Notes, Year, name_key }
+import ./state { State }
+
+pub type Paint = rows.Paint
+
+// What a senior mechanic types in.
+pub data CarDetails { year: Year, model: Name, paint: Paint = :turquoise, notes: Notes = "" }
+
+pub data Car { key id: Text, name: Text, details: CarDetails }
+
+fn shown(id: Str, saved: rows.Car) -> Car {
+  rows.Car { year, model, paint, notes } = saved
+  Car { id, name: saved.name(), details: CarDetails { year, model, paint, notes } }
+}
+
+// Gives the oldest cars first.
+export query list(user: User, db: State) -> List<Car> {
+  var cars = access.cars(db, user).map(((id, saved)) => shown(id, saved))
+  text_order.sort_by(edit cars, car => car.name)
+  cars
+}
+
+export mutation add(_: Staff, edit db: State, edit tx: Tx, details: CarDetails) -> Text {
+  id = tx.new_id()
+  car = to_save(db, id, details)
+  db.cars.insert(id, car)
+  id
+}
+
+// Tidies what was typed, and refuses it if another car has that name.
+fn to_save(db: State, id: Str, details: CarDetails) -> rows.Car {
+  CarDetails { year, model, paint, notes } = details
+  car = rows.Car { year, model: unicode.trim(model), paint, notes }
+  if db.cars.find(it => it.name, name_key(car.name())) is some((other_id, _)) and other_id != id {
+    fail calls.invalid("That car is already listed.", field: "model")
+  }
+
+  car
+}

@@ -1,0 +1,38 @@
+// The rows that the server saves. A form shows the message that follows each `where`.
+import text_search
+import unicode
+import server/store
+
+pub type UserName = Text
+  where not it.is_blank() and it.char_count() <= 100, "Enter a name of up to 100 characters."
+
+pub type Name = Text
+  where not unicode.trim(it).is_empty() and it.char_count() <= 60,
+    "Enter a name of up to 60 characters."
+
+pub type Notes = Text where it.char_count() <= 1_000, "Keep the notes to 1,000 characters."
+
+// Two names with the same key would be taken for the same thing.
+pub fn name_key(name: Str) -> Text {
+  text_search.fold(unicode.trim(name)).words().list().join(" ")
+}
+
+expect name_key("  Bomba  de AGUA ") == name_key("bomba de água")
+expect name_key("Lada 2107") != name_key("Lada 2106")
+
+// ## Cars
+
+pub type Year = Int where 1886 <= it <= 2100, "Enter the whole year, such as 1955."
+
+// A car is drawn in this color, which makes it easy to find in the grid.
+pub type Paint = turquoise | flamingo | cherry | mango | lime | cobalt | violet | cream
+
+pub data Car { year: Year, model: Name, paint: Paint, notes: Notes }
+
+pub fn Car.name(self) -> Text { "{@year} {@model}" }
+
+pub data CarIndexes { name: store.Index<Text> }
+
+pub CarIndexes is store.Indexes<Text, Car> {
+  fn add_keys(edit self, _id: Text, car: Car) { @name.add_unique(name_key(car.name())) }
+}
