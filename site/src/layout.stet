@@ -1,18 +1,69 @@
-// What the screens share.
+// What goes around the screens.
+import avatar { Avatar }
+import icons { Icon }
+import messages { translate }
+import router
+import widgets/dialog
+import widgets/menus
+import widgets/toasts
+import widgets/tooltips
+import ../../src/account
+import ./car_picture { CarPicture }
 import ./sign_in { SignInAgain }
 
-// Goes around every screen.
+// Goes around every screen, including those for signing in.
 pub view Layout(children: view()) {
-  <title>"What Fit the Old Taxi"</title>
+  <title>{translate("What Fit the Old Taxi")}</title>
   if Server.session_ended { <SignInAgain/> }
 
-  // Put any header in here too. An invisible screen keeps its typing and its scroll position.
-  <div class.signed-out={Server.session_ended}>
-    <main class="flow narrow">children()</main>
-  </div>
+  // An invisible screen keeps its typing and its scroll position.
+  <div class.signed-out={Server.session_ended}>children()</div>
 
   // The last title wins, and the screen's may be private.
-  if Server.session_ended { <title>"Sign in again"</title> }
+  if Server.session_ended { <title>{translate("Sign in again")}</title> }
+}
+
+// Goes around the screens that need an account.
+pub view Shell(children: view()) in Layout {
+  live name = await Server.account.my_name()
+  live is_senior = await Server.account.is_senior()
+
+  task live { await Server.follow_changes() }
+
+  <div class="shell">
+    <header>
+      <a class="brand" href="/">
+        <CarPicture year={1957} paint={:mango}/>
+        {translate("What Fit the Old Taxi")}
+      </a>
+      <nav>
+        <a href="/" aria-current={page_if("")}><Icon name={icons.car}/>{translate("Cars")}</a>
+      </nav>
+      <div class="row"><AccountMenu name={@name} is_senior={@is_senior}/></div>
+    </header>
+    children()
+  </div>
+  <dialog.ConfirmDialog/>
+  <toasts.ToastList/>
+  <tooltips.Tooltips/>
+}
+
+fn page_if(section: Str) -> Literal? {
+  if (router.segments().first() else "") == section { "page" } else { none }
+}
+
+view AccountMenu(name: Str, is_senior: Bool) {
+  <menus.Menu class="ghost account" aria-label={translate("Your menu")}>
+    view label() {
+      <Avatar name={name}/>
+      <span class="wide-only">{name}</span>
+    }
+    <menus.MenuLink href="/account">{translate("Your account")}</menus.MenuLink>
+    if is_senior {
+      <menus.MenuLink href="/people">{translate("People")}</menus.MenuLink>
+    }
+    <menus.MenuItem on.click={Server.sign_out("/")}>{translate("Sign out")}</menus.MenuItem>
+  </menus.Menu>
 }
 
 // An input and its label. If what's typed is refused, Stet puts the reason after the label, inside
