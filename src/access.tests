@@ -13,6 +13,8 @@ test "each route keeps users apart" with scenarios {
     :shared("/_calls/account/join"),
     :shared("/_calls/reset/*"),
     :shared("/_calls/cars/list"),
+    :shared("/_calls/kinds/list"),
+    :shared("/_calls/parts/list"),
   ])
 }
 
@@ -31,6 +33,17 @@ test "only staff can tell what a member's email address is" with scenarios {
   })
 }
 
+const only_for_seniors: List<Text> = [
+  "/_calls/people/*",
+  "/_calls/cars/add",
+  "/_calls/kinds/add",
+  "/_calls/kinds/rename",
+  "/_calls/kinds/remove",
+  "/_calls/parts/add",
+  "/_calls/parts/update",
+  "/_calls/parts/remove",
+]
+
 // List what a lower role may use after `except`, so that a route that's added later is refused too.
 const only_for_admins = """
   /_calls/people/* except /_calls/people/list /_calls/people/invite /_calls/people/withdraw
@@ -47,7 +60,7 @@ fn set_up_users(name: Str) -> Customer {
   Customer {
     people: [user],
     staff: [copy admin, copy clerk],  // They may see every user's data.
-    staff_only: ["/_calls/people/*", "/_calls/cars/add"],
+    staff_only: only_for_seniors,
     refused: [(signed_out, "/_calls/account/my_name"), (clerk, only_for_admins)],
     leavers: [(leaver, admin.new_call(Server.people.set_disabled(leaver_id, true)))],
   }

@@ -36,3 +36,29 @@ pub data CarIndexes { name: store.Index<Text> }
 pub CarIndexes is store.Indexes<Text, Car> {
   fn add_keys(edit self, _id: Text, car: Car) { @name.add_unique(name_key(car.name())) }
 }
+
+// ## Parts
+
+// A family of parts that do the same job, such as water pumps. Leads never cross from one to
+// another.
+pub data Kind { name: Name }
+
+pub data KindIndexes { name: store.Index<Text> }
+
+pub KindIndexes is store.Indexes<Text, Kind> {
+  fn add_keys(edit self, _id: Text, kind: Kind) { @name.add_unique(name_key(kind.name)) }
+}
+
+// `donor` is the vehicle that the part comes from.
+pub data Part { kind_id: Text, donor: Name, name: Name, notes: Notes }
+
+pub fn Part.name_keys(self) -> (Text, Text) { (name_key(@donor), name_key(@name)) }
+
+pub data PartIndexes { kind: store.Index<Text>, name: store.Index<(Text, Text)> }
+
+pub PartIndexes is store.Indexes<Text, Part> {
+  fn add_keys(edit self, _id: Text, part: Part) {
+    @kind.add(part.kind_id)
+    @name.add_unique(part.name_keys())
+  }
+}

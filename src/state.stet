@@ -4,13 +4,15 @@ import server/members
 import server/saved_state { Tx }
 import server/store { InMemory, Table }
 import ./roles { Role }
-import ./rows { Car, CarIndexes, UserName }
+import ./rows { Car, CarIndexes, Kind, KindIndexes, Part, PartIndexes, UserName }
 
 // Everyone who is signed in may see all of these rows, so none of them is private.
 pub type State {
   // By user id. Show these to others, and not email addresses.
   pub names: Table<Text, UserName> = Table(),
   pub cars: Table<Text, Car, InMemory, CarIndexes> = Table(),
+  pub kinds: Table<Text, Kind, InMemory, KindIndexes> = Table(),
+  pub parts: Table<Text, Part, InMemory, PartIndexes> = Table(),
 }
 
 pub State is store.Tables
@@ -35,15 +37,30 @@ pub State is saved_state.Stored {
   // nothing is saved. state.tests breaks each one on purpose.
   fn rules(before: State, after: State, edit tx: Tx) {
     // A new table won't compile until it's listed here.
-    State { names, cars } = after
+    State { names, cars, kinds, parts } = after
     is_senior = tx.role >= Role.senior.rank()
 
     only_own_name = names.all_changes(before.names, (member_id, _, _) => member_id == tx.user_id)
     tx.guard_rule("only a senior mechanic can name someone else", only_own_name or is_senior)
 
     same_lists = cars.all_changes(before.cars, (_, _, _) => false)
+      and kinds.all_changes(before.kinds, (_, _, _) => false)
+      and parts.all_changes(before.parts, (_, _, _) => false)
     kept_lists =
       tx.keeps_rule("only a senior mechanic can change the lists", is_senior or same_lists)
     proved require kept_lists
+  }
+
+  // These hold of all the rows, and a new release tests them on those that it starts with.
+  fn invariants(before: State, after: State, edit checks: saved_state.Checks) {
+    State { kinds, parts, .. } = after
+
+    has_kind = parts.all_new_values(before.parts, part => part.kind_id, id => kinds.has(id))
+      and kinds.all_changes(before.kinds, (id, _, _) => {
+        kinds.has(id) or parts.count_by(it => it.kind, id) == 0
+      })
+
+    kept_kinds = checks.keeps_rule("every part is of a listed kind", has_kind)
+    proved require kept_kinds
   }
 }

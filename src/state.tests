@@ -3,10 +3,13 @@
 
 const chevy = Car { year: 1957, model: "Chevrolet Bel Air", paint: :cherry, notes: "" }
 const ford = Car { year: 1956, model: "Ford Fairlane", paint: :lime, notes: "" }
+const pump = Part { kind_id: "pumps", donor: "Lada 2107", name: "Water pump", notes: "" }
 
 fn sample_state() -> State {
   var sample = State {}
   sample.cars.insert("chevy", chevy)
+  sample.kinds.insert("pumps", Kind { name: "Water pumps" })
+  sample.parts.insert("pump", pump)
   sample
 }
 
@@ -30,4 +33,11 @@ test "only a senior mechanic can change the lists" {
   may = role != :mechanic
   expect is_allowed("nena", role, db => db.cars.put("ford", ford)) == may
   expect is_allowed("nena", role, db => db.cars.put("chevy", Car { ..chevy, notes: "V8" })) == may
+  expect is_allowed("nena", role, db => db.kinds.put("pumps", Kind { name: "Pumps" })) == may
+  expect is_allowed("nena", role, db => db.parts.put("pump", Part { ..pump, notes: "Iron" })) == may
+}
+
+test "every part is of a listed kind" {
+  expect not is_allowed("nena", :senior, db => db.kinds.remove("pumps"))
+  expect not is_allowed("nena", :senior, db => db.parts.put("pump", Part { ..pump, kind_id: "?" }))
 }

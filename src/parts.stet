@@ -1,0 +1,61 @@
+// The list of donor parts, which senior mechanics keep.
+import calls { Edit, Seen }
+import unicode
+import extra/text_order
+import server/backend { Staff, Tx, User }
+import ./access
+import ./rows { Name, Notes }
+import ./state { State }
+
+// What a senior mechanic types in.
+pub data PartDetails { kind_id: Text, donor: Name, name: Name, notes: Notes = "" }
+
+pub data Part { key id: Text, label: Text, details: PartDetails }
+
+fn shown(id: Str, saved: rows.Part) -> Part {
+  rows.Part { kind_id, donor, name, notes } = saved
+  Part { id, label: "{donor} · {name}", details: PartDetails { kind_id, donor, name, notes } }
+}
+
+export query list(user: User, db: State) -> List<Part> {
+  var parts = access.parts(db, user).map(((id, saved)) => shown(id, saved))
+  text_order.sort_by(edit parts, part => part.label)
+  parts
+}
+
+export mutation add(_: Staff, edit db: State, edit tx: Tx, details: PartDetails) -> Text {
+  id = tx.new_id()
+  part = to_save(db, id, details)
+  db.parts.insert(id, part)
+  id
+}
+
+export mutation update(
+  _: Staff,
+  edit db: State,
+  id: Text,
+  change: Edit<PartDetails>,
+) -> PartDetails {
+  saved = access.part(db, id)
+  part = to_save(db, id, change.over(shown(id, saved).details))
+  db.parts.put(id, part)
+  shown(id, part).details
+}
+
+export mutation remove(_: Staff, edit db: State, seen: Seen<Part>) {
+  id = seen.value.id
+  seen.check_unchanged(shown(id, access.part(db, id)))
+  db.parts.remove(id)
+}
+
+// Tidies what was typed, and refuses it if its kind has gone or another part has that name.
+fn to_save(db: State, id: Str, details: PartDetails) -> rows.Part {
+  PartDetails { kind_id, donor, name, notes } = details
+  _ = access.kind(db, kind_id)
+  part = rows.Part { kind_id, donor: unicode.trim(donor), name: unicode.trim(name), notes }
+  if db.parts.find(it => it.name, part.name_keys()) is some((other_id, _)) and other_id != id {
+    fail calls.invalid("That part is already listed for this donor.", field: "name")
+  }
+
+  part
+}
