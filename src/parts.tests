@@ -1,7 +1,9 @@
+import test_tabs { css }
 import server/scenarios { TestClient }
-import ./account { signed_in }
+import ./account { joined, signed_in }
 import ./kinds { Kind }
 import ./main { play }
+import ./people { invited }
 
 with scenarios
 
@@ -50,5 +52,57 @@ test "a part isn't edited or removed from a screen that's out of date" {
       and e.code == "changed_elsewhere"
     expect admin.send(Server.parts.remove(Seen.of(pump))) fails e and e.code == "changed_elsewhere"
     expect admin.send(Server.parts.list()).map(part => part.details) == [noted]
+  })
+}
+
+// ## Through the page
+
+test "a senior mechanic lists a kind and a part, edits both, and removes them" with test_tabs {
+  play(() => {
+    tab = invited("nena", :senior).0.open_tab("/parts")
+    expect tab.is_disabled("List a part")
+    tab.type("New kind", "Pumps")
+    tab.click("Add")
+    tab.click("List a part")
+    tab.type("Donor vehicle", "Lada 2107")
+    tab.type("Name of the part", "Pump")
+    tab.type("Kind of part", "Pumps")
+    tab.click("Save")
+    expect tab.texts(css("tbody td"))[..3] == ["Lada 2107", "Pump", "Pumps"]
+    expect not tab.is_visible("Remove Pumps")
+
+    tab.click("Edit Pumps")
+    tab.type("Name of the kind", "Water pumps")
+    tab.click("Save")
+    tab.click("Edit Lada 2107 · Pump")
+    tab.type("Donor vehicle", "Lada Niva")
+    tab.click("Save")
+    expect tab.texts(css("tbody td"))[..3] == ["Lada Niva", "Pump", "Water pumps"]
+
+    for name in ["Lada Niva · Pump", "Water pumps"] {
+      tab.click("Remove {name}")
+      tab.click("Remove")
+      expect not tab.is_visible("Edit {name}")
+    }
+  })
+}
+
+test "a mechanic sees the parts, and can't change them even without the page" with test_tabs {
+  play(() => {
+    (pump, yoel) = (list_pump(signed_in("admin")), joined("yoel"))
+    tab = yoel.open_tab("/parts")
+    expect tab.texts(css("tbody td")) == ["Lada 2107", "Water pump", "Water pumps"]
+    expect not tab.is_visible("List a part") and not tab.is_visible("New kind")
+
+    kind = Kind { id: pump.details.kind_id, name: "Water pumps" }
+    replies = [
+      yoel.post_call(Server.kinds.add("Radiators")),
+      yoel.post_call(Server.kinds.rename(kind.id, Edit.of(kind.name, "Pumps"))),
+      yoel.post_call(Server.kinds.remove(Seen.of(kind))),
+      yoel.post_call(Server.parts.add(PartDetails { ..pump.details, donor: "Volga" })),
+      yoel.post_call(Server.parts.update(pump.id, Edit.of(pump.details, pump.details))),
+      yoel.post_call(Server.parts.remove(Seen.of(pump))),
+    ]
+    expect replies.all(reply => reply.status() == 403)
   })
 }

@@ -4,7 +4,7 @@ import messages { translate }
 import widgets/dialog
 import ../../src/cars { CarDetails, Paint }
 import ./car_picture { CarPicture, color_of, paint_name }
-import ./layout { Field }
+import ./form_fields { Field, SaveOrCancel }
 
 pub view NewCarDialog(on.close) {
   var draft = Draft<CarDetails>.blank()
@@ -20,10 +20,7 @@ pub view NewCarDialog(on.close) {
     >
       <h2>{translate("New car")}</h2>
       <CarFields car={edit @draft}/>
-      <footer>
-        <button type="button" on.click={on.close()}>{translate("Cancel")}</button>
-        <button class="primary">{translate("Save")}</button>
-      </footer>
+      <SaveOrCancel on.cancel={on.close()}/>
     </form>
   </dialog.Dialog>
 }

@@ -38,6 +38,9 @@ pub view Shell(children: view()) in Layout {
       </a>
       <nav>
         <a href="/" aria-current={page_if("")}><Icon name={icons.car}/>{translate("Cars")}</a>
+        <a href="/parts" aria-current={page_if("parts")}>
+          <Icon name={icons.cog}/>{translate("Parts")}
+        </a>
       </nav>
       <div class="row"><AccountMenu name={@name} is_senior={@is_senior}/></div>
     </header>
@@ -65,7 +68,3 @@ view AccountMenu(name: Str, is_senior: Bool) {
     <menus.MenuItem on.click={Server.sign_out("/")}>{translate("Sign out")}</menus.MenuItem>
   </menus.Menu>
 }
-
-// An input and its label. If what's typed is refused, Stet puts the reason after the label, inside
-// the div.
-pub view Field(label: Str, ...input) {<div><label>{label} <input .../></label></div>}

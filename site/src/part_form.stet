@@ -1,0 +1,68 @@
+// The dialogs in which a senior mechanic lists a part or edits one.
+import editing { Draft }
+import messages { translate }
+import widgets/dialog
+import ../../src/kinds { Kind }
+import ../../src/parts { Part, PartDetails }
+import ./form_fields { Field, SaveOrCancel }
+
+pub view NewPartDialog(kinds: List<Kind>, on.close) {
+  var draft = Draft<PartDetails>.blank()
+
+  <dialog.Dialog aria-label={translate("New part")} on.close={on.close()}>
+    <form
+      edits={edit @draft}
+      key={1}
+      on.submit={
+        _ = await Server.parts.add(form)
+        on.close()
+      }
+    >
+      <h2>{translate("New part")}</h2>
+      <PartFields part={edit @draft} kinds={kinds}/>
+      <SaveOrCancel on.cancel={on.close()}/>
+    </form>
+  </dialog.Dialog>
+}
+
+pub view EditPartDialog(part: Part, kinds: List<Kind>, on.close) {
+  var draft = Draft.of(part.details)
+
+  <dialog.Dialog aria-label={translate("Edit the part")} on.close={on.close()}>
+    <form
+      edits={edit @draft}
+      key={part.id}
+      on.submit={
+        await Server.parts.update(part.id, form)
+        on.close()
+      }
+    >
+      <h2>{translate("Edit the part")}</h2>
+      <PartFields part={edit @draft} kinds={kinds}/>
+      <SaveOrCancel on.cancel={on.close()}/>
+    </form>
+  </dialog.Dialog>
+}
+
+view PartFields(edit part: Draft<PartDetails>, kinds: List<Kind>) {
+  <Field
+    label={translate("Donor vehicle")}
+    value={edit @part.donor}
+    placeholder="Lada 2107"
+    required
+  />
+  <Field
+    label={translate("Name of the part")}
+    value={edit @part.name}
+    placeholder={translate("Alternator, 55 A")}
+    required
+  />
+  <label>
+    {translate("Kind of part")}
+    <select value={edit @part.kind_id} required>
+      <option value="">{translate("Choose…")}</option>
+      for kind in kinds { <option value={kind.id}>{kind.name}</option> }
+    </select>
+  </label>
+  <label>{translate("Notes")} <textarea value={edit @part.notes}></textarea></label>
+}
