@@ -1,13 +1,17 @@
 // Who may see and do what. Everyone who is signed in may read every row, so a function that only
 // reads takes a User as its proof of that. The exports that change the lists take `Staff`.
 import calls
-import server/backend { User }
-import ./rows { Car, Kind, Part }
+import server/backend { Tx, User }
+import ./rows { Car, Kind, Part, Report, ReportKey }
 import ./state { State }
 
 pub fn cars(db: State, _user: User) -> List<(Text, Car)> { db.cars.all().to_list() }
 pub fn kinds(db: State, _user: User) -> List<(Text, Kind)> { db.kinds.all().to_list() }
 pub fn parts(db: State, _user: User) -> List<(Text, Part)> { db.parts.all().to_list() }
+
+pub fn car(db: State, id: Str) -> Car {
+  db.cars.get(id) else fail calls.not_found("That car is no longer listed.")
+}
 
 pub fn kind(db: State, id: Str) -> Kind {
   db.kinds.get(id) else fail calls.not_found("That kind of part is no longer listed.")
@@ -15,4 +19,18 @@ pub fn kind(db: State, id: Str) -> Kind {
 
 pub fn part(db: State, id: Str) -> Part {
   db.parts.get(id) else fail calls.not_found("That part is no longer listed.")
+}
+
+pub fn reports_on(db: State, _user: User, car_id: Str, part_id: Str) -> List<(ReportKey, Report)> {
+  db.reports.all().under((car_id, part_id)).to_list()
+}
+
+// Where the caller's own result is kept. It's the only one that they may change.
+pub fn own_key(tx: Tx, car_id: Str, part_id: Str) -> ReportKey { (car_id, part_id, tx.user_id) }
+
+pub fn own_report(db: State, tx: Tx, car_id: Str, part_id: Str) -> (ReportKey, Report) {
+  key = own_key(tx, car_id, part_id)
+  report =
+    db.reports.get(key) else fail calls.not_found("You have no result for this part on this car.")
+  (key, report)
 }

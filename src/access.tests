@@ -1,9 +1,14 @@
 import server/access_test { Customer }
-import server/scenarios { anonymous }
+import server/scenarios { TestClient, anonymous }
 import server/two_worlds
 import ./account { joined, signed_in }
+import ./cars { CarDetails }
+import ./fits
+import ./kinds
 import ./main { play }
+import ./parts { PartDetails }
 import ./people { invited }
+import ./reports { Finding }
 
 // This fails if a user can see or change what's another's, or use what's only for staff. It finds
 // each export by itself. What every mechanic is meant to see is listed here as shared.
@@ -13,6 +18,7 @@ test "each route keeps users apart" with scenarios {
     :shared("/_calls/account/join"),
     :shared("/_calls/reset/*"),
     :shared("/_calls/cars/list"),
+    :shared("/_calls/fits/one"),
     :shared("/_calls/kinds/list"),
     :shared("/_calls/parts/list"),
   ])
@@ -30,6 +36,9 @@ test "only staff can tell what a member's email address is" with scenarios {
       () => admin.post_call(Server.people.invite("Ann", "ann@example.com", :mechanic)),
       () => admin.post_call(Server.people.invite("Ann", "amy@example.com", :mechanic)),
     )
+    for outsider in [bo, anonymous()] {
+      _ = outsider.post_call(Server.cars.add(CarDetails { year: 1957, model: "Chevrolet" }))
+    }
   })
 }
 
@@ -57,6 +66,7 @@ fn set_up_users(name: Str) -> Customer {
   expect signed_out.post("/_calls/sign_out", "").status() == 204
   ((clerk, _), (leaver, leaver_id)) =
     (invited("clerk-{name}", :senior), invited("left-{name}", :senior))
+  report_on_new_car(admin, user, name)
   Customer {
     people: [user],
     staff: [copy admin, copy clerk],  // They may see every user's data.
@@ -64,4 +74,12 @@ fn set_up_users(name: Str) -> Customer {
     refused: [(signed_out, "/_calls/account/my_name"), (clerk, only_for_admins)],
     leavers: [(leaver, admin.new_call(Server.people.set_disabled(leaver_id, true)))],
   }
+}
+
+fn report_on_new_car(senior: TestClient, mechanic: TestClient, name: Str) {
+  car_id = senior.send(Server.cars.add(CarDetails { year: 1957, model: name }))
+  kind_id = senior.send(Server.kinds.add(name))
+  part_id = senior.send(Server.parts.add(PartDetails { kind_id, donor: name, name }))
+  fit = mechanic.send(Server.fits.one(car_id, part_id)).fit
+  mechanic.send(Server.reports.add(calls.Seen.of(fit), Finding { outcome: :no_fit, note: name }))
 }

@@ -14,7 +14,7 @@ pub data CarDetails { year: Year, model: Name, paint: Paint = :turquoise, notes:
 
 pub data Car { key id: Text, name: Text, details: CarDetails }
 
-fn shown(id: Str, saved: rows.Car) -> Car {
+pub fn shown(id: Str, saved: rows.Car) -> Car {
   rows.Car { year, model, paint, notes } = saved
   Car { id, name: saved.name(), details: CarDetails { year, model, paint, notes } }
 }

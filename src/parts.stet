@@ -12,9 +12,9 @@ pub data PartDetails { kind_id: Text, donor: Name, name: Name, notes: Notes = ""
 
 pub data Part { key id: Text, label: Text, details: PartDetails }
 
-fn shown(id: Str, saved: rows.Part) -> Part {
+pub fn shown(id: Str, saved: rows.Part) -> Part {
   rows.Part { kind_id, donor, name, notes } = saved
-  Part { id, label: "{donor} · {name}", details: PartDetails { kind_id, donor, name, notes } }
+  Part { id, label: saved.label(), details: PartDetails { kind_id, donor, name, notes } }
 }
 
 export query list(user: User, db: State) -> List<Part> {
@@ -38,6 +38,10 @@ export mutation update(
 ) -> PartDetails {
   saved = access.part(db, id)
   part = to_save(db, id, change.over(shown(id, saved).details))
+  if db.part_has_results(id) and (part.donor != saved.donor or part.name != saved.name) {
+    fail calls.invalid("Mechanics have reported on this part, so it can't be renamed.")
+  }
+
   db.parts.put(id, part)
   shown(id, part).details
 }
@@ -45,6 +49,10 @@ export mutation update(
 export mutation remove(_: Staff, edit db: State, seen: Seen<Part>) {
   id = seen.value.id
   seen.check_unchanged(shown(id, access.part(db, id)))
+  if db.part_has_results(id) {
+    fail calls.invalid("Mechanics have reported on this part, so it can't be removed.")
+  }
+
   db.parts.remove(id)
 }
 

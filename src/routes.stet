@@ -4,9 +4,11 @@ import server/http
 import ./account
 import ./account_mail
 import ./cars
+import ./fits
 import ./kinds
 import ./parts
 import ./people
+import ./reports
 import ./reset
 import ./state { database }
 
@@ -21,9 +23,11 @@ pub fn config() -> http.Config {
 pub fn add(edit router: backend.Router) {
   account.add_routes(edit router)
   cars.add_routes(edit router)
+  fits.add_routes(edit router)
   kinds.add_routes(edit router)
   parts.add_routes(edit router)
   people.add_routes(edit router)
+  reports.add_routes(edit router)
   reset.add_routes(edit router)
   backend.add_sign_out(edit router, database)
   router.background(() => account_mail.send_codes(database))

@@ -2,6 +2,7 @@
 import text_search
 import unicode
 import server/store
+import ../share/tally { Outcome }
 
 pub type UserName = Text
   where not it.is_blank() and it.char_count() <= 100, "Enter a name of up to 100 characters."
@@ -52,6 +53,8 @@ pub KindIndexes is store.Indexes<Text, Kind> {
 // `donor` is the vehicle that the part comes from.
 pub data Part { kind_id: Text, donor: Name, name: Name, notes: Notes }
 
+pub fn Part.label(self) -> Text { "{@donor} · {@name}" }
+
 pub fn Part.name_keys(self) -> (Text, Text) { (name_key(@donor), name_key(@name)) }
 
 pub data PartIndexes { kind: store.Index<Text>, name: store.Index<(Text, Text)> }
@@ -61,4 +64,19 @@ pub PartIndexes is store.Indexes<Text, Part> {
     @kind.add(part.kind_id)
     @name.add_unique(part.name_keys())
   }
+}
+
+// ## Results
+
+// The ids of the car, the part and the mechanic. Each mechanic has a row of their own, so saving
+// one person's result can't replace another's.
+pub type ReportKey = (Text, Text, Text)
+
+// `at` is when it was last changed.
+pub data Report { outcome: Outcome, note: Notes, at: Moment }
+
+pub data ReportIndexes { part: store.Index<Text> }
+
+pub ReportIndexes is store.Indexes<ReportKey, Report> {
+  fn add_keys(edit self, key: ReportKey, _report: Report) { @part.add(key.1) }
 }

@@ -4,7 +4,9 @@ import server/members
 import server/saved_state { Tx }
 import server/store { InMemory, Table }
 import ./roles { Role }
-import ./rows { Car, CarIndexes, Kind, KindIndexes, Part, PartIndexes, UserName }
+import ./rows {
+  Car, CarIndexes, Kind, KindIndexes, Part, PartIndexes, Report, ReportIndexes, ReportKey, UserName,
+}
 
 // Everyone who is signed in may see all of these rows, so none of them is private.
 pub type State {
@@ -13,9 +15,13 @@ pub type State {
   pub cars: Table<Text, Car, InMemory, CarIndexes> = Table(),
   pub kinds: Table<Text, Kind, InMemory, KindIndexes> = Table(),
   pub parts: Table<Text, Part, InMemory, PartIndexes> = Table(),
+  pub reports: Table<ReportKey, Report, InMemory, ReportIndexes> = Table(),
 }
 
 pub State is store.Tables
+
+pub fn State.car_has_results(self, id: Str) -> Bool { @reports.count_under(id) > 0 }
+pub fn State.part_has_results(self, id: Str) -> Bool { @reports.count_by(it => it.part, id) > 0 }
 
 pub const database = saved_state.Database<State>.new()
 
@@ -37,7 +43,7 @@ pub State is saved_state.Stored {
   // nothing is saved. state.tests breaks each one on purpose.
   fn rules(before: State, after: State, edit tx: Tx) {
     // A new table won't compile until it's listed here.
-    State { names, cars, kinds, parts } = after
+    State { names, cars, kinds, parts, reports } = after
     is_senior = tx.role >= Role.senior.rank()
 
     only_own_name = names.all_changes(before.names, (member_id, _, _) => member_id == tx.user_id)
@@ -49,11 +55,34 @@ pub State is saved_state.Stored {
     kept_lists =
       tx.keeps_rule("only a senior mechanic can change the lists", is_senior or same_lists)
     proved require kept_lists
+
+    only_own_results = reports.all_changes(before.reports, (key, _, _) => key.2 == tx.user_id)
+    kept_results = tx.keeps_rule("nobody can touch another mechanic's result", only_own_results)
+    proved require kept_results
+
+    // Renaming a car or a part would be a way round the rule above.
+    same_cars = cars.all_changes(before.cars, (id, was, now) => {
+      not before.car_has_results(id)
+        or was is none
+        or (was?.year, was?.model) == (now?.year, now?.model)
+    })
+
+    kept_cars = tx.keeps_rule("a car with results isn't renamed or removed", same_cars)
+    proved require kept_cars
+
+    same_parts = parts.all_changes(before.parts, (id, was, now) => {
+      not before.part_has_results(id)
+        or was is none
+        or (was?.donor, was?.name) == (now?.donor, now?.name)
+    })
+
+    kept_parts = tx.keeps_rule("a part with results isn't renamed or removed", same_parts)
+    proved require kept_parts
   }
 
   // These hold of all the rows, and a new release tests them on those that it starts with.
   fn invariants(before: State, after: State, edit checks: saved_state.Checks) {
-    State { kinds, parts, .. } = after
+    State { cars, kinds, parts, reports, .. } = after
 
     has_kind = parts.all_new_values(before.parts, part => part.kind_id, id => kinds.has(id))
       and kinds.all_changes(before.kinds, (id, _, _) => {
@@ -62,5 +91,12 @@ pub State is saved_state.Stored {
 
     kept_kinds = checks.keeps_rule("every part is of a listed kind", has_kind)
     proved require kept_kinds
+
+    is_listed = reports.all_changes(before.reports, ((car_id, part_id, _), was, _) => {
+      was is not none or (cars.has(car_id) and parts.has(part_id))
+    })
+
+    kept_listed = checks.keeps_rule("a result names a listed car and a listed part", is_listed)
+    proved require kept_listed
   }
 }

@@ -4,12 +4,16 @@
 const chevy = Car { year: 1957, model: "Chevrolet Bel Air", paint: :cherry, notes: "" }
 const ford = Car { year: 1956, model: "Ford Fairlane", paint: :lime, notes: "" }
 const pump = Part { kind_id: "pumps", donor: "Lada 2107", name: "Water pump", notes: "" }
+const no_fit = Report { outcome: :no_fit, note: "", at: Moment.epoch() }
+const bolted_on = Report { ..no_fit, outcome: :bolted_on }
 
+// Yoel has reported that the pump doesn't fit the Chevrolet.
 fn sample_state() -> State {
   var sample = State {}
   sample.cars.insert("chevy", chevy)
   sample.kinds.insert("pumps", Kind { name: "Water pumps" })
   sample.parts.insert("pump", pump)
+  sample.reports.insert(("chevy", "pump", "yoel"), no_fit)
   sample
 }
 
@@ -40,4 +44,31 @@ test "only a senior mechanic can change the lists" {
 test "every part is of a listed kind" {
   expect not is_allowed("nena", :senior, db => db.kinds.remove("pumps"))
   expect not is_allowed("nena", :senior, db => db.parts.put("pump", Part { ..pump, kind_id: "?" }))
+}
+
+test "nobody can touch another mechanic's result" {
+  (user, role) = (each("yoel", "nena", ""), each(Role.mechanic, Role.senior, Role.admin))
+  is_author = user == "yoel"
+  expect is_allowed(user, role, db => db.reports.put(("chevy", "pump", "yoel"), bolted_on))
+    == is_author
+  expect is_allowed(user, role, db => db.reports.remove(("chevy", "pump", "yoel"))) == is_author
+  expect not is_allowed(user, role, db => db.reports.put(("chevy", "pump", "dani"), bolted_on))
+}
+
+test "a car with results isn't renamed or removed" {
+  renamed = each(Car { ..chevy, year: 1955 }, Car { ..chevy, model: "Chevrolet 210" })
+  expect not is_allowed("nena", :admin, db => db.cars.put("chevy", renamed))
+  expect not is_allowed("nena", :admin, db => db.cars.remove("chevy"))
+}
+
+test "a part with results isn't renamed or removed" {
+  renamed = each(Part { ..pump, donor: "Volga" }, Part { ..pump, name: "Fuel pump" })
+  expect not is_allowed("nena", :admin, db => db.parts.put("pump", renamed))
+  expect not is_allowed("nena", :admin, db => db.parts.remove("pump"))
+}
+
+test "a result names a listed car and a listed part" {
+  expect is_allowed("dani", :mechanic, db => db.reports.put(("chevy", "pump", "dani"), bolted_on))
+  expect not is_allowed("dani", :mechanic, db => db.reports.put(("?", "pump", "dani"), bolted_on))
+  expect not is_allowed("dani", :mechanic, db => db.reports.put(("chevy", "?", "dani"), bolted_on))
 }

@@ -1,0 +1,68 @@
+// Each mechanic's own results. No call here names a mechanic, so none can reach someone else's.
+import calls { Edit, Seen }
+import server/backend { Tx, User }
+import ../share/tally { Outcome }
+import ./access
+import ./rows { Notes, Report }
+import ./state { State }
+
+// One part on one car. It has their names as the mechanic saw them, so that a result isn't saved
+// for something that has just been renamed.
+pub data Fit { car_id: Text, car: Text, part_id: Text, part: Text }
+
+// What a mechanic types in.
+pub data Finding { outcome: Outcome, note: Notes = "" }
+
+pub fn fit(db: State, car_id: Str, part_id: Str) -> Fit {
+  Fit {
+    car_id,
+    car: access.car(db, car_id).name(),
+    part_id,
+    part: access.part(db, part_id).label(),
+  }
+}
+
+pub fn finding_of(report: Report) -> Finding {
+  Finding { outcome: report.outcome, note: report.note }
+}
+
+export mutation add(_: User, edit db: State, edit tx: Tx, seen: Seen<Fit>, finding: Finding) {
+  Fit { car_id, part_id, .. } = seen.value
+  seen.check_unchanged(fit(db, car_id, part_id))
+  key = access.own_key(tx, car_id, part_id)
+  if db.reports.has(key) {
+    fail calls.invalid("You've already reported on this. Change that result instead.")
+  }
+
+  db.reports.insert(key, Report { outcome: finding.outcome, note: finding.note, at: tx.now })
+}
+
+export mutation revise(
+  _: User,
+  edit db: State,
+  edit tx: Tx,
+  car_id: Text,
+  part_id: Text,
+  change: Edit<Finding>,
+) -> Finding {
+  (key, saved) = access.own_report(db, tx, car_id, part_id)
+  finding = change.over(finding_of(saved))
+  if finding != finding_of(saved) {
+    db.reports.put(key, Report { outcome: finding.outcome, note: finding.note, at: tx.now })
+  }
+
+  finding
+}
+
+export mutation withdraw(
+  _: User,
+  edit db: State,
+  edit tx: Tx,
+  car_id: Text,
+  part_id: Text,
+  seen: Seen<Finding>,
+) {
+  (key, saved) = access.own_report(db, tx, car_id, part_id)
+  seen.check_unchanged(finding_of(saved))
+  db.reports.remove(key)
+}

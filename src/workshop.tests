@@ -1,0 +1,107 @@
+// A workshop for the scenes to start from.
+import calls { ExportCall, Seen }
+import server/scenarios { TestClient }
+import ../share/tally { Outcome }
+import ./cars { CarDetails }
+import ./fits { FitRecord }
+import ./kinds
+import ./parts { PartDetails }
+import ./people { invited }
+import ./reports { Finding }
+
+const models = [
+  CarDetails { year: 1948, model: "Plymouth Deluxe", paint: :cobalt },
+  CarDetails { year: 1953, model: "Buick Special", paint: :flamingo },
+  CarDetails { year: 1956, model: "Ford Fairlane", paint: :lime },
+  CarDetails { year: 1957, model: "Chevrolet Bel Air", paint: :cherry },
+]
+
+// A cell has Yoel's result, then Dani's, then Nena's: Bolted on, Machined or No fit.
+//
+// In alternators, the Ford is a partner of both the Chevrolet and the Plymouth. That makes just two
+// leads: the Toyota for the Ford, and the Hyundai for the Chevrolet. The other cells are there to
+// tempt a wrong one.
+const results = """
+  Kind        | Donor         | Part       | Plymouth | Buick | Ford | Chevrolet
+  Alternators | Hyundai H100  | Alternator | B        |       | B    |
+  Alternators | Lada 2107     | Alternator | B        | B     | BB   | BBB
+  Alternators | Peugeot 405   | Alternator |          |       | N    | B
+  Alternators | Toyota Hilux  | Alternator |          |       |      | B
+  Alternators | Volga GAZ-24  | Alternator | BBN      | M     | B    | B
+  Brakes      | Kia Bongo     | Drum       |          | B     |      |
+  Brakes      | Mercedes W123 | Caliper    |          | B     |      | B
+  Brakes      | Nissan Patrol | Booster    |          | B     |      | BM
+  """
+
+// Nena is the senior mechanic. `ids` goes by the first word of a model, a donor or a kind.
+pub data Workshop {
+  yoel: TestClient,
+  dani: TestClient,
+  nena: TestClient,
+  ids: Map<Text, Text> = Map(),
+}
+
+pub fn open_workshop() -> Workshop { workshop_with(models, results) }
+
+pub fn workshop_with(listed: [CarDetails], chart: Str) -> Workshop {
+  var shop = Workshop {
+    yoel: invited("Yoel").0,
+    dani: invited("Dani").0,
+    nena: invited("Nena", :senior).0,
+  }
+
+  for car in listed {
+    shop.ids[first_word(car.model)] = shop.nena.send(Server.cars.add(car))
+  }
+
+  lines = chart.lines().map(line => line.split('|').list().map(cell => Text(cell.trim())))
+  for cells in lines[1..] {
+    shop.list_part(kind: cells[0], donor: cells[1], name: cells[2])
+    for column in 3..cells.size {
+      shop.report_each(lines[0][column], first_word(cells[1]), letters: cells[column])
+    }
+  }
+
+  shop
+}
+
+fn first_word(text: Str) -> Text { text.cut(' ').0 }
+
+fn Workshop.list_part(edit self, kind: Str, donor: Str, name: Str) {
+  if not @ids.has(first_word(kind)) { @ids[first_word(kind)] = @nena.send(Server.kinds.add(kind)) }
+  details = PartDetails { kind_id: @id(first_word(kind)), donor, name }
+  @ids[first_word(donor)] = @nena.send(Server.parts.add(details))
+}
+
+fn Workshop.report_each(self, car: Str, part: Str, letters: Str) {
+  mechanics = [@yoel, @dani, @nena]
+  for i, letter in letters.bytes { mechanics[i].send(@reporting(car, part, outcome_of(letter))) }
+}
+
+table outcome_of(letter: u8) -> Outcome {
+  'B'  => :bolted_on
+  'M'  => :machined
+  else => :no_fit
+}
+
+pub fn Workshop.id(self, word: Str) -> Text { @ids.get(word) else panic("it isn't listed") }
+
+pub fn Workshop.record(self, car: Str, part: Str) -> FitRecord {
+  @nena.send(Server.fits.one(@id(car), @id(part)))
+}
+
+// The call that reports a result, for any mechanic to send.
+pub fn Workshop.reporting(
+  self,
+  car: Str,
+  part: Str,
+  outcome: Outcome,
+  note: Str = "",
+) -> ExportCall<()> {
+  Server.reports.add(Seen.of(@record(car, part).fit), Finding { outcome, note })
+}
+
+// Who has reported what, as in "Dani machined".
+pub fn Workshop.said(self, car: Str, part: Str) -> List<Text> {
+  @record(car, part).results.map(it => "{it.mechanic} {it.finding.outcome.name}").sorted()
+}
