@@ -23,3 +23,14 @@ h1, h2, h3 { overflow-wrap: anywhere }
 .sign-in-again > .row { order: -1 }
 .sign-in-again::backdrop { background: var(--background) }
 fieldset[name=code] { display: contents }
+
+/* Each outcome has one color, wherever it's shown. */
+.tone-bolted_on { --tone-ink: light-dark(#14602f, #8fe3ac); --tone-fill: light-dark(#c4ebcf, #17402a); --tone-line: #2c9a57 }
+.tone-machined { --tone-ink: light-dark(#744a00, #f7cf75); --tone-fill: light-dark(#fde4a3, #4a370e); --tone-line: #d08f00 }
+.tone-no_fit { --tone-ink: light-dark(#9c1c22, #ffaaa8); --tone-fill: light-dark(#fbd0cd, #541f21); --tone-line: #d2363c }
+
+.legend { display: flex; flex-wrap: wrap; gap: 0.5rem 1.25rem; padding: 0; list-style: none; font-size: 0.8rem }
+.legend > li { display: flex; align-items: center; gap: 0.45rem; margin: 0 }
+
+.part-name { display: grid; min-width: 7rem; line-height: 1.25; white-space: normal; overflow-wrap: anywhere }
+.part-name > small { color: var(--muted-foreground) }

@@ -21,6 +21,8 @@ pub fn part(db: State, id: Str) -> Part {
   db.parts.get(id) else fail calls.not_found("That part is no longer listed.")
 }
 
+pub fn reports(db: State, _user: User) -> List<(ReportKey, Report)> { db.reports.all().to_list() }
+
 pub fn reports_on(db: State, _user: User, car_id: Str, part_id: Str) -> List<(ReportKey, Report)> {
   db.reports.all().under((car_id, part_id)).to_list()
 }

@@ -13,14 +13,14 @@ test "the cars are listed from the oldest" with test_tabs {
     admin = signed_in("admin")
     _ = admin.send(Server.cars.add(bel_air))
     _ = admin.send(Server.cars.add(CarDetails { year: 1948, model: " Plymouth Deluxe " }))
-    tab = joined("yoel").open_tab("/")
+    tab = joined("yoel").open_tab("/cars")
     expect tab.texts(css("main h2")) == ["1948 Plymouth Deluxe", "1957 Chevrolet Bel Air"]
   })
 }
 
 test "a senior mechanic lists a car, and is told of a mistake in its year" with test_tabs {
   play(() => {
-    (nena, yoel) = (invited("nena", :senior).0.open_tab("/"), joined("yoel").open_tab("/"))
+    (nena, yoel) = (invited("nena", :senior).0.open_tab("/cars"), joined("yoel").open_tab("/cars"))
     expect yoel.is_visible("No cars yet. A senior mechanic lists them here.")
     expect not yoel.is_visible("List a car")
 

@@ -5,6 +5,7 @@ import site
 import ./layout { Layout }
 import ./account_screen
 import ./cars_screen
+import ./grid_screen
 import ./parts_screen
 import ./people_screen
 import ./reset_screens

@@ -7,7 +7,7 @@ import ./car_form { NewCarDialog }
 import ./car_picture { CarPicture }
 import ./layout { Shell }
 
-view CarsScreen() at "/" in Shell {
+view CarsScreen() at "/cars" in Shell {
   live listed = await Server.cars.list()
   live is_senior = await Server.account.is_senior()
   var is_adding = false

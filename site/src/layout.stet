@@ -36,12 +36,7 @@ pub view Shell(children: view()) in Layout {
         <CarPicture year={1957} paint={:mango}/>
         {translate("What Fit the Old Taxi")}
       </a>
-      <nav>
-        <a href="/" aria-current={page_if("")}><Icon name={icons.car}/>{translate("Cars")}</a>
-        <a href="/parts" aria-current={page_if("parts")}>
-          <Icon name={icons.cog}/>{translate("Parts")}
-        </a>
-      </nav>
+      <Sections/>
       <div class="row"><AccountMenu name={@name} is_senior={@is_senior}/></div>
     </header>
     children()
@@ -49,6 +44,16 @@ pub view Shell(children: view()) in Layout {
   <dialog.ConfirmDialog/>
   <toasts.ToastList/>
   <tooltips.Tooltips/>
+}
+
+view Sections() {
+  <nav>
+    <a href="/" aria-current={page_if("")}><Icon name={icons.grid_3x3}/>{translate("Grid")}</a>
+    <a href="/cars" aria-current={page_if("cars")}><Icon name={icons.car}/>{translate("Cars")}</a>
+    <a href="/parts" aria-current={page_if("parts")}>
+      <Icon name={icons.cog}/>{translate("Parts")}
+    </a>
+  </nav>
 }
 
 fn page_if(section: Str) -> Literal? {

@@ -3,10 +3,14 @@
 
 import messages
 
-pub table Say               | text: Literal? {
-  edit_named(name: Text)    | `Edit {name}`
-  remove_named(name: Text)  | `Remove {name}`
-  ask_to_remove(name: Text) | `Remove {name} from the list?`
+pub table Say                        | text: Literal? {
+  edit_named(name: Text)             | `Edit {name}`
+  remove_named(name: Text)           | `Remove {name}`
+  ask_to_remove(name: Text)          | `Remove {name} from the list?`
+  part_on_car(part: Text, car: Text) | `{part} on the {car}`
+  count_bolted_on(count: Int)        | `{count} bolted on`
+  count_machined(count: Int)         | `{count} needed machining`
+  count_no_fit(count: Int)           | `{count} wouldn't fit`
 }
 
 pub Say is translated

@@ -1,0 +1,70 @@
+// These read the grid back, and compare it with the chart in workshop.tests.
+import test_tabs { BrowserTab, css }
+import server/scenarios
+import ./account { joined }
+import ./main { play }
+import ./workshop { open_workshop }
+
+with scenarios
+
+// What each square in a part's row says, from the oldest car to the newest.
+pub fn squares(tab: BrowserTab, donor: Str) -> List<Text> {
+  [2, 3, 4, 5].map(column => {
+    name = tab.name_of(css("td:nth-child({column}) .square[aria-label^='{donor}']"))
+    Text(name.cut_text(": ").1 else "")
+  })
+}
+
+test "the grid has each result under its car, and every side of a dispute" with test_tabs {
+  play(() => {
+    tab = open_workshop().yoel.open_tab("/")
+    expect tab.texts(css("th .car")) == [
+      "1948 Plymouth Deluxe",
+      "1953 Buick Special",
+      "1956 Ford Fairlane",
+      "1957 Chevrolet Bel Air",
+    ]
+    expect squares(tab, "Lada") == ["1 bolted on", "1 bolted on", "2 bolted on", "3 bolted on"]
+    expect squares(tab, "Peugeot") == ["not tried", "not tried", "1 wouldn't fit", "1 bolted on"]
+    expect squares(tab, "Volga")
+      == ["2 bolted on, 1 wouldn't fit", "1 needed machining", "1 bolted on", "1 bolted on"]
+
+    expect tab.texts(css("td .disputed .tone-bolted_on")) == ["2", "1"]
+    expect tab.texts(css("[aria-label^=Volga] .disputed .tone-no_fit")) == ["1"]
+    expect tab.texts(css("[aria-label^=Nissan] .disputed .tone-machined")) == ["1"]
+  })
+}
+
+test "each square is drawn under its own car, on a phone too" with test_tabs {
+  play(() => {
+    tab = open_workshop().yoel.open_tab("/")
+    for width in [1280, 390] {
+      tab.resize(width, 800)
+      row = tab.bounding_boxes(css(".square[aria-label^=Hyundai]"))
+      for i, car in tab.bounding_boxes(css("th .car")) {
+        expect row[i].x < car.x + car.width / 2.0 < row[i].x + row[i].width
+      }
+
+      expect not tab.overflows_horizontally(css("html"))
+    }
+  })
+}
+
+test "the grid narrows to the disagreements, or to a search" with test_tabs {
+  play(() => {
+    tab = open_workshop().yoel.open_tab("/")
+    expect tab.count(css("td b")) == 8
+    tab.click("Only disagreements")
+    expect tab.texts(css("td b")) == ["Volga GAZ-24", "Nissan Patrol"]
+    tab.click("Only disagreements")
+    tab.type("Find a part", "caliper")
+    expect tab.texts(css("td b")) == ["Mercedes W123"]
+  })
+}
+
+test "a new workshop is told how to get a grid" with test_tabs {
+  play(() => {
+    tab = joined("yoel").open_tab("/")
+    expect tab.is_visible("The grid appears once a senior mechanic has listed a car and a part.")
+  })
+}
