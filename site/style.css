@@ -34,3 +34,4 @@ fieldset[name=code] { display: contents }
 
 .part-name { display: grid; min-width: 7rem; line-height: 1.25; white-space: normal; overflow-wrap: anywhere }
 .part-name > small { color: var(--muted-foreground) }
+.note { white-space: pre-line; overflow-wrap: anywhere }

@@ -29,3 +29,4 @@
 .square:hover { background: var(--accent) }
 .square:empty::before { content: "·"; color: var(--muted-foreground) }
 .square:empty:is(:hover, :focus-visible)::before { content: "+"; font-size: 1.2rem }
+.fit-grid :global([aria-expanded] svg) { opacity: 1; visibility: visible }

@@ -9,6 +9,7 @@ import ../../src/parts { Part }
 import ./car_picture { CarPicture }
 import ./layout { Shell }
 import ./marks { Legend, TallyMark }
+import ./open_fit
 import ./words { say }
 
 view GridScreen() at "/" in Shell {
@@ -148,7 +149,11 @@ view Square(car: Car, entry: Entry) {
   live counts = entry.tallies.get(car.id) else Tally {}
   live name = say(:part_on_car(entry.part.label, car.name))
 
-  <button class="plain square" aria-label="{@name}: {marks.describe(@counts)}">
+  <button
+    class="plain square"
+    aria-label="{@name}: {marks.describe(@counts)}"
+    on.click={open_fit.show(car.id, entry.part.id)}
+  >
     if @counts.verdict() is not :untried { <TallyMark counts={@counts}/> }
   </button>
 }

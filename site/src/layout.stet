@@ -9,6 +9,8 @@ import widgets/toasts
 import widgets/tooltips
 import ../../src/account
 import ./car_picture { CarPicture }
+import ./fit_sheet { FitSheet }
+import ./open_fit
 import ./sign_in { SignInAgain }
 
 // Goes around every screen, including those for signing in.
@@ -41,6 +43,7 @@ pub view Shell(children: view()) in Layout {
     </header>
     children()
   </div>
+  if open_fit.opened is some(ids) { <FitSheet key="{ids.car_id}-{ids.part_id}" ids={ids}/> }
   <dialog.ConfirmDialog/>
   <toasts.ToastList/>
   <tooltips.Tooltips/>

@@ -1,0 +1,90 @@
+// These use the sheet, in which mechanics read each other's results and report their own.
+import test_tabs { BrowserTab, css }
+import server/scenarios { TestClient, becomes_true, wait }
+import ./book { squares }
+import ./main { play }
+import ./workshop { Workshop, open_workshop }
+
+with scenarios
+
+pub fn open_sheet(shop: Workshop, mechanic: TestClient, car: Str, part: Str) -> BrowserTab {
+  mechanic.open_tab("/cars?fit={shop.id(car)}-{shop.id(part)}")
+}
+
+fn names_under(tab: BrowserTab, outcome: Str) -> List<Text> {
+  tab.texts(css("dialog .outcome.tone-{outcome} b"))
+}
+
+test "a mechanic presses a square, and their result goes beside the opposing one" with test_tabs {
+  play(() => {
+    tab = open_workshop().dani.open_tab("/")
+    tab.click("Lada 2107 · Alternator on the 1953 Buick Special: 1 bolted on")
+    expect tab.is_visible("A proven swap. It bolted on for everyone who tried it.")
+    expect not tab.is_visible("Change my result")
+    tab.click(css("dialog [value=no_fit]"))
+    tab.type("Note for the next mechanic", "It hits the fan.")
+    tab.click("Save my result")
+
+    expect tab.is_visible("Your result is saved.")
+    expect tab.is_visible("Mechanics disagree, so read each side. No lead rests on this.")
+    expect names_under(tab, "bolted_on") == ["Yoel"] and names_under(tab, "no_fit") == ["Dani"]
+    expect tab.texts(css(".tone-no_fit .note")) == ["It hits the fan."]
+    tab.click("Close")
+    expect tab.address() == "/" and squares(tab, "Lada")[1] == "1 bolted on, 1 wouldn't fit"
+  })
+}
+
+test "a mechanic changes their result and withdraws it, while another watches" with test_tabs {
+  play(() => {
+    shop = open_workshop()
+    (nena, yoel) = (
+      open_sheet(shop, shop.nena, "Plymouth", "Volga"),
+      open_sheet(shop, shop.yoel, "Plymouth", "Volga"),
+    )
+    nena.click("Change my result")
+    expect nena.is_checked("Wouldn't fit")
+    nena.click("Needed machining")
+    nena.click("Save")
+    expect becomes_true(2s, () => names_under(yoel, "machined") == ["Nena"])
+
+    nena.click("Withdraw my result")
+    nena.click("Withdraw")
+    expect nena.is_visible("Save my result")
+    expect becomes_true(2s, () => yoel.texts(css(".outcome h3")) == ["Bolted on"])
+    expect names_under(yoel, "bolted_on").sorted() == ["Dani", "Yoel"]
+    yoel.click("Close")
+    expect yoel.count(css("dialog")) == 0
+  })
+}
+
+test "no outcome is chosen for the mechanic" with test_tabs {
+  play(() => {
+    shop = open_workshop()
+    tab = open_sheet(shop, shop.dani, "Ford", "Kia")
+    tab.type("Note for the next mechanic", "Five studs")
+    tab.click("Save my result")
+    expect shop.said("Ford", "Kia").is_empty() and tab.count(css(".field-error")) == 1
+    expect tab.value("Note for the next mechanic") == "Five studs"
+  })
+}
+
+test "a result is saved once, whatever the network does" with test_tabs {
+  play(() => {
+    shop = open_workshop()
+    tab = open_sheet(shop, shop.dani, "Ford", "Kia")
+    tab.click("Bolted on")
+    tab.set_network(each(:lost_request(1), :lost_reply(1), :repeat(5s)))
+    tab.click("Save my result")
+    wait(45s)
+    expect names_under(tab, "bolted_on") == ["Dani"]
+    expect not tab.screen().contains("already reported")
+  })
+}
+
+test "a link to a part that has gone says so" with test_tabs {
+  play(() => {
+    shop = open_workshop()
+    tab = shop.dani.open_tab("/cars?fit={shop.id("Ford")}-gone")
+    expect tab.is_visible("That part is no longer listed.")
+  })
+}
