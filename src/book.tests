@@ -1,6 +1,6 @@
 // These read the grid back, and compare it with the chart in workshop.tests.
 import test_tabs { BrowserTab, css }
-import server/scenarios
+import server/scenarios { wait }
 import ./account { joined }
 import ./main { play }
 import ./workshop { open_workshop }
@@ -32,6 +32,43 @@ test "the grid has each result under its car, and every side of a dispute" with 
     expect tab.texts(css("td .disputed .tone-bolted_on")) == ["2", "1"]
     expect tab.texts(css("[aria-label^=Volga] .disputed .tone-no_fit")) == ["1"]
     expect tab.texts(css("[aria-label^=Nissan] .disputed .tone-machined")) == ["1"]
+  })
+}
+
+// The squares that are marked as leads, row by row.
+fn leads(tab: BrowserTab) -> List<Text> {
+  var found = List<Text>()
+  for donor in ["Hyundai", "Lada", "Peugeot", "Toyota", "Volga", "Kia", "Mercedes", "Nissan"] {
+    for car in ["Plymouth", "Buick", "Ford", "Chevrolet"] {
+      if tab.count(css("[aria-label^={donor}][aria-label*={car}] .tone-lead")) > 0 {
+        found.push("{donor} for {car}")
+      }
+    }
+  }
+
+  found
+}
+
+test "the grid's leads follow other people's results as they come in" with test_tabs {
+  set_time_limit(2m)
+  play(() => {
+    shop = open_workshop()
+    tab = shop.yoel.open_tab("/")
+    expect leads(tab) == ["Hyundai for Chevrolet", "Toyota for Ford"]
+
+    // The Toyota is passed on to the Plymouth only once it's proven on the Ford.
+    shop.dani.send(shop.reporting("Ford", "Toyota", :bolted_on))
+    wait(2s)
+    expect leads(tab) == ["Hyundai for Chevrolet", "Toyota for Plymouth"]
+
+    shop.dani.send(shop.reporting("Plymouth", "Toyota", :no_fit))
+    wait(2s)
+    expect leads(tab) == ["Hyundai for Chevrolet"]
+
+    // This dispute leaves the Hyundai proven only on the Plymouth, which is no partner.
+    shop.dani.send(shop.reporting("Ford", "Hyundai", :machined))
+    wait(2s)
+    expect leads(tab).is_empty()
   })
 }
 

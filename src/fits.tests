@@ -88,3 +88,22 @@ test "a link to a part that has gone says so" with test_tabs {
     expect tab.is_visible("That part is no longer listed.")
   })
 }
+
+test "a lead's sheet draws the partner and the parts that it rests on" with test_tabs {
+  play(() => {
+    shop = open_workshop()
+    tab = open_sheet(shop, shop.dani, "Ford", "Toyota")
+    expect tab.texts(css("figure .car")) == ["1957 Chevrolet Bel Air", "1956 Ford Fairlane"]
+    expect tab.texts(css("figure li.tone-bolted_on")) == ["Lada 2107", "Volga GAZ-24"]
+    expect tab.texts(css("figure li.tone-lead")) == ["Toyota Hilux"]
+    expect tab.count(css("figure .wire.tone-bolted_on")) == 5
+    expect tab.attribute(css("figure .wire.tone-lead"), "d")
+      == "M0 83.33C45 83.33 55 50.00 100 50.00"
+    expect tab.has_text(css("figcaption"), "the same 2 other parts")
+
+    tab.click("Wouldn't fit")
+    tab.click("Save my result")
+    expect not tab.is_visible("Worth trying")
+    expect not open_sheet(shop, shop.dani, "Plymouth", "Toyota").is_visible("Worth trying")
+  })
+}

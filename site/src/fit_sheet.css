@@ -10,3 +10,4 @@ h2 { font-family: var(--font-heading); font-size: 1.35rem }
 .outcome li { display: grid; gap: 0.35rem; margin: 0; padding: 0.6rem 0.75rem }
 .outcome li + li { border-top: 1px solid var(--border) }
 .outcome p { margin: 0 }
+.outcome > :global(figure) { padding: 0.75rem }

@@ -5,11 +5,14 @@ import messages { translate }
 import widgets/dialog
 import widgets/relative_time { RelativeTime }
 import ../../share/tally { Verdict }
+import ../../src/book
 import ../../src/fits { FitRecord, SignedFinding }
 import ./car_picture { CarPicture }
+import ./lead_reason { LeadReason }
 import ./marks { OutcomeIcon, outcome_name }
 import ./open_fit { FitIds }
 import ./own_result { NewResult, OwnResult }
+import ./reading
 
 pub view FitSheet(ids: FitIds) {
   live found = Server.fits.one(ids.car_id, ids.part_id)
@@ -30,6 +33,7 @@ pub view FitSheet(ids: FitIds) {
         <Heading record={record}/>
         <p class="verdict">{verdict_text(record.tally.verdict())}</p>
         <Sides record={record}/>
+        if record.results.is_empty() { <WhyTry ids={ids}/> }
         if record.mine is some(mine) {
           <OwnResult fit={record.fit} mine={mine}/>
         } else {
@@ -58,6 +62,17 @@ fn verdict_text(verdict: Verdict) -> Text {
     :agreed(:machined) => translate("It goes on, but only after machining.")
     :agreed(:no_fit) => translate("Nobody who tried it could make it fit.")
     :disputed => translate("Mechanics disagree, so read each side. No lead rests on this.")
+  }
+}
+
+view WhyTry(ids: FitIds) {
+  live known = Server.book.whole()
+
+  if @known is some(known) and reading.find_lead(known, ids.car_id, ids.part_id) is some(lead) {
+    <div class="outcome tone-lead">
+      <h3><Icon name={icons.lightbulb}/>{translate("Worth trying")}</h3>
+      <LeadReason lead={lead}/>
+    </div>
   }
 }
 

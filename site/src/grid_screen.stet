@@ -2,14 +2,14 @@
 import fields
 import messages { translate }
 import extra/data_table
-import ../../share/tally { Tally }
 import ../../src/book { Book, Entry }
 import ../../src/cars { Car }
 import ../../src/parts { Part }
 import ./car_picture { CarPicture }
 import ./layout { Shell }
-import ./marks { Legend, TallyMark }
+import ./marks { LeadMark, Legend, TallyMark }
 import ./open_fit
+import ./reading
 import ./words { say }
 
 view GridScreen() at "/" in Shell {
@@ -146,14 +146,15 @@ view PartName(part: Part) {
 }
 
 view Square(car: Car, entry: Entry) {
-  live counts = entry.tallies.get(car.id) else Tally {}
-  live name = say(:part_on_car(entry.part.label, car.name))
+  (counts, is_lead) = (reading.tally_on(entry, car), entry.leads.has(car.id))
+  status = if is_lead { translate("a lead") } else { marks.describe(counts) }
 
   <button
     class="plain square"
-    aria-label="{@name}: {marks.describe(@counts)}"
+    aria-label="{say(:part_on_car(entry.part.label, car.name))}: {status}"
     on.click={open_fit.show(car.id, entry.part.id)}
   >
-    if @counts.verdict() is not :untried { <TallyMark counts={@counts}/> }
+    if is_lead { <LeadMark/> }
+    if counts.verdict() is not :untried { <TallyMark counts={counts}/> }
   </button>
 }

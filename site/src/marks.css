@@ -22,3 +22,4 @@
 
 .mark :global(svg) { width: 0.9rem; height: 0.9rem; stroke-width: 2.75 }
 .disputed { box-shadow: 0 0 0 2px var(--foreground) }
+.tone-lead { border: 1.5px dashed var(--tone-line) }

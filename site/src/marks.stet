@@ -48,6 +48,10 @@ pub view TallyMark(counts: Tally) {
   </span>
 }
 
+pub view LeadMark() {
+  <span class="mark tone-lead"><span><Icon name={icons.lightbulb}/>{translate("Lead")}</span></span>
+}
+
 pub view Legend() {
   <ul class="legend">
     for outcome in Outcome.all {
@@ -61,5 +65,6 @@ pub view Legend() {
     <li>
       <TallyMark counts={Tally { bolted_on: 2, no_fit: 1 }}/>{translate("Mechanics disagree")}
     </li>
+    <li><LeadMark/>{translate("Worth trying")}</li>
   </ul>
 }

@@ -3,14 +3,16 @@
 
 import messages
 
-pub table Say                        | text: Literal? {
-  edit_named(name: Text)             | `Edit {name}`
-  remove_named(name: Text)           | `Remove {name}`
-  ask_to_remove(name: Text)          | `Remove {name} from the list?`
-  part_on_car(part: Text, car: Text) | `{part} on the {car}`
-  count_bolted_on(count: Int)        | `{count} bolted on`
-  count_machined(count: Int)         | `{count} needed machining`
-  count_no_fit(count: Int)           | `{count} wouldn't fit`
+pub table Say                             | text: Literal? {
+  edit_named(name: Text)                  | `Edit {name}`
+  remove_named(name: Text)                | `Remove {name}`
+  ask_to_remove(name: Text)               | `Remove {name} from the list?`
+  part_on_car(part: Text, car: Text)      | `{part} on the {car}`
+  count_bolted_on(count: Int)             | `{count} bolted on`
+  count_machined(count: Int)              | `{count} needed machining`
+  count_no_fit(count: Int)                | `{count} wouldn't fit`
+  lead_reason(partner: Text, count: Int)  | `It bolted on to the {partner}, and both cars have taken the same {count} other parts of this kind.`
+  other_partners(count: Int, names: Text) | `{count, plural, one {Another partner has} other {Other partners have}} taken it too: {names}.`
 }
 
 pub Say is translated

@@ -1,0 +1,10 @@
+figure { display: grid; gap: 0.75rem; margin: 0 }
+figcaption { color: var(--muted-foreground); font-size: 0.85rem }
+
+.drawing { --car-width: 4.5rem; display: grid; grid-template-columns: 4.75rem 1fr minmax(0, 7rem) 1fr 4.75rem; font-size: 0.75rem; line-height: 1.2; text-align: center; overflow-wrap: anywhere }
+.drawing > :global(.wires) { min-width: 1.25rem }
+.car { display: grid; align-content: center; justify-items: center; gap: 0.25rem }
+
+ul { display: grid; grid-auto-rows: 1fr; margin: 0; padding: 0; list-style: none }
+li { display: grid; place-items: center; margin: 3px 0; padding: 0.35rem 0.25rem; border-radius: 6px; background: var(--tone-fill); color: var(--tone-ink); font-weight: 600 }
+li.tone-lead { border: 1.5px dashed var(--tone-line) }
