@@ -4,7 +4,7 @@
 
 :root {
   --font-heading: Rockwell, "Roboto Slab", Georgia, "DejaVu Serif", serif;
-  --background: light-dark(#fbf7ee, #171a1a);
+  --background: light-dark(#fbf7ee, #171512);
   --taxi-yellow: #f6b21b;
   --checker: repeating-conic-gradient(#26282b 0 25%, var(--taxi-yellow) 0 50%) 0 0 / 8px 8px;
 }

@@ -6,6 +6,7 @@ import ./layout { Layout }
 import ./account_screen
 import ./cars_screen
 import ./grid_screen
+import ./leads_screen
 import ./parts_screen
 import ./people_screen
 import ./reset_screens

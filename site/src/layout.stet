@@ -52,6 +52,9 @@ pub view Shell(children: view()) in Layout {
 view Sections() {
   <nav>
     <a href="/" aria-current={page_if("")}><Icon name={icons.grid_3x3}/>{translate("Grid")}</a>
+    <a href="/leads" aria-current={page_if("leads")}>
+      <Icon name={icons.lightbulb}/>{translate("Leads")}
+    </a>
     <a href="/cars" aria-current={page_if("cars")}><Icon name={icons.car}/>{translate("Cars")}</a>
     <a href="/parts" aria-current={page_if("parts")}>
       <Icon name={icons.cog}/>{translate("Parts")}

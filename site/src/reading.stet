@@ -4,6 +4,7 @@ import ../../share/tally { Tally }
 import ../../src/book { Book, Chapter, Entry }
 import ../../src/cars { Car }
 import ../../src/parts { Part }
+import ./open_fit { FitIds }
 
 pub fn tally_on(entry: Entry, car: Car) -> Tally { entry.tallies.get(car.id) else Tally {} }
 
@@ -30,4 +31,19 @@ pub fn find_lead(known: Book, car_id: Str, part_id: Str) -> Lead? {
 
 fn shared_parts(chapter: Chapter, car: Car, partner: Car) -> List<Part> {
   chapter.entries.filter(it => is_proven(it, car) and is_proven(it, partner)).map(it => it.part)
+}
+
+// The leads for one car, or for all if `only_car` is "". Those with the most partners come first.
+pub fn ranked_leads(known: Book, only_car: Str) -> List<FitIds> {
+  var ranked = List<(Int, FitIds)>()
+  for chapter in known.chapters {
+    for entry in chapter.entries {
+      for car_id, partner_ids in entry.leads {
+        if only_car != "" and only_car != car_id { continue }
+        ranked.push((partner_ids.size, FitIds { car_id, part_id: entry.part.id }))
+      }
+    }
+  }
+
+  ranked.sorted_by(((partners, _)) => -partners).map(((_, ids)) => ids)
 }

@@ -13,6 +13,8 @@ pub table Say                             | text: Literal? {
   count_no_fit(count: Int)                | `{count} wouldn't fit`
   lead_reason(partner: Text, count: Int)  | `It bolted on to the {partner}, and both cars have taken the same {count} other parts of this kind.`
   other_partners(count: Int, names: Text) | `{count, plural, one {Another partner has} other {Other partners have}} taken it too: {names}.`
+  leads_worth_trying(count: Int)          | `{count, plural, =0 {No leads yet} one {# lead worth trying} other {# leads worth trying}}`
+  try_on(car: Text)                       | `Try it on the {car}`
 }
 
 pub Say is translated
