@@ -33,6 +33,10 @@ fieldset[name=code] { display: contents }
 .legend { display: flex; flex-wrap: wrap; gap: 0.5rem 1.25rem; padding: 0; list-style: none; font-size: 0.8rem }
 .legend > li { display: flex; align-items: center; gap: 0.45rem; margin: 0 }
 
-.part-name { display: grid; min-width: 7rem; line-height: 1.25; white-space: normal; overflow-wrap: anywhere }
+.part-name { display: grid; line-height: 1.25; white-space: normal; overflow-wrap: anywhere }
 .part-name > small { color: var(--muted-foreground) }
 .note { white-space: pre-line; overflow-wrap: anywhere }
+
+.fit-row { display: flex; align-items: center; justify-content: space-between; gap: 0.75rem; width: 100%; padding: 0.5rem 0.25rem; border-radius: 0; text-align: start; cursor: pointer }
+.fit-row + .fit-row { border-top: 1px solid var(--border) }
+.fit-row:hover { background: var(--accent) }

@@ -7,6 +7,7 @@ import ./account_screen
 import ./cars_screen
 import ./grid_screen
 import ./leads_screen
+import ./map_screen
 import ./parts_screen
 import ./people_screen
 import ./reset_screens

@@ -2,15 +2,12 @@
 import fields
 import messages { translate }
 import extra/data_table
-import ../../src/book { Book, Entry }
+import ../../src/book { Book }
 import ../../src/cars { Car }
-import ../../src/parts { Part }
 import ./car_picture { CarPicture }
+import ./fit_button { FitButton }
 import ./layout { Shell }
-import ./marks { LeadMark, Legend, TallyMark }
-import ./open_fit
-import ./reading
-import ./words { say }
+import ./marks { Legend, PartName }
 
 view GridScreen() at "/" in Shell {
   live known = await Server.book.whole()
@@ -121,7 +118,7 @@ view GridBody(table: data_table.table<GridRow>, known: Book, cars_by_id: Map<Tex
         view cell(row, field) {
           if @entries.get(row.id) is some(entry) {
             if cars_by_id.get(field) is some(car) {
-              <Square car={car} entry={entry}/>
+              <FitButton car={car} entry={entry} class="square"/>
             } else {
               <PartName part={entry.part}/>
             }
@@ -139,22 +136,4 @@ view CarHeader(car: Car) {
       {car.name}
     </div>
   </th>
-}
-
-view PartName(part: Part) {
-  <span class="part-name"><b>{part.details.donor}</b> " " <small>{part.details.name}</small></span>
-}
-
-view Square(car: Car, entry: Entry) {
-  (counts, is_lead) = (reading.tally_on(entry, car), entry.leads.has(car.id))
-  status = if is_lead { translate("a lead") } else { marks.describe(counts) }
-
-  <button
-    class="plain square"
-    aria-label="{say(:part_on_car(entry.part.label, car.name))}: {status}"
-    on.click={open_fit.show(car.id, entry.part.id)}
-  >
-    if is_lead { <LeadMark/> }
-    if counts.verdict() is not :untried { <TallyMark counts={counts}/> }
-  </button>
 }

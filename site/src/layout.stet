@@ -52,6 +52,9 @@ pub view Shell(children: view()) in Layout {
 view Sections() {
   <nav>
     <a href="/" aria-current={page_if("")}><Icon name={icons.grid_3x3}/>{translate("Grid")}</a>
+    <a href="/map" aria-current={page_if("map")}>
+      <Icon name={icons.waypoints}/>{translate("Map")}
+    </a>
     <a href="/leads" aria-current={page_if("leads")}>
       <Icon name={icons.lightbulb}/>{translate("Leads")}
     </a>

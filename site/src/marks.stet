@@ -2,6 +2,7 @@
 import icons { Icon }
 import messages { translate }
 import ../../share/tally { Outcome, Tally }
+import ../../src/parts { Part }
 import ./words { say }
 
 pub fn outcome_name(outcome: Outcome) -> Text {
@@ -67,4 +68,8 @@ pub view Legend() {
     </li>
     <li><LeadMark/>{translate("Worth trying")}</li>
   </ul>
+}
+
+pub view PartName(part: Part) {
+  <span class="part-name"><b>{part.details.donor}</b> " " <small>{part.details.name}</small></span>
 }
