@@ -28,6 +28,7 @@ fieldset[name=code] { display: contents }
 .tone-bolted_on { --tone-ink: light-dark(#14602f, #8fe3ac); --tone-fill: light-dark(#c4ebcf, #17402a); --tone-line: #2c9a57 }
 .tone-machined { --tone-ink: light-dark(#744a00, #f7cf75); --tone-fill: light-dark(#fde4a3, #4a370e); --tone-line: #d08f00 }
 .tone-no_fit { --tone-ink: light-dark(#9c1c22, #ffaaa8); --tone-fill: light-dark(#fbd0cd, #541f21); --tone-line: #d2363c }
+.tone-disputed { --tone-ink: light-dark(#fff, #1d1b18); --tone-fill: light-dark(#47423b, #cfc9bf) }
 .tone-lead { --tone-ink: light-dark(#1d4fb0, #a9c8ff); --tone-fill: light-dark(#eaf1ff, #1a2a47); --tone-line: light-dark(#3573d0, #6fa2f5) }
 
 .legend { display: flex; flex-wrap: wrap; gap: 0.5rem 1.25rem; padding: 0; list-style: none; font-size: 0.8rem }

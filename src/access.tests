@@ -37,8 +37,14 @@ test "only staff can tell what a member's email address is" with scenarios {
       () => admin.post_call(Server.people.invite("Ann", "ann@example.com", :mechanic)),
       () => admin.post_call(Server.people.invite("Ann", "amy@example.com", :mechanic)),
     )
+
+    // The test can't make up a year, so these calls are written out.
+    _ = admin.send(Server.cars.add(CarDetails { year: 1957, model: "Chevrolet" }))
+    car = copy bo.send(Server.cars.list())[0]
     for outsider in [bo, anonymous()] {
-      _ = outsider.post_call(Server.cars.add(CarDetails { year: 1957, model: "Chevrolet" }))
+      _ = outsider.post_call(Server.cars.add(car.details))
+      _ = outsider.post_call(Server.cars.update(car.id, calls.Edit.of(car.details, car.details)))
+      _ = outsider.post_call(Server.cars.remove(calls.Seen.of(car)))
     }
   })
 }
@@ -46,6 +52,8 @@ test "only staff can tell what a member's email address is" with scenarios {
 const only_for_seniors: List<Text> = [
   "/_calls/people/*",
   "/_calls/cars/add",
+  "/_calls/cars/update",
+  "/_calls/cars/remove",
   "/_calls/kinds/add",
   "/_calls/kinds/rename",
   "/_calls/kinds/remove",

@@ -1,5 +1,5 @@
 // The list of car models, which senior mechanics keep.
-import calls
+import calls { Edit, Seen }
 import unicode
 import extra/text_order
 import server/backend { Staff, Tx, User }
@@ -33,6 +33,27 @@ export mutation add(_: Staff, edit db: State, edit tx: Tx, details: CarDetails) 
   car = to_save(db, id, details)
   db.cars.insert(id, car)
   id
+}
+
+export mutation update(_: Staff, edit db: State, id: Text, change: Edit<CarDetails>) -> CarDetails {
+  saved = access.car(db, id)
+  car = to_save(db, id, change.over(shown(id, saved).details))
+  if db.car_has_results(id) and (car.year != saved.year or car.model != saved.model) {
+    fail calls.invalid("Mechanics have reported on this car, so it can't be renamed.")
+  }
+
+  db.cars.put(id, car)
+  shown(id, car).details
+}
+
+export mutation remove(_: Staff, edit db: State, seen: Seen<Car>) {
+  id = seen.value.id
+  seen.check_unchanged(shown(id, access.car(db, id)))
+  if db.car_has_results(id) {
+    fail calls.invalid("Mechanics have reported on this car, so it can't be removed.")
+  }
+
+  db.cars.remove(id)
 }
 
 // Tidies what was typed, and refuses it if another car has that name.

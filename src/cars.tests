@@ -3,6 +3,7 @@ import server/scenarios { anonymous, becomes_true }
 import ./account { joined, signed_in }
 import ./main { play }
 import ./people { invited }
+import ./workshop { open_workshop }
 
 with scenarios
 
@@ -54,5 +55,61 @@ test "a mechanic can't list a car, and a visitor can't see any" {
   play(() => {
     expect joined("yoel").send(Server.cars.add(bel_air)) fails e and e.kind is :forbidden
     expect anonymous().send(Server.cars.list()) fails e and e.kind is :signed_out
+  })
+}
+
+test "each car's card counts its parts, and its screen sorts them" with test_tabs {
+  play(() => {
+    tab = open_workshop().yoel.open_tab("/cars")
+    badges = [1, 2, 3, 4].map(n => tab.texts(css("li:nth-child({n}) .badge")).join(", "))
+    expect badges
+      == ["2 proven, 1 disputed", "4 proven", "3 proven, 1 lead", "5 proven, 1 lead, 1 disputed"]
+
+    tab.click("1956 Ford Fairlane")
+    expect tab.texts(css("#shelf-proven b")) == ["Hyundai H100", "Lada 2107", "Volga GAZ-24"]
+    expect tab.texts(css("#shelf-lead b")) == ["Toyota Hilux"]
+    expect tab.texts(css("#shelf-no_fit b")) == ["Peugeot 405"]
+    expect tab.texts(css("h2 span")) == ["3", "1", "1"]
+    expect not tab.is_visible("Edit 1956 Ford Fairlane")
+
+    for (car, shelf) in [("1948 Plymouth Deluxe", "disputed"), ("1953 Buick Special", "machined")] {
+      tab.click("Cars")
+      tab.click(car)
+      expect tab.texts(css("#shelf-{shelf} b")) == ["Volga GAZ-24"]
+    }
+  })
+}
+
+test "a senior mechanic corrects a new car's name, and then removes it" with test_tabs {
+  play(() => {
+    admin = signed_in("admin")
+    tab = admin.open_tab("/cars/{admin.send(Server.cars.add(bel_air))}")
+    expect tab.is_visible("Nobody has reported on this car yet.")
+    tab.click("Edit 1957 Chevrolet Bel Air")
+    tab.type("Year", "1955")
+    tab.click("Save")
+    tab.click("Remove 1955 Chevrolet Bel Air")
+    tab.click("Remove")
+    expect tab.address() == "/cars" and admin.send(Server.cars.list()).is_empty()
+  })
+}
+
+test "a car with results can be repainted by a senior mechanic, but not renamed or removed" {
+  play(() => {
+    shop = open_workshop()
+    ford = shop.record("Ford", "Lada").car
+    was = ford.details
+    for renamed in [CarDetails { ..was, year: 1958 }, CarDetails { ..was, model: "Edsel" }] {
+      expect shop.nena.send(Server.cars.update(ford.id, Edit.of(was, renamed))) fails e
+        and e.message == "Mechanics have reported on this car, so it can't be renamed."
+    }
+
+    removing = Server.cars.remove(Seen.of(ford))
+    expect shop.nena.send(removing) fails e and e.message.ends_with("so it can't be removed.")
+    expect shop.yoel.send(removing) fails e and e.kind is :forbidden
+
+    repainting = Server.cars.update(ford.id, Edit.of(was, CarDetails { ..was, paint: :mango }))
+    expect shop.yoel.send(repainting) fails e and e.kind is :forbidden
+    expect shop.nena.send(repainting).paint is :mango
   })
 }

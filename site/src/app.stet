@@ -4,6 +4,7 @@ import messages { translate }
 import site
 import ./layout { Layout }
 import ./account_screen
+import ./car_screen
 import ./cars_screen
 import ./grid_screen
 import ./leads_screen

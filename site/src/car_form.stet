@@ -1,8 +1,8 @@
-// The dialog in which a senior mechanic lists a car.
+// The dialogs in which a senior mechanic lists a car or edits one.
 import editing { Draft }
 import messages { translate }
 import widgets/dialog
-import ../../src/cars { CarDetails, Paint }
+import ../../src/cars { Car, CarDetails, Paint }
 import ./car_picture { CarPicture, color_of, paint_name }
 import ./form_fields { Field, SaveOrCancel }
 
@@ -25,19 +25,45 @@ pub view NewCarDialog(on.close) {
   </dialog.Dialog>
 }
 
-view CarFields(edit car: Draft<CarDetails>) {
+pub view EditCarDialog(car: Car, has_results: Bool, on.close) {
+  var draft = Draft.of(car.details)
+
+  <dialog.Dialog aria-label={translate("Edit the car")} on.close={on.close()}>
+    <form
+      edits={edit @draft}
+      key={car.id}
+      on.submit={
+        await Server.cars.update(car.id, form)
+        on.close()
+      }
+    >
+      <h2>{translate("Edit the car")}</h2>
+      if has_results {
+        <p class="muted">
+          {translate("Mechanics have reported on this car, so it can't be renamed.")}
+        </p>
+      }
+      <CarFields car={edit @draft} is_name_fixed={has_results}/>
+      <SaveOrCancel on.cancel={on.close()}/>
+    </form>
+  </dialog.Dialog>
+}
+
+view CarFields(edit car: Draft<CarDetails>, is_name_fixed: Bool = false) {
   <div class="name">
     <Field
       label={translate("Year")}
       inputmode="numeric"
       value={edit @car.year}
       placeholder="1957"
+      readonly={is_name_fixed}
       required
     />
     <Field
       label={translate("Make and model")}
       value={edit @car.model}
       placeholder="Chevrolet Bel Air"
+      readonly={is_name_fixed}
       required
     />
   </div>

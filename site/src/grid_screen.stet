@@ -131,9 +131,9 @@ view GridBody(table: data_table.table<GridRow>, known: Book, cars_by_id: Map<Tex
 
 view CarHeader(car: Car) {
   <th scope="col">
-    <div class="car">
+    <a class="car" href="/cars/{car.id}">
       <CarPicture year={car.details.year} paint={car.details.paint}/>
       {car.name}
-    </div>
+    </a>
   </th>
 }

@@ -15,6 +15,9 @@ pub table Say                             | text: Literal? {
   other_partners(count: Int, names: Text) | `{count, plural, one {Another partner has} other {Other partners have}} taken it too: {names}.`
   leads_worth_trying(count: Int)          | `{count, plural, =0 {No leads yet} one {# lead worth trying} other {# leads worth trying}}`
   try_on(car: Text)                       | `Try it on the {car}`
+  count_proven(count: Int)                | `{count} proven`
+  count_leads(count: Int)                 | `{count, plural, one {# lead} other {# leads}}`
+  count_disputed(count: Int)              | `{count} disputed`
 }
 
 pub Say is translated
