@@ -20,7 +20,6 @@ test "each route keeps users apart" with scenarios {
     :shared("/_calls/book/whole"),
     :shared("/_calls/cars/list"),
     :shared("/_calls/fits/one"),
-    :shared("/_calls/kinds/list"),
     :shared("/_calls/parts/list"),
   ])
 }

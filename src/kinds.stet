@@ -9,8 +9,6 @@ import ./state { State }
 
 pub data Kind { key id: Text, name: Name }
 
-export query list(user: User, db: State) -> List<Kind> { in_order(user, db) }
-
 pub fn in_order(user: User, db: State) -> List<Kind> {
   var kinds = access.kinds(db, user).map(((id, saved)) => Kind { id, name: saved.name })
   text_order.sort_by(edit kinds, kind => kind.name)

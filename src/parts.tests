@@ -4,6 +4,7 @@ import ./account { joined, signed_in }
 import ./kinds { Kind }
 import ./main { play }
 import ./people { invited }
+import ./workshop { open_workshop }
 
 with scenarios
 
@@ -91,7 +92,7 @@ test "a mechanic sees the parts, and can't change them even without the page" wi
   play(() => {
     (pump, yoel) = (list_pump(signed_in("admin")), joined("yoel"))
     tab = yoel.open_tab("/parts")
-    expect tab.texts(css("tbody td")) == ["Lada 2107", "Water pump", "Water pumps"]
+    expect tab.texts(css("tbody td")) == ["Lada 2107", "Water pump", "Water pumps", "0"]
     expect not tab.is_visible("List a part") and not tab.is_visible("New kind")
 
     kind = Kind { id: pump.details.kind_id, name: "Water pumps" }
@@ -104,5 +105,15 @@ test "a mechanic sees the parts, and can't change them even without the page" wi
       yoel.post_call(Server.parts.remove(Seen.of(pump))),
     ]
     expect replies.all(reply => reply.status() == 403)
+  })
+}
+
+test "the list counts only proven swaps, and locks a part that has results" with test_tabs {
+  play(() => {
+    tab = open_workshop().nena.open_tab("/parts")
+    expect tab.texts(css("tbody td:nth-child(4)")) == ["2", "4", "1", "1", "2", "1", "2", "1"]
+    expect not tab.is_visible("Remove Kia Bongo · Drum")
+    tab.click("Edit Kia Bongo · Drum")
+    expect tab.attribute("Donor vehicle", "readonly") is not none
   })
 }

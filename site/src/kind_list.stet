@@ -2,19 +2,19 @@
 import calls
 import editing { Draft }
 import messages { translate }
+import ../../src/book { Chapter }
 import ../../src/kinds { Kind }
-import ../../src/parts { Part }
 import ./list_buttons { EditButton, RemoveButton }
 
-pub view KindList(kinds: List<Kind>, parts: List<Part>) {
+pub view KindList(chapters: List<Chapter>) {
   <aside class="card stack">
     <hgroup>
       <h2>{translate("Kinds")}</h2>
       <p>{translate("Group the parts that do the same job. Leads stay within a kind.")}</p>
     </hgroup>
     <ul class="list">
-      for kind in kinds {
-        <KindRow kind={kind} has_parts={parts.any(part => part.details.kind_id == kind.id)}/>
+      for chapter in chapters key chapter.kind.id {
+        <KindRow kind={chapter.kind} has_parts={not chapter.entries.is_empty()}/>
       }
     </ul>
     <form

@@ -25,7 +25,7 @@ pub view NewPartDialog(kinds: List<Kind>, on.close) {
   </dialog.Dialog>
 }
 
-pub view EditPartDialog(part: Part, kinds: List<Kind>, on.close) {
+pub view EditPartDialog(part: Part, has_results: Bool, kinds: List<Kind>, on.close) {
   var draft = Draft.of(part.details)
 
   <dialog.Dialog aria-label={translate("Edit the part")} on.close={on.close()}>
@@ -38,23 +38,30 @@ pub view EditPartDialog(part: Part, kinds: List<Kind>, on.close) {
       }
     >
       <h2>{translate("Edit the part")}</h2>
-      <PartFields part={edit @draft} kinds={kinds}/>
+      if has_results {
+        <p class="muted">
+          {translate("Mechanics have reported on this part, so it can't be renamed.")}
+        </p>
+      }
+      <PartFields part={edit @draft} kinds={kinds} is_name_fixed={has_results}/>
       <SaveOrCancel on.cancel={on.close()}/>
     </form>
   </dialog.Dialog>
 }
 
-view PartFields(edit part: Draft<PartDetails>, kinds: List<Kind>) {
+view PartFields(edit part: Draft<PartDetails>, kinds: List<Kind>, is_name_fixed: Bool = false) {
   <Field
     label={translate("Donor vehicle")}
     value={edit @part.donor}
     placeholder="Lada 2107"
+    readonly={is_name_fixed}
     required
   />
   <Field
     label={translate("Name of the part")}
     value={edit @part.name}
     placeholder={translate("Alternator, 55 A")}
+    readonly={is_name_fixed}
     required
   />
   <label>

@@ -5,21 +5,23 @@ import icons { Icon }
 import messages { translate }
 import extra/data_table
 import ../../src/account
-import ../../src/kinds { Kind }
+import ../../src/book { Book }
 import ../../src/parts { Part }
 import ./kind_list { KindList }
 import ./layout { Shell }
 import ./list_buttons { EditButton, RemoveButton }
 import ./part_form { EditPartDialog, NewPartDialog }
+import ./reading
 
-data PartRow { part: Part, kind: Text }
+data PartRow { part: Part, kind: Text, tried_on: Int, proven_on: Int }
 
 PartRow is fields.Fields
 
 view PartsScreen() at "/parts" in Shell {
-  live all_kinds = await Server.kinds.list()
-  live all_parts = await Server.parts.list()
+  live known = await Server.book.whole()
   live is_senior = await Server.account.is_senior()
+  live all_kinds = @known.chapters.map(it => it.kind)
+  live entries = @known.chapters.flat_map(it => it.entries)
   var is_adding = false
   var edited_id: Text? = none
 
@@ -37,19 +39,19 @@ view PartsScreen() at "/parts" in Shell {
       }
     </header>
     <div class="lists">
-      <PartTable
-        parts={@all_parts}
-        kinds={@all_kinds}
-        is_senior={@is_senior}
-        on.edit={@edited_id = value}
-      />
-      if @is_senior { <KindList kinds={@all_kinds} parts={@all_parts}/> }
+      <PartTable known={@known} is_senior={@is_senior} on.edit={@edited_id = value}/>
+      if @is_senior { <KindList chapters={@known.chapters}/> }
     </div>
     if @is_adding {
       <NewPartDialog kinds={@all_kinds} on.close={@is_adding = false}/>
     }
-    if @all_parts.first_where(part => part.id == @edited_id) is some(part) {
-      <EditPartDialog part={part} kinds={@all_kinds} on.close={@edited_id = none}/>
+    if @entries.first_where(it => it.part.id == @edited_id) is some(entry) {
+      <EditPartDialog
+        part={entry.part}
+        has_results={entry.tallies.size > 0}
+        kinds={@all_kinds}
+        on.close={@edited_id = none}
+      />
     }
   </main>
 }
@@ -61,6 +63,7 @@ fn columns(is_senior: Bool) -> List<data_table.Column> {
       "part.details.notes",
     ]),
     data_table.column("kind", translate("Kind"), filter: true),
+    data_table.column("proven_on", translate("Cars it's proven on")),
   ]
   if is_senior {
     shown.push(data_table.actions_column(translate("Changes"), 96))
@@ -69,14 +72,17 @@ fn columns(is_senior: Bool) -> List<data_table.Column> {
   shown
 }
 
-view PartTable(parts: List<Part>, kinds: List<Kind>, is_senior: Bool, on.edit: Text) {
-  live rows = kinds.flat_map(kind => {
-    parts
-      .filter(part => part.details.kind_id == kind.id)
-      .map(part => PartRow { part, kind: kind.name })
-  })
+fn rows_of(known: Book) -> List<PartRow> {
+  known.chapters.flat_map(chapter => chapter.entries.map(entry => PartRow {
+    part: entry.part,
+    kind: chapter.kind.name,
+    tried_on: entry.tallies.size,
+    proven_on: known.cars.count(car => reading.is_proven(entry, car)),
+  }))
+}
 
-  live table = data_table.table(@rows, row => row.part.id, columns(is_senior))
+view PartTable(known: Book, is_senior: Bool, on.edit: Text) {
+  live table = data_table.table(rows_of(known), row => row.part.id, columns(is_senior))
 
   <div class="stack parts">
     <div class="row">
@@ -90,7 +96,11 @@ view PartTable(parts: List<Part>, kinds: List<Kind>, is_senior: Bool, on.edit: T
     >
       view cell(row, field) {
         match field {
-          "actions" => <PartButtons part={row.part} on.edit={on.edit(row.part.id)}/>
+          "actions" => <PartButtons
+            part={row.part}
+            has_results={row.tried_on > 0}
+            on.edit={on.edit(row.part.id)}
+          />
           "part.details.name" => <div>
             {row.part.details.name} <small class="muted">{row.part.details.notes}</small>
           </div>
@@ -102,9 +112,11 @@ view PartTable(parts: List<Part>, kinds: List<Kind>, is_senior: Bool, on.edit: T
   </div>
 }
 
-view PartButtons(part: Part, on.edit) {
+view PartButtons(part: Part, has_results: Bool, on.edit) {
   live decision = calls.deciding_on(part)
 
-  <RemoveButton name={part.label} on.confirm={await Server.parts.remove(@decision.seen)}/>
+  if not has_results {
+    <RemoveButton name={part.label} on.confirm={await Server.parts.remove(@decision.seen)}/>
+  }
   <EditButton name={part.label} on.click={on.edit()}/>
 }
