@@ -107,3 +107,19 @@ test "a lead's sheet draws the partner and the parts that it rests on" with test
     expect not open_sheet(shop, shop.dani, "Plymouth", "Toyota").is_visible("Worth trying")
   })
 }
+
+test "from a car's screen, a mechanic finds an untried part by typing" with test_tabs {
+  play(() => {
+    shop = open_workshop()
+    tab = shop.dani.open_tab("/cars/{shop.id("Ford")}")
+    tab.click("Report a result")
+    tab.type("Part", "caliper merc")
+    tab.click("Mercedes W123 · Caliper")
+    tab.click("Continue")
+    tab.click("Needed machining")
+    tab.click("Save my result")
+    tab.back()
+    expect tab.count(css("dialog")) == 0
+    expect tab.texts(css("#shelf-machined b")) == ["Mercedes W123"]
+  })
+}

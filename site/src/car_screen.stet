@@ -11,6 +11,7 @@ import ./fit_button { FitButton }
 import ./layout { Shell }
 import ./list_buttons { EditButton, RemoveButton }
 import ./marks { PartName }
+import ./report_button { ReportButton }
 import ./standing { Standing }
 
 view CarScreen(id: Text) at "/cars/{id}" in Shell {
@@ -26,6 +27,7 @@ view CarScreen(id: Text) at "/cars/{id}" in Shell {
         <CarPicture year={car.details.year} paint={car.details.paint}/>
         <hgroup><h1>{car.name}</h1><p class="note">{car.details.notes}</p></hgroup>
         if @is_senior { <CarButtons car={car} has_results={has_results}/> }
+        <ReportButton known={@known} car={car}/>
       </header>
       if not has_results {
         <p class="empty">{translate("Nobody has reported on this car yet.")}</p>

@@ -8,6 +8,7 @@ import ./car_picture { CarPicture }
 import ./fit_button { FitButton }
 import ./layout { Shell }
 import ./marks { Legend, PartName }
+import ./report_button { ReportButton }
 
 view GridScreen() at "/" in Shell {
   live known = await Server.book.whole()
@@ -19,6 +20,7 @@ view GridScreen() at "/" in Shell {
         <h1>{translate("What fits what")}</h1>
         <p>{translate("Press a square to read its results or add yours.")}</p>
       </hgroup>
+      <ReportButton known={@known}/>
     </header>
     if @known.cars.is_empty() or @known.chapters.all(chapter => chapter.entries.is_empty()) {
       <div class="empty">
