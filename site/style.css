@@ -30,6 +30,7 @@ fieldset[name=code] { display: contents }
 .tone-no_fit { --tone-ink: light-dark(#9c1c22, #ffaaa8); --tone-fill: light-dark(#fbd0cd, #541f21); --tone-line: #d2363c }
 .tone-disputed { --tone-ink: light-dark(#fff, #1d1b18); --tone-fill: light-dark(#47423b, #cfc9bf) }
 .tone-lead { --tone-ink: light-dark(#1d4fb0, #a9c8ff); --tone-fill: light-dark(#eaf1ff, #1a2a47); --tone-line: light-dark(#3573d0, #6fa2f5) }
+.badge[class*=tone-] { background: var(--tone-fill); color: var(--tone-ink) }
 
 .legend { display: flex; flex-wrap: wrap; gap: 0.5rem 1.25rem; padding: 0; list-style: none; font-size: 0.8rem }
 .legend > li { display: flex; align-items: center; gap: 0.45rem; margin: 0 }

@@ -20,6 +20,7 @@ test "each route keeps users apart" with scenarios {
     :shared("/_calls/book/whole"),
     :shared("/_calls/cars/list"),
     :shared("/_calls/fits/one"),
+    :shared("/_calls/logbook/page"),
     :shared("/_calls/parts/list"),
   ])
 }

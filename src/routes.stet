@@ -7,6 +7,7 @@ import ./book
 import ./cars
 import ./fits
 import ./kinds
+import ./logbook
 import ./parts
 import ./people
 import ./reports
@@ -27,6 +28,7 @@ pub fn add(edit router: backend.Router) {
   cars.add_routes(edit router)
   fits.add_routes(edit router)
   kinds.add_routes(edit router)
+  logbook.add_routes(edit router)
   parts.add_routes(edit router)
   people.add_routes(edit router)
   reports.add_routes(edit router)

@@ -8,6 +8,7 @@ import ./car_screen
 import ./cars_screen
 import ./grid_screen
 import ./leads_screen
+import ./logbook_screen
 import ./map_screen
 import ./parts_screen
 import ./people_screen

@@ -3,7 +3,6 @@
 h2 { margin: 0; font-size: 1.05rem }
 .cars > li:hover { border-color: var(--primary) }
 .row { --gap: 0.35rem }
-.badge { background: var(--tone-fill); color: var(--tone-ink) }
 
 /* The link covers its whole card. */
 h2 a { color: inherit; text-decoration: none }

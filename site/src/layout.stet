@@ -62,6 +62,9 @@ view Sections() {
     <a href="/parts" aria-current={page_if("parts")}>
       <Icon name={icons.cog}/>{translate("Parts")}
     </a>
+    <a href="/logbook" aria-current={page_if("logbook")}>
+      <Icon name={icons.notebook_pen}/>{translate("Logbook")}
+    </a>
   </nav>
 }
 

@@ -1,0 +1,46 @@
+// Every result with its note, from the newest, a page at a time.
+import fields
+import text_search
+import extra/data_table { Query, ServerPage }
+import server/backend { User }
+import ../share/tally { Outcome }
+import ./access
+import ./account
+import ./reports { Fit }
+import ./rows { Report, ReportKey }
+import ./state { State }
+
+pub data Line { id: Text, fit: Fit, mechanic: Text, outcome: Outcome, note: Text, at: Moment }
+
+pub Line is fields.Fields
+
+export query page(user: User, db: State, query: Query, only_mine: Bool) -> ServerPage<Line> {
+  (words, outcomes) = (query.search_words(), query.filter_values("outcome"))
+  var found = access.reports(db, user)
+  found.retain(((key, report)) => {
+    (not only_mine or key.2 == user.id)
+      and (outcomes.is_empty() or outcomes.has(report.outcome.name))
+      and (words.is_empty() or Line(db, key, report).has_words(words))
+  })
+
+  found.sort_by(((_, report)) => -report.at.ms())
+  lines = query.page_of(found).rows.map(((key, report)) => Line(db, key, report))
+  ServerPage { rows: lines, total: found.size, query }
+}
+
+fn Line.new(db: State, key: ReportKey, report: Report) -> Line {
+  (car_id, part_id, mechanic_id) = key
+  Line {
+    id: "{car_id}-{part_id}-{mechanic_id}",
+    fit: reports.fit(db, car_id, part_id),
+    mechanic: account.name_of(db, mechanic_id),
+    outcome: report.outcome,
+    note: report.note,
+    at: report.at,
+  }
+}
+
+fn Line.has_words(self, words: [Text]) -> Bool {
+  text = text_search.fold("{@fit.car} {@fit.part} {@mechanic} {@note}")
+  words.all(word => text.contains(word))
+}
