@@ -34,3 +34,4 @@ Leads:
 - A disabled mechanic's results stay, and still count.
 - No two cars have the same year and model, no two kinds the same name, and no two parts the same donor and name. Case, accents and extra spaces make no difference.
 - A part can be moved to another kind at any time, and the leads follow. A kind can be removed only when it has no parts.
+- People can change their own name, but not to one that someone else has.

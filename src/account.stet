@@ -1,17 +1,32 @@
 // Joining, signing in, and a user's own account.
-import calls
+import calls { Edit }
 import server/backend { Password, Session, User }
 import ../share/joining { anyone_may_join }
 import ./account_mail
 import ./roles { Role }
-import ./rows
+import ./rows { name_key }
 import ./state { database, State }
 
 pub type UserName = rows.UserName
 
 pub fn name_of(db: State, user_id: Str) -> Text { db.names.get(user_id) else "" }
 
-export query my_name(user: User, db: State) -> Text { name_of(db, user.id) }
+export query my_name(user: User, db: State) -> UserName {
+  db.names.get(user.id) else panic("every account is made with a name")
+}
+
+// Results are signed with this name, so nobody may take one that's in use.
+export mutation rename(user: User, edit db: State, change: Edit<UserName>) -> UserName {
+  saved = db.names.get(user.id) else panic("every account is made with a name")
+  name = change.over(saved)
+  key = name_key(name)
+  if key != name_key(saved) and db.names.all().values().any(other => name_key(other) == key) {
+    fail calls.invalid("Someone else goes by that name.")
+  }
+
+  db.names.put(user.id, name)
+  name
+}
 
 export query is_senior(user: User) -> Bool { user.role >= Role.senior.rank() }
 export query is_admin(user: User) -> Bool { user.role >= Role.admin.rank() }

@@ -34,9 +34,11 @@ test "an admin invites a senior mechanic, demotes them, and disables them"
 
     ann = signed_in("ann")
     expect ann.send(Server.people.list()).size == 2
-    office.click("Make ann@example.com mechanic")
+    office.click("Edit ann@example.com")
+    office.click(test_tabs.role(:menuitemradio, "Mechanic"))
     expect ann.send(Server.people.list()) fails e and e.kind is :forbidden
-    office.click("Disable ann@example.com")
+    office.click("Edit ann@example.com")
+    office.click("Disable")
     expect ann.send(Server.people.list()) fails e and e.kind is :signed_out
   })
 }
@@ -58,5 +60,14 @@ test "an admin can disable another, even the first, but not themselves" with sce
     ann.send(Server.people.set_disabled(id_of(ann, "admin"), true))
     expect first.send(Server.people.list()) fails e and e.kind is :signed_out
     expect ann.send(Server.people.set_disabled(ann_id, true)) fails e and e.kind is :forbidden
+  })
+}
+
+test "a senior mechanic can't take a name off its results by way of an invitation" with scenarios {
+  play(() => {
+    ((ann, _), (bo, bo_id)) = (invited("ann", :senior), invited("bo"))
+    expect ann.send(Server.people.invite("someone else", "bo@example.com", :mechanic)) fails _
+    expect ann.send(Server.people.withdraw(bo_id)) fails _
+    expect bo.send(Server.account.my_name()) == "bo"
   })
 }

@@ -1,41 +1,67 @@
 // A user's own account.
-import ../../src/account
+import editing { Draft }
+import messages { translate }
+import widgets/toasts
+import ../../src/account { UserName }
 import ./form_fields { Field }
 import ./layout { Shell }
 
 view AccountScreen() at "/account" in Shell {
-  var is_changed = false
+  live name = await Server.account.my_name()
 
-  <title>"Your account"</title>
+  <title>{translate("Your account")}</title>
   <main class="flow narrow">
-    <h1>"Your account"</h1>
-    <form
-      class="card"
-      on.submit={
-        @is_changed = false
-        await Server.account.change_password(form)
-        form.reset()
-        @is_changed = true
-      }
-    >
-      <Field
-        label="Current password"
-        name="old_password"
-        type="password"
-        required
-        autocomplete="current-password"
-      />
-      <Field
-        label="New password"
-        name="new_password"
-        type="password"
-        required
-        autocomplete="new-password"
-      />
-      <button class="primary">"Change password"</button>
-      <p role="status">
-        if @is_changed { "Your password has been changed." }
-      </p>
-    </form>
+    <h1>{translate("Your account")}</h1>
+    <NameForm name={@name}/>
+    <PasswordForm/>
   </main>
+}
+
+view NameForm(name: UserName) {
+  var draft = Draft.of(name)
+
+  <form
+    class="card"
+    edits={edit @draft}
+    key={1}
+    on.submit={
+      await Server.account.rename(form)
+      toasts.show(translate("Your name is saved."), kind: :success)
+    }
+  >
+    <Field
+      label={translate("The name on your results")}
+      value={edit @draft}
+      required
+      autocomplete="name"
+    />
+    <button>{translate("Change name")}</button>
+  </form>
+}
+
+view PasswordForm() {
+  <form
+    class="card"
+    on.submit={
+      await Server.account.change_password(form)
+      form.reset()
+      toasts.show(translate("Your password has been changed."), kind: :success)
+    }
+  >
+    <Field
+      label={translate("Current password")}
+      name="old_password"
+      type="password"
+      required
+      autocomplete="current-password"
+    />
+    <Field
+      label={translate("New password")}
+      name="new_password"
+      type="password"
+      required
+      autocomplete="new-password"
+    />
+    <button>{translate("Change password")}</button>
+  </form>
 }
