@@ -10,6 +10,7 @@ import widgets/tooltips
 import ../../src/account
 import ./car_picture { CarPicture }
 import ./fit_sheet { FitSheet }
+import ./language
 import ./open_fit
 import ./sign_in { SignInAgain }
 
@@ -82,6 +83,7 @@ view AccountMenu(name: Str, is_senior: Bool) {
     if is_senior {
       <menus.MenuLink href="/people">{translate("People")}</menus.MenuLink>
     }
+    <menus.MenuLink href={language.other().address()}>{language.other().own_name}</menus.MenuLink>
     <menus.MenuItem on.click={Server.sign_out("/")}>{translate("Sign out")}</menus.MenuItem>
   </menus.Menu>
 }

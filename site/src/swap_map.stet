@@ -89,6 +89,7 @@ view Lines(left: List<Car>, right: List<Entry>, chosen: Text?) {
           <Wire from={from} to={to} is_lead={entry.leads.has(car.id)}/>
           <path
             class="reach"
+            role="presentation"
             d={wires.curve(from, to)}
             on.click={open_fit.show(car.id, entry.part.id)}
           />

@@ -2,6 +2,7 @@
 import messages { translate }
 import ../../share/joining { anyone_may_join }
 import ./car_picture { CarPicture }
+import ./language
 import ./sign_in { SignInForm }
 
 pub view Welcome() {
@@ -24,6 +25,7 @@ pub view Welcome() {
       if not anyone_may_join {
         <p class="muted">{translate("New here? Ask a senior mechanic to invite you.")}</p>
       }
+      <p><a href={language.other().address()}>{language.other().own_name}</a></p>
     </div>
   </main>
 }

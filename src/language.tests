@@ -1,0 +1,32 @@
+import test_tabs { css, open_tab }
+import server/scenarios
+import ./main { play }
+import ./workshop { open_workshop }
+
+with scenarios
+
+test "a mechanic switches to Spanish, which lasts through a reload" with test_tabs {
+  play(() => {
+    tab = open_workshop().yoel.open_tab("/leads")
+    tab.click("Your menu")
+    tab.click("Español")
+    expect tab.is_visible("2 pistas para probar")
+    tab.click("Carros")
+    tab.reload()
+    expect tab.texts(css("li:last-child .badge")) == ["5 comprobadas", "1 pista", "1 en discusión"]
+    tab.click("Tu menú")
+    tab.click("English")
+    expect tab.is_visible("5 proven")
+  })
+}
+
+test "a visitor can choose Spanish, and is then refused in Spanish" with test_tabs {
+  play(() => {
+    tab = open_tab("/")
+    tab.click("Español")
+    tab.type("Correo", "admin@example.com")
+    tab.type("Contraseña", "a-wrong-one")
+    tab.click("Entrar")
+    expect tab.is_visible("Esos datos no coinciden con ninguna cuenta.")
+  })
+}
