@@ -13,8 +13,15 @@ h1, h2, h3 { overflow-wrap: anywhere }
 
 /* The bar has a taxi's checkered band along its edge. */
 .shell > header::after { content: ""; position: absolute; inset: 100% 0 auto; height: 8px; background: var(--checker) }
-.brand { --car-width: 3.25rem; font-family: var(--font-heading) }
+.brand { --car-width: 3.25rem; font-family: var(--font-heading); line-height: 1.1 }
 .account .wide-only { max-width: 9rem; overflow: hidden; text-overflow: ellipsis }
+
+/* On a tablet the sections are in the bar, and leave no room for the names. */
+@media (40rem <= width < 68rem) {
+  .brand > span, .account .wide-only { display: none }
+}
+
+.list > li:has(> .avatar) { gap: 0.75rem }
 
 .sign-in { width: 100%; max-width: 24rem; margin-inline: auto }
 .signed-out, .signed-out dialog { visibility: hidden }

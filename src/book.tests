@@ -75,7 +75,7 @@ test "the grid's leads follow other people's results as they come in" with test_
 test "each square is drawn under its own car, on a phone too" with test_tabs {
   play(() => {
     tab = open_workshop().yoel.open_tab("/")
-    for width in [1280, 390] {
+    for width in [1280, 800, 700, 390] {
       tab.resize(width, 800)
       row = tab.bounding_boxes(css(".square[aria-label^=Hyundai]"))
       for i, car in tab.bounding_boxes(css("th .car")) {

@@ -30,3 +30,12 @@
 .square:empty::before { content: "·"; color: var(--muted-foreground) }
 .square:empty:is(:hover, :focus-visible)::before { content: "+"; font-size: 1.2rem }
 .fit-grid :global([aria-expanded] svg) { opacity: 1; visibility: visible }
+
+/* With each count under its sign, a dispute's three sides fit in one square. */
+.square :global(.mark:has(> :nth-child(3))) { height: 2.3rem; line-height: 1 }
+.square :global(.mark:has(> :nth-child(3)) > span) { flex-direction: column }
+
+@media (width < 40rem) {
+  .frame { margin-inline: -1rem; border-inline: 0; border-radius: 0 }
+  .fit-grid { zoom: 0.85; max-height: calc(100dvh - var(--look-bars) - 4rem) }
+}

@@ -35,9 +35,9 @@ pub view Shell(children: view()) in Layout {
 
   <div class="shell">
     <header>
-      <a class="brand" href="/">
+      <a class="brand" href="/" aria-label={translate("What Fit the Old Taxi")}>
         <CarPicture year={1957} paint={:mango}/>
-        {translate("What Fit the Old Taxi")}
+        <span>{translate("What Fit the Old Taxi")}</span>
       </a>
       <Sections/>
       <div class="row"><AccountMenu name={@name} is_senior={@is_senior}/></div>
