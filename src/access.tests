@@ -2,6 +2,7 @@ import server/access_test { Customer }
 import server/scenarios { TestClient, anonymous }
 import server/two_worlds
 import ./account { joined, signed_in }
+import ./book
 import ./cars { CarDetails }
 import ./fits
 import ./kinds
@@ -18,10 +19,8 @@ test "each route keeps users apart" with scenarios {
     :shared("/_calls/account/join"),
     :shared("/_calls/reset/*"),
     :shared("/_calls/book/whole"),
-    :shared("/_calls/cars/list"),
     :shared("/_calls/fits/one"),
     :shared("/_calls/logbook/page"),
-    :shared("/_calls/parts/list"),
   ])
 }
 
@@ -40,7 +39,7 @@ test "only staff can tell what a member's email address is" with scenarios {
 
     // The test can't make up a year, so these calls are written out.
     _ = admin.send(Server.cars.add(CarDetails { year: 1957, model: "Chevrolet" }))
-    car = copy bo.send(Server.cars.list())[0]
+    car = copy bo.send(Server.book.whole()).cars[0]
     for outsider in [bo, anonymous()] {
       _ = outsider.post_call(Server.cars.add(car.details))
       _ = outsider.post_call(Server.cars.update(car.id, calls.Edit.of(car.details, car.details)))

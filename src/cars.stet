@@ -19,8 +19,6 @@ pub fn shown(id: Str, saved: rows.Car) -> Car {
   Car { id, name: saved.name(), details: CarDetails { year, model, paint, notes } }
 }
 
-export query list(user: User, db: State) -> List<Car> { in_order(user, db) }
-
 // Gives the oldest cars first.
 pub fn in_order(user: User, db: State) -> List<Car> {
   var cars = access.cars(db, user).map(((id, saved)) => shown(id, saved))

@@ -1,6 +1,7 @@
 import test_tabs { css }
 import server/scenarios { anonymous, becomes_true }
 import ./account { joined, signed_in }
+import ./book
 import ./main { play }
 import ./people { invited }
 import ./workshop { open_workshop }
@@ -54,7 +55,7 @@ test "a car can't be listed twice, however it's spelled" {
 test "a mechanic can't list a car, and a visitor can't see any" {
   play(() => {
     expect joined("yoel").send(Server.cars.add(bel_air)) fails e and e.kind is :forbidden
-    expect anonymous().send(Server.cars.list()) fails e and e.kind is :signed_out
+    expect anonymous().send(Server.book.whole()) fails e and e.kind is :signed_out
   })
 }
 
@@ -90,7 +91,7 @@ test "a senior mechanic corrects a new car's name, and then removes it" with tes
     tab.click("Save")
     tab.click("Remove 1955 Chevrolet Bel Air")
     tab.click("Remove")
-    expect tab.address() == "/cars" and admin.send(Server.cars.list()).is_empty()
+    expect tab.address() == "/cars" and admin.send(Server.book.whole()).cars.is_empty()
   })
 }
 

@@ -17,8 +17,6 @@ pub fn shown(id: Str, saved: rows.Part) -> Part {
   Part { id, label: saved.label(), details: PartDetails { kind_id, donor, name, notes } }
 }
 
-export query list(user: User, db: State) -> List<Part> { in_order(user, db) }
-
 pub fn in_order(user: User, db: State) -> List<Part> {
   var parts = access.parts(db, user).map(((id, saved)) => shown(id, saved))
   text_order.sort_by(edit parts, part => part.label)

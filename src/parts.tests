@@ -1,6 +1,7 @@
 import test_tabs { css }
 import server/scenarios { TestClient }
 import ./account { joined, signed_in }
+import ./book
 import ./kinds { Kind }
 import ./main { play }
 import ./people { invited }
@@ -12,7 +13,11 @@ with scenarios
 fn list_pump(senior: TestClient) -> Part {
   kind_id = senior.send(Server.kinds.add("Water pumps"))
   _ = senior.send(Server.parts.add(PartDetails { kind_id, donor: "Lada 2107", name: "Water pump" }))
-  copy senior.send(Server.parts.list())[0]
+  copy listed(senior)[0]
+}
+
+fn listed(reader: TestClient) -> List<Part> {
+  reader.send(Server.book.whole()).chapters.flat_map(it => it.entries.map(entry => entry.part))
 }
 
 test "a kind or a part can't be listed twice" {
@@ -52,7 +57,7 @@ test "a part isn't edited or removed from a screen that's out of date" {
     expect admin.send(Server.parts.update(pump.id, late_edit)) fails e
       and e.code == "changed_elsewhere"
     expect admin.send(Server.parts.remove(Seen.of(pump))) fails e and e.code == "changed_elsewhere"
-    expect admin.send(Server.parts.list()).map(part => part.details) == [noted]
+    expect listed(admin).map(part => part.details) == [noted]
   })
 }
 
