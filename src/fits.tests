@@ -123,3 +123,17 @@ test "from a car's screen, a mechanic finds an untried part by typing" with test
     expect tab.texts(css("#shelf-machined b")) == ["Mercedes W123"]
   })
 }
+
+test "a half-written note survives someone else's result, which ends the lead" with test_tabs {
+  play(() => {
+    shop = open_workshop()
+    tab = open_sheet(shop, shop.dani, "Ford", "Toyota")
+    tab.click("Bolted on")
+    tab.type("Note for the next mechanic", "Use the long belt.")
+    shop.yoel.send(shop.reporting("Ford", "Toyota", :no_fit))
+    wait(3s)
+    expect names_under(tab, "no_fit") == ["Yoel"] and not tab.is_visible("Worth trying")
+    tab.click("Save my result")
+    expect tab.texts(css(".tone-bolted_on .note")) == ["Use the long belt."]
+  })
+}

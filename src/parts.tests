@@ -61,6 +61,31 @@ test "a part isn't edited or removed from a screen that's out of date" {
   })
 }
 
+test "the longest names can be saved, in any alphabet" {
+  play(() => {
+    admin = signed_in("admin")
+    for letter in ["ñ", "🚕", "힣"] {
+      name = letter.repeat(60)
+      kind_id = admin.send(Server.kinds.add(name))
+      _ = admin.send(Server.parts.add(PartDetails { kind_id, donor: name, name }))
+    }
+
+    expect listed(admin).size == 3
+  })
+}
+
+test "moving a part to another kind moves the leads that rest on it" {
+  play(() => {
+    shop = open_workshop()
+    lada = shop.record("Ford", "Lada").part
+    moved = PartDetails { ..lada.details, kind_id: shop.id("Brakes") }
+    _ = shop.nena.send(Server.parts.update(lada.id, Edit.of(lada.details, moved)))
+    entries = shop.yoel.send(Server.book.whole()).chapters.flat_map(it => it.entries)
+    leads = entries.flat_map(entry => entry.leads.keys().map(car_id => (entry.part.id, car_id)))
+    expect leads == [(shop.id("Kia"), shop.id("Chevrolet"))]
+  })
+}
+
 // ## Through the page
 
 test "a senior mechanic lists a kind and a part, edits both, and removes them" with test_tabs {

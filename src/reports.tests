@@ -115,3 +115,15 @@ test "a result outlasts a restart, a second try and its author's leaving" {
     }
   })
 }
+
+test "a result is saved beside the others, even if the server crashes or its disk fails" {
+  set_time_limit(3m)
+  play(() => {
+    shop = open_workshop()
+    reporting = shop.reporting("Buick", "Lada", :no_fit)
+    same_call = shop.dani.with_header("idempotency-key", "during-a-power-cut")
+    _ = simulate(() => same_call.post_call(reporting))
+    same_call.send(reporting)
+    expect shop.said("Buick", "Lada") == ["Dani no_fit", "Yoel bolted_on"]
+  })
+}
