@@ -40,6 +40,7 @@ fn Evidence.proves(self, car: Text, part: Text) -> Bool {
   @tried.has((car, part)) and not @doubted.has((car, part))
 }
 
+// The cars that have taken two or more of the same parts of this kind as `car`.
 fn Evidence.partners(self, db: State, car: Text, kind: Text) -> List<Text> {
   proved require @is_from(db)
   claim every other: Text {
@@ -82,6 +83,7 @@ fn has_two(parts: [Text]) -> Bool {
   parts.first() is some(first) and parts.any(part => part != first)
 }
 
+// One car's leads in one kind.
 fn Evidence.leads(self, db: State, car: Text, kind: Text) -> List<Lead> {
   proved require @is_from(db)
   claim every lead in result { is_sound(db, lead) }
@@ -123,6 +125,7 @@ spec fn misses_none(db: State, leads: [Lead], car: Text, kind: Text) -> Bool {
 }
 
 pub fn all_leads(db: State) -> List<Lead> {
+  // Each lead follows the rule, and none that the rule gives is left out.
   claim every lead in result { is_sound(db, lead) }
   claim every car: Text, kind: Text {
     if db.cars.has(car) and db.kinds.has(kind) { misses_none(db, result, car, kind) }

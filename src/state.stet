@@ -60,9 +60,10 @@ pub State is saved_state.Stored {
     kept_results = tx.keeps_rule("nobody can touch another mechanic's result", only_own_results)
     proved require kept_results
 
-    // Renaming a car or a part would be a way round the rule above.
+    // Renaming a car or a part would be a way round the rule above. These count the results
+    // themselves, so that they don't share a mistake with the mutations' helpers.
     same_cars = cars.all_changes(before.cars, (id, was, now) => {
-      not before.car_has_results(id)
+      before.reports.count_under(id) == 0
         or was is none
         or (was?.year, was?.model) == (now?.year, now?.model)
     })
@@ -71,7 +72,7 @@ pub State is saved_state.Stored {
     proved require kept_cars
 
     same_parts = parts.all_changes(before.parts, (id, was, now) => {
-      not before.part_has_results(id)
+      before.reports.count_by(it => it.part, id) == 0
         or was is none
         or (was?.donor, was?.name) == (now?.donor, now?.name)
     })
