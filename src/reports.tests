@@ -5,7 +5,7 @@ import ./fits
 import ./main { play }
 import ./parts { PartDetails }
 import ./people { invited }
-import ./workshop { open_workshop }
+import ./workshop { open_workshop, small_workshop }
 
 with scenarios
 
@@ -34,7 +34,7 @@ test "a mechanic's calls reach only their own result, whatever their rank" {
 
 test "three mechanics report at the same moment, and all three results stand" {
   play(() => {
-    shop = open_workshop()
+    shop = small_workshop()
     mechanics = [shop.yoel, shop.dani, shop.nena]
     reporting = Outcome.all.map(outcome => shop.reporting("Buick", "Toyota", outcome))
     simulate(only: [], () => {

@@ -43,6 +43,11 @@ pub data Workshop {
 
 pub fn open_workshop() -> Workshop { workshop_with(models, results) }
 
+// One car and one part, for a simulation that has to run many times.
+pub fn small_workshop() -> Workshop {
+  workshop_with(models[1..2], "Kind | Donor | Part\nAlternators | Toyota Hilux | Alternator")
+}
+
 pub fn workshop_with(listed: [CarDetails], chart: Str) -> Workshop {
   var shop = Workshop {
     yoel: invited("Yoel").0,
