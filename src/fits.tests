@@ -137,3 +137,18 @@ test "a half-written note survives someone else's result, which ends the lead" w
     expect tab.texts(css(".tone-bolted_on .note")) == ["Use the long belt."]
   })
 }
+
+test "adding only a note is saved, and makes that result the newest" with test_tabs {
+  play(() => {
+    shop = open_workshop()
+    wait(2h)
+    tab = open_sheet(shop, shop.yoel, "Chevrolet", "Lada")
+    expect names_under(tab, "bolted_on") == ["Nena", "Dani", "Yoel"]
+    tab.click("Change my result")
+    tab.type("Note for the next mechanic", "Still charging.")
+    tab.click("Save")
+    expect tab.texts(css(".outcome .note")) == ["Still charging."]
+    expect names_under(tab, "bolted_on") == ["Yoel", "Nena", "Dani"]
+    expect tab.texts(css(".outcome time")) == ["now", "2 hours ago", "2 hours ago"]
+  })
+}
