@@ -4,9 +4,9 @@ Havana's mechanics report which donor parts bolted on to which old cars, which n
 
 ## Starting it
 
-    ADMIN_EMAIL=you@example.com ADMIN_PASSWORD=a-long-password stet run --watch
+    ADMIN_EMAIL=you@example.com ADMIN_PASSWORD=a-long-password stet run
 
-Sign in at http://127.0.0.1:8081. List some cars, a kind of part and its parts, and then invite the mechanics from People, in the menu under your name. `stet run` prints each invitation's link in place of mailing it. Without those two settings the server still starts, but has nobody to invite the rest. To let anyone join, edit share/joining.stet.
+Sign in at http://127.0.0.1:8080. List some cars, a kind of part and its parts, and then invite the mechanics from People, in the menu under your name. `stet run` prints each invitation's link in place of mailing it. Without those two settings the server still starts, but has nobody to invite the rest. To let anyone join, edit share/joining.stet.
 
     stet prove --thorough
     stet test --thorough --scripts    # needs Node 22.15 or later, Chromium and Python 3
