@@ -21,6 +21,12 @@ test "each route keeps users apart" with scenarios {
     :shared("/_calls/book/whole"),
     :shared("/_calls/fits/one"),
     :shared("/_calls/logbook/page"),
+    // Anyone may report on any car and part, in any words. That still mustn't change another's
+    // rows.
+    :shared_input("/_calls/reports/add", "seen"),
+    :shared_input("/_calls/reports/add", "car_id"),
+    :shared_input("/_calls/reports/add", "part_id"),
+    :shared_input("/_calls/reports/add", "note"),
   ])
 }
 
@@ -84,10 +90,18 @@ fn set_up_users(name: Str) -> Customer {
   }
 }
 
+// The test repeats these calls, and a mechanic's second result in a square is refused. So one
+// result is withdrawn, which leaves reports/add a square to fill. The other stays, to be revised.
 fn report_on_new_car(senior: TestClient, mechanic: TestClient, name: Str) {
   car_id = senior.send(Server.cars.add(CarDetails { year: 1957, model: name }))
   kind_id = senior.send(Server.kinds.add(name))
-  part_id = senior.send(Server.parts.add(PartDetails { kind_id, donor: name, name }))
-  fit = mechanic.send(Server.fits.one(car_id, part_id)).fit
-  mechanic.send(Server.reports.add(calls.Seen.of(fit), Finding { outcome: :no_fit, note: name }))
+  finding = Finding { outcome: :no_fit, note: name }
+  for (part, stays) in [("Pump", true), ("Drum", false)] {
+    part_id = senior.send(Server.parts.add(PartDetails { kind_id, donor: name, name: part }))
+    fit = mechanic.send(Server.fits.one(car_id, part_id)).fit
+    mechanic.send(Server.reports.add(calls.Seen.of(fit), finding))
+    if not stays {
+      mechanic.send(Server.reports.withdraw(car_id, part_id, calls.Seen.of(finding)))
+    }
+  }
 }
