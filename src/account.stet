@@ -1,30 +1,45 @@
 // Joining, signing in, and a user's own account.
 import calls { Edit }
+import error
 import server/backend { Password, Session, User }
 import ../share/joining { anyone_may_join }
 import ./account_mail
+import ./person_names { is_plain, look }
 import ./roles { Role }
-import ./rows { name_key }
+import ./rows
 import ./state { database, State }
 
 pub type UserName = rows.UserName
 
 pub fn name_of(db: State, user_id: Str) -> Text { db.names.get(user_id) else "" }
 
+// Results are signed with a name, so it's refused if it could pass for someone else's.
+pub fn objection_to(db: State, user_id: Str, name: Str) -> error.Sentence? {
+  if not is_plain(name) {
+    return "Type the name in Latin letters, with no symbols or hidden characters."
+  }
+
+  is_own = db.names.get(user_id) is some(own) and look(own) == look(name)
+  if db.names.count_by(it => it.look, look(name)) > Int(is_own) {
+    return "Someone else goes by that name."
+  }
+
+  none
+}
+
+pub fn give_name(edit db: State, user_id: Str, name: UserName) {
+  if objection_to(db, user_id, name) is some(objection) { fail calls.invalid("{objection}") }
+  db.names.put(user_id, name)
+}
+
 export query my_name(user: User, db: State) -> UserName {
   db.names.get(user.id) else panic("every account is made with a name")
 }
 
-// Results are signed with this name, so nobody may take one that's in use.
 export mutation rename(user: User, edit db: State, change: Edit<UserName>) -> UserName {
   saved = db.names.get(user.id) else panic("every account is made with a name")
   name = change.over(saved)
-  key = name_key(name)
-  if key != name_key(saved) and db.names.all().values().any(other => name_key(other) == key) {
-    fail calls.invalid("Someone else goes by that name.")
-  }
-
-  db.names.put(user.id, name)
+  give_name(edit db, user.id, name)
   name
 }
 
@@ -47,6 +62,10 @@ export mutation join(
   if not anyone_may_join { fail calls.forbidden("You need an invitation to join.") }
   account_mail.check_can_send()
   backend.sign_up_with_code(edit session, email, password, code, database, (draft, user) => {
+    if objection_to(draft.state, user.id, name) is some(objection) {
+      fail error.bad_request(objection)
+    }
+
     draft.state.names.insert(user.id, name)
   })
 }

@@ -1,8 +1,11 @@
+import calls { Edit }
+import tasks
 import test_tabs { open_tab }
-import server/scenarios { TestClient, anonymous, checkpoint }
+import server/scenarios { TestClient, anonymous, checkpoint, kill, start, wait }
 import ./account { mailed_code, signed_in }
 import ./main { play }
 import ./people
+import ./person_names { imitations }
 import ./reset
 import ./roles { Role }
 
@@ -69,5 +72,84 @@ test "a senior mechanic can't take a name off its results by way of an invitatio
     expect ann.send(Server.people.invite("someone else", "bo@example.com", :mechanic)) fails _
     expect ann.send(Server.people.withdraw(bo_id)) fails _
     expect bo.send(Server.account.my_name()) == "bo"
+  })
+}
+
+fn all_names(staff: TestClient) -> List<Text> {
+  staff.send(Server.people.list()).map(person => person.name).sorted()
+}
+
+test "nobody becomes a second Yoel, by an invitation or by changing their name" with scenarios {
+  play(() => {
+    (admin, _, (dani, _)) = (signed_in("admin"), invited("Yoel"), invited("Dani"))
+    since = checkpoint()
+    for name in imitations {
+      inviting = Server.people.invite(name, "other@example.com", :mechanic)
+      expect admin.send(inviting) fails e and e.kind is :invalid
+      expect dani.send(Server.account.rename(Edit.of("Dani", name))) fails e and e.kind is :invalid
+    }
+
+    wait(1m)
+    expect since.outgoing_calls("MAIL other@example.com").is_empty()
+    expect all_names(admin) == ["Admin", "Dani", "Yoel"]
+  })
+}
+
+test "the form for inviting says why a name is refused" with scenarios, test_tabs {
+  play(() => {
+    office = signed_in("admin").open_tab("/people")
+    office.type("Their email", "yoel@example.com")
+    for (name, answer) in [
+      ("admin", "Someone else goes by that name."),
+      ("Yoel\u{200b}", "Type the name in Latin letters, with no symbols or hidden characters."),
+      ("Yoel Peña", "The invitation is on its way."),
+    ] {
+      office.type("Their name", name)
+      office.click("Invite")
+      expect office.is_visible(answer)
+    }
+  })
+}
+
+test "someone who is invited or disabled keeps their name, and a withdrawal frees it"
+    with scenarios {
+  play(() => {
+    (admin, (_, yoel_id)) = (signed_in("admin"), invited("Yoel"))
+    admin.send(Server.people.set_disabled(yoel_id, true))
+    for name in ["Raul", "Raul", "Raúl"] {
+      admin.send(Server.people.invite(name, "raul@example.com", :mechanic))
+    }
+
+    for name in ["Yoel", "Raul"] {
+      expect admin.send(Server.people.invite(name, "other@example.com", :mechanic)) fails e
+        and e.message == "Someone else goes by that name."
+    }
+
+    admin.send(Server.people.withdraw(id_of(admin, "raul")))
+    admin.send(Server.people.invite("Raul", "other@example.com", :mechanic))
+    expect all_names(admin) == ["Admin", "Raul", "Yoel"]
+  })
+}
+
+test "when a name is asked for twice at the same moment, just one person gets it" with scenarios {
+  play(() => {
+    admin = signed_in("admin")
+    requests = [
+      admin.new_call(Server.account.rename(Edit.of("Admin", "Yoel"))),
+      admin.new_call(Server.people.invite("Yoel", "yoel@example.com", :mechanic)),
+    ]
+
+    statuses = simulate(only: [], () => tasks.map_index(2, i => requests[i].send().status()))
+    expect statuses.sorted() == [200, 400]
+    expect all_names(admin).count(name => name == "Yoel") == 1
+  })
+}
+
+test "each admin that the settings add has a name of their own" with scenarios {
+  play(() => {
+    _ = invited("admin2")
+    kill()
+    start(["ADMIN_EMAIL=spare@example.com"])
+    expect all_names(signed_in("spare")) == ["Admin", "Admin 3", "admin2"]
   })
 }

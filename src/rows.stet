@@ -3,6 +3,7 @@ import text_search
 import unicode
 import server/store
 import ../share/tally { Outcome }
+import ./person_names
 
 pub type UserName = Text
   where not it.is_blank() and it.char_count() <= 100, "Enter a name of up to 100 characters."
@@ -20,6 +21,16 @@ pub fn name_key(name: Str) -> Text {
 
 expect name_key("  Bomba  de AGUA ") == name_key("bomba de água")
 expect name_key("Lada 2107") != name_key("Lada 2106")
+
+// ## People
+
+// This index isn't unique, since an earlier release let two people have one name, and the store
+// wouldn't open on those rows. `State.rules` stops any more.
+pub data NameIndexes { look: store.Index<Text> }
+
+pub NameIndexes is store.Indexes<Text, UserName> {
+  fn add_keys(edit self, _id: Text, name: UserName) { @look.add(person_names.look(name)) }
+}
 
 // ## Cars
 

@@ -3,15 +3,17 @@
 import server/members
 import server/saved_state { Tx }
 import server/store { InMemory, Table }
+import ./person_names { is_plain, look }
 import ./roles { Role }
 import ./rows {
-  Car, CarIndexes, Kind, KindIndexes, Part, PartIndexes, Report, ReportIndexes, ReportKey, UserName,
+  Car, CarIndexes, Kind, KindIndexes, NameIndexes, Part, PartIndexes, Report, ReportIndexes,
+  ReportKey, UserName,
 }
 
 // Everyone who is signed in may see all of these rows, so none of them is private.
 pub type State {
   // By user id. Show these to others, and not email addresses.
-  pub names: Table<Text, UserName> = Table(),
+  pub names: Table<Text, UserName, InMemory, NameIndexes> = Table(),
   pub cars: Table<Text, Car, InMemory, CarIndexes> = Table(),
   pub kinds: Table<Text, Kind, InMemory, KindIndexes> = Table(),
   pub parts: Table<Text, Part, InMemory, PartIndexes> = Table(),
@@ -48,6 +50,14 @@ pub State is saved_state.Stored {
 
     only_own_name = names.all_changes(before.names, (member_id, _, _) => member_id == tx.user_id)
     tx.guard_rule("only a senior mechanic can name someone else", only_own_name or is_senior)
+
+    is_distinct = names.all_changes(before.names, (_, _, now) => {
+      name = now else return true
+      is_plain(name) and names.count_by(it => it.look, look(name)) == 1
+    })
+
+    kept_distinct = tx.keeps_rule("nobody gets a name that could pass for another's", is_distinct)
+    proved require kept_distinct
 
     same_lists = cars.all_changes(before.cars, (_, _, _) => false)
       and kinds.all_changes(before.kinds, (_, _, _) => false)

@@ -10,6 +10,7 @@ const bolted_on = Report { ..no_fit, outcome: :bolted_on }
 // Yoel has reported that the pump doesn't fit the Chevrolet.
 fn sample_state() -> State {
   var sample = State {}
+  sample.names.insert("dani", "Dani")
   sample.cars.insert("chevy", chevy)
   sample.kinds.insert("pumps", Kind { name: "Water pumps" })
   sample.parts.insert("pump", pump)
@@ -30,6 +31,13 @@ test "only a senior mechanic can name someone else" {
   expect is_allowed("yoel", :mechanic, db => db.names.put("yoel", "Yoel"))
   expect not is_allowed("dani", :mechanic, db => db.names.put("yoel", "Yoel"))
   expect is_allowed("nena", :senior, db => db.names.put("yoel", "Yoel"))
+}
+
+test "nobody gets a name that could pass for another's" {
+  name = each("Dani", "DANÍ ", "Danl", "Dani\u{200b}", "D\u{430}ni")
+  expect not is_allowed("nena", :admin, db => db.names.put("nena", name))
+  expect is_allowed("nena", :admin, db => db.names.put("nena", "Dania"))
+  expect is_allowed("dani", :mechanic, db => db.names.put("dani", "DANI"))
 }
 
 test "only a senior mechanic can change the lists" {

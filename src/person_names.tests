@@ -1,0 +1,55 @@
+// Ways to pass for "Yoel".
+pub const imitations: List<Text> = [
+  "Yoel",
+  "YOEL",
+  " Yoel  ",
+  "Yoel.",
+  "Yóel",
+  "Yo\u{301}el",
+  "YoeI",
+  "Y0e1",
+  "Yoel\u{200b}",  // a zero-width space
+  "Yo\u{ad}el",    // a soft hyphen
+  "Yoel\u{a0}",    // a no-break space
+  "Yoel\u{3164}",  // a Hangul filler, which is a letter that draws nothing
+  "Yoel\u{2800}",  // a blank in braille
+  "Y\u{43e}el",    // a Cyrillic o
+  "\u{ff39}oel",   // a wide Y
+  "\u{202e}leoY",  // drawn from right to left
+]
+
+test "no imitation is both plain and told apart from the name" {
+  for name in imitations { expect not is_plain(name) or look(name) == look("Yoel") }
+}
+
+test "ordinary names are plain, and are told apart" {
+  names = [
+    "Yoel",
+    "Joel",
+    "Yoel 2",
+    "Yoel P.",
+    "Yoel (Cerro)",
+    "Ñico Argüelles-Peña",
+    "Ramo\u{301}n",
+    "O\u{2019}Farrill",
+    "Raúl \u{201c}el Chino\u{201d}, hijo",
+    "Søren Nguyễn",
+  ]
+
+  for name in names { expect is_plain(name) }
+  expect Set.of(names.map(name => look(name))).size == names.size
+}
+
+test "a name needs a letter" {
+  expect not is_plain(each("", " ", "\u{a0}", "\u{200b}", "\u{301}", "...", "57"))
+}
+
+test "no character that's invisible, or is a control, can be in a name" {
+  for code in 0..0xe1000 {
+    character = Char.of(code) else continue
+    if unicode.is_default_ignorable(character)
+        or unicode.category(character) is :control | :format {
+      expect not is_plain("Yo{character}el")
+    }
+  }
+}
