@@ -1,4 +1,6 @@
+import calls { Edit }
 import server/access_test { Customer }
+import server/request_search
 import server/scenarios { TestClient, anonymous }
 import server/two_worlds
 import ./account { joined, signed_in }
@@ -52,6 +54,55 @@ test "only staff can tell what a member's email address is" with scenarios {
       _ = outsider.post_call(Server.cars.remove(calls.Seen.of(car)))
     }
   })
+}
+
+// The rules' proofs say nothing of a call that panics, as a few would if an account had no name.
+// Each seed takes most of a minute, so this has just four.
+test "no request panics or gets a 500" with scenarios {
+  set_time_limit(10m)
+
+  // Joining is closed, and the search can't read a mailed link.
+  never_saved: [Str] = ["POST /_calls/account/join", "POST /_calls/reset/set_password"]
+  request_search.run(play, each(1, 2, 3, 4), set_up_for_search, except: never_saved)
+}
+
+// The search copies these calls, so they include the edits and removals that it can't make up.
+fn set_up_for_search(name: Str) -> Customer {
+  (user, admin) = (joined(name), signed_in("admin"))
+  report_on_new_car(admin, user, name)
+
+  spare: Text = "spare-{name}"
+  car_id = admin.send(Server.cars.add(CarDetails { year: 1948, model: spare }))
+  kind_id = admin.send(Server.kinds.add("typo-{name}"))
+  _ = admin.send(Server.kinds.rename(kind_id, Edit.of("typo-{name}", spare)))
+  part_id = admin.send(Server.parts.add(PartDetails { kind_id, donor: spare, name }))
+  edit_square(admin, user, car_id, part_id)
+  record = admin.send(Server.fits.one(car_id, part_id))
+  admin.send(Server.parts.remove(calls.Seen.of(record.part)))
+  admin.send(Server.kinds.remove(calls.Seen.of(kinds.Kind { id: kind_id, name: spare })))
+  admin.send(Server.cars.remove(calls.Seen.of(record.car)))
+
+  admin.send(Server.people.invite(spare, "{spare}@example.com", :mechanic))
+  for person in admin.send(Server.people.list()) {
+    if person.name != spare { continue }
+    admin.send(Server.people.set_role(person.id, :senior))
+    admin.send(Server.people.withdraw(person.id))
+  }
+
+  Customer { people: [user], staff: [admin], staff_only: only_for_seniors }
+}
+
+fn edit_square(senior: TestClient, mechanic: TestClient, car_id: Str, part_id: Str) {
+  record = mechanic.send(Server.fits.one(car_id, part_id))
+  (car, part) = (record.car.details, record.part.details)
+  _ = senior.send(Server.cars.update(car_id, Edit.of(car, CarDetails { ..car, year: 1949 })))
+  _ = senior.send(Server.parts.update(part_id, Edit.of(part, PartDetails { ..part, name: "Fan" })))
+
+  (first, second) = (Finding { outcome: :machined }, Finding { outcome: :bolted_on })
+  fit = mechanic.send(Server.fits.one(car_id, part_id)).fit
+  mechanic.send(Server.reports.add(calls.Seen.of(fit), first))
+  _ = mechanic.send(Server.reports.revise(car_id, part_id, Edit.of(first, second)))
+  mechanic.send(Server.reports.withdraw(car_id, part_id, calls.Seen.of(second)))
 }
 
 const only_for_seniors: List<Text> = [

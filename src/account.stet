@@ -1,7 +1,7 @@
 // Joining, signing in, and a user's own account.
 import calls { Edit }
 import error
-import server/backend { Password, Session, User }
+import server/backend { Password, Session, Tx, User }
 import ../share/joining { anyone_may_join }
 import ./account_mail
 import ./person_names { is_plain, look }
@@ -36,10 +36,10 @@ export query my_name(user: User, db: State) -> UserName {
   db.names.get(user.id) else panic("every account is made with a name")
 }
 
-export mutation rename(user: User, edit db: State, change: Edit<UserName>) -> UserName {
-  saved = db.names.get(user.id) else panic("every account is made with a name")
+export mutation rename(_: User, edit db: State, edit tx: Tx, change: Edit<UserName>) -> UserName {
+  saved = db.names.get(tx.user_id) else panic("every account is made with a name")
   name = change.over(saved)
-  give_name(edit db, user.id, name)
+  give_name(edit db, tx.user_id, name)
   name
 }
 

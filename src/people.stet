@@ -75,6 +75,7 @@ Invitation is backend.Change {
     if @role is not :mechanic { roles.check_at_least(staff.role, :admin) }
     member = password_reset.invite(edit tx, @email, members.as_staff(staff), database)
     members.set_role(edit tx, member.id, @role.rank(), members.as_staff(staff), database)
+    check_no_results(db, member.id)
     account.give_name(edit db, member.id, @name)
   }
 }
@@ -82,7 +83,13 @@ Invitation is backend.Change {
 // Removes someone who hasn't accepted, which ends their link and frees their address.
 export mutation withdraw(staff: Staff, edit db: State, edit tx: Tx, id: Text) {
   members.withdraw_invitation(edit tx, id, members.as_staff(staff), database)
+  check_no_results(db, id)
   db.names.remove(id)
+}
+
+// An invitation that's still open may be renamed or withdrawn, since its name is on no result.
+fn check_no_results(db: State, invited_id: Str) {
+  if db.mechanic_has_results(invited_id) { panic("nobody can report before they've accepted") }
 }
 
 export mutation set_role(staff: Staff, edit _db: State, edit tx: Tx, id: Text, role: Role) {

@@ -29,6 +29,7 @@ pub fn finding_of(report: Report) -> Finding {
 export mutation add(_: User, edit db: State, edit tx: Tx, seen: Seen<Fit>, finding: Finding) {
   Fit { car_id, part_id, .. } = seen.value
   seen.check_unchanged(fit(db, car_id, part_id))
+  if not db.names.has(tx.user_id) { panic("every account is made with a name") }
   key = access.own_key(tx, car_id, part_id)
   if db.reports.has(key) {
     fail calls.invalid("You've already reported on this. Change that result instead.")

@@ -86,8 +86,11 @@ pub type ReportKey = (Text, Text, Text)
 // `at` is when it was last changed.
 pub data Report { outcome: Outcome, note: Notes, at: Moment }
 
-pub data ReportIndexes { part: store.Index<Text> }
+pub data ReportIndexes { part: store.Index<Text>, mechanic: store.Index<Text> }
 
 pub ReportIndexes is store.Indexes<ReportKey, Report> {
-  fn add_keys(edit self, key: ReportKey, _report: Report) { @part.add(key.1) }
+  fn add_keys(edit self, key: ReportKey, _report: Report) {
+    @part.add(key.1)
+    @mechanic.add(key.2)
+  }
 }

@@ -25,6 +25,10 @@ pub State is store.Tables
 pub fn State.car_has_results(self, id: Str) -> Bool { @reports.count_under(id) > 0 }
 pub fn State.part_has_results(self, id: Str) -> Bool { @reports.count_by(it => it.part, id) > 0 }
 
+pub fn State.mechanic_has_results(self, id: Str) -> Bool {
+  @reports.count_by(it => it.mechanic, id) > 0
+}
+
 pub const database = saved_state.Database<State>.new()
 
 // Users sign in with an email address that they've shown is theirs. Their session is in a cookie.
@@ -49,7 +53,21 @@ pub State is saved_state.Stored {
     is_senior = tx.role >= Role.senior.rank()
 
     only_own_name = names.all_changes(before.names, (member_id, _, _) => member_id == tx.user_id)
-    tx.guard_rule("only a senior mechanic can name someone else", only_own_name or is_senior)
+    kept_naming =
+      tx.keeps_rule("only a senior mechanic can name someone else", only_own_name or is_senior)
+    proved require kept_naming
+
+    same_signature = names.all_changes(before.names, (id, was, now) => {
+      before.reports.count_by(it => it.mechanic, id) == 0
+        or was is none
+        or (id == tx.user_id and now is not none)
+    })
+
+    kept_signature = tx.keeps_rule(
+      "a name with results is changed only by its owner, and isn't removed",
+      same_signature,
+    )
+    proved require kept_signature
 
     is_distinct = names.all_changes(before.names, (_, _, now) => {
       name = now else return true
@@ -93,7 +111,7 @@ pub State is saved_state.Stored {
 
   // These hold of all the rows, and a new release tests them on those that it starts with.
   fn invariants(before: State, after: State, edit checks: saved_state.Checks) {
-    State { cars, kinds, parts, reports, .. } = after
+    State { names, cars, kinds, parts, reports } = after
 
     has_kind = parts.all_new_values(before.parts, part => part.kind_id, id => kinds.has(id))
       and kinds.all_changes(before.kinds, (id, _, _) => {
@@ -109,5 +127,12 @@ pub State is saved_state.Stored {
 
     kept_listed = checks.keeps_rule("a result names a listed car and a listed part", is_listed)
     proved require kept_listed
+
+    is_signed = reports.all_changes(before.reports, ((_, _, mechanic_id), was, _) => {
+      was is not none or names.has(mechanic_id)
+    })
+
+    kept_signed = checks.keeps_rule("a result's mechanic has a name", is_signed)
+    proved require kept_signed
   }
 }

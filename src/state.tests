@@ -11,6 +11,7 @@ const bolted_on = Report { ..no_fit, outcome: :bolted_on }
 fn sample_state() -> State {
   var sample = State {}
   sample.names.insert("dani", "Dani")
+  sample.names.insert("yoel", "Yoel")
   sample.cars.insert("chevy", chevy)
   sample.kinds.insert("pumps", Kind { name: "Water pumps" })
   sample.parts.insert("pump", pump)
@@ -28,9 +29,17 @@ fn is_allowed(user_id: Str, role: Role, make_edit: fn(edit State)) -> Bool {
 }
 
 test "only a senior mechanic can name someone else" {
-  expect is_allowed("yoel", :mechanic, db => db.names.put("yoel", "Yoel"))
-  expect not is_allowed("dani", :mechanic, db => db.names.put("yoel", "Yoel"))
-  expect is_allowed("nena", :senior, db => db.names.put("yoel", "Yoel"))
+  id = each("raul", "dani")
+  expect is_allowed(id, :mechanic, db => db.names.put(id, "Raúl"))
+  expect not is_allowed("yoel", :mechanic, db => db.names.put(id, "Raúl"))
+  expect is_allowed("nena", :senior, db => db.names.put(id, "Raúl"))
+}
+
+test "a name with results is changed only by its owner, and isn't removed" {
+  (user, role) = (each("yoel", "nena", ""), each(Role.mechanic, Role.senior, Role.admin))
+  expect is_allowed(user, role, db => db.names.put("yoel", "Raúl")) == (user == "yoel")
+  expect not is_allowed(user, role, db => db.names.remove("yoel"))
+  expect is_allowed(user, role, db => db.names.remove("dani")) == (role != :mechanic)
 }
 
 test "nobody gets a name that could pass for another's" {
@@ -79,4 +88,9 @@ test "a result names a listed car and a listed part" {
   expect is_allowed("dani", :mechanic, db => db.reports.put(("chevy", "pump", "dani"), bolted_on))
   expect not is_allowed("dani", :mechanic, db => db.reports.put(("?", "pump", "dani"), bolted_on))
   expect not is_allowed("dani", :mechanic, db => db.reports.put(("chevy", "?", "dani"), bolted_on))
+}
+
+test "a result's mechanic has a name" {
+  id = each("raul", "")
+  expect not is_allowed(id, :admin, db => db.reports.put(("chevy", "pump", id), bolted_on))
 }
