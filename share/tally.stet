@@ -30,11 +30,23 @@ pub fn Tally.add(edit self, outcome: Outcome) {
 }
 
 // The outcomes that anyone has reported.
-pub fn Tally.outcomes(self) -> List<Outcome> { Outcome.all.filter(outcome => @count(outcome) > 0) }
+pub fn Tally.outcomes(self) -> List<Outcome> {
+  // The screens draw a side for each of these, so no side of a dispute is hidden.
+  claim every outcome: Outcome { result.has(outcome) == (@count(outcome) > 0) }
+
+  Outcome.all.filter(outcome => @count(outcome) > 0)
+}
 
 pub fn Tally.verdict(self) -> Verdict {
   claim every one: Outcome, other: Outcome {
     if one != other and @count(one) > 0 and @count(other) > 0 { result is :disputed }
+  }
+
+  claim (result is :untried) == every outcome: Outcome { @count(outcome) <= 0 }
+
+  // An outcome is agreed just when someone has reported it, and nobody has reported another.
+  claim every one: Outcome {
+    (result == :agreed(one)) == every other: Outcome { (@count(other) > 0) == (other == one) }
   }
 
   match (@bolted_on > 0, @machined > 0, @no_fit > 0) {
@@ -46,6 +58,7 @@ pub fn Tally.verdict(self) -> Verdict {
   }
 }
 
+expect Outcome.all.map(it => Tally { bolted_on: 1, machined: 2, no_fit: 3 }.count(it)) == [1, 2, 3]
 expect Tally {}.verdict() == :untried
 expect Tally { machined: 2 }.verdict() == :agreed(:machined)
 expect Tally { bolted_on: 9, machined: 1 }.verdict() == :disputed
