@@ -1,6 +1,8 @@
 // Works out the leads. They're never saved, and come afresh from the results each time, so a lead
 // has no way to rest on another. lead_rules.stet has the brief's words, which the claims use.
-import ./lead_rules { are_partners, backs, both_took, is_doubted, is_of_kind, is_proven, is_tried }
+import ./lead_rules {
+  are_backers, are_partners, backs, both_took, is_doubted, is_of_kind, is_proven, is_tried,
+}
 import ./rows { Report, ReportKey }
 import ./state { State }
 
@@ -43,6 +45,7 @@ fn Evidence.proves(self, car: Text, part: Text) -> Bool {
 // The cars that have taken two or more of the same parts of this kind as `car`.
 fn Evidence.partners(self, db: State, car: Text, kind: Text) -> List<Text> {
   proved require @is_from(db)
+  claim result.all_distinct(id => id)
   claim every other: Text {
     result.has(other) == (db.cars.has(other) and are_partners(db, car, other, kind))
   }
@@ -110,8 +113,7 @@ fn Evidence.leads(self, db: State, car: Text, kind: Text) -> List<Lead> {
 }
 
 spec fn is_sound(db: State, lead: Lead) -> Bool {
-  lead.partner_ids.size > 0
-    and every partner in lead.partner_ids { backs(db, partner, lead.car_id, lead.part_id) }
+  lead.partner_ids.size > 0 and are_backers(db, lead.partner_ids, lead.car_id, lead.part_id)
 }
 
 spec fn has_lead(leads: [Lead], car: Text, part: Text) -> Bool {
@@ -125,7 +127,8 @@ spec fn misses_none(db: State, leads: [Lead], car: Text, kind: Text) -> Bool {
 }
 
 pub fn all_leads(db: State) -> List<Lead> {
-  // Each lead follows the rule, and none that the rule gives is left out.
+  // Each lead follows the rule and names all its partners, and none that the rule gives is left
+  // out.
   claim every lead in result { is_sound(db, lead) }
   claim every car: Text, kind: Text {
     if db.cars.has(car) and db.kinds.has(kind) { misses_none(db, result, car, kind) }
@@ -156,6 +159,14 @@ pub fn all_leads(db: State) -> List<Lead> {
 
       leads.append(found.leads(db, car, kind))
     }
+  }
+
+  prove every lead in leads {
+    every mechanic: Text {
+      db.reports.row((lead.car_id, lead.part_id, mechanic)) is none
+    }
+  } by {
+    lead_rules.lead_has_no_result(db, lead.partner_ids, lead.car_id, lead.part_id)
   }
 
   leads

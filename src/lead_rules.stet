@@ -44,3 +44,16 @@ pub spec fn backs(db: State, partner: Text, car: Text, part: Text) -> Bool {
     and is_proven(db, partner, part)
     and not is_tried(db, car, part)
 }
+
+// Every partner that's behind a lead, once each. The leads are ranked by how many there are.
+pub spec fn are_backers(db: State, partners: [Text], car: Text, part: Text) -> Bool {
+  partners.all_distinct(id => id)
+    and every partner: Text { partners.has(partner) == backs(db, partner, car, part) }
+}
+
+pub proof fn lead_has_no_result(db: State, partners: [Text], car: Text, part: Text) {
+  require partners.size > 0 and are_backers(db, partners, car, part)
+  claim every mechanic: Text { db.reports.row((car, part, mechanic)) is none }
+
+  prove backs(db, partners[0], car, part)
+}
