@@ -24,6 +24,14 @@ pub fn part(db: State, id: Str) -> Part {
 pub fn reports(db: State, _user: User) -> List<(ReportKey, Report)> { db.reports.all().to_list() }
 
 pub fn reports_on(db: State, _user: User, car_id: Str, part_id: Str) -> List<(ReportKey, Report)> {
+  claim result.all_distinct(((key, _)) => key.2)
+  claim every (key, report) in result { db.reports.row((car_id, part_id, key.2)) == report }
+  claim every mechanic: Text {
+    if db.reports.row((car_id, part_id, mechanic)) is not none {
+      any (key, _) in result { key.2 == mechanic }
+    }
+  }
+
   db.reports.all().under((car_id, part_id)).to_list()
 }
 

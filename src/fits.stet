@@ -1,6 +1,6 @@
 // Everything that's known about one part on one car.
 import server/backend { User }
-import ../share/tally { Tally }
+import ../share/tally { Outcome, Tally }
 import ./access
 import ./account
 import ./cars { Car }
@@ -20,20 +20,67 @@ pub data FitRecord {
   mine: Finding? = none,
 }
 
+spec fn SignedFinding.is_as_saved(self, db: State, car_id: Text, part_id: Text) -> Bool {
+  db.reports.row((car_id, part_id, @mechanic_id)) is some(saved)
+    and (@finding.outcome, @finding.note, @at) == (saved.outcome, saved.note, saved.at)
+    and @mechanic == (db.names.row(@mechanic_id) else "")
+}
+
 export query one(user: User, db: State, car_id: Text, part_id: Text) -> FitRecord {
+  claim succeeds == (db.cars.has(car_id) and db.parts.has(part_id))
+  claim if succeeds { (result.fit.car_id, result.fit.part_id) == (car_id, part_id) }
+
+  // Whoever asks is sent every result in the square, so opposing results arrive together.
+  claim if succeeds {
+    every mechanic: Text {
+      if db.reports.row((car_id, part_id, mechanic)) is not none {
+        any signed in result.results { signed.mechanic_id == mechanic }
+      }
+    }
+  }
+
+  // Each comes once, as it was saved, and under its own mechanic's name.
+  claim if succeeds {
+    result.results.all_distinct(signed => signed.mechanic_id)
+      and every signed in result.results { signed.is_as_saved(db, car_id, part_id) }
+  }
+
+  // The sheet has a side for each outcome in the tally, so a miscount could hide a result.
+  claim if succeeds {
+    every outcome: Outcome {
+      result.tally.count(outcome) == result.results.count(it => it.finding.outcome == outcome)
+    }
+  }
+
+  // The form for changing a result never starts from someone else's.
+  spec own = db.reports.row((car_id, part_id, user.id))
+  claim if succeeds {
+    (result.mine?.outcome, result.mine?.note) == (own?.outcome, own?.note)
+  }
+
   var record = FitRecord {
     fit: reports.fit(db, car_id, part_id),
     car: cars.shown(car_id, access.car(db, car_id)),
     part: parts.shown(part_id, access.part(db, part_id)),
   }
 
-  for ((_, _, mechanic_id), report) in access.reports_on(db, user, car_id, part_id) {
+  saved = access.reports_on(db, user, car_id, part_id)
+  for done, ((_, _, mechanic_id), report) in saved {
+    invariant record.results.size == done
+    invariant every i in 0..done { record.results[i].mechanic_id == saved[i].0.2 }
+    invariant every signed in record.results { signed.is_as_saved(db, car_id, part_id) }
+    invariant match record.mine {
+      some(mine) => own?.outcome == mine.outcome and own?.note == mine.note
+      none => every (key, _) in saved[..done] { key.2 != user.id }
+    }
+
     (mechanic, finding) = (account.name_of(db, mechanic_id), reports.finding_of(report))
     record.tally.add(report.outcome)
     record.results.push(SignedFinding { mechanic_id, mechanic, finding, at: report.at })
     if mechanic_id == user.id { record.mine = finding }
   }
 
+  prove record.results.all_distinct(signed => signed.mechanic_id)
   record.results.sort_by(signed => -signed.at.ms())
   record
 }
