@@ -21,6 +21,10 @@ pub fn shown(id: Str, saved: rows.Car) -> Car {
 
 // Gives the oldest cars first.
 pub fn in_order(user: User, db: State) -> List<Car> {
+  claim every id: Text {
+    db.cars.has(id) == any car in result { car.id == id }
+  }
+
   var cars = access.cars(db, user).map(((id, saved)) => shown(id, saved))
   text_order.sort_by(edit cars, car => car.name)
   cars

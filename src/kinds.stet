@@ -10,6 +10,10 @@ import ./state { State }
 pub data Kind { key id: Text, name: Name }
 
 pub fn in_order(user: User, db: State) -> List<Kind> {
+  claim every id: Text {
+    db.kinds.has(id) == any kind in result { kind.id == id }
+  }
+
   var kinds = access.kinds(db, user).map(((id, saved)) => Kind { id, name: saved.name })
   text_order.sort_by(edit kinds, kind => kind.name)
   kinds

@@ -18,6 +18,12 @@ pub fn shown(id: Str, saved: rows.Part) -> Part {
 }
 
 pub fn in_order(user: User, db: State) -> List<Part> {
+  claim every id: Text {
+    db.parts.has(id) == any part in result { part.id == id }
+  }
+
+  claim every part in result { db.parts.row(part.id)?.kind_id == part.details.kind_id }
+
   var parts = access.parts(db, user).map(((id, saved)) => shown(id, saved))
   text_order.sort_by(edit parts, part => part.label)
   parts
