@@ -26,7 +26,17 @@ pub fn finding_of(report: Report) -> Finding {
   Finding { outcome: report.outcome, note: report.note }
 }
 
+spec fn says(saved: Report?, finding: Finding) -> Bool {
+  saved?.outcome == finding.outcome and saved?.note == finding.note
+}
+
 export mutation add(_: User, edit db: State, edit tx: Tx, seen: Seen<Fit>, finding: Finding) {
+  spec own = (seen.value.car_id, seen.value.part_id, old tx.user_id)
+  claim db.reports.differs_only_at(old db.reports, own)
+  claim if succeeds {
+    old db.reports.row(own) is none and says(db.reports.row(own), finding)
+  }
+
   Fit { car_id, part_id, .. } = seen.value
   seen.check_unchanged(fit(db, car_id, part_id))
   if not db.names.has(tx.user_id) { panic("every account is made with a name") }
@@ -46,6 +56,10 @@ export mutation revise(
   part_id: Text,
   change: Edit<Finding>,
 ) -> Finding {
+  spec own = (car_id, part_id, old tx.user_id)
+  claim db.reports.differs_only_at(old db.reports, own)
+  claim if succeeds { says(db.reports.row(own), result) }
+
   (key, saved) = access.own_report(db, tx, car_id, part_id)
   finding = change.over(finding_of(saved))
   if finding != finding_of(saved) {
@@ -63,6 +77,10 @@ export mutation withdraw(
   part_id: Text,
   seen: Seen<Finding>,
 ) {
+  spec own = (car_id, part_id, old tx.user_id)
+  claim db.reports.differs_only_at(old db.reports, own)
+  claim if succeeds { db.reports.row(own) is none }
+
   (key, saved) = access.own_report(db, tx, car_id, part_id)
   seen.check_unchanged(finding_of(saved))
   db.reports.remove(key)
