@@ -4,6 +4,7 @@ import unicode
 import extra/text_order
 import server/backend { Staff, Tx, User }
 import ./access
+import ./hidden_text
 import ./rows { Name, Notes, Year, name_key }
 import ./state { State }
 
@@ -62,6 +63,7 @@ export mutation remove(_: Staff, edit db: State, seen: Seen<Car>) {
 fn to_save(db: State, id: Str, details: CarDetails) -> rows.Car {
   CarDetails { year, model, paint, notes } = details
   car = rows.Car { year, model: unicode.trim(model), paint, notes }
+  hidden_text.check_name(car.model, db.cars.get(id)?.model)
   if db.cars.find(it => it.name, name_key(car.name())) is some((other_id, _)) and other_id != id {
     fail calls.invalid("That car is already listed.", field: "model")
   }

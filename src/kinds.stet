@@ -4,6 +4,7 @@ import unicode
 import extra/text_order
 import server/backend { Staff, Tx, User }
 import ./access
+import ./hidden_text
 import ./rows { Name, name_key }
 import ./state { State }
 
@@ -44,6 +45,7 @@ export mutation remove(_: Staff, edit db: State, seen: Seen<Kind>) {
 
 // Tidies what was typed, and refuses it if another kind has that name.
 fn to_save(db: State, id: Str, name: Name) -> rows.Kind {
+  hidden_text.check_name(unicode.trim(name), db.kinds.get(id)?.name)
   if db.kinds.find(it => it.name, name_key(name)) is some((other_id, _)) and other_id != id {
     fail calls.invalid("That kind is already listed.")
   }

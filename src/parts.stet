@@ -4,6 +4,7 @@ import unicode
 import extra/text_order
 import server/backend { Staff, Tx, User }
 import ./access
+import ./hidden_text
 import ./rows { Name, Notes }
 import ./state { State }
 
@@ -67,6 +68,8 @@ fn to_save(db: State, id: Str, details: PartDetails) -> rows.Part {
   PartDetails { kind_id, donor, name, notes } = details
   _ = access.kind(db, kind_id)
   part = rows.Part { kind_id, donor: unicode.trim(donor), name: unicode.trim(name), notes }
+  hidden_text.check_name(part.donor, db.parts.get(id)?.donor)
+  hidden_text.check_name(part.name, db.parts.get(id)?.name)
   if db.parts.find(it => it.name, part.name_keys()) is some((other_id, _)) and other_id != id {
     fail calls.invalid("That part is already listed for this donor.", field: "name")
   }

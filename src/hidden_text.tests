@@ -1,0 +1,29 @@
+import server/scenarios
+import ./cars { CarDetails }
+import ./kinds
+import ./main { play }
+import ./parts { PartDetails }
+import ./workshop { small_workshop }
+
+expect check_name("Москвич 412, 1½\u{2033}\u{a0}ñ", none) succeeds
+expect check_name("Lada\u{200b}", "Lada\u{200b}") succeeds
+
+test "a new name with a hidden character is refused" {
+  hidden = each("\u{200b}", "\u{ad}", "\u{202e}", "\u{3164}", "\u{2800}", "\u{1}")
+  expect check_name("La{hidden}da", "Lada") fails _
+}
+
+test "a hidden character doesn't get a car, a kind or a part listed twice" with scenarios {
+  play(() => {
+    shop = small_workshop()
+    toyota = shop.record("Buick", "Toyota").part.details
+    for listing in [
+      Server.cars.add(CarDetails { year: 1953, model: "Buick Special\u{200b}" }),
+      Server.kinds.add("Alternators\u{200b}"),
+      Server.parts.add(PartDetails { ..toyota, donor: "Toyota Hilux\u{200b}" }),
+      Server.parts.add(PartDetails { ..toyota, name: "Alternator\u{200b}" }),
+    ] {
+      expect shop.nena.send(listing) fails e and e.message.contains("has a hidden character")
+    }
+  })
+}
