@@ -1,9 +1,9 @@
 import calls { Edit }
 import server/access_test { Customer }
 import server/request_search
-import server/scenarios { TestClient, anonymous }
-import server/two_worlds
-import ./account { joined, signed_in }
+import server/scenarios { TestClient, anonymous, checkpoint }
+import server/two_worlds { Worlds }
+import ./account { joined, mailed_code, signed_in }
 import ./book
 import ./cars { CarDetails }
 import ./fits
@@ -12,6 +12,7 @@ import ./main { play }
 import ./parts { PartDetails }
 import ./people { invited }
 import ./reports { Finding }
+import ./reset
 
 // This fails if a user can see or change what's another's, or use what's only for staff. It finds
 // each export by itself. What every mechanic is meant to see is listed here as shared.
@@ -37,23 +38,59 @@ test "each route keeps users apart" with scenarios {
 test "only staff can tell what a member's email address is" with scenarios {
   set_time_limit(5m)
   two_worlds.run(play, worlds => {
-    (admin, (bo, _)) = (signed_in("admin"), invited("bo"))
-    _ = worlds.secretly_either(
-      owner: admin,
-      outsiders: [bo, anonymous()],
-      () => admin.post_call(Server.people.invite("Ann", "ann@example.com", :mechanic)),
-      () => admin.post_call(Server.people.invite("Ann", "amy@example.com", :mechanic)),
-    )
-
-    // The test can't make up a year, so these calls are written out.
-    _ = admin.send(Server.cars.add(CarDetails { year: 1957, model: "Chevrolet" }))
-    car = copy bo.send(Server.book.whole()).cars[0]
-    for outsider in [bo, anonymous()] {
-      _ = outsider.post_call(Server.cars.add(car.details))
-      _ = outsider.post_call(Server.cars.update(car.id, calls.Edit.of(car.details, car.details)))
-      _ = outsider.post_call(Server.cars.remove(calls.Seen.of(car)))
-    }
+    invite_ann_secretly(edit worlds, signed_in("admin"), invited("bo").0)
   })
+}
+
+// The outsiders copy the scene's calls, so here they'd be able to sign in with Ann's own password.
+test "a result doesn't give away its mechanic's email address" with scenarios {
+  set_time_limit(5m)
+  two_worlds.run(play, worlds => have_ann_report(edit worlds), except: [
+    "POST /_calls/account/sign_in",
+  ])
+}
+
+fn have_ann_report(edit worlds: Worlds) {
+  (admin, (bo, _), since) = (signed_in("admin"), invited("bo"), checkpoint())
+  invite_ann_secretly(edit worlds, admin, bo)
+  report_on_new_car(admin, accept_invitation(admin, "Ann", since), "Ford")
+
+  known = bo.send(Server.book.whole())
+  change = Edit.of(Finding { outcome: :no_fit, note: "Ford" }, Finding { outcome: :machined })
+  for outsider in [bo, anonymous()] {
+    for entry in known.chapters[0].entries {
+      _ = outsider.post_call(Server.reports.revise(known.cars[1].id, entry.part.id, change))
+    }
+  }
+}
+
+fn invite_ann_secretly(edit worlds: Worlds, admin: TestClient, bo: TestClient) {
+  _ = worlds.secretly_either(
+    owner: admin,
+    outsiders: [bo, anonymous()],
+    () => admin.post_call(Server.people.invite("Ann", "ann@example.com", :mechanic)),
+    () => admin.post_call(Server.people.invite("Ann", "amy@example.com", :mechanic)),
+  )
+
+  // The test can't make up a year, so these calls are written out.
+  _ = admin.send(Server.cars.add(CarDetails { year: 1957, model: "Chevrolet" }))
+  car = copy bo.send(Server.book.whole()).cars[0]
+  for outsider in [bo, anonymous()] {
+    _ = outsider.post_call(Server.cars.add(car.details))
+    _ = outsider.post_call(Server.cars.update(car.id, calls.Edit.of(car.details, car.details)))
+    _ = outsider.post_call(Server.cars.remove(calls.Seen.of(car)))
+  }
+
+  // The refusal of a name mustn't say whose it is.
+  expect bo.post_call(Server.account.rename(Edit.of("bo", "Ann"))).status() == 400
+}
+
+fn accept_invitation(staff: TestClient, name: Str, since: scenarios.Checkpoint) -> TestClient {
+  everyone = staff.send(Server.people.list())
+  person = everyone.first_where(it => it.name == name) else panic("not listed")
+  mailbox = person.email.cut('@').0
+  anonymous().send(Server.reset.set_password(mailed_code(mailbox, since), "a-password"))
+  signed_in(mailbox)
 }
 
 // The rules' proofs say nothing of a call that panics, as a few would if an account had no name.
