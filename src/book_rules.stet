@@ -63,8 +63,4 @@ pub proof fn no_misfit_is_suggested(db: State, entry: Entry, car: Text, mechanic
   claim if db.reports.row((car, entry.part.id, mechanic))?.outcome == :no_fit {
     not entry.leads.has(car)
   }
-
-  if entry.leads.get(car) is some(partners) {
-    lead_rules.lead_has_no_result(db, partners, car, entry.part.id)
-  }
 }

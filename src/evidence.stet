@@ -150,7 +150,6 @@ pub fn all_leads(db: State) -> List<Lead> {
     }
 
     for kinds_done, kind in kinds {
-      invariant every lead in leads { is_sound(db, lead) }
       invariant every earlier in cars[..cars_done] {
         every it in kinds { misses_none(db, leads, earlier, it) }
       }

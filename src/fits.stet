@@ -68,6 +68,8 @@ export query one(user: User, db: State, car_id: Text, part_id: Text) -> FitRecor
   for done, ((_, _, mechanic_id), report) in saved {
     invariant record.results.size == done
     invariant every i in 0..done { record.results[i].mechanic_id == saved[i].0.2 }
+
+    // The claims hold of the results so far, and the sort below only reorders them.
     invariant every signed in record.results { signed.is_as_saved(db, car_id, part_id) }
     invariant match record.mine {
       some(mine) => own?.outcome == mine.outcome and own?.note == mine.note
@@ -80,7 +82,6 @@ export query one(user: User, db: State, car_id: Text, part_id: Text) -> FitRecor
     if mechanic_id == user.id { record.mine = finding }
   }
 
-  prove record.results.all_distinct(signed => signed.mechanic_id)
   record.results.sort_by(signed => -signed.at.ms())
   record
 }

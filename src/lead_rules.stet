@@ -54,6 +54,4 @@ pub spec fn are_backers(db: State, partners: [Text], car: Text, part: Text) -> B
 pub proof fn lead_has_no_result(db: State, partners: [Text], car: Text, part: Text) {
   require partners.size > 0 and are_backers(db, partners, car, part)
   claim every mechanic: Text { db.reports.row((car, part, mechanic)) is none }
-
-  prove backs(db, partners[0], car, part)
 }
