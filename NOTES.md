@@ -9,6 +9,9 @@ The brief leaves these open. Each has the answer that the app gives today.
 - **May the name of a car or a part be corrected once it has results?** No, since that would turn other mechanics' results into results for something else. Its notes can still be edited.
 - **May anyone join?** No. One result is enough to dispute a swap, and nobody else can remove it, so a senior mechanic invites each person.
 - **May a senior mechanic report too?** Yes, and their result counts the same as anyone's.
+- **May two mechanics have the same name?** No, since readers go by it, so the second Yoel adds a surname or a nickname. Any two who shared one before this was refused keep it until one of them changes theirs.
+- **May a person's name be in another alphabet, or have an emoji?** No, since a Cyrillic "о" passes for a Latin one. Cars, kinds and parts may.
+- **May someone take a name that its owner has given up?** Yes. Results always show their mechanic's present name, so the earlier owner's don't come with it.
 
 ## Rules that always hold
 Who may see and do what:
@@ -19,6 +22,8 @@ Who may see and do what:
 
 Results:
 - Nobody can add, overwrite or remove a result in another mechanic's name, not even an admin.
+- Nobody gets a name that looks like another person's, whether by an invitation, by joining or by changing their own.
+- Every result has its mechanic's name on it. Only they can change that name, and nobody can remove it.
 - Opposing results stay visible together. No majority or rank settles them.
 - A result always names a listed car and a listed part. While it stands, neither can be removed or renamed.
 
@@ -36,4 +41,8 @@ Leads:
 - A disabled mechanic's results stay, and still count.
 - No two cars have the same year and model, no two kinds the same name, and no two parts the same donor and name. Case, accents and extra spaces make no difference.
 - A part can be moved to another kind at any time, and the leads follow. A kind can be removed only when it has no parts.
-- People can change their own name, but not to one that someone else has.
+- A new name for a car, a kind or a part is refused if it has a character that can't be seen.
+- People can change their own name. A person's name has at least one letter, and only Latin letters, digits, spaces and `. , - ' " ( )`.
+- Two people's names look alike if they differ only in case, accents, spaces or punctuation, or in I, l and 1, or O and 0. Looser likenesses, such as "rn" and "m", are allowed.
+- Someone who is invited or disabled still holds their name. Withdrawing an invitation frees it.
+- The first admin is called "Admin". If that's taken when the settings add another, they're "Admin 2", and so on.

@@ -14,25 +14,39 @@ Sign in at http://127.0.0.1:8080. List some cars, a kind of part and its parts, 
 
 ## What's proved
 Of every change that the server can make (src/state.stet):
-- Nobody adds, changes or removes a result in another mechanic's name.
+- Nobody adds, changes or removes another mechanic's result.
+- A result's mechanic has a name. While the result stands, nobody else can change that name, and nobody can remove it.
+- Nobody is given a name that looks like another person's, or that isn't in plain Latin letters. Judging what's alike and what's plain (src/person_names.stet) is only tested.
 - A result is saved only for a listed car and a listed part, and neither is renamed or removed while it has results.
-- Only a senior mechanic or an admin changes the lists, and every part is of a listed kind.
+- Only a senior mechanic or an admin changes the lists or names someone else, and every part is of a listed kind.
 
-Of the leads that the server works out from its saved rows (src/evidence.stet, against src/lead_rules.stet):
+Of adding, changing and withdrawing a result (src/reports.stet): each touches just the caller's result in that square. If it succeeds, an added result is saved as it was sent, a changed one as the reply gives it, and a withdrawn one is gone.
+
+Of the book that the grid, the map, the leads and the cars' screens are sent (src/book.stet, against src/book_rules.stet and src/lead_rules.stet):
+- It has every car and every part. Each square counts exactly its own results, outcome by outcome.
+- Those counts make a swap proven just when someone reported that it bolted on, and nobody reported anything else.
 - Each lead's part is an undisputed bolt-on fit on a partner, and the two cars have undisputed bolt-on fits of the same two parts of that kind. Only results count, so no lead rests on another.
 - No part is suggested for a car that it's reported not to fit, or has any other result on.
-- No lead that the rule gives is left out.
+- No lead that the rule gives is left out, and each names every partner behind it, once.
 
-Of the counts in a square (share/tally.stet): adding a result leaves the other counts alone, and two different outcomes always make a dispute.
+Of what a square's sheet is sent (src/fits.stet): for any listed car and part, it has every result, so opposing ones come together. Each comes once, as it was saved, with its own mechanic's name. The counts agree with them, and the one offered for changing is the reader's own.
 
-These proofs take the word of Stet's store for how rows are kept.
+Of the verdict on a square's counts (share/tally.stet): it's untried just when there's no result, agreed just when all have the same outcome, and otherwise disputed.
+
+The proofs about what's sent stop at the value that each query returns. They all take the word of Stet's libraries for how rows are kept and who is signed in. Those about changes don't cover what an earlier release saved, so two people who already share a name keep it.
+
+## What's checked at run time
+- The store refuses a second car, kind or part with the same name. Judging what's the same is only tested.
+- The proofs about names rest on two checks that end the request if they fail: that whoever reports has a name, and that someone who hasn't accepted their invitation has no results. A search of generated requests trips neither.
+- Each rule in src/state.stet is also checked on every change.
 
 ## What's only tested
-- All that the screens show, including how the leads and the counts get to them, and the shared parts that a lead's drawing names. Scenes read back the grid, the map's lines, the lists and the figures, and compare them with the chart in src/workshop.tests.
-- That a result is saved as it was typed, and just once, through races, stale screens, lost replies and crashes.
-- Signing in, invitations and roles, that a visitor sees no data, and that a mechanic can't learn another's email address.
-- That nothing is listed twice.
-- The built server with 60 cars, 400 parts and 5,000 results, against a plain model of the leads (test/large_workshop.py).
+- All that the screens draw from what they're sent, including the order of the leads and the shared parts that a lead's drawing names. Scenes read back the grid, the map's lines, the lists and the figures, and compare them with the chart in src/workshop.tests.
+- The logbook, the order of a sheet's results, and that the book has each car and part once, in order and under the right name.
+- That a valid change is accepted, and that a result is saved as it was typed, and just once, through races, stale screens, lost replies and crashes.
+- Signing in, invitations and roles, that a visitor sees no data, and that a mechanic can't learn another's email address, even from a result or a refusal.
+- That the name of a car, a kind or a part can't have a hidden character.
+- The built server with 60 cars, 400 parts and about 6,800 results, which four mechanics report, dispute, change and withdraw at the same time. Its counts, leads and sheets are compared with a plain model (test/large_workshop.py).
 
 ## Finding your way
 src/ is the server. Start with rows.stet, state.stet and lead_rules.stet. Most screens are drawn from the one query in book.stet. Every mechanic may read every row, so no table is private.
