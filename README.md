@@ -45,7 +45,7 @@ The proofs about what's sent stop at the value that each query returns. They all
 - The logbook, the order of a sheet's results, and that the book has each car and part once, in order and under the right name.
 - That a valid change is accepted, and that a result is saved as it was typed, and just once, through races, stale screens, lost replies and crashes.
 - Signing in, invitations and roles, that a visitor sees no data, and that a mechanic can't learn another's email address, even from a result or a refusal.
-- That the name of a car, a kind or a part can't have a hidden character.
+- That a new name for a car, a kind or a part can't have a hidden character.
 - The built server with 60 cars, 400 parts and about 6,800 results, which four mechanics report, dispute, change and withdraw at the same time. Its counts, leads and sheets are compared with a plain model (test/large_workshop.py).
 
 ## Finding your way
