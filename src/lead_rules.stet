@@ -54,4 +54,7 @@ pub spec fn are_backers(db: State, partners: [Text], car: Text, part: Text) -> B
 pub proof fn lead_has_no_result(db: State, partners: [Text], car: Text, part: Text) {
   require partners.size > 0 and are_backers(db, partners, car, part)
   claim every mechanic: Text { db.reports.row((car, part, mechanic)) is none }
+
+  // Any one partner will do, since a partner only backs a part that's untried on the car.
+  prove backs(db, partners[0], car, part)
 }
