@@ -55,3 +55,18 @@ test "no character that's invisible, or is a control, can be in a name" {
     }
   }
 }
+
+// This goes by Unicode's own tables, and not by what a search would take the character for.
+test "a name has only Latin letters, the digits 0 to 9, punctuation and the ordinary space" {
+  var others = List<Text>()
+  for code in 0..0xe1000 {
+    character = Char.of(code) else continue
+    is_expected = character is ' ' | '0'..='9'
+      or unicode.script(character) is :latin
+      or unicode.is_punctuation_or_symbol(character)
+      or character is '\u{2bb}' | '\u{2bc}'  // Unicode counts these apostrophes as letters.
+    if not is_expected and is_plain("Yoel {character} Pérez") { others.push(code.hex(4)) }
+  }
+
+  expect others == []
+}
