@@ -2,7 +2,7 @@
 import text_search
 import unicode
 
-const punctuation = " .,-'\"()"
+const punctuation = ".,-'\"()"
 
 // Whether a name has a letter, and nothing but Latin letters, digits and simple punctuation.
 // Unicode has too many characters that hide, reorder or imitate others to list them, so this lists
@@ -12,8 +12,11 @@ pub fn is_plain(name: Str) -> Bool {
   for character in unicode.nfc(name).chars {
     bare = text_search.fold("{character}")
     is_letter = not bare.is_empty() and bare.bytes.all(byte => byte is 'a'..='z')
-    is_other = bare.size == 1 and (bare[0].is_digit() or punctuation.has(bare[0]))
-    if not (is_letter or is_other) { return false }
+    is_punctuation = bare.size == 1 and punctuation.has(bare[0])
+
+    // A space or a digit has to be the ordinary one, since those that fold to it can look very
+    // different.
+    if not (is_letter or is_punctuation or character is ' ' | '0'..='9') { return false }
     if is_letter { has_letter = true }
   }
 
