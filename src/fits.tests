@@ -3,7 +3,7 @@ import test_tabs { BrowserTab, css }
 import server/scenarios { TestClient, becomes_true, wait }
 import ./book { squares }
 import ./main { play }
-import ./workshop { Workshop, open_workshop }
+import ./workshop { Workshop, open_workshop, small_workshop }
 
 with scenarios
 
@@ -150,5 +150,16 @@ test "adding only a note is saved, and makes that result the newest" with test_t
     expect tab.texts(css(".outcome .note")) == ["Still charging."]
     expect names_under(tab, "bolted_on") == ["Yoel", "Nena", "Dani"]
     expect tab.texts(css(".outcome time")) == ["now", "2 hours ago", "2 hours ago"]
+  })
+}
+
+test "a note of blank lines doesn't push the opposing result out of sight" with test_tabs {
+  play(() => {
+    shop = small_workshop()
+    shop.yoel.send(shop.reporting("Buick", "Toyota", :no_fit, "It hits the fan."))
+    shop.dani.send(shop.reporting("Buick", "Toyota", :bolted_on, "Fine{"\n".repeat(990)}."))
+    tab = open_sheet(shop, shop.nena, "Buick", "Toyota")
+    tab.resize(390, 800)
+    expect tab.bounding_box(css(".tone-no_fit .note")).y < 800.0
   })
 }
