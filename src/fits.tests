@@ -1,8 +1,10 @@
 // These use the sheet, in which mechanics read each other's results and report their own.
+import calls { Edit }
 import test_tabs { BrowserTab, css }
 import server/scenarios { TestClient, becomes_true, wait }
 import ./book { squares }
 import ./main { play }
+import ./parts { PartDetails }
 import ./workshop { Workshop, open_workshop, small_workshop }
 
 with scenarios
@@ -161,5 +163,34 @@ test "a note of blank lines doesn't push the opposing result out of sight" with 
     tab = open_sheet(shop, shop.nena, "Buick", "Toyota")
     tab.resize(390, 800)
     expect tab.bounding_box(css(".tone-no_fit .note")).y < 800.0
+  })
+}
+
+test "the longest texts stay within a phone's width, and no note takes half of its height"
+    with test_tabs {
+  set_time_limit(2m)
+  play(() => {
+    shop = small_workshop()
+    (name, note) = each(
+      ("W".repeat(100), "W".repeat(1000)),
+      ("Dani ".repeat(20), "buje ".repeat(200)),
+      ("Dani", "1\n".repeat(500)),
+    )
+
+    part = shop.record("Buick", "Toyota").part
+    noted = Edit.of(part.details, PartDetails { ..part.details, notes: note })
+    _ = shop.nena.send(Server.parts.update(part.id, noted))
+    _ = shop.dani.send(Server.account.rename(Edit.of("Dani", name)))
+    shop.dani.send(shop.reporting("Buick", "Toyota", :bolted_on, note))
+
+    for (tab, frame) in [
+      (open_sheet(shop, shop.yoel, "Buick", "Toyota"), ".outcome"),
+      (shop.yoel.open_tab("/logbook"), "tbody tr"),
+    ] {
+      tab.resize(390, 800)
+      expect tab.bounding_box(css(frame)).width <= 390.0
+        and not tab.overflows_horizontally(css(frame))
+      for box in tab.bounding_boxes(css(".note")) { expect 20.0 < box.height < 400.0 }
+    }
   })
 }
