@@ -46,6 +46,11 @@ fieldset[name=code] { display: contents }
 .part-name > small { color: var(--muted-foreground) }
 .note { white-space: pre-line; overflow-wrap: anywhere }
 
+/* A long note scrolls, so it can't bury the next result. The half line shows that there's more. */
+@media screen {
+  .note { max-height: 23.25em; line-height: 1.5; overflow: hidden auto }
+}
+
 .fit-row { display: flex; align-items: center; justify-content: space-between; gap: 0.75rem; width: 100%; padding: 0.5rem 0.25rem; border-radius: 0; text-align: start; cursor: pointer }
 .fit-row + .fit-row { border-top: 1px solid var(--border) }
 .fit-row:hover { background: var(--accent) }

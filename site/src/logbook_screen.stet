@@ -61,7 +61,7 @@ fn columns() -> List<data_table.Column> {
     data_table.column("fit.part", translate("Part and car"), sortable: false, cell_class: "wrap"),
     data_table.column("outcome", translate("Result"), sortable: false, options: options),
     data_table.column("note", translate("Note"), sortable: false, cell_class: "wrap"),
-    data_table.column("mechanic", translate("Mechanic"), sortable: false),
+    data_table.column("mechanic", translate("Mechanic"), sortable: false, cell_class: "wrap"),
     data_table.column("at", translate("When"), sortable: false),
   ]
 }
