@@ -3,7 +3,7 @@ import ./cars { CarDetails }
 import ./kinds
 import ./main { play }
 import ./parts { PartDetails }
-import ./workshop { small_workshop }
+import ./workshop { open_workshop, small_workshop }
 
 expect check_name("Москвич 412, 1½\u{2033}\u{a0}ñ", none) succeeds
 expect check_name("Lada\u{200b}", "Lada\u{200b}") succeeds
@@ -24,6 +24,18 @@ test "a hidden character doesn't get a car, a kind or a part listed twice" with 
       Server.parts.add(PartDetails { ..toyota, name: "Alternator\u{200b}" }),
     ] {
       expect shop.nena.send(listing) fails e and e.message.contains("has a hidden character")
+    }
+  })
+}
+
+// U+FFFC is left where a picture was, and U+2028 and U+000B are word processors' line breaks.
+test "a part that didn't fit can't be listed again by pasting its name" with scenarios {
+  play(() => {
+    shop = open_workshop()
+    peugeot = shop.record("Ford", "Peugeot").part.details
+    for donor in ["Peugeot 405\u{fffc}", "Peugeot\u{2028}405", "Peugeot\u{b}405"] {
+      expect shop.nena.send(Server.parts.add(PartDetails { ..peugeot, donor })) fails e
+        and e.message.contains("has a hidden character")
     }
   })
 }
