@@ -3,6 +3,7 @@ import ./cars { CarDetails }
 import ./kinds
 import ./main { play }
 import ./parts { PartDetails }
+import ./rows { name_key }
 import ./workshop { open_workshop, small_workshop }
 
 expect check_name("Москвич 412, 1½\u{2033}\u{a0}ñ", none) succeeds
@@ -38,4 +39,22 @@ test "a part that didn't fit can't be listed again by pasting its name" with sce
         and e.message.contains("has a hidden character")
     }
   })
+}
+
+// Beyond Unicode's own classes, Chromium draws nothing for U+2800 and U+FFFC.
+test "the only blanks that a name may have are the two that look like a space, and count as one" {
+  var allowed = List<Text>()
+  for code in 0..0xe1000 {
+    character = Char.of(code) else continue
+    is_blank = character.is_space()
+      or unicode.is_default_ignorable(character)
+      or unicode.category(character) is :control | :format
+      or character is '\u{2800}' | '\u{fffc}'
+    if not is_blank { continue }
+    check_name("Lada{character}2107", none) catch _ { continue }
+    allowed.push("{character}")
+  }
+
+  expect allowed == [" ", "\u{a0}"]
+  for blank in allowed { expect name_key("Lada{blank}2107") == name_key("Lada 2107") }
 }
