@@ -42,7 +42,7 @@ Leads:
 - A disabled mechanic's results stay, and still count.
 - No two cars have the same year and model, no two kinds the same name, and no two parts the same donor and name. Case, accents and extra spaces make no difference.
 - A part can be moved to another kind at any time, and the leads follow. A kind can be removed only when it has no parts.
-- A new name for a car, a kind or a part is refused if it has a character that can't be seen.
+- A new name for a car, a kind or a part is refused if it has a character that can't be seen, other than an ordinary or a no-break space. Spaces at either end are dropped.
 - People can change their own name. A person's name has at least one letter, and only Latin letters, the digits 0 to 9, ordinary spaces and `. , - ' " ( )`.
 - Two people's names look alike if they differ only in case, accents, spaces or punctuation, or in I, l and 1, or O and 0. Looser likenesses, such as "rn" and "m", are allowed.
 - Someone who is invited or disabled still holds their name. Withdrawing an invitation frees it.

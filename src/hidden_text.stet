@@ -3,12 +3,15 @@
 import calls
 import unicode
 
+const no_break_space = '\u{a0}'
 const blank_in_braille = '\u{2800}'
+const picture_placeholder = '\u{fffc}'
 
 fn is_hidden(character: Char) -> Bool {
   unicode.is_default_ignorable(character)
     or character == blank_in_braille
-    or not (unicode.is_printable(character) or character.is_space())
+    or character == picture_placeholder
+    or not (unicode.is_printable(character) or character == no_break_space)
 }
 
 // A name that's already `saved` may stay as it is, since results may have locked it.
