@@ -1,7 +1,7 @@
 #!/usr/bin/env python3
 """Four mechanics at once fill the built server with a city's worth of results, and then change and
 withdraw some. After each round, what the server shows is compared with a plain model."""
-import itertools, json, os, random, re, subprocess, time, urllib.request, uuid
+import itertools, json, os, random, re, subprocess, time, urllib.error, urllib.request, uuid
 from collections import Counter, defaultdict
 from concurrent.futures import ThreadPoolExecutor
 from pathlib import Path
@@ -150,6 +150,24 @@ def compare_logbook(shop):
         assert shop.mechanics[name].call("logbook/page", query={}, only_mine=True)["total"] == count
 
 
+# ## Costly requests
+
+
+def expect_quick_answer(shop, query):
+    """The request may be refused as too large, but mustn't keep a core from everyone else."""
+    started = time.monotonic()
+    try:
+        shop.mechanics["Dani"].call("logbook/page", query=query, only_mine=False)
+    except urllib.error.HTTPError as refusal:
+        assert refusal.code == 413, refusal
+    seconds = time.monotonic() - started
+    assert seconds < 2, f"A {' and '.join(query)} of {len(json.dumps(query))} bytes took {seconds:.1f} s."
+
+
+def try_costly_requests(shop):
+    expect_quick_answer(shop, {"filter": ",".join(f"outcome:{n:06}" for n in range(100_000))})
+
+
 # ## The rounds
 
 
@@ -193,6 +211,8 @@ def check():
         # A round shows little unless it settles a dispute, and both makes and ends a lead.
         leads = set(expected_leads(shop))
         assert old_disputes - disputes(shop) and leads - old_leads and old_leads - leads
+
+    try_costly_requests(shop)
 
 
 if __name__ == "__main__":
