@@ -165,7 +165,17 @@ def expect_quick_answer(shop, query):
 
 
 def try_costly_requests(shop):
-    expect_quick_answer(shop, {"filter": ",".join(f"outcome:{n:06}" for n in range(100_000))})
+    """Only the logbook takes text of any length and does more than look it up. Each word here is
+    in every note, so a search can't stop early."""
+    note = "".join(dice.choices("ab", k=1000))
+    shop.save_at_once({key: {**finding, "note": note} for key, finding in shop.results.items()})
+    texts = {
+        "search": " ".join(note[at : at + size] for size in range(10, 90) for at in range(500, 1000 - size)),
+        "filter": ",".join(f"outcome:{n:06}" for n in range(100_000)),
+        "sort": ",".join(f"{n:06}" for n in range(200_000)),
+    }
+    for (field, text), power in itertools.product(texts.items(), range(10, 22)):
+        expect_quick_answer(shop, {field: text[: 2**power - 100]})
 
 
 # ## The rounds
