@@ -39,6 +39,7 @@ Leads:
 - A note of more than 15 lines scrolls, so that it can't push other results far down the screen.
 - Leads with more partners behind them are listed first. A lead's drawing shows the partner that shares the most parts, and at most three of those parts.
 - The map leaves out a car or a part that has no proven swap and no lead in that kind.
+- A search of the logbook uses its first 20 different words.
 - A disabled mechanic's results stay, and still count.
 - No two cars have the same year and model, no two kinds the same name, and no two parts the same donor and name. Case, accents and extra spaces make no difference.
 - A part can be moved to another kind at any time, and the leads follow. A kind can be removed only when it has no parts.

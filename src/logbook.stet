@@ -14,8 +14,13 @@ pub data Line { id: Text, fit: Fit, mechanic: Text, outcome: Outcome, note: Text
 
 pub Line is fields.Fields
 
+// Each word is looked for in every note, so thousands would stall the server.
+const most_search_words = 20
+
 export query page(user: User, db: State, query: Query, only_mine: Bool) -> ServerPage<Line> {
-  (words, outcomes) = (query.search_words(), query.filter_values("outcome"))
+  var words = query.search_words()
+  words.truncate(most_search_words)
+  outcomes = Set.of(query.filter_values("outcome"))
   var found = access.reports(db, user)
   found.retain(((key, report)) => {
     (not only_mine or key.2 == user.id)

@@ -39,3 +39,15 @@ test "the pages have each result once, and a filter counts only its own" {
     expect failures.total == 2 and failures.rows.map(line => line.mechanic) == ["Nena", "Yoel"]
   })
 }
+
+test "a search goes by its first 20 words" {
+  play(() => {
+    shop = open_workshop()
+    words = List.filled_by(20, n => "buje{n}")
+    shop.dani.send(shop.reporting("Ford", "Kia", :machined, words.join(" ")))
+    for (matching, total) in [(19, 0), (20, 1)] {
+      query = Query { search: "{words[..matching].join(" ")} torno" }
+      expect shop.dani.send(Server.logbook.page(query, false)).total == total
+    }
+  })
+}

@@ -74,6 +74,17 @@ test "the longest names can be saved, in any alphabet" {
   })
 }
 
+test "the largest edit fits in a request" {
+  play(() => {
+    admin = signed_in("admin")
+    (name, notes) = ("🚕".repeat(60), each("🚕", "\u{1}").repeat(1000))
+    was = PartDetails { kind_id: admin.send(Server.kinds.add(name)), donor: name, name, notes }
+    now = PartDetails { ..was, name: "🚖".repeat(60) }
+    id = admin.send(Server.parts.add(was))
+    expect admin.send(Server.parts.update(id, Edit.of(was, now))) == now
+  })
+}
+
 test "moving a part to another kind moves the leads that rest on it" {
   play(() => {
     shop = open_workshop()
