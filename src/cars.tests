@@ -1,10 +1,10 @@
 import test_tabs { css }
-import server/scenarios { anonymous, becomes_true }
+import server/scenarios { anonymous, becomes_true, wait }
 import ./account { joined, signed_in }
 import ./book
 import ./main { play }
 import ./people { invited }
-import ./workshop { open_workshop }
+import ./workshop { open_workshop, small_workshop }
 
 with scenarios
 
@@ -112,5 +112,21 @@ test "a car with results can be repainted by a senior mechanic, but not renamed 
     repainting = Server.cars.update(ford.id, Edit.of(was, CarDetails { ..was, paint: :mango }))
     expect shop.yoel.send(repainting) fails e and e.kind is :forbidden
     expect shop.nena.send(repainting).paint is :mango
+  })
+}
+
+test "a result that locks a car's name in mid-edit doesn't stop its notes being saved"
+    with test_tabs {
+  play(() => {
+    shop = small_workshop()
+    tab = shop.nena.open_tab("/cars/{shop.id("Buick")}")
+    tab.click("Edit 1953 Buick Special")
+    tab.type("Make and model", "Buick Super")
+    tab.type("Notes", "Straight eight")
+    shop.yoel.send(shop.reporting("Buick", "Toyota", :no_fit))
+    wait(3s)
+    tab.click("Save")
+    car = shop.record("Buick", "Toyota").car
+    expect (car.name, car.details.notes) == ("1953 Buick Special", "Straight eight")
   })
 }
