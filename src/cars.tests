@@ -121,7 +121,7 @@ test "a result that locks a car's name in mid-edit doesn't stop its notes being 
     shop = small_workshop()
     tab = shop.nena.open_tab("/cars/{shop.id("Buick")}")
     tab.click("Edit 1953 Buick Special")
-    tab.type("Make and model", "Buick Super")
+    tab.type(each("Year", "Make and model"), each("1955", ""))
     tab.type("Notes", "Straight eight")
     shop.yoel.send(shop.reporting("Buick", "Toyota", :no_fit))
     wait(3s)

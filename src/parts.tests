@@ -1,11 +1,11 @@
 import test_tabs { css }
-import server/scenarios { TestClient }
+import server/scenarios { TestClient, wait }
 import ./account { joined, signed_in }
 import ./book
 import ./kinds { Kind }
 import ./main { play }
 import ./people { invited }
-import ./workshop { open_workshop }
+import ./workshop { open_workshop, small_workshop }
 
 with scenarios
 
@@ -156,5 +156,21 @@ test "the list counts only proven swaps, and locks a part that has results" with
     expect not tab.is_visible("Remove Kia Bongo · Drum")
     tab.click("Edit Kia Bongo · Drum")
     expect tab.attribute("Donor vehicle", "readonly") is not none
+  })
+}
+
+test "a result that locks a part's name in mid-edit doesn't stop its notes being saved"
+    with test_tabs {
+  play(() => {
+    shop = small_workshop()
+    tab = shop.nena.open_tab("/parts")
+    tab.click("Edit Toyota Hilux · Alternator")
+    tab.type(each("Donor vehicle", "Name of the part"), each("Other", ""))
+    tab.type("Notes", "Four bolts")
+    shop.yoel.send(shop.reporting("Buick", "Toyota", :no_fit))
+    wait(3s)
+    tab.click("Save")
+    part = shop.record("Buick", "Toyota").part
+    expect (part.label, part.details.notes) == ("Toyota Hilux · Alternator", "Four bolts")
   })
 }

@@ -17,7 +17,7 @@ import ./state { database }
 // To keep one user from filling the server, add `calls_per_tenant` (`stet doc OVERLOAD`).
 pub fn config() -> http.Config {
   http.Config {
-    max_body: 65_536,  // The largest call has a part's notes twice, and is under half of this.
+    max_body: 65_536,       // The largest call has a part's notes twice, and is under half of this.
     logged_params: ["id"],  // The log shows each mutation's id, so it mustn't be a secret.
   }
 }
