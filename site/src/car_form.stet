@@ -28,6 +28,15 @@ pub view NewCarDialog(on.close) {
 pub view EditCarDialog(car: Car, has_results: Bool, on.close) {
   var draft = Draft.of(car.details)
 
+  // A new name that was typed before its fields locked couldn't be saved, or typed back.
+  task restore_name {
+    run while has_results
+    restart on car
+
+    @draft.year.set(car.details.year)
+    @draft.model.set(car.details.model)
+  }
+
   <dialog.Dialog aria-label={translate("Edit the car")} on.close={on.close()}>
     <form
       edits={edit @draft}

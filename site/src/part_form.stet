@@ -28,6 +28,15 @@ pub view NewPartDialog(kinds: List<Kind>, on.close) {
 pub view EditPartDialog(part: Part, has_results: Bool, kinds: List<Kind>, on.close) {
   var draft = Draft.of(part.details)
 
+  // A new name that was typed before its fields locked couldn't be saved, or typed back.
+  task restore_name {
+    run while has_results
+    restart on part
+
+    @draft.donor.set(part.details.donor)
+    @draft.name.set(part.details.name)
+  }
+
   <dialog.Dialog aria-label={translate("Edit the part")} on.close={on.close()}>
     <form
       edits={edit @draft}
