@@ -1,8 +1,8 @@
 // What becomes of a note that's been typed but not saved.
-import test_tabs { css }
+import test_tabs { BrowserTab, css }
 import server/scenarios
 import ./main { play }
-import ./workshop { open_workshop }
+import ./workshop { Workshop, open_workshop }
 
 with scenarios
 
@@ -18,5 +18,105 @@ test "a press beside the sheet doesn't lose a half-written note" with test_tabs 
     expect tab.count(css("dialog")) == 0
     tab.click(opener)
     expect tab.value("Note for the next mechanic") == "Use the long belt."
+  })
+}
+
+table NoteForm | field: Str                   | save: Str {
+  new_result   | "Note for the next mechanic" | "Save my result"
+  own_result   | "Note for the next mechanic" | "Save"
+  new_car      | "Notes"                      | "Save"
+  listed_car   | "Notes"                      | "Save"
+  new_part     | "Notes"                      | "Save"
+  listed_part  | "Notes"                      | "Save"
+}
+
+fn NoteForm.address(self, shop: Workshop) -> Text {
+  match self {
+    :new_result | :own_result | :listed_car => "/cars/{shop.id("Plymouth")}"
+    :new_car => "/cars"
+    :new_part | :listed_part => "/parts"
+  }
+}
+
+fn NoteForm.open(self, tab: BrowserTab) {
+  tab.click(match self {
+    :new_result => css(".fit-row[aria-label^=Lada]")
+    :own_result => css(".fit-row[aria-label^=Volga]")
+    :new_car => "List a car"
+    :listed_car => "Edit 1948 Plymouth Deluxe"
+    :new_part => "List a part"
+    :listed_part => "Edit Kia Bongo · Drum"
+  })
+
+  if self is :own_result { tab.click("Change my result") }
+}
+
+fn NoteForm.type_and_close(self, shop: Workshop) -> BrowserTab {
+  tab = shop.nena.open_tab(@address(shop))
+  @open(tab)
+  tab.type(@field, "Five studs")
+  tab.press("escape")
+  expect tab.count(css("dialog")) == 0
+  tab
+}
+
+fn NoteForm.fill_in_the_rest(self, tab: BrowserTab) {
+  match self {
+    :new_result => tab.click("Wouldn't fit")
+    :new_car => {
+      tab.type("Year", "1950")
+      tab.type("Make and model", "Dodge Coronet")
+    }
+    :new_part => {
+      tab.type("Donor vehicle", "Fiat 125")
+      tab.type("Name of the part", "Drum")
+      tab.type("Kind of part", "Brakes")
+    }
+    :own_result | :listed_car | :listed_part => {}
+  }
+}
+
+test "each form that's closed with a note in it still has that, and can save it" with test_tabs {
+  set_time_limit(2m)
+  play(() => {
+    form = each(NoteForm.all)
+    tab = form.type_and_close(open_workshop())
+    form.open(tab)
+    expect tab.value(form.field) == "Five studs"
+    form.fill_in_the_rest(tab)
+    tab.click(form.save)
+    if form is :new_car { tab.click("1950 Dodge Coronet") }
+    expect tab.texts(css(".note, td small")).has("Five studs")
+
+    // It's no longer shown as a draft too.
+    tab.reload()
+    expect tab.screen().split_text("Five studs").list().size == 2
+  })
+}
+
+test "Cancel throws a kept note away" with test_tabs {
+  set_time_limit(2m)
+  play(() => {
+    form = each(NoteForm.all.filter(it => it is not :new_result))  // That one has no Cancel.
+    tab = form.type_and_close(open_workshop())
+    form.open(tab)
+    tab.click("Cancel")
+    tab.press("escape")
+    form.open(tab)
+    expect tab.value(form.field) == ""
+  })
+}
+
+test "a kept note follows its square to another screen, and goes in no other square"
+    with test_tabs {
+  play(() => {
+    shop = open_workshop()
+    tab = NoteForm.new_result.type_and_close(shop)
+    for (car, part, note) in [
+      ("Ford", "Lada", ""), ("Plymouth", "Kia", ""), ("Plymouth", "Lada", "Five studs"),
+    ] {
+      tab.visit("/leads?fit={shop.id(car)}-{shop.id(part)}")
+      expect tab.value(NoteForm.new_result.field) == note
+    }
   })
 }
