@@ -318,5 +318,24 @@
   "text: You sign in with your organization's account, so you can't add another way to sign in.": "Entras con la cuenta de tu organización, así que no puedes añadir otra forma de entrar.",
   "text: You've already been invited. To choose a password, open the link in your invitation. If that's lost or has expired, ask to be invited again.": "Ya te invitaron. Para elegir una contraseña, abre el enlace de tu invitación. Si se perdió o venció, pide otra.",
   "text: You've already reported on this. Change that result instead.": "Ya reportaste esto. Cambia ese resultado.",
-  "text: Your account has been created. Please sign in.": "Se creó tu cuenta. Ya puedes entrar."
+  "text: Your account has been created. Please sign in.": "Se creó tu cuenta. Ya puedes entrar.",
+  "text: The form that you sent before this page loaded was saved.": "El formulario que enviaste antes de cargar esta página se guardó.",
+  "text: You removed a row.": "Quitaste una fila.",
+  "text: This wasn't sent, because you've continued it in another tab.": "Esto no se envió, porque lo continuaste en otra pestaña.",
+  "text: This device can't store all of your changes, so keep this page open.": "Este equipo no puede almacenar todos tus cambios, así que deja la página abierta.",
+  "text: This wasn't sent, because what you sent before may have been saved.": "Esto no se envió, porque puede que lo que enviaste antes se haya guardado.",
+  "text: These couldn't be put back:": "Esto no se pudo recuperar:",
+  "text: It was saved": "Sí se guardó",
+  "text: It wasn't saved": "No se guardó",
+  "text: Continue here": "Seguir aquí",
+  "text: Discard all of your changes, including the ones that you've just made?": "¿Descartar todos tus cambios, incluso los que acabas de hacer?",
+  "text: Keep them": "Conservarlos",
+  "text: Discard": "Descartar",
+  "text: Discard them all": "Descartarlos todos",
+  "text: You typed this earlier, and it hasn't been saved.": "Escribiste esto antes, y no se ha guardado.",
+  "text: This page is finding out whether this was saved.": "La página está comprobando si esto se guardó.",
+  "text: This may already have been saved. Please check once you have a connection, and then say which.": "Puede que esto ya se haya guardado. Revísalo cuando tengas conexión, y luego di si fue así.",
+  "text: This wasn't saved. Please send it again.": "Esto no se guardó. Envíalo de nuevo.",
+  "text: You typed this in another tab, and it hasn't been saved.": "Escribiste esto en otra pestaña, y no se ha guardado.",
+  "text: Another tab is sending this.": "Otra pestaña está enviando esto."
 }

@@ -1,4 +1,5 @@
 // The dialogs in which a senior mechanic lists a car or edits one.
+import drafts
 import editing { Draft }
 import messages { translate }
 import widgets/dialog
@@ -20,6 +21,7 @@ pub view NewCarDialog(on.close) {
     >
       <h2>{translate("New car")}</h2>
       <CarFields car={edit @draft}/>
+      <drafts.Autosave name="new car"/>
       <SaveOrCancel on.cancel={on.close()}/>
     </form>
   </dialog.Dialog>
@@ -53,6 +55,7 @@ pub view EditCarDialog(car: Car, has_results: Bool, on.close) {
         </p>
       }
       <CarFields car={edit @draft} is_name_fixed={has_results}/>
+      <drafts.Autosave name="car {car.id}"/>
       <SaveOrCancel on.cancel={on.close()}/>
     </form>
   </dialog.Dialog>

@@ -1,5 +1,6 @@
 // Where a mechanic reports their own result, changes it or withdraws it.
 import calls
+import drafts
 import editing { Draft }
 import messages { translate }
 import widgets/dialog
@@ -22,6 +23,8 @@ pub view NewResult(fit: Fit) {
     }
   >
     <FindingFields finding={edit @draft}/>
+    // The slash makes this the same draft on every screen that the sheet can lie over.
+    <drafts.Autosave name="/new result {fit.car_id}-{fit.part_id}"/>
     <button class="primary">{translate("Save my result")}</button>
   </form>
 }
@@ -62,6 +65,7 @@ view ResultEditor(fit: Fit, mine: Finding, on.close) {
     }
   >
     <FindingFields finding={edit @draft}/>
+    <drafts.Autosave name="/result {fit.car_id}-{fit.part_id}"/>
     <SaveOrCancel on.cancel={on.close()}/>
   </form>
 }

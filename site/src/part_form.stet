@@ -1,4 +1,5 @@
 // The dialogs in which a senior mechanic lists a part or edits one.
+import drafts
 import editing { Draft }
 import messages { translate }
 import widgets/dialog
@@ -20,6 +21,7 @@ pub view NewPartDialog(kinds: List<Kind>, on.close) {
     >
       <h2>{translate("New part")}</h2>
       <PartFields part={edit @draft} kinds={kinds}/>
+      <drafts.Autosave name="new part"/>
       <SaveOrCancel on.cancel={on.close()}/>
     </form>
   </dialog.Dialog>
@@ -53,6 +55,7 @@ pub view EditPartDialog(part: Part, has_results: Bool, kinds: List<Kind>, on.clo
         </p>
       }
       <PartFields part={edit @draft} kinds={kinds} is_name_fixed={has_results}/>
+      <drafts.Autosave name="part {part.id}"/>
       <SaveOrCancel on.cancel={on.close()}/>
     </form>
   </dialog.Dialog>
