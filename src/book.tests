@@ -99,6 +99,16 @@ test "the grid narrows to the disagreements, or to a search" with test_tabs {
   })
 }
 
+test "the Kind column, once it's switched on, has each part's kind" with test_tabs {
+  play(() => {
+    tab = open_workshop().yoel.open_tab("/")
+    tab.click("Only disagreements")
+    tab.click("Columns")
+    tab.click(test_tabs.role(:checkbox, "Kind"))
+    expect tab.texts(css("td:nth-child(2)")) == ["Alternators", "Brakes"]
+  })
+}
+
 test "a new workshop is told how to get a grid" with test_tabs {
   play(() => {
     tab = joined("yoel").open_tab("/")
