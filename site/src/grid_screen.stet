@@ -121,8 +121,10 @@ view GridBody(table: data_table.table<GridRow>, known: Book, cars_by_id: Map<Tex
           if @entries.get(row.id) is some(entry) {
             if cars_by_id.get(field) is some(car) {
               <FitButton car={car} entry={entry} class="square"/>
-            } else {
+            } else if field == "label" {
               <PartName part={entry.part}/>
+            } else {
+              "{table.cell_text(row, field)}"
             }
           }
         }
