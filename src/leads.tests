@@ -39,3 +39,10 @@ test "a lead with two partners comes first, and draws the one that shares more" 
     expect reason.ends_with("Another partner has taken it too: 1948 Plymouth Deluxe.")
   })
 }
+
+test "a link to the leads of a car that has gone shows every car's" with test_tabs {
+  play(() => {
+    tab = open_workshop().dani.open_tab("/leads?car=gone")
+    expect tab.texts(css("h1")) == ["2 leads worth trying"] and tab.value("Car") == ""
+  })
+}
