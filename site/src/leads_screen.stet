@@ -12,7 +12,10 @@ const batch = 24
 view LeadsScreen(edit car: Text = "") at "/leads" in Shell {
   live known = await Server.book.whole()
   var limit = batch
-  live ranked = reading.ranked_leads(@known, @car)
+
+  // The address may name a car that has been removed.
+  live chosen: Text = if @known.cars.any(it => it.id == @car) { @car } else { "" }
+  live ranked = reading.ranked_leads(@known, @chosen)
   live shown = @ranked[..min(@limit, @ranked.size)].filter_map(
     ids => reading.find_lead(@known, ids.car_id, ids.part_id)
   )
@@ -24,7 +27,7 @@ view LeadsScreen(edit car: Text = "") at "/leads" in Shell {
         <h1>{say(:leads_worth_trying(@ranked.size))}</h1>
         <p>{translate("Two cars that took the same two parts of a kind may well take a third.")}</p>
       </hgroup>
-      <select aria-label={translate("Car")} value={edit @car}>
+      <select aria-label={translate("Car")} value={@chosen} on.change={@car = value}>
         <option value="">{translate("All cars")}</option>
         for choice in @known.cars { <option value={choice.id}>{choice.name}</option> }
       </select>
