@@ -1,6 +1,7 @@
 import test_tabs { css, open_tab }
 import server/scenarios
 import ./main { play }
+import ./people { invited }
 import ./workshop { open_workshop }
 
 with scenarios
@@ -28,5 +29,12 @@ test "a visitor can choose Spanish, and is then refused in Spanish" with test_ta
     tab.type("Contraseña", "a-wrong-one")
     tab.click("Entrar")
     expect tab.is_visible("Esos datos no coinciden con ninguna cuenta.")
+  })
+}
+
+test "a mechanic who follows a link to People is refused in Spanish" with test_tabs {
+  play(() => {
+    tab = invited("Yoel").0.open_tab("/people?lang=es")
+    expect tab.texts(css("h1")) == ["No tienes permiso para hacer eso."]
   })
 }
