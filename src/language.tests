@@ -1,3 +1,4 @@
+import json
 import test_tabs { css, open_tab }
 import server/scenarios
 import ./main { play }
@@ -36,5 +37,31 @@ test "a mechanic who follows a link to People is refused in Spanish" with test_t
   play(() => {
     tab = invited("Yoel").0.open_tab("/people?lang=es")
     expect tab.texts(css("h1")) == ["No tienes permiso para hacer eso."]
+  })
+}
+
+const catalog: [u8] = embed "../site/catalogs/es.json"
+
+// These sentences come from the library for accounts, and `stet build` doesn't list them.
+test "every refusal of a change to an account has its Spanish" {
+  play(() => {
+    spanish = json.decode<Map<Text, Text>>(catalog)
+    accounts = [invited("Yoel"), invited("Nena", :senior), invited("Raul", :admin)]
+    var refusals = Set<Text>()
+    for (caller, _) in accounts {
+      for id in accounts.map(it => it.1) + ["gone"] {
+        for change in [
+          Server.people.withdraw(id),
+          Server.people.set_disabled(id, false),
+          Server.people.set_role(id, :senior),
+          Server.people.invite("Other", "yoel@example.com", :mechanic),
+        ] {
+          caller.send(change) catch refusal { refusals.add(refusal.message) }
+        }
+      }
+    }
+
+    expect refusals.size > 0
+    for message in refusals { expect spanish.has("text: {message}") }
   })
 }
