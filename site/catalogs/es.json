@@ -337,5 +337,8 @@
   "text: This may already have been saved. Please check once you have a connection, and then say which.": "Puede que esto ya se haya guardado. Revísalo cuando tengas conexión, y luego di si fue así.",
   "text: This wasn't saved. Please send it again.": "Esto no se guardó. Envíalo de nuevo.",
   "text: You typed this in another tab, and it hasn't been saved.": "Escribiste esto en otra pestaña, y no se ha guardado.",
-  "text: Another tab is sending this.": "Otra pestaña está enviando esto."
+  "text: Another tab is sending this.": "Otra pestaña está enviando esto.",
+  "text: You don't have permission to do that.": "No tienes permiso para hacer eso.",
+  "text: That account may be in use, so it can't be withdrawn.": "Puede que esa cuenta ya esté en uso, así que no se puede retirar la invitación.",
+  "text: There's nothing here.": "Aquí no hay nada."
 }
