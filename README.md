@@ -29,7 +29,7 @@ Of the book that the grid, the map, the leads and the cars' screens are sent (sr
 - No part is suggested for a car that it's reported not to fit, or has any other result on.
 - No lead that the rule gives is left out, and each names every partner behind it, once.
 
-Of what a square's sheet is sent (src/fits.stet): for any listed car and part, it has every result, so opposing ones come together. Each comes once, as it was saved, with its own mechanic's name. The counts agree with them, and the one offered for changing is the reader's own.
+Of what a square's sheet is sent (src/fits.stet): for any listed car and part, it has their names and every result, so opposing ones come together. Each comes once, as it was saved, with its own mechanic's name. The counts agree with them, and the one offered for changing is the reader's own.
 
 Of the verdict on a square's counts (share/tally.stet): it's untried just when there's no result, agreed just when all have the same outcome, and otherwise disputed.
 

@@ -30,6 +30,12 @@ export query one(user: User, db: State, car_id: Text, part_id: Text) -> FitRecor
   claim succeeds == (db.cars.has(car_id) and db.parts.has(part_id))
   claim if succeeds { (result.fit.car_id, result.fit.part_id) == (car_id, part_id) }
 
+  // The results are read, and added to, under the names of their own car and part.
+  claim if succeeds {
+    result.car.name == db.cars.row(car_id)?.name()
+      and result.part.label == db.parts.row(part_id)?.label()
+  }
+
   // Whoever asks is sent every result in the square, so opposing results arrive together.
   claim if succeeds {
     every mechanic: Text {

@@ -21,6 +21,7 @@ test "a mechanic presses a square, and their result goes beside the opposing one
   play(() => {
     tab = open_workshop().dani.open_tab("/")
     tab.click("Lada 2107 · Alternator on the 1953 Buick Special: 1 bolted on")
+    expect tab.texts(css("dialog hgroup > *")) == ["1953 Buick Special", "Lada 2107 · Alternator"]
     expect tab.is_visible("A proven swap. It bolted on for everyone who tried it.")
     expect not tab.is_visible("Change my result")
     tab.click(css("dialog [value=no_fit]"))
