@@ -9,9 +9,12 @@ The brief leaves these open. Each has the answer that the app gives today.
 - **May the name of a car or a part be corrected once it has results?** No, since that would turn other mechanics' results into results for something else. Its notes can still be edited.
 - **May anyone join?** No. One result is enough to dispute a swap, and nobody else can remove it, so a senior mechanic invites each person.
 - **May a senior mechanic report too?** Yes, and their result counts the same as anyone's.
-- **May two mechanics have the same name?** No, since readers go by it, so the second Yoel adds a surname or a nickname. Any two who shared one before this was refused keep it until one of them changes theirs.
+- **May two mechanics have the same name?** No, since readers go by it, so the second Yoel adds a surname or a nickname. Any two who shared one before this was refused keep it until one of them changes theirs. Not even an admin can change it for them.
 - **May a person's name be in another alphabet, or have an emoji?** No, since a Cyrillic "о" passes for a Latin one. Cars, kinds and parts may.
-- **May someone take a name that its owner has given up?** Yes. Results always show their mechanic's present name, so the earlier owner's don't come with it.
+- **May someone take a name that its owner has given up?** Yes. Results always show their mechanic's present name, so the earlier owner's don't come with it. But if Yoel adds a surname and Dani takes "Yoel", all of Dani's old results read as Yoel's. The alternative is to reserve old names.
+- **What if one car or part is listed under two spellings?** They count as two, so a part that didn't fit under one can be suggested under the other. "GAZ-24", "GAZ 24" and "ГАЗ-24" are all accepted, and so is a name that differs only by a Cyrillic letter that looks Latin. Neither can be removed once it has results. The alternative is to let a senior mechanic merge them, which moves other people's results.
+- **May a part with results be moved to another kind, or have its notes rewritten?** Yes. No result changes, but a move can make or end leads. The alternative is to lock its kind along with its name.
+- **May one person have two accounts?** Nothing stops a senior mechanic from inviting a second address of their own. An invitation also outlasts its sender, so check People after disabling a senior mechanic or an admin.
 
 ## Rules that always hold
 Who may see and do what:
@@ -43,7 +46,7 @@ Leads:
 - A search of the logbook uses its first 20 different words.
 - A disabled mechanic's results stay, and still count.
 - No two cars have the same year and model, no two kinds the same name, and no two parts the same donor and name. Case, accents and extra spaces make no difference.
-- A part can be moved to another kind at any time, and the leads follow. A kind can be removed only when it has no parts.
+- A kind can be removed only when it has no parts.
 - A new name for a car, a kind or a part is refused if it has a character that can't be seen, other than an ordinary or a no-break space. Spaces at either end are dropped.
 - People can change their own name. A person's name has at least one letter, and only Latin letters, the digits 0 to 9, ordinary spaces and `. , - ' " ( )`.
 - Two people's names look alike if they differ only in case, accents, spaces or punctuation, or in I, l and 1, or O and 0. Looser likenesses, such as "rn" and "m", are allowed.

@@ -45,13 +45,14 @@ The proofs about what's sent stop at the value that each query returns. They all
 - The logbook, the order of a sheet's results, and that the book has each car and part once, in order and under the right name.
 - That a valid change is accepted, and that a result is saved as it was typed, and just once, through races, stale screens, lost replies and crashes.
 - Signing in, invitations and roles, that a visitor sees no data, and that a mechanic can't learn another's email address, even from a result or a refusal.
+- That a half-written note outlasts its dialog, and that a long note or name can't bury other results.
 - That a new name for a car, a kind or a part can't have a hidden character.
-- The built server with 60 cars, 400 parts and about 6,800 results, which four mechanics report, dispute, change and withdraw at the same time. Its counts, leads and sheets are compared with a plain model (test/large_workshop.py).
+- The built server with 60 cars, 400 parts and about 6,800 results, which four mechanics report, dispute, change and withdraw at the same time. Its counts, leads and sheets are compared with a plain model (test/large_workshop.py). The same script times the costliest searches of the logbook.
 
 ## Finding your way
 src/ is the server. Start with rows.stet, state.stet and lead_rules.stet. Most screens are drawn from the one query in book.stet. Every mechanic may read every row, so no table is private.
 
-site/src/ is the page, which starts in app.stet. The Spanish is in site/catalogs/es.json, and `stet build` lists any sentence that it lacks. No native speaker has checked it.
+site/src/ is the page, which starts in app.stet. The Spanish is in site/catalogs/es.json, and `stet build` lists the sentences that it lacks, apart from a few refusals that src/language.tests checks. No native speaker has checked it.
 
 The page uses Stet's look, data_table, dialog, toasts, tabs, menus, tooltips, combobox and icons. It leaves out:
 - zoomable, since the map's names wrap and its lines stretch to any width;
@@ -60,7 +61,7 @@ The page uses Stet's look, data_table, dialog, toasts, tabs, menus, tooltips, co
 - shortcuts, since it's meant for a phone beside a car.
 
 ## Putting it online
-Stet's pages are experimental.
+Stet's pages are experimental. A request can be up to 64 KiB, and there's no limit on how often someone who is signed in can read.
 
 For a hosting service, run `stet release --verify --target x86_64-linux-gnu` and then `stet deploy docker`, which adds a Dockerfile and out/backup. Ship everything in out/, and give it these settings. `stet doc DEPLOY BACKUPS` has the rest.
 - HOST=0.0.0.0 serves other machines, and PORT is 8080 by default. HOSTS lists the names that people call it by, separated by commas, such as notes.example.com or a router's nas.lan or nas.fritz.box. The server refuses any other, apart from an address or a local name such as localhost.

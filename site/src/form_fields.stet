@@ -7,7 +7,15 @@ pub view Field(label: Str, ...input) {<div><label>{label} <input .../></label></
 
 pub view SaveOrCancel(on.cancel) {
   <footer>
-    <button type="button" on.click={form.reset(); on.cancel()}>{translate("Cancel")}</button>
+    <button
+      type="button"
+      on.click={
+        form.reset()
+        on.cancel()
+      }
+    >
+      {translate("Cancel")}
+    </button>
     <button class="primary">{translate("Save")}</button>
   </footer>
 }
