@@ -17,7 +17,7 @@ pub fn invited(name: Str, role: Role = :mechanic) -> (TestClient, Text) {
   (signed_in(name), id_of(admin, name))
 }
 
-fn id_of(staff: TestClient, name: Str) -> Text {
+pub fn id_of(staff: TestClient, name: Str) -> Text {
   everyone = staff.send(Server.people.list())
   copy (everyone.first_where(it => it.email == "{name.lower_ascii()}@example.com")
     else panic("not listed")).id
@@ -75,7 +75,7 @@ test "a senior mechanic can't take a name off its results by way of an invitatio
   })
 }
 
-fn all_names(staff: TestClient) -> List<Text> {
+pub fn all_names(staff: TestClient) -> List<Text> {
   staff.send(Server.people.list()).map(person => person.name).sorted()
 }
 
