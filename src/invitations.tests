@@ -1,8 +1,9 @@
 // What becomes of an open invitation when its sender is disabled or demoted.
+import tasks
 import server/scenarios { TestClient, anonymous, checkpoint, kill, start }
 import ./account { mailed_code, signed_in }
 import ./main { play }
-import ./people { all_names, invited }
+import ./people { all_names, id_of, invited }
 import ./reset
 import ./roles { Role }
 
@@ -69,4 +70,133 @@ test "an invitation belongs to whoever sent it last, even after a restart" {
     expect not accept(cuca)
     expect accept(pepe)
   })
+}
+
+// ## At the same moment
+
+test "an invitation that's sent just as its sender loses the right doesn't stay open" {
+  play(() => {
+    (admin, (nena, nena_id)) = (signed_in("admin"), invited("Nena", :senior))
+    ousting =
+      each(Server.people.set_disabled(nena_id, true), Server.people.set_role(nena_id, :mechanic))
+    requests = [
+      nena.new_call(Server.people.invite("Pepe", "pepe@example.com", :mechanic)),
+      admin.new_call(ousting),
+    ]
+
+    statuses = simulate(only: [], () => tasks.map_index(2, i => requests[i].send().status()))
+    expect statuses[1] == 200
+    expect all_names(admin) == ["Admin", "Nena"]
+  })
+}
+
+test "someone who accepts just as their sender is disabled is either in, or refused and gone" {
+  play(() => {
+    (admin, (nena, nena_id)) = (signed_in("admin"), invited("Nena", :senior))
+    requests = [
+      anonymous().new_call(Server.reset.set_password(invite(nena, "Pepe"), "a-password")),
+      admin.new_call(Server.people.set_disabled(nena_id, true)),
+    ]
+
+    statuses = simulate(only: [], () => tasks.map_index(2, i => requests[i].send().status()))
+    expect statuses[1] == 200 and open_invitations(admin) == []
+    expect all_names(admin).has("Pepe") == (statuses[0] == 200)
+  })
+}
+
+fn open_invitations(staff: TestClient) -> List<Text> {
+  staff.send(Server.people.list()).filter(it => it.is_invited).map(it => it.name).sorted()
+}
+
+// ## Against a model
+
+type Sender = raul | tito
+type Guest = ana | luz | omar
+
+type Step =
+  | send(Sender, Guest, Role)
+  | change_role(Sender, Guest, Role)
+  | follow_link(Guest)
+  | withdraw(Guest)
+  | give_role(Sender, Role)
+  | disable_and_enable(Sender)
+
+type Steps = List<Step> where it.size <= 10
+
+data Offer { sender: Sender, role: Role, code: Text }
+
+data Model {
+  admin: TestClient,
+  open: Map<Guest, Offer> = Map(),
+  codes: List<Text> = [],  // every one that has been mailed
+}
+
+table could_send(sender: Role, offered: Role) -> Bool {
+  :admin  | _         => true
+  :senior | :mechanic => true
+  _       | _         => false
+}
+
+// Takes a step both on the server and in the model. Only a sender's own calls may be refused.
+fn Model.take_step(edit self, step: Step) {
+  match step {
+    :send(sender, guest, role) => {
+      code = invite(signed_in(sender.name), guest.name, role) catch _ { return }
+      @codes.push(code)
+      @open[guest] = Offer { sender, role, code }
+    }
+    :change_role(sender, guest, role) => {
+      offer = copy @open.get(guest) else return
+      change = Server.people.set_role(id_of(@admin, guest.name), role)
+      signed_in(sender.name).send(change) catch _ { return }
+      if role != offer.role { @open[guest] = Offer { ..offer, sender, role } }
+    }
+    :follow_link(guest) => {
+      offer = @open.swap_remove(guest) else return
+      expect accept(offer.code)
+    }
+    :withdraw(guest) => {
+      _ = @open.swap_remove(guest) else return
+      @admin.send(Server.people.withdraw(id_of(@admin, guest.name)))
+    }
+    :give_role(sender, role) => {
+      @admin.send(Server.people.set_role(id_of(@admin, sender.name), role))
+      @open.retain((_, offer) => offer.sender != sender or could_send(role, offer.role))
+    }
+    :disable_and_enable(sender) => {
+      id = id_of(@admin, sender.name)
+      for is_disabled in [true, false] { @admin.send(Server.people.set_disabled(id, is_disabled)) }
+      @open.retain((_, offer) => offer.sender != sender)
+    }
+  }
+}
+
+// Raul and Tito begin as admins, and Raul has invited one guest in each role.
+fn compare_with_model(steps: [Step]) {
+  play(() => {
+    var model = Model { admin: signed_in("admin") }
+    for sender in Sender.all { _ = invited(sender.name, :admin) }
+    for i, guest in Guest.all { model.take_step(:send(:raul, guest, Role.all[i])) }
+    for step in steps {
+      model.take_step(step)
+      expect open_invitations(model.admin) == model.open.keys().map(it => Text(it.name)).sorted()
+    }
+
+    for code in model.codes {
+      expect accept(code) == model.open.any((_, it) => it.code == code)
+    }
+  })
+}
+
+test "a link works just while its sender has kept the right to send it" (steps: Steps) {
+  set_time_limit(5m)
+  compare_with_model(steps)
+}
+
+test "changing an invitation's role takes it over, and choosing the role that it has doesn't" {
+  sender = each(Sender.raul, Sender.tito)
+  compare_with_model([
+    :change_role(:tito, :luz, each(Role.mechanic, Role.senior, Role.admin)),
+    each(Step.disable_and_enable(sender), Step.give_role(sender, :senior)),
+  ])
 }
