@@ -14,7 +14,7 @@ The brief leaves these open. Each has the answer that the app gives today.
 - **May someone take a name that its owner has given up?** Yes. Results always show their mechanic's present name, so the earlier owner's don't come with it. But if Yoel adds a surname and Dani takes "Yoel", all of Dani's old results read as Yoel's. The alternative is to reserve old names.
 - **What if one car or part is listed under two spellings?** They count as two, so a part that didn't fit under one can be suggested under the other. "GAZ-24", "GAZ 24" and "ГАЗ-24" are all accepted, and so is a name that differs only by a Cyrillic letter that looks Latin. Neither can be removed once it has results. The alternative is to let a senior mechanic merge them, which moves other people's results.
 - **May a part with results be moved to another kind, or have its notes rewritten?** Yes. No result changes, but a move can make or end leads. The alternative is to lock its kind along with its name.
-- **May one person have two accounts?** Nothing stops a senior mechanic from inviting a second address of their own. An invitation also outlasts its sender, so check People after disabling a senior mechanic or an admin.
+- **May one person have two accounts?** Nothing stops a senior mechanic from inviting a second address of their own.
 
 ## Rules that always hold
 Who may see and do what:
@@ -22,6 +22,7 @@ Who may see and do what:
 - A mechanic sees every car, part, result and lead, and reports their own results.
 - A senior mechanic also lists cars, kinds and parts, invites mechanics and disables them. Nobody below that rank can change the lists, or see another person's email address.
 - An admin also gives out roles.
+- No invitation can be accepted once its sender has lost the right to send it. Its sender is whoever last sent it or changed its role.
 
 Results:
 - Nobody can add, overwrite or remove a result in another mechanic's name, not even an admin.
@@ -51,4 +52,7 @@ Leads:
 - People can change their own name. A person's name has at least one letter, and only Latin letters, the digits 0 to 9, ordinary spaces and `. , - ' " ( )`.
 - Two people's names look alike if they differ only in case, accents, spaces or punctuation, or in I, l and 1, or O and 0. Looser likenesses, such as "rn" and "m", are allowed.
 - Someone who is invited or disabled still holds their name. Withdrawing an invitation frees it.
+- Disabling someone withdraws all their open invitations, and demoting them withdraws those that their new role couldn't send. The link ends, the line leaves People, and the name and address are free. Enabling or promoting the sender revives nothing, and people who have accepted are untouched.
+- Choosing the role that an invitation already has doesn't change its sender.
+- An invitation from before senders were recorded has none, so it outlasts whoever sent it. It gets one if it's sent again or its role is changed.
 - The first admin is called "Admin". If that's taken when the settings add another, they're "Admin 2", and so on.

@@ -38,6 +38,7 @@ The proofs about what's sent stop at the value that each query returns. They all
 ## What's checked at run time
 - The store refuses a second car, kind or part with the same name. Judging what's the same is only tested.
 - The proofs about names rest on two checks that end the request if they fail: that whoever reports has a name, and that someone who hasn't accepted their invitation has no results. A search of generated requests trips neither.
+- An invitation isn't saved or accepted unless its sender has the right to send it at that moment. Those from before senders were recorded are exempt, so look over People once after upgrading.
 - Each rule in src/state.stet is also checked on every change.
 
 ## What's only tested
@@ -45,6 +46,7 @@ The proofs about what's sent stop at the value that each query returns. They all
 - The logbook, the order of a sheet's results, and that the book has each car and part once, in order and under the right name.
 - That a valid change is accepted, and that a result is saved as it was typed, and just once, through races, stale screens, lost replies and crashes.
 - Signing in, invitations and roles, that a visitor sees no data, and that a mechanic can't learn another's email address, even from a result or a refusal.
+- That disabling or demoting someone withdraws just the invitations that they could no longer send, for good. Generated steps are compared with a model (src/invitations.tests).
 - That a half-written note outlasts its dialog, and that a long note or name can't bury other results.
 - That a new name for a car, a kind or a part can't have a hidden character.
 - The built server with 60 cars, 400 parts and about 6,800 results, which four mechanics report, dispute, change and withdraw at the same time. Its counts, leads and sheets are compared with a plain model (test/large_workshop.py). The same script times the costliest searches of the logbook.

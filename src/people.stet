@@ -12,7 +12,8 @@ import ./account { UserName }
 import ./account_mail
 import ./roles
 import ./roles { Role }
-import ./state { database, State }
+import ./rows { OpenInvitation }
+import ./state { could_invite, database, State }
 
 // If the role went to whoever joined first, a stranger could take over a new server. If no admin
 // can sign in, a new ADMIN_EMAIL adds another, who can then disable the old ones.
@@ -72,19 +73,35 @@ data Invitation { name: UserName, email: Text, role: Role }
 
 Invitation is backend.Change {
   fn save(self, staff: Staff, edit db: State, edit tx: Tx) {
-    if @role is not :mechanic { roles.check_at_least(staff.role, :admin) }
+    roles.check_at_least(staff.role, @role.least_inviter())
     member = password_reset.invite(edit tx, @email, members.as_staff(staff), database)
     members.set_role(edit tx, member.id, @role.rank(), members.as_staff(staff), database)
     check_no_results(db, member.id)
     account.give_name(edit db, member.id, @name)
+    db.invitations.put(member.id, OpenInvitation { sender_id: tx.user_id })
   }
 }
 
-// Removes someone who hasn't accepted, which ends their link and frees their address.
 export mutation withdraw(staff: Staff, edit db: State, edit tx: Tx, id: Text) {
+  withdraw_invitation(staff, edit db, edit tx, id)
+}
+
+// Removes someone who hasn't accepted, which ends their link and frees their name and address.
+fn withdraw_invitation(staff: Staff, edit db: State, edit tx: Tx, id: Str) {
   members.withdraw_invitation(edit tx, id, members.as_staff(staff), database)
   check_no_results(db, id)
   db.names.remove(id)
+  db.invitations.remove(id)
+}
+
+// Withdraws the open invitations that their sender could no longer send. Call it after disabling or
+// demoting anyone.
+fn withdraw_lapsed(staff: Staff, edit db: State, edit tx: Tx, sender_id: Str) {
+  for id in db.invitations.all_with_key(it => it.sender, sender_id).keys() {
+    if not could_invite(tx.members, sender_id, id) {
+      withdraw_invitation(staff, edit db, edit tx, id)
+    }
+  }
 }
 
 // An invitation that's still open may be renamed or withdrawn, since its name is on no result.
@@ -92,21 +109,28 @@ fn check_no_results(db: State, invited_id: Str) {
   if db.mechanic_has_results(invited_id) { panic("nobody can report before they've accepted") }
 }
 
-export mutation set_role(staff: Staff, edit _db: State, edit tx: Tx, id: Text, role: Role) {
+// Whoever changes the role of an open invitation becomes its sender.
+export mutation set_role(staff: Staff, edit db: State, edit tx: Tx, id: Text, role: Role) {
   roles.check_at_least(staff.role, :admin)
+  if tx.members.get(id) is some(member) and member.invited and member.role != role.rank() {
+    db.invitations.put(id, OpenInvitation { sender_id: tx.user_id })
+  }
+
   members.set_role(edit tx, id, role.rank(), members.as_staff(staff), database)
+  withdraw_lapsed(staff, edit db, edit tx, id)
 }
 
-// For someone who has left. They're signed out and can't sign in, and their rows stay.
+// For someone who has left. They're signed out and can't sign in, and their results stay.
 export mutation set_disabled(
   staff: Staff,
-  edit _db: State,
+  edit db: State,
   edit tx: Tx,
   id: Text,
   is_disabled: Bool,
 ) {
   if is_disabled {
     members.disable(edit tx, id, members.as_staff(staff), database)
+    withdraw_lapsed(staff, edit db, edit tx, id)
   } else {
     members.enable(edit tx, id, members.as_staff(staff), database)
   }

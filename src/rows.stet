@@ -32,6 +32,17 @@ pub NameIndexes is store.Indexes<Text, UserName> {
   fn add_keys(edit self, _id: Text, name: UserName) { @look.add(person_names.look(name)) }
 }
 
+// An invitation that hasn't been accepted. Its sender is whoever last sent it or changed its role.
+pub data OpenInvitation { sender_id: Text }
+
+pub data InvitationIndexes { sender: store.Index<Text> }
+
+pub InvitationIndexes is store.Indexes<Text, OpenInvitation> {
+  fn add_keys(edit self, _id: Text, invitation: OpenInvitation) {
+    @sender.add(invitation.sender_id)
+  }
+}
+
 // ## Cars
 
 pub type Year = Int where 1886 <= it <= 2100, "Enter the whole year, such as 1955."

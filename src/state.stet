@@ -6,14 +6,16 @@ import server/store { InMemory, Table }
 import ./person_names { is_plain, look }
 import ./roles { Role }
 import ./rows {
-  Car, CarIndexes, Kind, KindIndexes, NameIndexes, Part, PartIndexes, Report, ReportIndexes,
-  ReportKey, UserName,
+  Car, CarIndexes, InvitationIndexes, Kind, KindIndexes, NameIndexes, OpenInvitation, Part,
+  PartIndexes, Report, ReportIndexes, ReportKey, UserName,
 }
 
-// Everyone who is signed in may see all of these rows, so none of them is private.
+// Nothing in these rows is a secret from anyone who is signed in, so none of them is private.
 pub type State {
   // By user id. Show these to others, and not email addresses.
   pub names: Table<Text, UserName, InMemory, NameIndexes> = Table(),
+  // By the id of whoever is invited. Those that an earlier release sent aren't here.
+  pub invitations: Table<Text, OpenInvitation, InMemory, InvitationIndexes> = Table(),
   pub cars: Table<Text, Car, InMemory, CarIndexes> = Table(),
   pub kinds: Table<Text, Kind, InMemory, KindIndexes> = Table(),
   pub parts: Table<Text, Part, InMemory, PartIndexes> = Table(),
@@ -27,6 +29,13 @@ pub fn State.part_has_results(self, id: Str) -> Bool { @reports.count_by(it => i
 
 pub fn State.mechanic_has_results(self, id: Str) -> Bool {
   @reports.count_by(it => it.mechanic, id) > 0
+}
+
+// Whether the sender's account, as it is now, could send this person's invitation.
+pub fn could_invite(accounts: members.Members, sender_id: Str, invited_id: Str) -> Bool {
+  sender = accounts.get(sender_id) else return false
+  invited = accounts.get(invited_id) else return false
+  not sender.disabled and sender.role >= roles.with_rank(invited.role).least_inviter().rank()
 }
 
 pub const database = saved_state.Database<State>.new()
@@ -49,7 +58,7 @@ pub State is saved_state.Stored {
   // nothing is saved. state.tests breaks each one on purpose.
   fn rules(before: State, after: State, edit tx: Tx) {
     // A new table won't compile until it's listed here.
-    State { names, cars, kinds, parts, reports } = after
+    State { names, invitations, cars, kinds, parts, reports } = after
     is_senior = tx.role >= Role.senior.rank()
 
     only_own_name = names.all_changes(before.names, (member_id, _, _) => member_id == tx.user_id)
@@ -76,6 +85,15 @@ pub State is saved_state.Stored {
 
     kept_distinct = tx.keeps_rule("nobody gets a name that could pass for another's", is_distinct)
     proved require kept_distinct
+
+    // An invitation's row goes when it's accepted or withdrawn, and a withdrawal takes the account
+    // too. This one isn't proved, since it rests on the library's accounts.
+    is_backed = invitations.all_changes(before.invitations, (id, was, now) => {
+      invitation = now else (was else return true)
+      tx.members.get(id) is none or could_invite(tx.members, invitation.sender_id, id)
+    })
+
+    tx.guard_rule("an invitation is sent or accepted only while its sender may send it", is_backed)
 
     same_lists = cars.all_changes(before.cars, (_, _, _) => false)
       and kinds.all_changes(before.kinds, (_, _, _) => false)
@@ -111,7 +129,7 @@ pub State is saved_state.Stored {
 
   // These hold of all the rows, and a new release tests them on those that it starts with.
   fn invariants(before: State, after: State, edit checks: saved_state.Checks) {
-    State { names, cars, kinds, parts, reports } = after
+    State { names, invitations: _, cars, kinds, parts, reports } = after
 
     has_kind = parts.all_new_values(before.parts, part => part.kind_id, id => kinds.has(id))
       and kinds.all_changes(before.kinds, (id, _, _) => {

@@ -49,6 +49,41 @@ test "nobody gets a name that could pass for another's" {
   expect is_allowed("dani", :mechanic, db => db.names.put("dani", "DANI"))
 }
 
+test "an invitation is sent or accepted only while its sender may send it" {
+  (role, offered) =
+    (each(Role.mechanic, Role.senior, Role.admin), each(Role.mechanic, Role.senior, Role.admin))
+  is_disabled = each(false, true)
+  var tx = saved_state.fake_tx("", Moment.epoch())
+  (sender_id, invited_id) =
+    (add_member(edit tx, "raul", role), add_member(edit tx, "omar", offered))
+  if is_disabled {
+    members.disable(edit tx, sender_id, members.allowed_by_app(), database)
+  }
+
+  var before = State {}
+  is_accepting = each(false, true)
+  if is_accepting {
+    before.invitations.insert(invited_id, OpenInvitation { sender_id })
+  }
+
+  var after = copy before
+  if is_accepting {
+    after.invitations.remove(invited_id)
+  } else {
+    after.invitations.insert(invited_id, OpenInvitation { sender_id })
+  }
+
+  saved_state.run_rules(before, after, edit tx)
+  has_rank = role is :admin or (role is :senior and offered is :mechanic)
+  expect (tx.broken_rule is none) == (has_rank and not is_disabled)
+}
+
+fn add_member(edit tx: Tx, name: Str, role: Role) -> Text {
+  member = members.add_account(edit tx, name, members.no_password(), database)
+  members.set_role(edit tx, member.id, role.rank(), members.allowed_by_app(), database)
+  member.id
+}
+
 test "only a senior mechanic can change the lists" {
   role = each(Role.mechanic, Role.senior, Role.admin)
   may = role != :mechanic
