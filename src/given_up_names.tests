@@ -1,10 +1,12 @@
 // Who may have a name once its owner has changed to another.
-import calls { Edit }
+import calls { Edit, Seen }
+import tasks
 import server/scenarios { TestClient, kill, start }
-import ./account { UserName }
+import ./account { UserName, signed_in }
 import ./main { play }
 import ./people { invited }
-import ./workshop { small_workshop }
+import ./reports { Finding }
+import ./workshop { Workshop, small_workshop }
 
 with scenarios
 
@@ -48,4 +50,124 @@ test "a name that's given up with no results is free" {
     expect rename(invited("Cuca").0, "Cuca Valdés") is none
     expect rename(invited("Dani").0, "Cuca") is none
   })
+}
+
+test "an admin whom the settings add doesn't get a reserved name" {
+  play(() => {
+    (shop, admin) = (small_workshop(), signed_in("admin"))
+    admin.send(shop.reporting("Buick", "Toyota", :no_fit))
+    expect rename(admin, "Ramón") is none
+    kill()
+    start(["ADMIN_EMAIL=spare@example.com"])
+    expect signed_in("spare").send(Server.account.my_name()) == "Admin 2"
+  })
+}
+
+test "a name can't be taken at the moment that it's given up" {
+  play(() => {
+    shop = small_workshop()
+    shop.yoel.send(shop.reporting("Buick", "Toyota", :no_fit))
+    requests = [
+      shop.yoel.new_call(Server.account.rename(Edit.of("Yoel", "Yoel Prieto"))),
+      shop.dani.new_call(Server.account.rename(Edit.of("Dani", "Yoel"))),
+    ]
+
+    statuses = simulate(only: [], () => tasks.map_index(2, i => requests[i].send().status()))
+    expect statuses == [200, 400]
+  })
+}
+
+// ## Against a model
+
+type Who = yoel | dani
+
+table Spelling | typed: Str    | passes_for: Str {
+  yoel         | "Yoel"        | "Yoel"
+  y0el         | "Y0EL"        | "Yoel"
+  prieto       | "Yoel Prieto" | "Yoel Prieto"
+  hyphenated   | "Yoel-Priéto" | "Yoel Prieto"
+  dani         | "Dani"        | "Dani"
+  cuca         | "Cuca"        | "Cuca"
+  pepe         | "Pepe"        | "Pepe"
+}
+
+type Step = change_name(Who, Spelling) | invite(Spelling) | report_or_withdraw(Who)
+type Steps = List<Step> where it.size <= 14
+
+// The guest is `none`.
+data Model {
+  names: Map<Who?, Spelling> = Map(),
+  reserved: Set<(Who, Spelling)> = Set(),
+  with_results: Set<Who> = Set(),
+}
+
+// Returns the refusal, if there is one.
+fn Model.ask_for(edit self, who: Who?, wanted: Spelling) -> Text? {
+  for other, name in @names {
+    if other != who and name.passes_for == wanted.passes_for {
+      return "Someone else goes by that name."
+    }
+  }
+
+  for (other, name) in @reserved {
+    if some(other) != who and name.passes_for == wanted.passes_for { return is_reserved }
+  }
+
+  if who is some(owner) {
+    if @with_results.has(owner) { @reserved.add((owner, @names.get(who) else never)) }
+    _ = @reserved.swap_remove((owner, wanted))
+  }
+
+  @names[who] = wanted
+  none
+}
+
+// Takes a step both on the server and in the model.
+fn Model.take_step(edit self, shop: Workshop, step: Step) {
+  (clients, finding) = ([shop.yoel, shop.dani], Finding { outcome: :no_fit })
+  match step {
+    :change_name(who, name) => expect rename(clients[Int(who)], name.typed) == @ask_for(who, name)
+    :invite(name) => expect invite_guest(shop.nena, name.typed) == @ask_for(none, name)
+    :report_or_withdraw(who) if @with_results.has(who) => {
+      clients[Int(who)].send(
+        Server.reports.withdraw(shop.id("Buick"), shop.id("Toyota"), Seen.of(finding))
+      )
+      _ = @with_results.swap_remove(who)
+    }
+    :report_or_withdraw(who) => {
+      clients[Int(who)].send(shop.reporting("Buick", "Toyota", finding.outcome))
+      @with_results.add(who)
+    }
+  }
+}
+
+// Yoel begins with a result, and Dani with none. At the end, a guest is offered every name.
+fn compare_with_model(steps: [Step]) {
+  play(() => {
+    shop = small_workshop()
+    var model = Model {}
+    model.names[Who.yoel] = :yoel
+    model.names[Who.dani] = :dani
+    model.take_step(shop, :report_or_withdraw(:yoel))
+    for step in steps { model.take_step(shop, step) }
+    for name in Spelling.all { model.take_step(shop, :invite(name)) }
+  })
+}
+
+test "a name is refused just when it passes for one that another has or has reserved" (
+  steps: Steps,
+) {
+  set_time_limit(5m)
+
+  // Few generated runs give a name up, so each ends with both people trying to.
+  compare_with_model(steps + [:change_name(:yoel, :cuca), :change_name(:dani, :pepe)])
+}
+
+test "a name stays reserved after its owner's results have gone, unless they took it back" {
+  compare_with_model([
+    :change_name(:yoel, :prieto),
+    :change_name(:yoel, :yoel),
+    :report_or_withdraw(:yoel),
+    :change_name(:yoel, :cuca),
+  ])
 }
