@@ -11,7 +11,6 @@ The brief leaves these open. Each has the answer that the app gives today.
 - **May a senior mechanic report too?** Yes, and their result counts the same as anyone's.
 - **May two mechanics have the same name?** No, since readers go by it, so the second Yoel adds a surname or a nickname. Any two who shared one before this was refused keep it until one of them changes theirs. Not even an admin can change it for them.
 - **May a person's name be in another alphabet, or have an emoji?** No, since a Cyrillic "о" passes for a Latin one. Cars, kinds and parts may.
-- **May someone take a name that its owner has given up?** Yes. Results always show their mechanic's present name, so the earlier owner's don't come with it. But if Yoel adds a surname and Dani takes "Yoel", all of Dani's old results read as Yoel's. The alternative is to reserve old names.
 - **What if one car or part is listed under two spellings?** They count as two, so a part that didn't fit under one can be suggested under the other. "GAZ-24", "GAZ 24" and "ГАЗ-24" are all accepted, and so is a name that differs only by a Cyrillic letter that looks Latin. Neither can be removed once it has results. The alternative is to let a senior mechanic merge them, which moves other people's results.
 - **May a part with results be moved to another kind, or have its notes rewritten?** Yes. No result changes, but a move can make or end leads. The alternative is to lock its kind along with its name.
 - **May one person have two accounts?** Nothing stops a senior mechanic from inviting a second address of their own.
@@ -26,7 +25,8 @@ Who may see and do what:
 
 Results:
 - Nobody can add, overwrite or remove a result in another mechanic's name, not even an admin.
-- Nobody gets a name that looks like another person's, whether by an invitation, by joining or by changing their own.
+- Nobody gets a name that looks like one that another person has or has reserved, whether by an invitation, by joining, by changing their own or as an admin whom the settings add.
+- A name that someone gives up while they have results stays reserved for them, until they take it back.
 - Every result has its mechanic's name on it. Only they can change that name, and nobody can remove it.
 - Opposing results stay visible together. No majority or rank settles them.
 - A result always names a listed car and a listed part. While it stands, neither can be removed or renamed.
@@ -51,8 +51,9 @@ Leads:
 - A new name for a car, a kind or a part is refused if it has a character that can't be seen, other than an ordinary or a no-break space. Spaces at either end are dropped.
 - People can change their own name. A person's name has at least one letter, and only Latin letters, the digits 0 to 9, ordinary spaces and `. , - ' " ( )`.
 - Two people's names look alike if they differ only in case, accents, spaces or punctuation, or in I, l and 1, or O and 0. Looser likenesses, such as "rn" and "m", are allowed.
+- A name that's given up with no results is free, as are those given up before names were reserved. Withdrawing results later, or being disabled, doesn't free a reserved one.
 - Someone who is invited or disabled still holds their name. Withdrawing an invitation frees it.
 - Disabling someone withdraws all their open invitations, and demoting them withdraws those that their new role couldn't send. The link ends, the line leaves People, and the name and address are free. Enabling or promoting the sender revives nothing, and people who have accepted are untouched.
 - Choosing the role that an invitation already has doesn't change its sender.
 - An invitation from before senders were recorded has none, so it outlasts whoever sent it. It gets one if it's sent again or its role is changed.
-- The first admin is called "Admin". If that's taken when the settings add another, they're "Admin 2", and so on.
+- The first admin is called "Admin". If that's taken or reserved when the settings add another, they're "Admin 2", and so on.

@@ -16,7 +16,8 @@ Sign in at http://127.0.0.1:8080. List some cars, a kind of part and its parts, 
 Of every change that the server can make (src/state.stet):
 - Nobody adds, changes or removes another mechanic's result.
 - A result's mechanic has a name. While the result stands, nobody else can change that name, and nobody can remove it.
-- Nobody is given a name that looks like another person's, or that isn't in plain Latin letters. Judging what's alike and what's plain (src/person_names.stet) is only tested.
+- A name that someone gives up while they have results is reserved for them, and stays so until they take it back.
+- Nobody is given a name that looks like one that another person has or has reserved, or that isn't in plain Latin letters. Judging what's alike and what's plain (src/person_names.stet) is only tested.
 - A result is saved only for a listed car and a listed part, and neither is renamed or removed while it has results.
 - Only a senior mechanic or an admin changes the lists or names someone else, and every part is of a listed kind.
 
@@ -47,6 +48,7 @@ The proofs about what's sent stop at the value that each query returns. They all
 - That a valid change is accepted, and that a result is saved as it was typed, and just once, through races, stale screens, lost replies and crashes.
 - Signing in, invitations and roles, that a visitor sees no data, and that a mechanic can't learn another's email address, even from a result or a refusal.
 - That disabling or demoting someone withdraws just the invitations that they could no longer send, for good. Generated steps are compared with a model (src/invitations.tests).
+- That a name's owner may take it back, and that one given up with no results is free (src/given_up_names.tests).
 - That a half-written note outlasts its dialog, and that a long note or name can't bury other results.
 - That a new name for a car, a kind or a part can't have a hidden character.
 - The built server with 60 cars, 400 parts and about 6,800 results, which four mechanics report, dispute, change and withdraw at the same time. Its counts, leads and sheets are compared with a plain model (test/large_workshop.py). The same script times the costliest searches of the logbook.

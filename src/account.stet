@@ -13,7 +13,8 @@ pub type UserName = rows.UserName
 
 pub fn name_of(db: State, user_id: Str) -> Text { db.names.get(user_id) else "" }
 
-// Results are signed with a name, so it's refused if it could pass for someone else's.
+// Results are signed with a name, so it's refused if it could pass for one that someone else has,
+// or has reserved.
 pub fn objection_to(db: State, user_id: Str, name: Str) -> error.Sentence? {
   if not is_plain(name) {
     return "Type the name in Latin letters, with no symbols or hidden characters."
@@ -24,11 +25,24 @@ pub fn objection_to(db: State, user_id: Str, name: Str) -> error.Sentence? {
     return "Someone else goes by that name."
   }
 
+  // Someone who shared their name in an earlier release keeps it when the other gives it up.
+  if db.names.get(user_id) == name { return none }
+  own_count = db.reserved_names.count_by(it => it.owner_and_look, (user_id, look(name)))
+  if db.reserved_names.count_by(it => it.look, look(name)) != own_count {
+    return "Someone used to go by that name."
+  }
+
   none
 }
 
+// Readers remember whose results were whose, so someone who has any reserves their old name.
 pub fn give_name(edit db: State, user_id: Str, name: UserName) {
   if objection_to(db, user_id, name) is some(objection) { fail calls.invalid("{objection}") }
+  if db.names.get(user_id) is some(given_up) and db.mechanic_has_results(user_id) {
+    db.reserved_names.put((user_id, given_up), ())
+  }
+
+  db.reserved_names.remove((user_id, name))
   db.names.put(user_id, name)
 }
 

@@ -1,6 +1,7 @@
 // Who may have a name once its owner has changed to another.
 import calls { Edit, Seen }
 import tasks
+import test_tabs { css }
 import server/scenarios { TestClient, kill, start }
 import ./account { UserName, signed_in }
 import ./main { play }
@@ -49,6 +50,20 @@ test "a name that's given up with no results is free" {
   play(() => {
     expect rename(invited("Cuca").0, "Cuca Valdés") is none
     expect rename(invited("Dani").0, "Cuca") is none
+  })
+}
+
+test "the form says that someone used to go by the name, in either language" with test_tabs {
+  play(() => {
+    shop = small_workshop()
+    shop.yoel.send(shop.reporting("Buick", "Toyota", :no_fit))
+    expect rename(shop.yoel, "Yoel Prieto") is none
+
+    (language, refusal) = each(("en", is_reserved), ("es", "Otra persona usaba ese nombre antes."))
+    (tab, field) = (shop.dani.open_tab("/account?lang={language}"), css("[autocomplete=name]"))
+    tab.type(field, "Yoel")
+    tab.press_in(field, "enter")
+    expect tab.is_visible(refusal)
   })
 }
 

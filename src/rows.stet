@@ -32,6 +32,20 @@ pub NameIndexes is store.Indexes<Text, UserName> {
   fn add_keys(edit self, _id: Text, name: UserName) { @look.add(person_names.look(name)) }
 }
 
+// A person's id, and a name that they gave up while they had results. Two people who shared a name
+// in an earlier release can both come to reserve it.
+pub type Reservation = (Text, Text)
+
+pub data ReservationIndexes { look: store.Index<Text>, owner_and_look: store.Index<(Text, Text)> }
+
+pub ReservationIndexes is store.Indexes<Reservation, ()> {
+  fn add_keys(edit self, reservation: Reservation, _row: ()) {
+    (owner_id, name) = reservation
+    @look.add(person_names.look(name))
+    @owner_and_look.add((owner_id, person_names.look(name)))
+  }
+}
+
 // An invitation that hasn't been accepted. Its sender is whoever last sent it or changed its role.
 pub data OpenInvitation { sender_id: Text }
 

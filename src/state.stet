@@ -7,13 +7,14 @@ import ./person_names { is_plain, look }
 import ./roles { Role }
 import ./rows {
   Car, CarIndexes, InvitationIndexes, Kind, KindIndexes, NameIndexes, OpenInvitation, Part,
-  PartIndexes, Report, ReportIndexes, ReportKey, UserName,
+  PartIndexes, Report, ReportIndexes, ReportKey, Reservation, ReservationIndexes, UserName,
 }
 
 // Nothing in these rows is a secret from anyone who is signed in, so none of them is private.
 pub type State {
   // By user id. Show these to others, and not email addresses.
   pub names: Table<Text, UserName, InMemory, NameIndexes> = Table(),
+  pub reserved_names: Table<Reservation, (), InMemory, ReservationIndexes> = Table(),
   // By the id of whoever is invited. Those that an earlier release sent aren't here.
   pub invitations: Table<Text, OpenInvitation, InMemory, InvitationIndexes> = Table(),
   pub cars: Table<Text, Car, InMemory, CarIndexes> = Table(),
@@ -58,7 +59,7 @@ pub State is saved_state.Stored {
   // nothing is saved. state.tests breaks each one on purpose.
   fn rules(before: State, after: State, edit tx: Tx) {
     // A new table won't compile until it's listed here.
-    State { names, invitations, cars, kinds, parts, reports } = after
+    State { names, reserved_names, invitations, cars, kinds, parts, reports } = after
     is_senior = tx.role >= Role.senior.rank()
 
     only_own_name = names.all_changes(before.names, (member_id, _, _) => member_id == tx.user_id)
@@ -85,6 +86,31 @@ pub State is saved_state.Stored {
 
     kept_distinct = tx.keeps_rule("nobody gets a name that could pass for another's", is_distinct)
     proved require kept_distinct
+
+    is_set_aside = names.all_changes(before.names, (id, was, _) => {
+      name = was else return true
+      before.reports.count_by(it => it.mechanic, id) == 0 or reserved_names.has((id, name))
+    })
+
+    kept_set_aside = tx.keeps_rule("a name that's given up with results is reserved", is_set_aside)
+    proved require kept_set_aside
+
+    is_lasting = reserved_names.all_changes(before.reserved_names, ((id, name), _, now) => {
+      now is not none or names.get(id) == name
+    })
+
+    kept_lasting = tx.keeps_rule("a name stays reserved until its owner takes it back", is_lasting)
+    proved require kept_lasting
+
+    is_unreserved = names.all_changes(before.names, (id, _, now) => {
+      name = now else return true
+      reserved_names.count_by(it => it.look, look(name))
+        == reserved_names.count_by(it => it.owner_and_look, (id, look(name)))
+    })
+
+    kept_unreserved =
+      tx.keeps_rule("nobody gets a name like one that another has reserved", is_unreserved)
+    proved require kept_unreserved
 
     // An invitation's row goes when it's accepted or withdrawn, and a withdrawal takes the account
     // too. This one isn't proved, since it rests on the library's accounts.
@@ -129,7 +155,7 @@ pub State is saved_state.Stored {
 
   // These hold of all the rows, and a new release tests them on those that it starts with.
   fn invariants(before: State, after: State, edit checks: saved_state.Checks) {
-    State { names, invitations: _, cars, kinds, parts, reports } = after
+    State { names, reserved_names: _, invitations: _, cars, kinds, parts, reports } = after
 
     has_kind = parts.all_new_values(before.parts, part => part.kind_id, id => kinds.has(id))
       and kinds.all_changes(before.kinds, (id, _, _) => {

@@ -7,11 +7,12 @@ const pump = Part { kind_id: "pumps", donor: "Lada 2107", name: "Water pump", no
 const no_fit = Report { outcome: :no_fit, note: "", at: Moment.epoch() }
 const bolted_on = Report { ..no_fit, outcome: :bolted_on }
 
-// Yoel has reported that the pump doesn't fit the Chevrolet.
+// Yoel, who used to go by Yoyo, has reported that the pump doesn't fit the Chevrolet.
 fn sample_state() -> State {
   var sample = State {}
   sample.names.insert("dani", "Dani")
   sample.names.insert("yoel", "Yoel")
+  sample.reserved_names.insert(("yoel", "Yoyo"), ())
   sample.cars.insert("chevy", chevy)
   sample.kinds.insert("pumps", Kind { name: "Water pumps" })
   sample.parts.insert("pump", pump)
@@ -28,6 +29,11 @@ fn is_allowed(user_id: Str, role: Role, make_edit: fn(edit State)) -> Bool {
   tx.broken_rule is none
 }
 
+fn rename_yoel(edit db: State, name: UserName) {
+  db.names.put("yoel", name)
+  db.reserved_names.put(("yoel", "Yoel"), ())
+}
+
 test "only a senior mechanic can name someone else" {
   id = each("raul", "dani")
   expect is_allowed(id, :mechanic, db => db.names.put(id, "Raúl"))
@@ -37,7 +43,7 @@ test "only a senior mechanic can name someone else" {
 
 test "a name with results is changed only by its owner, and isn't removed" {
   (user, role) = (each("yoel", "nena", ""), each(Role.mechanic, Role.senior, Role.admin))
-  expect is_allowed(user, role, db => db.names.put("yoel", "Raúl")) == (user == "yoel")
+  expect is_allowed(user, role, db => rename_yoel(edit db, "Raúl")) == (user == "yoel")
   expect not is_allowed(user, role, db => db.names.remove("yoel"))
   expect is_allowed(user, role, db => db.names.remove("dani")) == (role != :mechanic)
 }
@@ -47,6 +53,29 @@ test "nobody gets a name that could pass for another's" {
   expect not is_allowed("nena", :admin, db => db.names.put("nena", name))
   expect is_allowed("nena", :admin, db => db.names.put("nena", "Dania"))
   expect is_allowed("dani", :mechanic, db => db.names.put("dani", "DANI"))
+}
+
+test "a name that's given up with results is reserved" {
+  expect not is_allowed("yoel", :mechanic, db => db.names.put("yoel", "Raúl"))
+  expect is_allowed("dani", :mechanic, db => db.names.put("dani", "Raúl"))
+}
+
+test "a name stays reserved until its owner takes it back" {
+  expect not is_allowed(
+    each("yoel", "nena"),
+    :admin,
+    db => db.reserved_names.remove(("yoel", "Yoyo")),
+  )
+  expect is_allowed("yoel", :mechanic, db => {
+    rename_yoel(edit db, "Yoyo")
+    db.reserved_names.remove(("yoel", "Yoyo"))
+  })
+}
+
+test "nobody gets a name like one that another has reserved" {
+  (id, name) = (each("dani", "raul"), each("Yoyo", "Y0-YÓ"))
+  expect not is_allowed(id, :admin, db => db.names.put(id, name))
+  expect is_allowed("yoel", :mechanic, db => rename_yoel(edit db, name))
 }
 
 test "an invitation is sent or accepted only while its sender may send it" {

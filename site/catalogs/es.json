@@ -284,6 +284,7 @@
   "text: Type the name in Latin letters, with no symbols or hidden characters.": "Escribe el nombre con letras latinas, sin símbolos ni caracteres ocultos.",
   "text: That name has a hidden character. Type it again, without pasting.": "Ese nombre tiene un carácter oculto. Escríbelo de nuevo, sin pegarlo.",
   "text: Someone else goes by that name.": "Otra persona ya usa ese nombre.",
+  "text: Someone used to go by that name.": "Otra persona usaba ese nombre antes.",
   "text: That account has been disabled.": "Esa cuenta está desactivada.",
   "text: That account needs a code to sign in, and this page can't take one.": "Esa cuenta necesita un código para entrar, y esta página no lo admite.",
   "text: That car is already listed.": "Ese carro ya está en la lista.",
