@@ -11,7 +11,6 @@ The brief leaves these open. Each has the answer that the app gives today.
 - **May a senior mechanic report too?** Yes, and their result counts the same as anyone's.
 - **May two mechanics have the same name?** No, since readers go by it, so the second Yoel adds a surname or a nickname. Any two who shared one before this was refused keep it until one of them changes theirs. Not even an admin can change it for them.
 - **May a person's name be in another alphabet, or have an emoji?** No, since a Cyrillic "о" passes for a Latin one. Cars, kinds and parts may.
-- **What if one car or part is listed under two spellings?** They count as two, so a part that didn't fit under one can be suggested under the other. "GAZ-24", "GAZ 24" and "ГАЗ-24" are all accepted, and so is a name that differs only by a Cyrillic letter that looks Latin. Neither can be removed once it has results. The alternative is to let a senior mechanic merge them, which moves other people's results.
 - **May a part with results be moved to another kind, or have its notes rewritten?** Yes. No result changes, but a move can make or end leads. The alternative is to lock its kind along with its name.
 - **May one person have two accounts?** Nothing stops a senior mechanic from inviting a second address of their own.
 
@@ -46,7 +45,8 @@ Leads:
 - The map leaves out a car or a part that has no proven swap and no lead in that kind.
 - A search of the logbook uses its first 20 different words.
 - A disabled mechanic's results stay, and still count.
-- No two cars have the same year and model, no two kinds the same name, and no two parts the same donor and name. Case, accents and extra spaces make no difference.
+- Adding or renaming can't give two cars the same year and model, two kinds the same name, or two parts the same donor and name. Case, accents and extra spaces make no difference. A hyphen or a dash counts as a space, and a space between a letter and a digit is ignored. One between two digits matters, so 1 1/16 isn't 11/16.
+- A pair that was saved before its names counted as the same stays as two, each with its own results, and can be edited. Any new name for either, even a change of case, has to differ from the other's.
 - A kind can be removed only when it has no parts.
 - A new name for a car, a kind or a part is refused if it has a character that can't be seen, other than an ordinary or a no-break space. Spaces at either end are dropped.
 - People can change their own name. A person's name has at least one letter, and only Latin letters, the digits 0 to 9, ordinary spaces and `. , - ' " ( )`.

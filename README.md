@@ -2,6 +2,8 @@
 
 Havana's mechanics report which donor parts bolted on to which old cars, which needed machining, and which wouldn't fit. The app draws a grid of the results with every disagreement showing, a map of the proven swaps, and the leads worth trying, each with its reason. There's also a screen for each car, and a logbook of everyone's notes. It's in English and Spanish, and suits a phone. NOTES.md has the rules.
 
+It knows that "GAZ-24", "GAZ 24" and "gaz24" are one name, but it doesn't guess at other likenesses, such as "ГАЗ-24". A car or a part that's listed under two such spellings counts as two, so a part that didn't fit under one can be suggested under the other. Two listings can't be merged.
+
 ## Starting it
 
     ADMIN_EMAIL=you@example.com ADMIN_PASSWORD=a-long-password stet run
@@ -19,6 +21,7 @@ Of every change that the server can make (src/state.stet):
 - A name that someone gives up while they have results is reserved for them, and stays so until they take it back.
 - Nobody is given a name that looks like one that another person has or has reserved, or that isn't in plain Latin letters. Judging what's alike and what's plain (src/person_names.stet) is only tested.
 - A result is saved only for a listed car and a listed part, and neither is renamed or removed while it has results.
+- No car, kind or part is added or renamed so that it comes to have the same name as another. Judging what's the same (`name_key` in src/rows.stet) is only tested.
 - Only a senior mechanic or an admin changes the lists or names someone else, and every part is of a listed kind.
 
 Of adding, changing and withdrawing a result (src/reports.stet): each touches just the caller's result in that square. If it succeeds, an added result is saved as it was sent, a changed one as the reply gives it, and a withdrawn one is gone.
@@ -34,10 +37,9 @@ Of what a square's sheet is sent (src/fits.stet): for any listed car and part, i
 
 Of the verdict on a square's counts (share/tally.stet): it's untried just when there's no result, agreed just when all have the same outcome, and otherwise disputed.
 
-The proofs about what's sent stop at the value that each query returns. They all take the word of Stet's libraries for how rows are kept and who is signed in. Those about changes don't cover what an earlier release saved, so two people who already share a name keep it.
+The proofs about what's sent stop at the value that each query returns. They all take the word of Stet's libraries for how rows are kept and who is signed in. Those about changes don't cover what an earlier release saved, so two people, cars, kinds or parts that already share a name keep it.
 
 ## What's checked at run time
-- The store refuses a second car, kind or part with the same name. Judging what's the same is only tested.
 - The proofs about names rest on two checks that end the request if they fail: that whoever reports has a name, and that someone who hasn't accepted their invitation has no results. A search of generated requests trips neither.
 - An invitation isn't saved or accepted unless its sender has the right to send it at that moment. Those from before senders were recorded are exempt, so look over People once after upgrading.
 - Each rule in src/state.stet is also checked on every change.

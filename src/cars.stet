@@ -59,12 +59,14 @@ export mutation remove(_: Staff, edit db: State, seen: Seen<Car>) {
   db.cars.remove(id)
 }
 
-// Tidies what was typed, and refuses it if another car has that name.
+// Tidies what was typed, and refuses a new name if another car has it.
 fn to_save(db: State, id: Str, details: CarDetails) -> rows.Car {
   CarDetails { year, model, paint, notes } = details
   car = rows.Car { year, model: unicode.trim(model), paint, notes }
-  hidden_text.check_name(car.model, db.cars.get(id)?.model)
-  if db.cars.find(it => it.name, name_key(car.name())) is some((other_id, _)) and other_id != id {
+  saved = db.cars.get(id)
+  hidden_text.check_name(car.model, saved?.model)
+  namesakes = db.cars.all_with_key(it => it.name, name_key(car.name())).keys()
+  if saved?.name() != car.name() and namesakes.any(other_id => other_id != id) {
     fail calls.invalid("That car is already listed.", field: "model")
   }
 

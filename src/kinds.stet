@@ -43,12 +43,14 @@ export mutation remove(_: Staff, edit db: State, seen: Seen<Kind>) {
   db.kinds.remove(id)
 }
 
-// Tidies what was typed, and refuses it if another kind has that name.
+// Tidies what was typed, and refuses a new name if another kind has it.
 fn to_save(db: State, id: Str, name: Name) -> rows.Kind {
-  hidden_text.check_name(unicode.trim(name), db.kinds.get(id)?.name)
-  if db.kinds.find(it => it.name, name_key(name)) is some((other_id, _)) and other_id != id {
+  (kind, saved) = (rows.Kind { name: unicode.trim(name) }, db.kinds.get(id))
+  hidden_text.check_name(kind.name, saved?.name)
+  namesakes = db.kinds.all_with_key(it => it.name, name_key(kind.name)).keys()
+  if saved?.name != kind.name and namesakes.any(other_id => other_id != id) {
     fail calls.invalid("That kind is already listed.")
   }
 
-  rows.Kind { name: unicode.trim(name) }
+  kind
 }

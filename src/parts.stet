@@ -63,14 +63,17 @@ export mutation remove(_: Staff, edit db: State, seen: Seen<Part>) {
   db.parts.remove(id)
 }
 
-// Tidies what was typed, and refuses it if its kind has gone or another part has that name.
+// Tidies what was typed, and refuses it if its kind has gone or another part has its new name.
 fn to_save(db: State, id: Str, details: PartDetails) -> rows.Part {
   PartDetails { kind_id, donor, name, notes } = details
   _ = access.kind(db, kind_id)
   part = rows.Part { kind_id, donor: unicode.trim(donor), name: unicode.trim(name), notes }
-  hidden_text.check_name(part.donor, db.parts.get(id)?.donor)
-  hidden_text.check_name(part.name, db.parts.get(id)?.name)
-  if db.parts.find(it => it.name, part.name_keys()) is some((other_id, _)) and other_id != id {
+  saved = db.parts.get(id)
+  hidden_text.check_name(part.donor, saved?.donor)
+  hidden_text.check_name(part.name, saved?.name)
+  is_new_name = saved?.donor != part.donor or saved?.name != part.name
+  namesakes = db.parts.all_with_key(it => it.name, part.name_keys()).keys()
+  if is_new_name and namesakes.any(other_id => other_id != id) {
     fail calls.invalid("That part is already listed for this donor.", field: "name")
   }
 

@@ -1,4 +1,7 @@
 // The rows that the server saves. A form shows the message that follows each `where`.
+//
+// No index of names is unique, since earlier releases saved pairs that now count as the same, and
+// the store wouldn't open on those rows. `State.rules` stops any more.
 import text_search
 import unicode
 import server/store
@@ -14,9 +17,32 @@ pub type Name = Text
 
 pub type Notes = Text where it.char_count() <= 1_000, "Keep the notes to 1,000 characters."
 
-// Two names with the same key would be taken for the same thing.
+// Two names with the same key would be taken for the same thing. A dash counts as a space, and a
+// space between a letter and a digit is left out. One between digits stays, as 1 1/16 isn't 11/16.
 pub fn name_key(name: Str) -> Text {
-  text_search.fold(unicode.trim(name)).words().list().join(" ")
+  var key = "", last: Char? = none, has_gap = false
+  for character in text_search.fold(unicode.trim(name)).chars {
+    if character.is_space() or is_dash(character) {
+      has_gap = true
+      continue
+    }
+
+    if has_gap and last is some(before) and not are_letter_and_digit(before, character) { key.add(" ") }
+    key.push_char(character)
+    (last, has_gap) = (character, false)
+  }
+
+  key
+}
+
+// Unicode puts the hyphen bullet, the swung dash and the minus signs in other categories.
+fn is_dash(character: Char) -> Bool {
+  unicode.category(character) is :dash_punctuation
+    or character is '\u{2043}' | '\u{2053}' | '\u{207b}' | '\u{208b}' | '\u{2212}'
+}
+
+fn are_letter_and_digit(a: Char, b: Char) -> Bool {
+  (unicode.is_letter(a) and unicode.is_digit(b)) or (unicode.is_digit(a) and unicode.is_letter(b))
 }
 
 expect name_key("  Bomba  de AGUA ") == name_key("bomba de água")
@@ -24,8 +50,6 @@ expect name_key("Lada 2107") != name_key("Lada 2106")
 
 // ## People
 
-// This index isn't unique, since an earlier release let two people have one name, and the store
-// wouldn't open on those rows. `State.rules` stops any more.
 pub data NameIndexes { look: store.Index<Text> }
 
 pub NameIndexes is store.Indexes<Text, UserName> {
@@ -71,7 +95,7 @@ pub fn Car.name(self) -> Text { "{@year} {@model}" }
 pub data CarIndexes { name: store.Index<Text> }
 
 pub CarIndexes is store.Indexes<Text, Car> {
-  fn add_keys(edit self, _id: Text, car: Car) { @name.add_unique(name_key(car.name())) }
+  fn add_keys(edit self, _id: Text, car: Car) { @name.add(name_key(car.name())) }
 }
 
 // ## Parts
@@ -83,7 +107,7 @@ pub data Kind { name: Name }
 pub data KindIndexes { name: store.Index<Text> }
 
 pub KindIndexes is store.Indexes<Text, Kind> {
-  fn add_keys(edit self, _id: Text, kind: Kind) { @name.add_unique(name_key(kind.name)) }
+  fn add_keys(edit self, _id: Text, kind: Kind) { @name.add(name_key(kind.name)) }
 }
 
 // `donor` is the vehicle that the part comes from.
@@ -98,7 +122,7 @@ pub data PartIndexes { kind: store.Index<Text>, name: store.Index<(Text, Text)> 
 pub PartIndexes is store.Indexes<Text, Part> {
   fn add_keys(edit self, _id: Text, part: Part) {
     @kind.add(part.kind_id)
-    @name.add_unique(part.name_keys())
+    @name.add(part.name_keys())
   }
 }
 

@@ -8,6 +8,7 @@ import ./roles { Role }
 import ./rows {
   Car, CarIndexes, InvitationIndexes, Kind, KindIndexes, NameIndexes, OpenInvitation, Part,
   PartIndexes, Report, ReportIndexes, ReportKey, Reservation, ReservationIndexes, UserName,
+  name_key,
 }
 
 // Nothing in these rows is a secret from anyone who is signed in, so none of them is private.
@@ -127,6 +128,24 @@ pub State is saved_state.Stored {
     kept_lists =
       tx.keeps_rule("only a senior mechanic can change the lists", is_senior or same_lists)
     proved require kept_lists
+
+    is_listed_once = cars.all_new_values(
+      before.cars,
+      car => name_key(car.name()),
+      key => cars.count_by(it => it.name, key) == 1,
+    )
+      and kinds.all_new_values(
+        before.kinds,
+        kind => name_key(kind.name),
+        key => kinds.count_by(it => it.name, key) == 1,
+      )
+      and parts.all_new_values(
+        before.parts,
+        part => part.name_keys(),
+        keys => parts.count_by(it => it.name, keys) == 1,
+      )
+    kept_once = tx.keeps_rule("no car, kind or part gets the same name as another", is_listed_once)
+    proved require kept_once
 
     only_own_results = reports.all_changes(before.reports, (key, _, _) => key.2 == tx.user_id)
     kept_results = tx.keeps_rule("nobody can touch another mechanic's result", only_own_results)

@@ -122,6 +122,15 @@ test "only a senior mechanic can change the lists" {
   expect is_allowed("nena", role, db => db.parts.put("pump", Part { ..pump, notes: "Iron" })) == may
 }
 
+test "no car, kind or part gets the same name as another" {
+  (gap, is_other) = each((" ", false), ("-", false), (" x ", true))
+  car = Car { ..chevy, model: "Chevrolet Bel{gap}Air" }
+  (kind, part) = (Kind { name: "Water{gap}pumps" }, Part { ..pump, donor: "Lada{gap}2107" })
+  expect is_allowed("nena", :senior, db => db.cars.put("new", car)) == is_other
+  expect is_allowed("nena", :senior, db => db.kinds.put("new", kind)) == is_other
+  expect is_allowed("nena", :senior, db => db.parts.put("new", part)) == is_other
+}
+
 test "every part is of a listed kind" {
   expect not is_allowed("nena", :senior, db => db.kinds.remove("pumps"))
   expect not is_allowed("nena", :senior, db => db.parts.put("pump", Part { ..pump, kind_id: "?" }))
