@@ -51,6 +51,7 @@ The proofs about what's sent stop at the value that each query returns. They all
 - Signing in, invitations and roles, that a visitor sees no data, and that a mechanic can't learn another's email address, even from a result or a refusal.
 - That disabling or demoting someone withdraws just the invitations that they could no longer send, for good. Generated steps are compared with a model (src/invitations.tests).
 - That a name's owner may take it back, and that one given up with no results is free (src/given_up_names.tests).
+- That the server starts on an earlier release's rows, and that a pair of spellings among them can still be edited and reported on (src/earlier_data.tests).
 - That a half-written note outlasts its dialog, and that a long note or name can't bury other results.
 - That a new name for a car, a kind or a part can't have a hidden character.
 - The built server with 60 cars, 400 parts and about 6,800 results, which four mechanics report, dispute, change and withdraw at the same time. Its counts, leads and sheets are compared with a plain model (test/large_workshop.py). The same script times the costliest searches of the logbook.

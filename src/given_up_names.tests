@@ -11,10 +11,10 @@ import ./workshop { Workshop, small_workshop }
 
 with scenarios
 
-const is_reserved = "Someone used to go by that name."
+pub const is_reserved = "Someone used to go by that name."
 
 // Returns the refusal, if there is one.
-fn rename(person: TestClient, name: Str) -> Text? {
+pub fn rename(person: TestClient, name: Str) -> Text? {
   change = Edit<UserName>.of(person.send(Server.account.my_name()), name)
   _ = person.send(Server.account.rename(change)) catch refusal { return refusal.message }
   none

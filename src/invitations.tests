@@ -17,7 +17,7 @@ fn invite(sender: TestClient, name: Str, role: Role = :mechanic) -> Text {
 }
 
 // Follows a link, and returns whether it worked.
-fn accept(code: Str) -> Bool {
+pub fn accept(code: Str) -> Bool {
   anonymous().send(Server.reset.set_password(code, "a-password")) catch refusal {
     expect refusal.code == "bad-link"
     return false
