@@ -41,7 +41,7 @@ Leads:
 - A mechanic has one result for each part on each car.
 - Closing the form for a result, a car or a part keeps what was typed, on that device and for that account, even through a sign-out. Cancel or Discard throws it away.
 - A note of more than 15 lines scrolls, so that it can't push other results far down the screen.
-- Leads with more partners behind them are listed first. A lead's drawing shows the partner that shares the most parts, and at most three of those parts.
+- Leads with more partners behind them are listed first. A lead's drawing shows the partner that shares the most parts, and at most three of those parts. Each part in it shows its donor and its name, which wrap on a phone.
 - The map leaves out a car or a part that has no proven swap and no lead in that kind.
 - A search of the logbook uses its first 20 different words.
 - A disabled mechanic's results stay, and still count.

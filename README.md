@@ -46,6 +46,7 @@ The proofs about what's sent stop at the value that each query returns. They all
 
 ## What's only tested
 - All that the screens draw from what they're sent, including the order of the leads and the shared parts that a lead's drawing names. Scenes read back the grid, the map's lines, the lists and the figures, and compare them with the chart in src/workshop.tests.
+- That a lead's drawing fits a screen 360 pixels wide, with its names whole and its lines meeting their boxes.
 - The logbook, the order of a sheet's results, and that the book has each car and part once, in order and under the right name.
 - That a valid change is accepted, and that a result is saved as it was typed, and just once, through races, stale screens, lost replies and crashes.
 - Signing in, invitations and roles, that a visitor sees no data, and that a mechanic can't learn another's email address, even from a result or a refusal.

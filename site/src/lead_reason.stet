@@ -2,6 +2,7 @@
 import locale
 import ../../src/cars { Car }
 import ./car_picture { CarPicture }
+import ./marks { PartName }
 import ./reading { Lead, Reason }
 import ./wires { Slot, Wire, Wires }
 import ./words { say }
@@ -34,9 +35,9 @@ view Drawing(lead: Lead, reason: Reason) {
     </Wires>
     <ul>
       for part in shared {
-        <li class="tone-bolted_on" data-tip={part.label}>{part.details.donor}</li>
+        <li class="tone-bolted_on"><PartName part={part}/></li>
       }
-      <li class="tone-lead" data-tip={lead.part.label}>{lead.part.details.donor}</li>
+      <li class="tone-lead"><PartName part={lead.part}/></li>
     </ul>
     <Wires>
       for index in 0..count {
