@@ -1,18 +1,7 @@
 # Notes
 
 ## Open questions
-The brief leaves these open. Each has the answer that the app gives today.
-
-- **Does "needed machining" dispute "bolted on"?** Yes. Any two different results for the same part on the same car are a disagreement, however many mechanics are on each side.
-- **Is a machined part "successful"?** Not for leads, since those "rest only on undisputed bolt-on fits". It doesn't pair two cars, and it isn't passed on to a partner.
-- **May a mechanic take back their own result?** Yes, so that a slip of the thumb isn't permanent. A "wouldn't fit" that its author has changed or withdrawn no longer counts, so that part may be suggested again.
-- **May the name of a car or a part be corrected once it has results?** No, since that would turn other mechanics' results into results for something else. Its notes can still be edited.
-- **May anyone join?** No. One result is enough to dispute a swap, and nobody else can remove it, so a senior mechanic invites each person.
-- **May a senior mechanic report too?** Yes, and their result counts the same as anyone's.
-- **May two mechanics have the same name?** No, since readers go by it, so the second Yoel adds a surname or a nickname. Any two who shared one before this was refused keep it until one of them changes theirs. Not even an admin can change it for them.
-- **May a person's name be in another alphabet, or have an emoji?** No, since a Cyrillic "о" passes for a Latin one. Cars, kinds and parts may.
-- **May a part with results be moved to another kind, or have its notes rewritten?** Yes. No result changes, but a move can make or end leads. The alternative is to lock its kind along with its name.
-- **May one person have two accounts?** Nothing stops a senior mechanic from inviting a second address of their own.
+None.
 
 ## Rules that always hold
 Who may see and do what:
@@ -26,19 +15,25 @@ Results:
 - Nobody can add, overwrite or remove a result in another mechanic's name, not even an admin.
 - Nobody gets a name that looks like one that another person has or has reserved, whether by an invitation, by joining, by changing their own or as an admin whom the settings add.
 - A name that someone gives up while they have results stays reserved for them, until they take it back.
-- Every result has its mechanic's name on it. Only they can change that name, and nobody can remove it.
+- Every result has its mechanic's name on it. Only they can change that name, so not even an admin can correct it, and nobody can remove it.
+- Any two different results for the same part on the same car are a disagreement, so "needed machining" disputes "bolted on".
 - Opposing results stay visible together. No majority or rank settles them.
 - A result always names a listed car and a listed part. While it stands, neither can be removed or renamed.
 
 Leads:
-- A swap is proven when someone has reported that it bolted on, and nobody has reported anything else.
+- A swap is proven when someone has reported that it bolted on, and nobody has reported anything else. A machined part doesn't pair two cars, and isn't passed on to a partner.
 - Two car models are partners in a kind when the same two parts of that kind, or more, are proven on both.
 - Each part of that kind that's proven on one partner, and untried on the other, is a lead for the other. Nothing else is a lead.
 - A lead never rests on another lead.
 - A part that's reported not to fit a car is never suggested for it.
 
 ## Other rules
-- A mechanic has one result for each part on each car.
+- Nobody joins without an invitation, since one result is enough to dispute a swap, and nobody else can remove it.
+- The app doesn't try to detect second accounts, so a senior mechanic can invite another address of their own.
+- Reads have no rate limit.
+- A mechanic has one result for each part on each car. A senior mechanic may report too, and their result counts the same as anyone's.
+- A mechanic may change or withdraw their own result. A "wouldn't fit" then no longer counts, so that part may be suggested again.
+- A car or a part with results can still have its notes edited, and a part can move to another kind, which can make or end leads.
 - Closing the form for a result, a car or a part keeps what was typed, on that device and for that account, even through a sign-out. Cancel or Discard throws it away.
 - A note of more than 15 lines scrolls, so that it can't push other results far down the screen.
 - Leads with more partners behind them are listed first. A lead's drawing shows the partner that shares the most parts, and at most three of those parts. Each part in it shows its donor and its name, which wrap on a phone.
@@ -49,8 +44,9 @@ Leads:
 - A pair that was saved before its names counted as the same stays as two, each with its own results, and can be edited. Any new name for either, even a change of case, has to differ from the other's.
 - A kind can be removed only when it has no parts.
 - A new name for a car, a kind or a part is refused if it has a character that can't be seen, other than an ordinary or a no-break space. Spaces at either end are dropped.
-- People can change their own name. A person's name has at least one letter, and only Latin letters, the digits 0 to 9, ordinary spaces and `. , - ' " ( )`.
+- People can change their own name. A person's name has at least one letter, and only Latin letters, the digits 0 to 9, ordinary spaces and `. , - ' " ( )`. The name of a car, a kind or a part may be in any alphabet, or have an emoji.
 - Two people's names look alike if they differ only in case, accents, spaces or punctuation, or in I, l and 1, or O and 0. Looser likenesses, such as "rn" and "m", are allowed.
+- Two people who shared a name before that was refused keep it until they change it. If both give it up while they have results, neither can take it back, since the other has reserved it.
 - A name that's given up with no results is free, as are those given up before names were reserved. Withdrawing results later, or being disabled, doesn't free a reserved one.
 - Someone who is invited or disabled still holds their name. Withdrawing an invitation frees it.
 - Disabling someone withdraws all their open invitations, and demoting them withdraws those that their new role couldn't send. The link ends, the line leaves People, and the name and address are free. Enabling or promoting the sender revives nothing, and people who have accepted are untouched.
