@@ -27,8 +27,8 @@ pub fn objection_to(db: State, user_id: Str, name: Str) -> error.Sentence? {
 
   // Someone who shared their name in an earlier release keeps it when the other gives it up.
   if db.names.get(user_id) == name { return none }
-  own_count = db.reserved_names.count_by(it => it.owner_and_look, (user_id, look(name)))
-  if db.reserved_names.count_by(it => it.look, look(name)) != own_count {
+  reservations = db.reserved_names.all_with_key(it => it.look, look(name)).keys()
+  if reservations.any(((owner_id, _)) => owner_id != user_id) {
     return "Someone used to go by that name."
   }
 

@@ -65,8 +65,10 @@ fn to_save(db: State, id: Str, details: CarDetails) -> rows.Car {
   car = rows.Car { year, model: unicode.trim(model), paint, notes }
   saved = db.cars.get(id)
   hidden_text.check_name(car.model, saved?.model)
-  namesakes = db.cars.all_with_key(it => it.name, name_key(car.name())).keys()
-  if saved?.name() != car.name() and namesakes.any(other_id => other_id != id) {
+  is_new_name = saved?.year != car.year or saved?.model != car.model
+  key = name_key(car.name())
+  is_own = saved is some(own) and name_key(own.name()) == key
+  if is_new_name and db.cars.count_by(it => it.name, key) > Int(is_own) {
     fail calls.invalid("That car is already listed.", field: "model")
   }
 

@@ -47,8 +47,9 @@ export mutation remove(_: Staff, edit db: State, seen: Seen<Kind>) {
 fn to_save(db: State, id: Str, name: Name) -> rows.Kind {
   (kind, saved) = (rows.Kind { name: unicode.trim(name) }, db.kinds.get(id))
   hidden_text.check_name(kind.name, saved?.name)
-  namesakes = db.kinds.all_with_key(it => it.name, name_key(kind.name)).keys()
-  if saved?.name != kind.name and namesakes.any(other_id => other_id != id) {
+  key = name_key(kind.name)
+  is_own = saved is some(own) and name_key(own.name) == key
+  if saved?.name != kind.name and db.kinds.count_by(it => it.name, key) > Int(is_own) {
     fail calls.invalid("That kind is already listed.")
   }
 

@@ -72,8 +72,8 @@ fn to_save(db: State, id: Str, details: PartDetails) -> rows.Part {
   hidden_text.check_name(part.donor, saved?.donor)
   hidden_text.check_name(part.name, saved?.name)
   is_new_name = saved?.donor != part.donor or saved?.name != part.name
-  namesakes = db.parts.all_with_key(it => it.name, part.name_keys()).keys()
-  if is_new_name and namesakes.any(other_id => other_id != id) {
+  is_own = saved is some(own) and own.name_keys() == part.name_keys()
+  if is_new_name and db.parts.count_by(it => it.name, part.name_keys()) > Int(is_own) {
     fail calls.invalid("That part is already listed for this donor.", field: "name")
   }
 

@@ -98,6 +98,10 @@ fn withdraw_invitation(staff: Staff, edit db: State, edit tx: Tx, id: Str) {
 // demoting anyone.
 fn withdraw_lapsed(staff: Staff, edit db: State, edit tx: Tx, sender_id: Str) {
   for id in db.invitations.all_with_key(it => it.sender, sender_id).keys() {
+    invariant every key: Text {
+      db.names.row(key) is none or db.names.row(key) == old db.names.row(key)
+    }
+
     if not could_invite(tx.members, sender_id, id) {
       withdraw_invitation(staff, edit db, edit tx, id)
     }

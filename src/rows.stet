@@ -27,7 +27,10 @@ pub fn name_key(name: Str) -> Text {
       continue
     }
 
-    if has_gap and last is some(before) and not are_letter_and_digit(before, character) { key.add(" ") }
+    if has_gap and last is some(before) and not are_letter_and_digit(before, character) {
+      key.add(" ")
+    }
+
     key.push_char(character)
     (last, has_gap) = (character, false)
   }
@@ -60,13 +63,11 @@ pub NameIndexes is store.Indexes<Text, UserName> {
 // in an earlier release can both come to reserve it.
 pub type Reservation = (Text, Text)
 
-pub data ReservationIndexes { look: store.Index<Text>, owner_and_look: store.Index<(Text, Text)> }
+pub data ReservationIndexes { look: store.Index<Text> }
 
 pub ReservationIndexes is store.Indexes<Reservation, ()> {
   fn add_keys(edit self, reservation: Reservation, _row: ()) {
-    (owner_id, name) = reservation
-    @look.add(person_names.look(name))
-    @owner_and_look.add((owner_id, person_names.look(name)))
+    @look.add(person_names.look(reservation.1))
   }
 }
 

@@ -105,8 +105,7 @@ pub State is saved_state.Stored {
 
     is_unreserved = names.all_changes(before.names, (id, _, now) => {
       name = now else return true
-      reserved_names.count_by(it => it.look, look(name))
-        == reserved_names.count_by(it => it.owner_and_look, (id, look(name)))
+      reserved_names.all_with_key(it => it.look, look(name)).keys().all(((owner, _)) => owner == id)
     })
 
     kept_unreserved =
