@@ -198,3 +198,10 @@ pub State is saved_state.Stored {
     proved require kept_signed
   }
 }
+
+// The rule for reserved names and the mutations both go by this index, so it mustn't miss any.
+pub proof fn every_reservation_is_found(db: State, reserved: Reservation) {
+  claim if db.reserved_names.row(reserved) is not none {
+    db.reserved_names.all_with_key(it => it.look, look(reserved.1)).keys().has(reserved)
+  }
+}
