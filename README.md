@@ -50,7 +50,7 @@ The proofs about what's sent stop at the value that each query returns. They all
 - The logbook, the order of a sheet's results, and that the book has each car and part once, in order and under the right name.
 - That a valid change is accepted, and that a result is saved as it was typed, and just once, through races, stale screens, lost replies and crashes.
 - Signing in, invitations and roles, that a visitor sees no data, and that a mechanic can't learn another's email address, even from a result or a refusal.
-- That disabling or demoting someone withdraws just the invitations that they could no longer send, for good. Generated steps are compared with a model (src/invitations.tests).
+- That disabling or demoting someone withdraws just the invitations that they could no longer send, for good. Generated steps are compared with a model (src/invitations.tests). slow/many_invitations.py, which the gate doesn't run, withdraws 100,000 in about 4 of the 30 seconds that the request may take.
 - That a name's owner may take it back, and that one given up with no results is free (src/given_up_names.tests).
 - That the server starts on an earlier release's rows, and that a pair of spellings among them can still be edited and reported on (src/earlier_data.tests).
 - That a half-written note outlasts its dialog, and that a long note or name can't bury other results.
@@ -69,6 +69,8 @@ The page uses Stet's look, data_table, dialog, toasts, tabs, menus, tooltips, co
 - shortcuts, since it's meant for a phone beside a car.
 
 ## Putting it online
+Back up before upgrading. Once an invitation's sender or a reserved name is saved, a release from before those won't start on the data.
+
 Stet's pages are experimental. A request can be up to 64 KiB, and there's no limit on how often someone who is signed in can read.
 
 For a hosting service, run `stet release --verify --target x86_64-linux-gnu` and then `stet deploy docker`, which adds a Dockerfile and out/backup. Ship everything in out/, and give it these settings. `stet doc DEPLOY BACKUPS` has the rest.
