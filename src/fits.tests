@@ -97,8 +97,9 @@ test "a lead's sheet draws the partner and the parts that it rests on" with test
     shop = open_workshop()
     tab = open_sheet(shop, shop.dani, "Ford", "Toyota")
     expect tab.texts(css("figure .car")) == ["1957 Chevrolet Bel Air", "1956 Ford Fairlane"]
-    expect tab.texts(css("figure li.tone-bolted_on")) == ["Lada 2107", "Volga GAZ-24"]
-    expect tab.texts(css("figure li.tone-lead")) == ["Toyota Hilux"]
+    expect tab.texts(css("figure li.tone-bolted_on"))
+      == ["Lada 2107 Alternator", "Volga GAZ-24 Alternator"]
+    expect tab.texts(css("figure li.tone-lead")) == ["Toyota Hilux Alternator"]
     expect tab.count(css("figure .wire.tone-bolted_on")) == 5
     expect tab.attribute(css("figure .wire.tone-lead"), "d")
       == "M0 83.33C45 83.33 55 50.00 100 50.00"
