@@ -9,7 +9,7 @@ Who may see and do what:
 - A mechanic sees every car, part, result and lead, and reports their own results.
 - A senior mechanic also lists cars, kinds and parts, invites mechanics and disables them. Nobody below that rank can change the lists, or see another person's email address.
 - An admin also gives out roles.
-- No invitation can be accepted once its sender has lost the right to send it. Its sender is whoever last sent it or changed its role.
+- No invitation with a recorded sender can be accepted once that sender has lost the right to send it. Its sender is whoever last sent it or changed its role.
 
 Results:
 - Nobody can add, overwrite or remove a result in another mechanic's name, not even an admin.
