@@ -6,7 +6,8 @@ None.
 ## Rules that always hold
 Who may see and do what:
 - A visitor sees only the forms for signing in.
-- A mechanic sees every car, part, result and lead, and reports their own results.
+- A mechanic sees every car, part, result, lead and spare, and reports their own results.
+- A hold is shown only to its holder and the spare's owner, and a reminder only to its holder.
 - A senior mechanic also lists cars, kinds and parts, invites mechanics and disables them. Nobody below that rank can change the lists, or see another person's email address.
 - An admin also gives out roles.
 - No invitation with a recorded sender can be accepted once that sender has lost the right to send it. Its sender is whoever last sent it or changed its role.
@@ -14,7 +15,7 @@ Who may see and do what:
 Results:
 - Nobody can add, overwrite or remove a result in another mechanic's name, not even an admin.
 - Nobody gets a name that looks like one that another person has or has reserved, whether by an invitation, by joining, by changing their own or as an admin whom the settings add.
-- A name that someone gives up while they have results stays reserved for them, until they take it back.
+- A name that someone gives up while they have results, spares or holds stays reserved for them, until they take it back.
 - Every result has its mechanic's name on it. Only they can change that name, so not even an admin can correct it, and nobody can remove it.
 - Any two different results for the same part on the same car are a disagreement, so "needed machining" disputes "bolted on".
 - Opposing results stay visible together. No majority or rank settles them.
@@ -26,6 +27,15 @@ Leads:
 - Each part of that kind that's proven on one partner, and untried on the other, is a lead for the other. Nothing else is a lead.
 - A lead never rests on another lead.
 - A part that's reported not to fit a car is never suggested for it.
+
+Spares and holds:
+- Each person has at most one line for a part, of 1 to 99 spares. Only they can change or remove it, unless they're disabled.
+- No line ever has more holds than spares, and each handover takes exactly one, through races, repeated requests and restarts.
+- No part is offered, or newly held, for a car that it's reported not to fit.
+- Spares, holds and handovers never change a result or a lead.
+- Nobody has more than one hold for a car and a part, or more than ten in all.
+- A hold ends only when its holder or the spare's owner cancels it or is disabled, when the owner hands it over, or when 48 hours have passed.
+- A part with spares, or a car with a hold, can't be renamed or removed.
 
 ## Other rules
 - Nobody joins without an invitation, since one result is enough to dispute a swap, and nobody else can remove it.
@@ -47,9 +57,23 @@ Leads:
 - People can change their own name. A person's name has at least one letter, and only Latin letters, the digits 0 to 9, ordinary spaces and `. , - ' " ( )`. The name of a car, a kind or a part may be in any alphabet, or have an emoji.
 - Two people's names look alike if they differ only in case, accents, spaces or punctuation, or in I, l and 1, or O and 0. Looser likenesses, such as "rn" and "m", are allowed.
 - Two people who shared a name before that was refused keep it until they change it. If both give it up while they have results, neither can take it back, since the other has reserved it.
-- A name that's given up with no results is free, as are those given up before names were reserved. Withdrawing results later, or being disabled, doesn't free a reserved one.
+- A name that's given up with no results, spares or holds is free, even with a reminder, as are those given up before names were reserved. Withdrawing results later, or being disabled, doesn't free a reserved one.
 - Someone who is invited or disabled still holds their name. Withdrawing an invitation frees it.
 - Disabling someone withdraws all their open invitations, and demoting them withdraws those that their new role couldn't send. The link ends, the line leaves People, and the name and address are free. Enabling or promoting the sender revives nothing, and people who have accepted are untouched.
+- Nobody is made the sender of more than 100 open invitations, whether by sending one, by sending another's again or by changing its role. One whose link has expired is still open. Someone who had more before there was a limit keeps them, and can send them again.
 - Choosing the role that an invitation already has doesn't change its sender.
 - An invitation from before senders were recorded has none, so it outlasts whoever sent it. It gets one if it's sent again or its role is changed.
 - The first admin is called "Admin". If that's taken or reserved when the settings add another, they're "Admin 2", and so on.
+
+Finding a part:
+- A spare's note is optional, and has up to 200 characters. The list of parts shows every line, under its owner's name. A spare that nobody holds is free.
+- Find a part keeps its car and kind in the address. Its options are proven swaps, then leads, then parts that needed machining, then those disputed between bolting on and machining.
+- Within a group, parts with a free spare come first, then those with more results (for leads, more partners), then by donor and name. An option lists, by name, just the people who have a free one.
+- Parts with any "wouldn't fit" on the car come last, by donor and name, with their counts and no spares. Untried parts that aren't leads don't appear.
+- Anyone may hold a free spare of an option, even their own. A hold can't be extended, but once it has ended its holder may hold again.
+- An owner can't lower a count below its holds, or remove a line that has any. A handover lowers the count by one, and at zero the line goes, with its note.
+- A hold stays if its part stops being an option, or changes kind. While the part is reported not to fit that car, the hold warns both people, and can still be handed over.
+- A hold gives its holder the line's note, since that may say where to collect it.
+- After a handover, a holder with no result in that square has one reminder for it, however many they were handed. It goes for good when they report or dismiss it, or the car or the part is removed.
+- The navigation's count is the holds on a person's lines plus their reminders. Their holds on other people's lines aren't in it.
+- Disabling someone removes their lines and reminders, and ends the holds by them and on their lines. Enabling them revives nothing.
