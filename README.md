@@ -50,7 +50,7 @@ The proofs about what's sent stop at the value that each query returns. They all
 - The logbook, the order of a sheet's results, and that the book has each car and part once, in order and under the right name.
 - That a valid change is accepted, and that a result is saved as it was typed, and just once, through races, stale screens, lost replies and crashes.
 - Signing in, invitations and roles, that a visitor sees no data, and that a mechanic can't learn another's email address, even from a result or a refusal.
-- That disabling or demoting someone withdraws just the invitations that they could no longer send, for good. Generated steps are compared with a model (src/invitations.tests). slow/many_invitations.py, which the gate doesn't run, withdraws 100,000 in about 4 of the 30 seconds that the request may take.
+- That disabling or demoting someone withdraws just the invitations that they could no longer send, for good. Generated steps are compared with a model (src/invitations.tests). test/many_invitations.py sends a flood at the built server, which takes 100, and then withdraws those.
 - That a name's owner may take it back, and that one given up with no results is free (src/given_up_names.tests).
 - That the server starts on an earlier release's rows, and that a pair of spellings among them can still be edited and reported on (src/earlier_data.tests).
 - That a half-written note outlasts its dialog, and that a long note or name can't bury other results.

@@ -1,4 +1,5 @@
 // What becomes of an open invitation when its sender is disabled or demoted.
+import calls
 import tasks
 import server/scenarios { TestClient, anonymous, checkpoint, kill, start }
 import ./account { mailed_code, signed_in }
@@ -68,6 +69,56 @@ test "an invitation belongs to whoever sent it last, even after a restart" {
 
     admin.send(Server.people.set_disabled(nena_id, true))
     expect not accept(cuca)
+    expect accept(pepe)
+  })
+}
+
+// ## The limit
+
+const too_many = "You can have up to 100 open invitations. Withdraw one first."
+
+// Returns the first one's code.
+fn invite_many(sender: TestClient, count: Int) -> Text {
+  code = invite(sender, "First")
+  for n in 1..count { sender.send(inviting("Guest{n}")) }
+  code
+}
+
+fn inviting(name: Str) -> calls.ExportCall<()> {
+  Server.people.invite(name, "{name.lower_ascii()}@example.com", :mechanic)
+}
+
+test "a 101st open invitation is refused until one is accepted or withdrawn" {
+  set_time_limit(2m)
+  play(() => {
+    (admin, (nena, nena_id)) = (signed_in("admin"), invited("Nena", :senior))
+    first = invite_many(nena, 100)
+    nena.send(inviting("Guest7"))
+    expect nena.send(inviting("Pepe")) fails e and e.message == too_many
+
+    expect accept(first)
+    nena.send(inviting("Pepe"))
+    expect nena.send(inviting("Luz")) fails e and e.message == too_many
+    nena.send(Server.people.withdraw(id_of(nena, "Pepe")))
+    nena.send(inviting("Luz"))
+
+    expect open_invitations(admin).size == 100
+    admin.send(Server.people.set_disabled(nena_id, true))
+    expect all_names(admin) == ["Admin", "First", "Nena"]
+  })
+}
+
+test "someone at the limit can't take over another's invitation, by either route" {
+  set_time_limit(2m)
+  play(() => {
+    (admin, (raul, _)) = (signed_in("admin"), invited("Raul", :admin))
+    (pepe, pepe_id) = (invite(admin, "Pepe"), id_of(admin, "Pepe"))
+    _ = invite_many(raul, 100)
+    for taking_over in [inviting("Pepe"), Server.people.set_role(pepe_id, :senior)] {
+      expect raul.send(taking_over) fails e and e.message == too_many
+    }
+
+    raul.send(Server.people.set_role(id_of(admin, "Guest7"), :senior))
     expect accept(pepe)
   })
 }

@@ -4,6 +4,7 @@
 //
 // Nothing here sets a password or an address, since whoever can do that can sign in as anyone, and
 // read what's private to them. People choose their own passwords, by a link that's mailed to them.
+import calls
 import server/backend { After, Staff, Tx }
 import server/members
 import server/password_reset
@@ -12,7 +13,7 @@ import ./account { UserName }
 import ./account_mail
 import ./roles
 import ./roles { Role }
-import ./rows { OpenInvitation }
+import ./rows { OpenInvitation, max_open_invitations }
 import ./state { could_invite, database, State }
 
 // If the role went to whoever joined first, a stranger could take over a new server. If no admin
@@ -78,8 +79,17 @@ Invitation is backend.Change {
     members.set_role(edit tx, member.id, @role.rank(), members.as_staff(staff), database)
     check_no_results(db, member.id)
     account.give_name(edit db, member.id, @name)
-    db.invitations.put(member.id, OpenInvitation { sender_id: tx.user_id })
+    make_sender(edit db, member.id, tx.user_id)
   }
+}
+
+fn make_sender(edit db: State, invited_id: Str, sender_id: Str) {
+  if db.invitations.get(invited_id)?.sender_id == sender_id { return }
+  if db.invitations.count_by(it => it.sender, sender_id) >= max_open_invitations {
+    fail calls.invalid("You can have up to 100 open invitations. Withdraw one first.")
+  }
+
+  db.invitations.put(invited_id, OpenInvitation { sender_id })
 }
 
 export mutation withdraw(staff: Staff, edit db: State, edit tx: Tx, id: Text) {
@@ -117,7 +127,7 @@ fn check_no_results(db: State, invited_id: Str) {
 export mutation set_role(staff: Staff, edit db: State, edit tx: Tx, id: Text, role: Role) {
   roles.check_at_least(staff.role, :admin)
   if tx.members.get(id) is some(member) and member.invited and member.role != role.rank() {
-    db.invitations.put(id, OpenInvitation { sender_id: tx.user_id })
+    make_sender(edit db, id, tx.user_id)
   }
 
   members.set_role(edit tx, id, role.rank(), members.as_staff(staff), database)

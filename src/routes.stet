@@ -1,5 +1,4 @@
 // The server's routes.
-import system
 import server/backend
 import server/http
 import ./account
@@ -23,10 +22,6 @@ pub fn config() -> http.Config {
   }
 }
 
-// Disabling someone withdraws all their invitations at once. Under the usual limits on a request,
-// they could prevent that by sending enough of them.
-const room_to_withdraw = http.Options { memory: system.no_limit, cpu: 30s }
-
 // A file's add_routes serves its queries and mutations.
 pub fn add(edit router: backend.Router) {
   account.add_routes(edit router)
@@ -36,7 +31,7 @@ pub fn add(edit router: backend.Router) {
   kinds.add_routes(edit router)
   logbook.add_routes(edit router)
   parts.add_routes(edit router)
-  router.with(room_to_withdraw, group => people.add_routes(edit group))
+  people.add_routes(edit router)
   reports.add_routes(edit router)
   reset.add_routes(edit router)
   backend.add_sign_out(edit router, database)

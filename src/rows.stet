@@ -74,6 +74,9 @@ pub ReservationIndexes is store.Indexes<Reservation, ()> {
 // An invitation that hasn't been accepted. Its sender is whoever last sent it or changed its role.
 pub data OpenInvitation { sender_id: Text }
 
+// Disabling someone withdraws all of theirs in one request, so they can't be left to pile up.
+pub const max_open_invitations = 100
+
 pub data InvitationIndexes { sender: store.Index<Text> }
 
 pub InvitationIndexes is store.Indexes<Text, OpenInvitation> {

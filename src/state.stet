@@ -121,6 +121,14 @@ pub State is saved_state.Stored {
 
     tx.guard_rule("an invitation is sent or accepted only while its sender may send it", is_backed)
 
+    few_invitations = invitations.all_new_values(
+      before.invitations,
+      invitation => invitation.sender_id,
+      id => invitations.count_by(it => it.sender, id) <= 100,
+    )
+    kept_few = tx.keeps_rule("nobody is made the sender of over 100 invitations", few_invitations)
+    proved require kept_few
+
     same_lists = cars.all_changes(before.cars, (_, _, _) => false)
       and kinds.all_changes(before.kinds, (_, _, _) => false)
       and parts.all_changes(before.parts, (_, _, _) => false)

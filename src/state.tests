@@ -107,6 +107,17 @@ test "an invitation is sent or accepted only while its sender may send it" {
   expect (tx.broken_rule is none) == (has_rank and not is_disabled)
 }
 
+test "nobody is made the sender of over 100 invitations" {
+  count = each(100, 101)
+  is_accepted = is_allowed("nena", :senior, db => {
+    for n in 0..count {
+      db.invitations.put("guest-{n}", OpenInvitation { sender_id: "nena" })
+    }
+  })
+
+  expect is_accepted == (count == 100)
+}
+
 fn add_member(edit tx: Tx, name: Str, role: Role) -> Text {
   member = members.add_account(edit tx, name, members.no_password(), database)
   members.set_role(edit tx, member.id, role.rank(), members.allowed_by_app(), database)

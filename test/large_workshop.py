@@ -211,7 +211,6 @@ def play_round(shop, findings):
 
 
 def check():
-    wait_for_server()
     shop = Workshop()
     play_round(shop, first_findings(shop))
     for second_thoughts in (changes, withdrawals):
@@ -225,10 +224,15 @@ def check():
     try_costly_requests(shop)
 
 
-if __name__ == "__main__":
+def serve(scene):
     settings = {**os.environ, "ADMIN_EMAIL": "admin@example.com", "ADMIN_PASSWORD": PASSWORD, "SMTP": "log"}
     with LOG.open("w") as log, subprocess.Popen([os.environ["PROGRAM"]], env=settings, stdout=log, stderr=log) as server:
         try:
-            check()
+            wait_for_server()
+            scene()
         finally:
             server.terminate()
+
+
+if __name__ == "__main__":
+    serve(check)

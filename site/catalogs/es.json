@@ -341,5 +341,6 @@
   "text: Another tab is sending this.": "Otra pestaña está enviando esto.",
   "text: You don't have permission to do that.": "No tienes permiso para hacer eso.",
   "text: That account may be in use, so it can't be withdrawn.": "Puede que esa cuenta ya esté en uso, así que no se puede retirar la invitación.",
-  "text: There's nothing here.": "Aquí no hay nada."
+  "text: There's nothing here.": "Aquí no hay nada.",
+  "text: You can have up to 100 open invitations. Withdraw one first.": "Puedes tener hasta 100 invitaciones pendientes. Retira una primero."
 }
