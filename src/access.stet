@@ -2,7 +2,7 @@
 // reads takes a User as its proof of that. The exports that change the lists take `Staff`.
 import calls
 import server/backend { Tx, User }
-import ./rows { Car, Kind, Part, Report, ReportKey }
+import ./rows { Car, Kind, Line, LineKey, Part, Report, ReportKey }
 import ./state { State }
 
 pub fn cars(db: State, _user: User) -> List<(Text, Car)> { db.cars.all().to_list() }
@@ -43,4 +43,14 @@ pub fn own_report(db: State, tx: Tx, car_id: Str, part_id: Str) -> (ReportKey, R
   report =
     db.reports.get(key) else fail calls.not_found("You have no result for this part on this car.")
   (key, report)
+}
+
+pub fn lines(db: State, _user: User) -> List<(LineKey, Line)> { db.lines.all().to_list() }
+
+// Where the caller's own line is kept. It's the only one that they may change.
+pub fn own_line_key(tx: Tx, part_id: Str) -> LineKey { (part_id, tx.user_id) }
+
+pub fn own_line(db: State, tx: Tx, part_id: Str) -> (LineKey, Line) {
+  key = own_line_key(tx, part_id)
+  (key, db.lines.get(key) else fail calls.not_found("You have no spares of this part."))
 }

@@ -13,6 +13,7 @@ import ./parts { PartDetails }
 import ./people { invited }
 import ./reports { Finding }
 import ./reset
+import ./spares { NamedPart, Stock }
 
 // This fails if a user can see or change what's another's, or use what's only for staff. It finds
 // each export by itself. What every mechanic is meant to see is listed here as shared.
@@ -24,12 +25,17 @@ test "each route keeps users apart" with scenarios {
     :shared("/_calls/book/whole"),
     :shared("/_calls/fits/one"),
     :shared("/_calls/logbook/page"),
+    :shared("/_calls/spares/by_part"),
     // Anyone may report on any car and part, in any words. That still mustn't change another's
     // rows.
     :shared_input("/_calls/reports/add", "seen"),
     :shared_input("/_calls/reports/add", "car_id"),
     :shared_input("/_calls/reports/add", "part_id"),
     :shared_input("/_calls/reports/add", "note"),
+    // The same goes for recording spares.
+    :shared_input("/_calls/spares/add", "seen"),
+    :shared_input("/_calls/spares/add", "id"),
+    :shared_input("/_calls/spares/add", "note"),
   ])
 }
 
@@ -180,16 +186,23 @@ fn set_up_users(name: Str) -> Customer {
 
 // The test repeats these calls, and a mechanic's second result in a square is refused. So one
 // result is withdrawn, which leaves reports/add a square to fill. The other stays, to be revised.
+// It's the same with a line of spares.
 fn report_on_new_car(senior: TestClient, mechanic: TestClient, name: Str) {
   car_id = senior.send(Server.cars.add(CarDetails { year: 1957, model: name }))
   kind_id = senior.send(Server.kinds.add(name))
   finding = Finding { outcome: :no_fit, note: name }
+  stock = Stock { count: 9, note: name }
   for (part, stays) in [("Pump", true), ("Drum", false)] {
     part_id = senior.send(Server.parts.add(PartDetails { kind_id, donor: name, name: part }))
     fit = mechanic.send(Server.fits.one(car_id, part_id)).fit
     mechanic.send(Server.reports.add(calls.Seen.of(fit), finding))
+    mechanic.send(
+      Server.spares.add(calls.Seen.of(NamedPart { id: part_id, label: fit.part }), stock)
+    )
+    _ = mechanic.send(Server.spares.revise(part_id, Edit.of(stock, stock)))
     if not stays {
       mechanic.send(Server.reports.withdraw(car_id, part_id, calls.Seen.of(finding)))
+      mechanic.send(Server.spares.remove(part_id, calls.Seen.of(stock)))
     }
   }
 }

@@ -35,10 +35,10 @@ pub fn objection_to(db: State, user_id: Str, name: Str) -> error.Sentence? {
   none
 }
 
-// Readers remember whose results were whose, so someone who has any reserves their old name.
+// Readers remember whose results and spares were whose, so their owner reserves their old name.
 pub fn give_name(edit db: State, user_id: Str, name: UserName) {
   if objection_to(db, user_id, name) is some(objection) { fail calls.invalid("{objection}") }
-  if db.names.get(user_id) is some(given_up) and db.mechanic_has_results(user_id) {
+  if db.names.get(user_id) is some(given_up) and db.is_known_by_name(user_id) {
     db.reserved_names.put((user_id, given_up), ())
   }
 

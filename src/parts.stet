@@ -45,8 +45,13 @@ export mutation update(
 ) -> PartDetails {
   saved = access.part(db, id)
   part = to_save(db, id, change.over(shown(id, saved).details))
-  if db.part_has_results(id) and (part.donor != saved.donor or part.name != saved.name) {
+  is_renamed = part.donor != saved.donor or part.name != saved.name
+  if is_renamed and db.part_has_results(id) {
     fail calls.invalid("Mechanics have reported on this part, so it can't be renamed.")
+  }
+
+  if is_renamed and db.part_has_spares(id) {
+    fail calls.invalid("Someone has spares of this part, so it can't be renamed.")
   }
 
   db.parts.put(id, part)
@@ -58,6 +63,10 @@ export mutation remove(_: Staff, edit db: State, seen: Seen<Part>) {
   seen.check_unchanged(shown(id, access.part(db, id)))
   if db.part_has_results(id) {
     fail calls.invalid("Mechanics have reported on this part, so it can't be removed.")
+  }
+
+  if db.part_has_spares(id) {
+    fail calls.invalid("Someone has spares of this part, so it can't be removed.")
   }
 
   db.parts.remove(id)

@@ -14,6 +14,7 @@ import ./account_mail
 import ./roles
 import ./roles { Role }
 import ./rows { OpenInvitation, max_open_invitations }
+import ./spares
 import ./state { could_invite, database, State }
 
 // If the role went to whoever joined first, a stranger could take over a new server. If no admin
@@ -77,7 +78,7 @@ Invitation is backend.Change {
     roles.check_at_least(staff.role, @role.least_inviter())
     member = password_reset.invite(edit tx, @email, members.as_staff(staff), database)
     members.set_role(edit tx, member.id, @role.rank(), members.as_staff(staff), database)
-    check_no_results(db, member.id)
+    check_unknown(db, member.id)
     account.give_name(edit db, member.id, @name)
     make_sender(edit db, member.id, tx.user_id)
   }
@@ -99,7 +100,7 @@ export mutation withdraw(staff: Staff, edit db: State, edit tx: Tx, id: Text) {
 // Removes someone who hasn't accepted, which ends their link and frees their name and address.
 fn withdraw_invitation(staff: Staff, edit db: State, edit tx: Tx, id: Str) {
   members.withdraw_invitation(edit tx, id, members.as_staff(staff), database)
-  check_no_results(db, id)
+  check_unknown(db, id)
   db.names.remove(id)
   db.invitations.remove(id)
 }
@@ -118,9 +119,9 @@ fn withdraw_lapsed(staff: Staff, edit db: State, edit tx: Tx, sender_id: Str) {
   }
 }
 
-// An invitation that's still open may be renamed or withdrawn, since its name is on no result.
-fn check_no_results(db: State, invited_id: Str) {
-  if db.mechanic_has_results(invited_id) { panic("nobody can report before they've accepted") }
+// An invitation that's still open may be renamed or withdrawn, since its name is on nothing.
+fn check_unknown(db: State, invited_id: Str) {
+  if db.is_known_by_name(invited_id) { panic("nobody can save anything before they've accepted") }
 }
 
 // Whoever changes the role of an open invitation becomes its sender.
@@ -134,7 +135,8 @@ export mutation set_role(staff: Staff, edit db: State, edit tx: Tx, id: Text, ro
   withdraw_lapsed(staff, edit db, edit tx, id)
 }
 
-// For someone who has left. They're signed out and can't sign in, and their results stay.
+// For someone who has left. They're signed out and can't sign in. Their results stay, and their
+// spares go.
 export mutation set_disabled(
   staff: Staff,
   edit db: State,
@@ -145,6 +147,7 @@ export mutation set_disabled(
   if is_disabled {
     members.disable(edit tx, id, members.as_staff(staff), database)
     withdraw_lapsed(staff, edit db, edit tx, id)
+    spares.remove_all_of(edit db, id)
   } else {
     members.enable(edit tx, id, members.as_staff(staff), database)
   }

@@ -59,7 +59,7 @@ pub NameIndexes is store.Indexes<Text, UserName> {
   fn add_keys(edit self, _id: Text, name: UserName) { @look.add(person_names.look(name)) }
 }
 
-// A person's id, and a name that they gave up while they had results. Two people who shared a name
+// A person's id, and a name that they gave up while they had results or spares. Two people who shared a name
 // in an earlier release can both come to reserve it.
 pub type Reservation = (Text, Text)
 
@@ -146,4 +146,20 @@ pub ReportIndexes is store.Indexes<ReportKey, Report> {
     @part.add(key.1)
     @mechanic.add(key.2)
   }
+}
+
+// ## Spares
+
+pub type SpareCount = Int where 1 <= it <= 99, "Enter a number from 1 to 99."
+pub type SpareNote = Text where it.char_count() <= 200, "Keep the note to 200 characters."
+
+// The ids of the part and its owner, so each person has one line for a part.
+pub type LineKey = (Text, Text)
+
+pub data Line { count: SpareCount, note: SpareNote }
+
+pub data LineIndexes { owner: store.Index<Text> }
+
+pub LineIndexes is store.Indexes<LineKey, Line> {
+  fn add_keys(edit self, key: LineKey, _line: Line) { @owner.add(key.1) }
 }

@@ -6,10 +6,11 @@ import server/store { InMemory, Table }
 import ./person_names { is_plain, look }
 import ./roles { Role }
 import ./rows {
-  Car, CarIndexes, InvitationIndexes, Kind, KindIndexes, NameIndexes, OpenInvitation, Part,
-  PartIndexes, Report, ReportIndexes, ReportKey, Reservation, ReservationIndexes, UserName,
-  name_key,
+  Car, CarIndexes, InvitationIndexes, Kind, KindIndexes, Line, LineIndexes, LineKey, NameIndexes,
+  OpenInvitation, Part, PartIndexes, Report, ReportIndexes, ReportKey, Reservation,
+  ReservationIndexes, UserName, name_key,
 }
+import ./spare_rules
 
 // Nothing in these rows is a secret from anyone who is signed in, so none of them is private.
 pub type State {
@@ -22,15 +23,18 @@ pub type State {
   pub kinds: Table<Text, Kind, InMemory, KindIndexes> = Table(),
   pub parts: Table<Text, Part, InMemory, PartIndexes> = Table(),
   pub reports: Table<ReportKey, Report, InMemory, ReportIndexes> = Table(),
+  pub lines: Table<LineKey, Line, InMemory, LineIndexes> = Table(),
 }
 
 pub State is store.Tables
 
 pub fn State.car_has_results(self, id: Str) -> Bool { @reports.count_under(id) > 0 }
 pub fn State.part_has_results(self, id: Str) -> Bool { @reports.count_by(it => it.part, id) > 0 }
+pub fn State.part_has_spares(self, id: Str) -> Bool { @lines.count_under(id) > 0 }
 
-pub fn State.mechanic_has_results(self, id: Str) -> Bool {
-  @reports.count_by(it => it.mechanic, id) > 0
+// Whether others see this person's name on anything.
+pub fn State.is_known_by_name(self, id: Str) -> Bool {
+  @reports.count_by(it => it.mechanic, id) > 0 or @lines.count_by(it => it.owner, id) > 0
 }
 
 // Whether the sender's account, as it is now, could send this person's invitation.
@@ -60,7 +64,7 @@ pub State is saved_state.Stored {
   // nothing is saved. state.tests breaks each one on purpose.
   fn rules(before: State, after: State, edit tx: Tx) {
     // A new table won't compile until it's listed here.
-    State { names, reserved_names, invitations, cars, kinds, parts, reports } = after
+    State { names, reserved_names, invitations, cars, kinds, parts, reports, lines: _ } = after
     is_senior = tx.role >= Role.senior.rank()
 
     only_own_name = names.all_changes(before.names, (member_id, _, _) => member_id == tx.user_id)
@@ -90,10 +94,13 @@ pub State is saved_state.Stored {
 
     is_set_aside = names.all_changes(before.names, (id, was, _) => {
       name = was else return true
-      before.reports.count_by(it => it.mechanic, id) == 0 or reserved_names.has((id, name))
+      signed =
+        before.reports.count_by(it => it.mechanic, id) + before.lines.count_by(it => it.owner, id)
+      signed == 0 or reserved_names.has((id, name))
     })
 
-    kept_set_aside = tx.keeps_rule("a name that's given up with results is reserved", is_set_aside)
+    kept_set_aside =
+      tx.keeps_rule("a name that's given up with results or spares is reserved", is_set_aside)
     proved require kept_set_aside
 
     is_lasting = reserved_names.all_changes(before.reserved_names, ((id, name), _, now) => {
@@ -170,18 +177,21 @@ pub State is saved_state.Stored {
     proved require kept_cars
 
     same_parts = parts.all_changes(before.parts, (id, was, now) => {
-      before.reports.count_by(it => it.part, id) == 0
+      before.reports.count_by(it => it.part, id) + before.lines.count_under(id) == 0
         or was is none
         or (was?.donor, was?.name) == (now?.donor, now?.name)
     })
 
-    kept_parts = tx.keeps_rule("a part with results isn't renamed or removed", same_parts)
+    kept_parts = tx.keeps_rule("a part with results or spares isn't renamed or removed", same_parts)
     proved require kept_parts
+
+    spare_rules.check_change(before, after, edit tx)
   }
 
   // These hold of all the rows, and a new release tests them on those that it starts with.
   fn invariants(before: State, after: State, edit checks: saved_state.Checks) {
-    State { names, reserved_names: _, invitations: _, cars, kinds, parts, reports } = after
+    State { names, reserved_names: _, invitations: _, cars, kinds, parts, reports, lines: _ } =
+      after
 
     has_kind = parts.all_new_values(before.parts, part => part.kind_id, id => kinds.has(id))
       and kinds.all_changes(before.kinds, (id, _, _) => {
@@ -204,6 +214,8 @@ pub State is saved_state.Stored {
 
     kept_signed = checks.keeps_rule("a result's mechanic has a name", is_signed)
     proved require kept_signed
+
+    spare_rules.check_rows(before, after, edit checks)
   }
 }
 

@@ -7,7 +7,8 @@ const pump = Part { kind_id: "pumps", donor: "Lada 2107", name: "Water pump", no
 const no_fit = Report { outcome: :no_fit, note: "", at: Moment.epoch() }
 const bolted_on = Report { ..no_fit, outcome: :bolted_on }
 
-// Yoel, who used to go by Yoyo, has reported that the pump doesn't fit the Chevrolet.
+// Yoel, who used to go by Yoyo, has reported that the pump doesn't fit the Chevrolet. Cuca has
+// two spare fans.
 fn sample_state() -> State {
   var sample = State {}
   sample.names.insert("dani", "Dani")
@@ -17,6 +18,9 @@ fn sample_state() -> State {
   sample.kinds.insert("pumps", Kind { name: "Water pumps" })
   sample.parts.insert("pump", pump)
   sample.reports.insert(("chevy", "pump", "yoel"), no_fit)
+  sample.names.insert("cuca", "Cuca")
+  sample.parts.insert("fan", fan)
+  sample.lines.insert(("fan", "cuca"), two_fans)
   sample
 }
 
@@ -177,4 +181,35 @@ test "a result names a listed car and a listed part" {
 test "a result's mechanic has a name" {
   id = each("raul", "")
   expect not is_allowed(id, :admin, db => db.reports.put(("chevy", "pump", id), bolted_on))
+}
+
+// ## Spares
+
+const two_fans = Line { count: 2, note: "" }
+const fan = Part { ..pump, name: "Fan" }
+
+test "only its owner can add, change or remove a line" {
+  (user, role) = (each("cuca", "nena", ""), each(Role.mechanic, Role.senior, Role.admin))
+  is_owner = user == "cuca"
+  expect is_allowed(user, role, db => db.lines.put(("pump", "cuca"), two_fans)) == is_owner
+  expect is_allowed(user, role, db => db.lines.put(("fan", "cuca"), Line { count: 3, note: "" }))
+    == is_owner
+  expect is_allowed(user, role, db => db.lines.remove(("fan", "cuca"))) == is_owner
+}
+
+test "a line names a listed part, which isn't then renamed or removed" {
+  expect not is_allowed("cuca", :mechanic, db => db.lines.put(("?", "cuca"), two_fans))
+  expect not is_allowed("nena", :admin, db => db.parts.put("fan", Part { ..fan, donor: "Volga" }))
+  expect not is_allowed("nena", :admin, db => db.parts.remove("fan"))
+}
+
+test "a name that's given up with spares is reserved" {
+  expect not is_allowed("cuca", :mechanic, db => db.names.put("cuca", "Raúl"))
+}
+
+test "spares never change a result or a lead" {
+  expect not is_allowed("yoel", :mechanic, db => {
+    db.lines.put(("pump", "yoel"), two_fans)
+    db.reports.put(("chevy", "pump", "yoel"), bolted_on)
+  })
 }

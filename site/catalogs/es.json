@@ -342,5 +342,11 @@
   "text: You don't have permission to do that.": "No tienes permiso para hacer eso.",
   "text: That account may be in use, so it can't be withdrawn.": "Puede que esa cuenta ya esté en uso, así que no se puede retirar la invitación.",
   "text: There's nothing here.": "Aquí no hay nada.",
-  "text: You can have up to 100 open invitations. Withdraw one first.": "Puedes tener hasta 100 invitaciones pendientes. Retira una primero."
+  "text: You can have up to 100 open invitations. Withdraw one first.": "Puedes tener hasta 100 invitaciones pendientes. Retira una primero.",
+  "text: Enter a number from 1 to 99.": "Escribe un número del 1 al 99.",
+  "text: Keep the note to 200 characters.": "La nota no puede pasar de 200 caracteres.",
+  "text: You have no spares of this part.": "No tienes repuestos de esta pieza.",
+  "text: You've already recorded spares of this part. Change those instead.": "Ya anotaste repuestos de esta pieza. Cambia esos.",
+  "text: Someone has spares of this part, so it can't be renamed.": "Alguien tiene repuestos de esta pieza, así que no se le puede cambiar el nombre.",
+  "text: Someone has spares of this part, so it can't be removed.": "Alguien tiene repuestos de esta pieza, así que no se puede quitar."
 }
