@@ -47,6 +47,10 @@ pub fn own_report(db: State, tx: Tx, car_id: Str, part_id: Str) -> (ReportKey, R
 
 pub fn lines(db: State, _user: User) -> List<(LineKey, Line)> { db.lines.all().to_list() }
 
+pub fn own_lines(db: State, user: User) -> List<(LineKey, Line)> {
+  db.lines.all_with_key(it => it.owner, user.id).to_list()
+}
+
 // Where the caller's own line is kept. It's the only one that they may change.
 pub fn own_line_key(tx: Tx, part_id: Str) -> LineKey { (part_id, tx.user_id) }
 

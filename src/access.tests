@@ -26,6 +26,7 @@ test "each route keeps users apart" with scenarios {
     :shared("/_calls/fits/one"),
     :shared("/_calls/logbook/page"),
     :shared("/_calls/spares/by_part"),
+    :shared("/_calls/spares/listed_parts"),
     // Anyone may report on any car and part, in any words. That still mustn't change another's
     // rows.
     :shared_input("/_calls/reports/add", "seen"),
@@ -36,6 +37,7 @@ test "each route keeps users apart" with scenarios {
     :shared_input("/_calls/spares/add", "seen"),
     :shared_input("/_calls/spares/add", "id"),
     :shared_input("/_calls/spares/add", "note"),
+    :shared_input("/_calls/spares/revise", "note"),
   ])
 }
 

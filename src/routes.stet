@@ -8,6 +8,7 @@ import ./cars
 import ./fits
 import ./kinds
 import ./logbook
+import ./my_spares
 import ./parts
 import ./people
 import ./reports
@@ -31,6 +32,7 @@ pub fn add(edit router: backend.Router) {
   fits.add_routes(edit router)
   kinds.add_routes(edit router)
   logbook.add_routes(edit router)
+  my_spares.add_routes(edit router)
   parts.add_routes(edit router)
   people.add_routes(edit router)
   reports.add_routes(edit router)

@@ -59,8 +59,8 @@ pub NameIndexes is store.Indexes<Text, UserName> {
   fn add_keys(edit self, _id: Text, name: UserName) { @look.add(person_names.look(name)) }
 }
 
-// A person's id, and a name that they gave up while they had results or spares. Two people who shared a name
-// in an earlier release can both come to reserve it.
+// A person's id, and a name that they gave up while they had results or spares. Two people who
+// shared a name in an earlier release can both come to reserve it.
 pub type Reservation = (Text, Text)
 
 pub data ReservationIndexes { look: store.Index<Text> }

@@ -4,6 +4,7 @@ import extra/text_order
 import server/backend { Tx, User }
 import ./access
 import ./account
+import ./parts
 import ./rows { Line, SpareCount, SpareNote }
 import ./state { State }
 
@@ -21,6 +22,10 @@ pub fn named_part(db: State, id: Str) -> NamedPart {
 }
 
 pub fn stock_of(line: Line) -> Stock { Stock { count: line.count, note: line.note } }
+
+export query listed_parts(user: User, db: State) -> List<NamedPart> {
+  parts.in_order(user, db).map(part => NamedPart { id: part.id, label: part.label })
+}
 
 // Every line, by the id of its part, and then in the order of the owners' names.
 export query by_part(user: User, db: State) -> Map<Text, List<SignedStock>> {

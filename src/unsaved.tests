@@ -2,7 +2,9 @@
 import test_tabs { BrowserTab, css }
 import server/scenarios
 import ./main { play }
+import ./spares_screen { choose_part }
 import ./workshop { Workshop, open_workshop }
+import ./yard { one, recording }
 
 with scenarios
 
@@ -28,6 +30,8 @@ table NoteForm | field: Str                   | save: Str {
   listed_car   | "Notes"                      | "Save"
   new_part     | "Notes"                      | "Save"
   listed_part  | "Notes"                      | "Save"
+  new_line     | "Note"                       | "Save"
+  own_line     | "Note"                       | "Save"
 }
 
 fn NoteForm.address(self, shop: Workshop) -> Text {
@@ -35,6 +39,7 @@ fn NoteForm.address(self, shop: Workshop) -> Text {
     :new_result | :own_result | :listed_car => "/cars/{shop.id("Plymouth")}"
     :new_car => "/cars"
     :new_part | :listed_part => "/parts"
+    :new_line | :own_line => "/spares"
   }
 }
 
@@ -46,12 +51,15 @@ fn NoteForm.open(self, tab: BrowserTab) {
     :listed_car => "Edit 1948 Plymouth Deluxe"
     :new_part => "List a part"
     :listed_part => "Edit Kia Bongo · Drum"
+    :new_line => return choose_part(tab, "Kia Bongo · Drum")
+    :own_line => "Edit Kia Bongo · Drum"
   })
 
   if self is :own_result { tab.click("Change my result") }
 }
 
 fn NoteForm.type_and_close(self, shop: Workshop) -> BrowserTab {
+  if self is :own_line { shop.nena.send(recording(shop, "Kia", one)) }
   tab = shop.nena.open_tab(@address(shop))
   @open(tab)
   tab.type(@field, "Five studs")
@@ -72,7 +80,8 @@ fn NoteForm.fill_in_the_rest(self, tab: BrowserTab) {
       tab.type("Name of the part", "Drum")
       tab.type("Kind of part", "Brakes")
     }
-    :own_result | :listed_car | :listed_part => {}
+    :new_line => tab.type("How many you have", "2")
+    :own_result | :listed_car | :listed_part | :own_line => {}
   }
 }
 

@@ -348,5 +348,16 @@
   "text: You have no spares of this part.": "No tienes repuestos de esta pieza.",
   "text: You've already recorded spares of this part. Change those instead.": "Ya anotaste repuestos de esta pieza. Cambia esos.",
   "text: Someone has spares of this part, so it can't be renamed.": "Alguien tiene repuestos de esta pieza, así que no se le puede cambiar el nombre.",
-  "text: Someone has spares of this part, so it can't be removed.": "Alguien tiene repuestos de esta pieza, así que no se puede quitar."
+  "text: Someone has spares of this part, so it can't be removed.": "Alguien tiene repuestos de esta pieza, así que no se puede quitar.",
+  "site/src/words.Say.count_spares: {count, plural, one {# spare} other {# spares}}": "{count, plural, one {# repuesto} other {# repuestos}}",
+  "site/src/words.Say.has_spares: {name} has {count, plural, one {# spare} other {# spares}}": "{name} tiene {count, plural, one {# repuesto} other {# repuestos}}",
+  "text: My spares": "Mis repuestos",
+  "text: Everyone sees what you record here, under your name.": "Todos ven lo que anotas aquí, con tu nombre.",
+  "text: Record spares": "Anotar repuestos",
+  "text: What you have": "Lo que tienes",
+  "text: You haven't recorded any spares.": "No has anotado ningún repuesto.",
+  "text: What do you have?": "¿Qué tienes?",
+  "text: Change your spares": "Cambiar tus repuestos",
+  "text: How many you have": "Cuántos tienes",
+  "text: Where and when to collect it": "Dónde y cuándo recogerlo"
 }

@@ -13,6 +13,7 @@ import ./map_screen
 import ./parts_screen
 import ./people_screen
 import ./reset_screens
+import ./spares_screen
 import ./welcome { Welcome }
 
 const config = site.Config {}

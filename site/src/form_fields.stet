@@ -1,5 +1,7 @@
 // What the forms share.
 import messages { translate }
+import text_search
+import widgets/combobox { Option, SearchableSelect }
 
 // An input and its label. If what's typed is refused, Stet puts the reason after the label, inside
 // the div.
@@ -18,4 +20,25 @@ pub view SaveOrCancel(on.cancel) {
     </button>
     <button class="primary">{translate("Save")}</button>
   </footer>
+}
+
+// A field for choosing one of many by typing.
+pub view Picker(label: Str, name: HtmlName, options: List<Option>, initial: Option? = none) {
+  var typed = ""
+  live matches =
+    options.filter(it => @typed.words().all(word => text_search.contains(it.label, word)))
+
+  <div>
+    <label>
+      {label}
+      <SearchableSelect
+        name={name}
+        options={@matches}
+        initial={initial}
+        on.search={@typed = value}
+        placeholder={translate("Type a few letters")}
+        required
+      />
+    </label>
+  </div>
 }

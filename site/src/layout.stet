@@ -66,6 +66,9 @@ view Sections() {
     <a href="/logbook" aria-current={page_if("logbook")}>
       <Icon name={icons.notebook_pen}/>{translate("Logbook")}
     </a>
+    <a href="/spares" aria-current={page_if("spares")}>
+      <Icon name={icons.package}/>{translate("My spares")}
+    </a>
   </nav>
 }
 

@@ -27,12 +27,18 @@ pub view NewPartDialog(kinds: List<Kind>, on.close) {
   </dialog.Dialog>
 }
 
-pub view EditPartDialog(part: Part, has_results: Bool, kinds: List<Kind>, on.close) {
+pub view EditPartDialog(
+  part: Part,
+  has_results: Bool,
+  has_spares: Bool,
+  kinds: List<Kind>,
+  on.close,
+) {
   var draft = Draft.of(part.details)
 
   // A new name that was typed before its fields locked couldn't be saved, or typed back.
   task restore_name {
-    run while has_results
+    run while has_results or has_spares
     restart on part
 
     @draft.donor.set(part.details.donor)
@@ -53,8 +59,10 @@ pub view EditPartDialog(part: Part, has_results: Bool, kinds: List<Kind>, on.clo
         <p class="muted">
           {translate("Mechanics have reported on this part, so it can't be renamed.")}
         </p>
+      } else if has_spares {
+        <p class="muted">{translate("Someone has spares of this part, so it can't be renamed.")}</p>
       }
-      <PartFields part={edit @draft} kinds={kinds} is_name_fixed={has_results}/>
+      <PartFields part={edit @draft} kinds={kinds} is_name_fixed={has_results or has_spares}/>
       <drafts.Autosave name="part {part.id}"/>
       <SaveOrCancel on.cancel={on.close()}/>
     </form>

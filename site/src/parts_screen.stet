@@ -7,11 +7,13 @@ import extra/data_table
 import ../../src/account
 import ../../src/book { Book }
 import ../../src/parts { Part }
+import ../../src/spares { SignedStock }
 import ./kind_list { KindList }
 import ./layout { Shell }
 import ./list_buttons { EditButton, RemoveButton }
 import ./part_form { EditPartDialog, NewPartDialog }
 import ./reading
+import ./words { say }
 
 data PartRow { part: Part, kind: Text, tried_on: Int, proven_on: Int }
 
@@ -19,6 +21,7 @@ PartRow is fields.Fields
 
 view PartsScreen() at "/parts" in Shell {
   live known = await Server.book.whole()
+  live lines = await Server.spares.by_part()
   live is_senior = await Server.account.is_senior()
   live all_kinds = @known.chapters.map(it => it.kind)
   live entries = @known.chapters.flat_map(it => it.entries)
@@ -39,7 +42,7 @@ view PartsScreen() at "/parts" in Shell {
       }
     </header>
     <div class="lists">
-      <PartTable known={@known} is_senior={@is_senior} on.edit={@edited_id = value}/>
+      <PartTable known={@known} lines={@lines} is_senior={@is_senior} on.edit={@edited_id = value}/>
       if @is_senior { <KindList chapters={@known.chapters}/> }
     </div>
     if @is_adding {
@@ -49,6 +52,7 @@ view PartsScreen() at "/parts" in Shell {
       <EditPartDialog
         part={entry.part}
         has_results={entry.tallies.size > 0}
+        has_spares={@lines.has(entry.part.id)}
         kinds={@all_kinds}
         on.close={@edited_id = none}
       />
@@ -81,7 +85,7 @@ fn rows_of(known: Book) -> List<PartRow> {
   }))
 }
 
-view PartTable(known: Book, is_senior: Bool, on.edit: Text) {
+view PartTable(known: Book, lines: Map<Text, List<SignedStock>>, is_senior: Bool, on.edit: Text) {
   live table = data_table.table(rows_of(known), row => row.part.id, columns(is_senior))
 
   <div class="stack parts">
@@ -98,11 +102,12 @@ view PartTable(known: Book, is_senior: Bool, on.edit: Text) {
         match field {
           "actions" => <PartButtons
             part={row.part}
-            has_results={row.tried_on > 0}
+            is_in_use={row.tried_on > 0 or lines.has(row.part.id)}
             on.edit={on.edit(row.part.id)}
           />
           "part.details.name" => <div>
             {row.part.details.name} <small class="muted">{row.part.details.notes}</small>
+            for line in lines.get(row.part.id) else [] { <Owner line={line}/> }
           </div>
           else => "{@table.cell_text(row, field)}"
         }
@@ -112,10 +117,17 @@ view PartTable(known: Book, is_senior: Bool, on.edit: Text) {
   </div>
 }
 
-view PartButtons(part: Part, has_results: Bool, on.edit) {
+view Owner(line: SignedStock) {
+  <small class="owner">
+    <b>{say(:has_spares(line.owner, line.stock.count))}</b>
+    if not line.stock.note.is_blank() { " " <span class="note">{line.stock.note}</span> }
+  </small>
+}
+
+view PartButtons(part: Part, is_in_use: Bool, on.edit) {
   live decision = calls.deciding_on(part)
 
-  if not has_results {
+  if not is_in_use {
     <RemoveButton name={part.label} on.confirm={await Server.parts.remove(@decision.seen)}/>
   }
   <EditButton name={part.label} on.click={on.edit()}/>

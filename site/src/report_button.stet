@@ -1,11 +1,11 @@
 // A way to reach any part on any car by typing, which is easier than the grid on a phone.
 import icons { Icon }
 import messages { translate }
-import text_search
-import widgets/combobox { Option, SearchableSelect }
+import widgets/combobox { Option }
 import widgets/dialog
 import ../../src/book { Book }
 import ../../src/cars { Car }
+import ./form_fields { Picker }
 import ./open_fit
 
 // `car` is the one that's chosen to begin with.
@@ -47,23 +47,3 @@ pub view ReportButton(known: Book, car: Car? = none) {
 }
 
 fn option_for(car: Car) -> Option { Option { value: car.id, label: car.name } }
-
-view Picker(label: Str, name: HtmlName, options: List<Option>, initial: Option? = none) {
-  var typed = ""
-  live matches =
-    options.filter(it => @typed.words().all(word => text_search.contains(it.label, word)))
-
-  <div>
-    <label>
-      {label}
-      <SearchableSelect
-        name={name}
-        options={@matches}
-        initial={initial}
-        on.search={@typed = value}
-        placeholder={translate("Type a few letters")}
-        required
-      />
-    </label>
-  </div>
-}

@@ -18,6 +18,8 @@ pub table Say                             | text: Literal? {
   count_proven(count: Int)                | `{count} proven`
   count_leads(count: Int)                 | `{count, plural, one {# lead} other {# leads}}`
   count_disputed(count: Int)              | `{count} disputed`
+  count_spares(count: Int)                | `{count, plural, one {# spare} other {# spares}}`
+  has_spares(name: Text, count: Int)      | `{name} has {count, plural, one {# spare} other {# spares}}`
 }
 
 pub Say is translated

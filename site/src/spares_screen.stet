@@ -1,0 +1,66 @@
+// A person's own spares.
+import calls
+import icons { Icon }
+import messages { translate }
+import ../../src/my_spares { OwnLine }
+import ../../src/spares
+import ./layout { Shell }
+import ./list_buttons { EditButton, RemoveButton }
+import ./spare_form { EditLineDialog, RecordSparesDialog }
+import ./words { say }
+
+view SparesScreen() at "/spares" in Shell {
+  live mine = await Server.my_spares.whole()
+  var is_adding = false
+  var edited_id: Text? = none
+
+  <title>{translate("My spares")}</title>
+  <main class="flow">
+    <header>
+      <hgroup>
+        <h1>{translate("My spares")}</h1>
+        <p>{translate("Everyone sees what you record here, under your name.")}</p>
+      </hgroup>
+      <button class="primary" on.click={@is_adding = true}>
+        <Icon name={icons.plus}/>{translate("Record spares")}
+      </button>
+    </header>
+    <section id="lines">
+      <h2>{translate("What you have")}</h2>
+      if @mine.lines.is_empty() {
+        <p class="empty">{translate("You haven't recorded any spares.")}</p>
+      }
+      <div class="cards">
+        for line in @mine.lines key line.part.id {
+          <LineCard line={line} on.edit={@edited_id = line.part.id}/>
+        }
+      </div>
+    </section>
+    if @is_adding {
+      <RecordSparesDialog
+        lines={@mine.lines}
+        on.edit={(@is_adding, @edited_id) = (false, value)}
+        on.close={@is_adding = false}
+      />
+    }
+    if @mine.lines.first_where(it => it.part.id == @edited_id) is some(line) {
+      <EditLineDialog line={line} on.close={@edited_id = none}/>
+    }
+  </main>
+}
+
+view LineCard(line: OwnLine, on.edit) {
+  live decision = calls.deciding_on(line.stock)
+
+  <article class="card">
+    <div class="title">
+      <hgroup><h3>{line.part.label}</h3><p>{say(:count_spares(line.stock.count))}</p></hgroup>
+      <RemoveButton
+        name={line.part.label}
+        on.confirm={await Server.spares.remove(line.part.id, @decision.seen)}
+      />
+      <EditButton name={line.part.label} on.click={on.edit()}/>
+    </div>
+    if not line.stock.note.is_blank() { <p class="note">{line.stock.note}</p> }
+  </article>
+}
