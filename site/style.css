@@ -14,11 +14,20 @@ h1, h2, h3, hgroup { overflow-wrap: anywhere }
 /* The bar has a taxi's checkered band along its edge. */
 .shell > header::after { content: ""; position: absolute; inset: 100% 0 auto; height: 8px; background: var(--checker) }
 .brand { --car-width: 3.25rem; font-family: var(--font-heading); line-height: 1.1 }
-.account .wide-only { max-width: 9rem; overflow: hidden; text-overflow: ellipsis }
+.account .wide-only { max-width: 6rem; overflow: hidden; text-overflow: ellipsis }
 
 /* On a tablet the sections are in the bar, and leave no room for the names. */
-@media (40rem <= width < 68rem) {
+@media (40rem <= width < 76rem) {
   .brand > span, .account .wide-only { display: none }
+}
+
+/* The narrowest have no room for the icons either. */
+@media (48rem < width < 60rem) {
+  .shell > header > nav svg { display: none }
+}
+
+@media (width >= 76rem) {
+  .brand > span { max-width: 9rem }
 }
 
 .list > li:has(> .avatar) { gap: 0.75rem }

@@ -9,6 +9,10 @@ pub fn cars(db: State, _user: User) -> List<(Text, Car)> { db.cars.all().to_list
 pub fn kinds(db: State, _user: User) -> List<(Text, Kind)> { db.kinds.all().to_list() }
 pub fn parts(db: State, _user: User) -> List<(Text, Part)> { db.parts.all().to_list() }
 
+pub fn parts_of(db: State, _user: User, kind_id: Str) -> List<(Text, Part)> {
+  db.parts.all_with_key(it => it.kind, kind_id).to_list()
+}
+
 pub fn car(db: State, id: Str) -> Car {
   db.cars.get(id) else fail calls.not_found("That car is no longer listed.")
 }
@@ -46,6 +50,10 @@ pub fn own_report(db: State, tx: Tx, car_id: Str, part_id: Str) -> (ReportKey, R
 }
 
 pub fn lines(db: State, _user: User) -> List<(LineKey, Line)> { db.lines.all().to_list() }
+
+pub fn lines_of(db: State, _user: User, part_id: Str) -> List<(LineKey, Line)> {
+  db.lines.all().under(part_id).to_list()
+}
 
 pub fn own_lines(db: State, user: User) -> List<(LineKey, Line)> {
   db.lines.all_with_key(it => it.owner, user.id).to_list()

@@ -23,6 +23,7 @@ test "each route keeps users apart" with scenarios {
     :shared("/_calls/account/join"),
     :shared("/_calls/reset/*"),
     :shared("/_calls/book/whole"),
+    :shared("/_calls/finder/*"),
     :shared("/_calls/fits/one"),
     :shared("/_calls/logbook/page"),
     :shared("/_calls/spares/by_part"),

@@ -94,7 +94,7 @@ test "the grid narrows to the disagreements, or to a search" with test_tabs {
     tab.click("Only disagreements")
     expect tab.texts(css("td b")) == ["Volga GAZ-24", "Nissan Patrol"]
     tab.click("Only disagreements")
-    tab.type("Find a part", "caliper")
+    tab.type(test_tabs.role(:field, "Find a part"), "caliper")
     expect tab.texts(css("td b")) == ["Mercedes W123"]
   })
 }

@@ -126,6 +126,13 @@ spec fn misses_none(db: State, leads: [Lead], car: Text, kind: Text) -> Bool {
   }
 }
 
+pub fn leads_for(db: State, car: Text, kind: Text) -> List<Lead> {
+  claim every lead in result { is_sound(db, lead) }
+  claim misses_none(db, result, car, kind)
+
+  Evidence(db).leads(db, car, kind)
+}
+
 pub fn all_leads(db: State) -> List<Lead> {
   // Each lead follows the rule and names all its partners, and none that the rule gives is left
   // out.

@@ -5,6 +5,7 @@ import ./account
 import ./account_mail
 import ./book
 import ./cars
+import ./finder
 import ./fits
 import ./kinds
 import ./logbook
@@ -29,6 +30,7 @@ pub fn add(edit router: backend.Router) {
   account.add_routes(edit router)
   book.add_routes(edit router)
   cars.add_routes(edit router)
+  finder.add_routes(edit router)
   fits.add_routes(edit router)
   kinds.add_routes(edit router)
   logbook.add_routes(edit router)

@@ -359,5 +359,15 @@
   "text: What do you have?": "¿Qué tienes?",
   "text: Change your spares": "Cambiar tus repuestos",
   "text: How many you have": "Cuántos tienes",
-  "text: Where and when to collect it": "Dónde y cuándo recogerlo"
+  "text: Where and when to collect it": "Dónde y cuándo recogerlo",
+  "site/src/words.Say.has_free: {name} has {count} free": "{name} tiene {count, plural, one {# libre} other {# libres}}",
+  "site/src/words.Say.partners: {count, plural, one {Partner} other {Partners}}: {names}": "{count, plural, one {Carro afín} other {Carros afines}}: {names}",
+  "text: Choose a car and a kind of part.": "Elige un carro y un tipo de pieza.",
+  "text: There's no option of this kind for this car yet.": "Aún no hay opciones de este tipo para este carro.",
+  "text: Nobody has a free spare of any of these.": "Nadie tiene un repuesto libre de ninguna de estas.",
+  "text: Reported not to fit": "Reportaron que no sirve",
+  "text: Disputed: bolted on or needed machining": "En discusión: entró directo o llevó torno",
+  "text: No free spare": "Ningún repuesto libre",
+  "text: Find": "Buscar",
+  "text: Spares": "Repuestos"
 }

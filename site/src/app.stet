@@ -6,6 +6,7 @@ import ./layout { Layout }
 import ./account_screen
 import ./car_screen
 import ./cars_screen
+import ./find_screen
 import ./grid_screen
 import ./leads_screen
 import ./logbook_screen

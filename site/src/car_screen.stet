@@ -1,5 +1,6 @@
 // One car, with everything that has been tried on it and what to try next.
 import calls
+import icons { Icon }
 import messages { translate }
 import router
 import ../../src/account
@@ -27,6 +28,9 @@ view CarScreen(id: Text) at "/cars/{id}" in Shell {
         <CarPicture year={car.details.year} paint={car.details.paint}/>
         <hgroup><h1>{car.name}</h1><p class="note">{car.details.notes}</p></hgroup>
         if @is_senior { <CarButtons car={car} has_results={has_results}/> }
+        <a class="button" href="/find?car={car.id}">
+          <Icon name={icons.search}/>{translate("Find a part")}
+        </a>
         <ReportButton known={@known} car={car}/>
       </header>
       if not has_results {

@@ -66,8 +66,11 @@ view Sections() {
     <a href="/logbook" aria-current={page_if("logbook")}>
       <Icon name={icons.notebook_pen}/>{translate("Logbook")}
     </a>
-    <a href="/spares" aria-current={page_if("spares")}>
-      <Icon name={icons.package}/>{translate("My spares")}
+    <a href="/find" aria-current={page_if("find")} aria-label={translate("Find a part")}>
+      <Icon name={icons.search}/>{translate("Find")}
+    </a>
+    <a href="/spares" aria-current={page_if("spares")} aria-label={translate("My spares")}>
+      <Icon name={icons.package}/>{translate("Spares")}
     </a>
   </nav>
 }

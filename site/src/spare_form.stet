@@ -23,6 +23,7 @@ pub view RecordSparesDialog(lines: List<OwnLine>, on.edit: Text, on.close) {
     if @all_parts.first_where(it => it.id == @chosen_id) is some(part) {
       <NewLineForm part={part} on.close={on.close()}/>
     } else {
+      // allow(unchecked-edit): This only chooses a part, and saves nothing.
       <form on.submit={go_on(form)}>
         <h2>{translate("What do you have?")}</h2>
         <Picker

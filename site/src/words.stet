@@ -20,6 +20,8 @@ pub table Say                             | text: Literal? {
   count_disputed(count: Int)              | `{count} disputed`
   count_spares(count: Int)                | `{count, plural, one {# spare} other {# spares}}`
   has_spares(name: Text, count: Int)      | `{name} has {count, plural, one {# spare} other {# spares}}`
+  has_free(name: Text, count: Int)        | `{name} has {count} free`
+  partners(count: Int, names: Text)       | `{count, plural, one {Partner} other {Partners}}: {names}`
 }
 
 pub Say is translated

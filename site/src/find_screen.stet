@@ -1,0 +1,121 @@
+// The parts of one kind that are worth trying on one car, and who has them.
+import locale
+import messages { translate }
+import ../../src/finder { Candidate, Found, Group, Offer }
+import ../../src/parts { Part }
+import ./layout { Shell }
+import ./marks { PartName }
+import ./open_fit
+import ./words { say }
+
+view FindScreen(edit car: Text = "", edit kind: Text = "") at "/find" in Shell {
+  live choices = await Server.finder.choices()
+  live found = await Server.finder.search(@car, @kind)
+
+  // The address may name a car or a kind that has been removed.
+  live chosen_car: Text = if @choices.cars.any(it => it.id == @car) { @car } else { "" }
+  live chosen_kind: Text = if @choices.kinds.any(it => it.id == @kind) { @kind } else { "" }
+
+  <title>{translate("Find a part")}</title>
+  <main class="flow">
+    <h1>{translate("Find a part")}</h1>
+    <div class="choices">
+      <label>
+        {translate("Car")}
+        <select value={@chosen_car} on.change={@car = value}>
+          <option value="">{translate("Choose…")}</option>
+          for choice in @choices.cars { <option value={choice.id}>{choice.name}</option> }
+        </select>
+      </label>
+      <label>
+        {translate("Kind of part")}
+        <select value={@chosen_kind} on.change={@kind = value}>
+          <option value="">{translate("Choose…")}</option>
+          for choice in @choices.kinds { <option value={choice.id}>{choice.name}</option> }
+        </select>
+      </label>
+    </div>
+    if @found is some(found) {
+      <Findings found={found}/>
+    } else {
+      <p class="empty">{translate("Choose a car and a kind of part.")}</p>
+    }
+  </main>
+}
+
+view Findings(found: Found) {
+  if found.options.is_empty() {
+    <p class="empty">{translate("There's no option of this kind for this car yet.")}</p>
+  } else if found.options.all(it => it.offers.is_empty()) {
+    <p class="alert">{translate("Nobody has a free spare of any of these.")}</p>
+  }
+  for group in Group.all if found.options.any(it => it.group == group) {
+    <div class="card tone-{tone_of(group)}" id="group-{group.name}">
+      <h2>{title_of(group)}</h2>
+      for option in found.options if option.group == group key option.part.id {
+        <OptionRow option={option}/>
+      }
+    </div>
+  }
+  if not found.misfits.is_empty() {
+    <div class="card tone-no_fit" id="misfits">
+      <h2>{translate("Reported not to fit")}</h2>
+      for misfit in found.misfits key misfit.part.id {
+        <article>
+          <SheetButton
+            car_id={found.car_id}
+            part={misfit.part}
+            status={marks.describe(misfit.tally)}
+          />
+        </article>
+      }
+    </div>
+  }
+}
+
+table tone_of(group: Group) -> Literal {
+  :proven   => "bolted_on"
+  :lead     => "lead"
+  :machined => "machined"
+  :disputed => "disputed"
+}
+
+fn title_of(group: Group) -> Text {
+  match group {
+    :proven => translate("Proven swaps")
+    :lead => translate("Leads")
+    :machined => translate("Needed machining")
+    :disputed => translate("Disputed: bolted on or needed machining")
+  }
+}
+
+view OptionRow(option: Candidate) {
+  status = if option.group is :lead {
+    say(:partners(option.partners.size, locale.list(option.partners)))
+  } else {
+    marks.describe(option.tally)
+  }
+
+  <article>
+    <SheetButton car_id={option.fit.car_id} part={option.part} status={status}/>
+    if option.offers.is_empty() { <p class="muted">{translate("No free spare")}</p> }
+    for offer in option.offers { <OfferRow offer={offer}/> }
+  </article>
+}
+
+view SheetButton(car_id: Text, part: Part, status: Text) {
+  <button class="plain fit-row" on.click={open_fit.show(car_id, part.id)}>
+    <PartName part={part}/>
+    " "
+    <span class="support">{status}</span>
+  </button>
+}
+
+view OfferRow(offer: Offer) {
+  <div class="offer">
+    <div>
+      <p>{say(:has_free(offer.owner, offer.free))}</p>
+      if not offer.note.is_blank() { <p class="note muted">{offer.note}</p> }
+    </div>
+  </div>
+}

@@ -1,0 +1,101 @@
+// What to try on one car, in one kind of part, and who has one.
+import extra/text_order
+import server/backend { User }
+import ../share/tally { Tally }
+import ./access
+import ./account
+import ./cars { Car }
+import ./evidence
+import ./kinds { Kind }
+import ./parts { Part }
+import ./reports { Fit }
+import ./state { State }
+
+// These are in the order in which they're shown.
+pub type Group = proven | lead | machined | disputed
+
+// One person's free spares.
+pub data Offer { key owner_id: Text, owner: Text, free: Int, note: Text }
+
+// An option. Only a lead has `partners`, which are the names of the cars behind it.
+pub data Candidate {
+  fit: Fit,
+  part: Part,
+  group: Group,
+  tally: Tally,
+  partners: List<Text>,
+  offers: List<Offer>,
+}
+
+// A part that's reported not to fit, which is sent with no spares.
+pub data Misfit { part: Part, tally: Tally }
+
+pub data Found { car_id: Text, options: List<Candidate> = [], misfits: List<Misfit> = [] }
+pub data Choices { cars: List<Car>, kinds: List<Kind> }
+
+export query choices(user: User, db: State) -> Choices {
+  Choices { cars: cars.in_order(user, db), kinds: kinds.in_order(user, db) }
+}
+
+// Returns none unless the car and the kind are both listed.
+export query search(user: User, db: State, car_id: Text, kind_id: Text) -> Found? {
+  if not db.cars.has(car_id) or not db.kinds.has(kind_id) { return none }
+  (leads, all_cars) = (evidence.leads_for(db, car_id, kind_id), cars.in_order(user, db))
+  var found = Found { car_id }
+  for part in by_donor_and_name(user, db, kind_id) {
+    counts = tally_of(user, db, car_id, part.id)
+    if counts.no_fit > 0 { found.misfits.push(Misfit { part, tally: counts }) }
+    partner_ids = leads.first_where(it => it.part_id == part.id)?.partner_ids else []
+    group = group_of(counts, is_lead: not partner_ids.is_empty()) else continue
+    found.options.push(Candidate {
+      fit: reports.fit(db, car_id, part.id),
+      part,
+      group,
+      tally: counts,
+      partners: all_cars.filter(car => partner_ids.has(car.id)).map(car => car.name),
+      offers: offers_of(user, db, part.id),
+    })
+  }
+
+  found.options.sort_by(it => (Int(it.group), it.offers.is_empty(), -it.support()))
+  found
+}
+
+// A lead has no results, and nothing else has partners.
+fn Candidate.support(self) -> Int { @tally.bolted_on + @tally.machined + @partners.size }
+
+// Returns none for a part that isn't an option.
+fn group_of(counts: Tally, is_lead: Bool) -> Group? {
+  if counts.no_fit > 0 { return none }
+  match (counts.bolted_on > 0, counts.machined > 0) {
+    (true, false) => :proven
+    (false, true) => :machined
+    (true, true) => :disputed
+    (false, false) => if is_lead { :lead } else { none }
+  }
+}
+
+fn by_donor_and_name(user: User, db: State, kind_id: Str) -> List<Part> {
+  var of_kind = access.parts_of(db, user, kind_id).map(((id, saved)) => parts.shown(id, saved))
+  text_order.sort_by(edit of_kind, part => part.details.name)
+  text_order.sort_by(edit of_kind, part => part.details.donor)
+  of_kind
+}
+
+fn tally_of(user: User, db: State, car_id: Str, part_id: Str) -> Tally {
+  var counts = Tally {}
+  for (_, report) in access.reports_on(db, user, car_id, part_id) { counts.add(report.outcome) }
+  counts
+}
+
+fn offers_of(user: User, db: State, part_id: Str) -> List<Offer> {
+  var offers = access.lines_of(db, user, part_id).map((((_, owner_id), line)) => Offer {
+    owner_id,
+    owner: account.name_of(db, owner_id),
+    free: line.count,
+    note: line.note,
+  })
+
+  text_order.sort_by(edit offers, offer => offer.owner)
+  offers
+}
