@@ -1,8 +1,9 @@
-// Who may see and do what. Everyone who is signed in may read every row, so a function that only
-// reads takes a User as its proof of that. The exports that change the lists take `Staff`.
+// Who may see and do what. Everyone who is signed in may read every row but the holds, so a
+// function that only reads takes a User as its proof of that. The exports that change the lists
+// take `Staff`.
 import calls
 import server/backend { Tx, User }
-import ./rows { Car, Kind, Line, LineKey, Part, Report, ReportKey }
+import ./rows { Car, Hold, Kind, Line, LineKey, Part, Report, ReportKey }
 import ./state { State }
 
 pub fn cars(db: State, _user: User) -> List<(Text, Car)> { db.cars.all().to_list() }
@@ -65,4 +66,20 @@ pub fn own_line_key(tx: Tx, part_id: Str) -> LineKey { (part_id, tx.user_id) }
 pub fn own_line(db: State, tx: Tx, part_id: Str) -> (LineKey, Line) {
   key = own_line_key(tx, part_id)
   (key, db.lines.get(key) else fail calls.not_found("You have no spares of this part."))
+}
+
+// How many of a line's spares are held. Everyone may know that, but not by whom.
+pub fn held_count(db: State, _user: User, now: Moment, line: LineKey) -> Int {
+  db.holds.all_with_key(it => it.line, line).values().count(hold => hold.is_running(now))
+}
+
+// A running hold, for its holder or the spare's owner. Anyone else is told that it has ended.
+pub fn hold(db: State, tx: Tx, id: Str) -> Hold {
+  if db.holds.get(id) is some(found)
+      and found.is_running(tx.now)
+      and (found.holder_id == tx.user_id or found.owner_id == tx.user_id) {
+    return found
+  }
+
+  fail calls.not_found("That hold has ended.")
 }

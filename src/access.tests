@@ -7,10 +7,11 @@ import ./account { joined, mailed_code, signed_in }
 import ./book
 import ./cars { CarDetails }
 import ./fits
+import ./holds
 import ./kinds
 import ./main { play }
 import ./parts { PartDetails }
-import ./people { invited }
+import ./people { id_of, invited }
 import ./reports { Finding }
 import ./reset
 import ./spares { NamedPart, Stock }
@@ -39,6 +40,11 @@ test "each route keeps users apart" with scenarios {
     :shared_input("/_calls/spares/add", "id"),
     :shared_input("/_calls/spares/add", "note"),
     :shared_input("/_calls/spares/revise", "note"),
+    // And anyone may hold anyone's spare.
+    :shared_input("/_calls/holds/add", "seen"),
+    :shared_input("/_calls/holds/add", "car_id"),
+    :shared_input("/_calls/holds/add", "part_id"),
+    :shared_input("/_calls/holds/add", "owner_id"),
   ])
 }
 
@@ -116,6 +122,7 @@ test "no request panics or gets a 500" with scenarios {
 fn set_up_for_search(name: Str) -> Customer {
   (user, admin) = (joined(name), signed_in("admin"))
   report_on_new_car(admin, user, name)
+  hold_own_spares(admin, user, name)
 
   spare: Text = "spare-{name}"
   car_id = admin.send(Server.cars.add(CarDetails { year: 1948, model: spare }))
@@ -178,6 +185,7 @@ fn set_up_users(name: Str) -> Customer {
   ((clerk, _), (leaver, leaver_id)) =
     (invited("clerk-{name}", :senior), invited("left-{name}", :senior))
   report_on_new_car(admin, user, name)
+  hold_own_spares(admin, user, name)
   Customer {
     people: [user],
     staff: [copy admin, copy clerk],  // They may see every user's data.
@@ -207,5 +215,20 @@ fn report_on_new_car(senior: TestClient, mechanic: TestClient, name: Str) {
       mechanic.send(Server.reports.withdraw(car_id, part_id, calls.Seen.of(finding)))
       mechanic.send(Server.spares.remove(part_id, calls.Seen.of(stock)))
     }
+  }
+}
+
+// One hold is cancelled, which leaves holds/add a square to fill, and the other stays.
+fn hold_own_spares(senior: TestClient, mechanic: TestClient, name: Str) {
+  kind_id = senior.send(Server.kinds.add("belts-{name}"))
+  part_id = senior.send(Server.parts.add(PartDetails { kind_id, donor: name, name: "Belt" }))
+  part = NamedPart { id: part_id, label: "{name} · Belt" }
+  mechanic.send(Server.spares.add(calls.Seen.of(part), Stock { count: 99 }))
+  for year in [1950, 1951] {
+    car_id = senior.send(Server.cars.add(CarDetails { year, model: name }))
+    fit = calls.Seen.of(mechanic.send(Server.fits.one(car_id, part_id)).fit)
+    senior.send(Server.reports.add(fit, Finding { outcome: :bolted_on }))
+    id = mechanic.send(Server.holds.add(fit, id_of(senior, name)))
+    if year == 1950 { mechanic.send(Server.holds.cancel(id)) }
   }
 }

@@ -4,6 +4,7 @@ import error
 import server/backend { Password, Session, Tx, User }
 import ../share/joining { anyone_may_join }
 import ./account_mail
+import ./holds
 import ./person_names { is_plain, look }
 import ./roles { Role }
 import ./rows
@@ -35,7 +36,8 @@ pub fn objection_to(db: State, user_id: Str, name: Str) -> error.Sentence? {
   none
 }
 
-// Readers remember whose results and spares were whose, so their owner reserves their old name.
+// Readers remember whose results, spares and holds were whose, so their owner reserves their old
+// name.
 pub fn give_name(edit db: State, user_id: Str, name: UserName) {
   if objection_to(db, user_id, name) is some(objection) { fail calls.invalid("{objection}") }
   if db.names.get(user_id) is some(given_up) and db.is_known_by_name(user_id) {
@@ -53,6 +55,7 @@ export query my_name(user: User, db: State) -> UserName {
 export mutation rename(_: User, edit db: State, edit tx: Tx, change: Edit<UserName>) -> UserName {
   saved = db.names.get(tx.user_id) else panic("every account is made with a name")
   name = change.over(saved)
+  holds.end_expired(edit db, tx.now)
   give_name(edit db, tx.user_id, name)
   name
 }

@@ -5,6 +5,7 @@ import extra/text_order
 import server/backend { Staff, Tx, User }
 import ./access
 import ./hidden_text
+import ./holds
 import ./rows { Name, Notes, Year, name_key }
 import ./state { State }
 
@@ -38,22 +39,39 @@ export mutation add(_: Staff, edit db: State, edit tx: Tx, details: CarDetails) 
   id
 }
 
-export mutation update(_: Staff, edit db: State, id: Text, change: Edit<CarDetails>) -> CarDetails {
+export mutation update(
+  _: Staff,
+  edit db: State,
+  edit tx: Tx,
+  id: Text,
+  change: Edit<CarDetails>,
+) -> CarDetails {
   saved = access.car(db, id)
   car = to_save(db, id, change.over(shown(id, saved).details))
-  if db.car_has_results(id) and (car.year != saved.year or car.model != saved.model) {
+  is_renamed = car.year != saved.year or car.model != saved.model
+  if is_renamed and db.car_has_results(id) {
     fail calls.invalid("Mechanics have reported on this car, so it can't be renamed.")
+  }
+
+  holds.end_expired(edit db, tx.now)
+  if is_renamed and db.car_has_holds(id) {
+    fail calls.invalid("A spare is held for this car, so it can't be renamed.")
   }
 
   db.cars.put(id, car)
   shown(id, car).details
 }
 
-export mutation remove(_: Staff, edit db: State, seen: Seen<Car>) {
+export mutation remove(_: Staff, edit db: State, edit tx: Tx, seen: Seen<Car>) {
   id = seen.value.id
   seen.check_unchanged(shown(id, access.car(db, id)))
   if db.car_has_results(id) {
     fail calls.invalid("Mechanics have reported on this car, so it can't be removed.")
+  }
+
+  holds.end_expired(edit db, tx.now)
+  if db.car_has_holds(id) {
+    fail calls.invalid("A spare is held for this car, so it can't be removed.")
   }
 
   db.cars.remove(id)

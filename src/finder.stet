@@ -1,6 +1,7 @@
 // What to try on one car, in one kind of part, and who has one.
+import calls
 import extra/text_order
-import server/backend { User }
+import server/backend { Now, User }
 import ../share/tally { Tally }
 import ./access
 import ./account
@@ -38,7 +39,7 @@ export query choices(user: User, db: State) -> Choices {
 }
 
 // Returns none unless the car and the kind are both listed.
-export query search(user: User, db: State, car_id: Text, kind_id: Text) -> Found? {
+export query search(user: User, db: State, now: Now, car_id: Text, kind_id: Text) -> Found? {
   if not db.cars.has(car_id) or not db.kinds.has(kind_id) { return none }
   (leads, all_cars) = (evidence.leads_for(db, car_id, kind_id), cars.in_order(user, db))
   var found = Found { car_id }
@@ -53,12 +54,27 @@ export query search(user: User, db: State, car_id: Text, kind_id: Text) -> Found
       group,
       tally: counts,
       partners: all_cars.filter(car => partner_ids.has(car.id)).map(car => car.name),
-      offers: offers_of(user, db, part.id),
+      offers: offers_of(user, db, now, part.id),
     })
   }
 
   found.options.sort_by(it => (Int(it.group), it.offers.is_empty(), -it.support()))
   found
+}
+
+pub fn check_is_option(user: User, db: State, car_id: Text, part_id: Text) {
+  counts = tally_of(user, db, car_id, part_id)
+  if counts.no_fit > 0 {
+    fail calls.invalid("That part is reported not to fit this car.")
+  }
+
+  // Finding the leads reads every result, so that's only done for an untried part.
+  is_lead = counts.verdict() is :untried
+    and evidence.leads_for(db, car_id, access.part(db, part_id).kind_id)
+      .any(it => it.part_id == part_id)
+  if group_of(counts, is_lead) is none {
+    fail calls.invalid("That part isn't an option for this car.")
+  }
 }
 
 // A lead has no results, and nothing else has partners.
@@ -88,14 +104,15 @@ fn tally_of(user: User, db: State, car_id: Str, part_id: Str) -> Tally {
   counts
 }
 
-fn offers_of(user: User, db: State, part_id: Str) -> List<Offer> {
+fn offers_of(user: User, db: State, now: Moment, part_id: Str) -> List<Offer> {
   var offers = access.lines_of(db, user, part_id).map((((_, owner_id), line)) => Offer {
     owner_id,
     owner: account.name_of(db, owner_id),
-    free: line.count,
+    free: line.count - access.held_count(db, user, now, (part_id, owner_id)),
     note: line.note,
   })
 
+  offers.retain(offer => offer.free > 0)
   text_order.sort_by(edit offers, offer => offer.owner)
   offers
 }

@@ -136,7 +136,7 @@ export mutation set_role(staff: Staff, edit db: State, edit tx: Tx, id: Text, ro
 }
 
 // For someone who has left. They're signed out and can't sign in. Their results stay, and their
-// spares go.
+// spares and holds go.
 export mutation set_disabled(
   staff: Staff,
   edit db: State,
@@ -146,8 +146,8 @@ export mutation set_disabled(
 ) {
   if is_disabled {
     members.disable(edit tx, id, members.as_staff(staff), database)
-    withdraw_lapsed(staff, edit db, edit tx, id)
     spares.remove_all_of(edit db, id)
+    withdraw_lapsed(staff, edit db, edit tx, id)
   } else {
     members.enable(edit tx, id, members.as_staff(staff), database)
   }

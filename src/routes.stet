@@ -1,12 +1,14 @@
 // The server's routes.
 import server/backend
 import server/http
+import server/jobs
 import ./account
 import ./account_mail
 import ./book
 import ./cars
 import ./finder
 import ./fits
+import ./holds
 import ./kinds
 import ./logbook
 import ./my_spares
@@ -32,6 +34,7 @@ pub fn add(edit router: backend.Router) {
   cars.add_routes(edit router)
   finder.add_routes(edit router)
   fits.add_routes(edit router)
+  holds.add_routes(edit router)
   kinds.add_routes(edit router)
   logbook.add_routes(edit router)
   my_spares.add_routes(edit router)
@@ -43,6 +46,9 @@ pub fn add(edit router: backend.Router) {
   backend.add_sign_out(edit router, database)
   router.background(() => account_mail.send_codes(database))
   router.background(() => account_mail.send_links(database))
+  router.background(
+    () => jobs.when_due(database, db => db.holds.times(it => it.ends), holds.expire)
+  )
 }
 
 // Says who sent each request.

@@ -59,8 +59,8 @@ pub NameIndexes is store.Indexes<Text, UserName> {
   fn add_keys(edit self, _id: Text, name: UserName) { @look.add(person_names.look(name)) }
 }
 
-// A person's id, and a name that they gave up while they had results or spares. Two people who
-// shared a name in an earlier release can both come to reserve it.
+// A person's id, and a name that they gave up while they had results, spares or holds. Two people
+// who shared a name in an earlier release can both come to reserve it.
 pub type Reservation = (Text, Text)
 
 pub data ReservationIndexes { look: store.Index<Text> }
@@ -162,4 +162,36 @@ pub data LineIndexes { owner: store.Index<Text> }
 
 pub LineIndexes is store.Indexes<LineKey, Line> {
   fn add_keys(edit self, key: LineKey, _line: Line) { @owner.add(key.1) }
+}
+
+// One spare that's kept for a car. A hold has an id of its own, so that a late request about it
+// can't reach a newer one between the same people.
+pub data Hold { part_id: Text, owner_id: Text, car_id: Text, holder_id: Text, ends_at: Moment }
+
+pub fn Hold.line(self) -> LineKey { (@part_id, @owner_id) }
+
+// Where its holder's result would be.
+pub fn Hold.square(self) -> ReportKey { (@car_id, @part_id, @holder_id) }
+
+// Its row may still be there for a moment after it has run out.
+pub fn Hold.is_running(self, now: Moment) -> Bool { now < @ends_at }
+
+pub data HoldIndexes {
+  line: store.Index<LineKey>,
+  owner: store.Index<Text>,
+  car: store.Index<Text>,
+  holder: store.Index<Text>,
+  square: store.Index<ReportKey>,
+  ends: store.Due,
+}
+
+pub HoldIndexes is store.Indexes<Text, Hold> {
+  fn add_keys(edit self, _id: Text, hold: Hold) {
+    @line.add(hold.line())
+    @owner.add(hold.owner_id)
+    @car.add(hold.car_id)
+    @holder.add(hold.holder_id)
+    @square.add(hold.square())
+    @ends.add(hold.ends_at)
+  }
 }

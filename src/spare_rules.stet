@@ -1,10 +1,32 @@
-// The parts of `State.rules` and `State.invariants` that are about spares. state.tests breaks each
-// one on purpose.
+// The parts of `State.rules` and `State.invariants` that are about spares and holds. state.tests
+// breaks each one on purpose.
 import server/saved_state { Checks, Tx }
 import ./roles { Role }
+import ./rows { LineKey }
 import ./state { State }
 
 pub fn check_change(before: State, after: State, edit tx: Tx) {
+  check_lines(before, after, edit tx)
+  check_holds(before, after, edit tx)
+
+  // Leads come from these tables alone.
+  same_book = after.reports.all_changes(before.reports, (_, _, _) => false)
+    and after.cars.all_changes(before.cars, (_, _, _) => false)
+    and after.kinds.all_changes(before.kinds, (_, _, _) => false)
+    and after.parts.all_changes(before.parts, (_, _, _) => false)
+
+  // A hold that has run out has already ended, so any change may clear its row away.
+  same_spares = after.lines.all_changes(before.lines, (_, _, _) => false)
+    and after.holds.all_changes(before.holds, (_, was, now) => {
+      now is none and was is some(hold) and hold.ends_at <= tx.now
+    })
+
+  kept_book =
+    tx.keeps_rule("spares and holds never change a result or a lead", same_spares or same_book)
+  proved require kept_book
+}
+
+fn check_lines(before: State, after: State, edit tx: Tx) {
   lines = after.lines
   is_senior = tx.role >= Role.senior.rank()
 
@@ -21,15 +43,49 @@ pub fn check_change(before: State, after: State, edit tx: Tx) {
   })
 
   tx.guard_rule("only a disabling removes another's line, and none comes back", follows_accounts)
+}
 
-  // Leads come from these tables alone.
-  same_book = after.reports.all_changes(before.reports, (_, _, _) => false)
-    and after.cars.all_changes(before.cars, (_, _, _) => false)
-    and after.kinds.all_changes(before.kinds, (_, _, _) => false)
-    and after.parts.all_changes(before.parts, (_, _, _) => false)
-  same_spares = lines.all_changes(before.lines, (_, _, _) => false)
-  kept_book = tx.keeps_rule("spares never change a result or a lead", same_spares or same_book)
-  proved require kept_book
+fn check_holds(before: State, after: State, edit tx: Tx) {
+  holds = after.holds
+
+  is_own = holds.all_changes(before.holds, (_, was, now) => {
+    hold = now else return true
+    was is none and hold.holder_id == tx.user_id and hold.ends_at == tx.now + 48h
+  })
+
+  kept_own = tx.keeps_rule("a hold is made by its holder for 48 hours, and isn't edited", is_own)
+  proved require kept_own
+
+  may_fit = holds.all_changes(before.holds, (_, _, now) => {
+    hold = now else return true
+    results = before.reports.all().under((hold.car_id, hold.part_id)).values()
+    results.all(report => report.outcome != :no_fit)
+  })
+
+  kept_fit = tx.keeps_rule("no part is newly held for a car that it's reported not to fit", may_fit)
+  proved require kept_fit
+
+  are_few = holds.all_changes(before.holds, (_, _, now) => {
+    hold = now else return true
+    holds.count_by(it => it.holder, hold.holder_id) <= 10
+      and holds.count_by(it => it.square, (hold.car_id, hold.part_id, hold.holder_id)) <= 1
+  })
+
+  kept_few = tx.keeps_rule("nobody has over ten holds, or two for one car and part", are_few)
+  proved require kept_few
+
+  // This one isn't proved, since it rests on the library's accounts.
+  is_ended_fairly = holds.all_changes(before.holds, (_, was, now) => {
+    hold = was else (now else return true)
+    is_lapsed = is_disabled(tx, hold.holder_id) or is_disabled(tx, hold.owner_id)
+    if was is none { return not is_lapsed }
+    is_lapsed
+      or hold.ends_at <= tx.now
+      or tx.user_id == hold.holder_id
+      or tx.user_id == hold.owner_id
+  })
+
+  tx.guard_rule("only its two people, a disabling or time can end a hold", is_ended_fairly)
 }
 
 fn is_disabled(tx: Tx, id: Str) -> Bool { tx.members.get(id)?.disabled == true }
@@ -41,4 +97,16 @@ pub fn check_rows(before: State, after: State, edit checks: Checks) {
 
   kept_listed = checks.keeps_rule("a line names a listed part", is_listed)
   proved require kept_listed
+
+  is_covered = after.holds.all_new_values(
+    before.holds,
+    hold => hold.line(),
+    key => has_enough(after, key),
+  ) and after.lines.all_changes(before.lines, (key, _, _) => has_enough(after, key))
+  kept_covered = checks.keeps_rule("no line has more holds than spares", is_covered)
+  proved require kept_covered
+}
+
+fn has_enough(db: State, key: LineKey) -> Bool {
+  db.holds.count_by(it => it.line, key) <= (db.lines.get(key)?.count else 0)
 }

@@ -4,6 +4,7 @@ import extra/text_order
 import server/backend { Tx, User }
 import ./access
 import ./account
+import ./holds
 import ./parts
 import ./rows { Line, SpareCount, SpareNote }
 import ./state { State }
@@ -58,6 +59,11 @@ export mutation revise(
 ) -> Stock {
   (key, saved) = access.own_line(db, tx, part_id)
   stock = change.over(stock_of(saved))
+  holds.end_expired(edit db, tx.now)
+  if stock.count < db.holds_on(key) {
+    fail calls.invalid("More than that are held. Cancel a hold first.", field: "count")
+  }
+
   db.lines.put(key, Line { count: stock.count, note: stock.note })
   stock
 }
@@ -65,10 +71,16 @@ export mutation revise(
 export mutation remove(_: User, edit db: State, edit tx: Tx, part_id: Text, seen: Seen<Stock>) {
   (key, saved) = access.own_line(db, tx, part_id)
   seen.check_unchanged(stock_of(saved))
+  holds.end_expired(edit db, tx.now)
+  if db.holds_on(key) > 0 {
+    fail calls.invalid("Someone holds one of these, so they can't be removed.")
+  }
+
   db.lines.remove(key)
 }
 
 // For someone who has been disabled.
 pub fn remove_all_of(edit db: State, person_id: Str) {
+  holds.end_all_of(edit db, person_id)
   for key in db.lines.all_with_key(it => it.owner, person_id).keys() { db.lines.remove(key) }
 }

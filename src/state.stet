@@ -6,13 +6,14 @@ import server/store { InMemory, Table }
 import ./person_names { is_plain, look }
 import ./roles { Role }
 import ./rows {
-  Car, CarIndexes, InvitationIndexes, Kind, KindIndexes, Line, LineIndexes, LineKey, NameIndexes,
-  OpenInvitation, Part, PartIndexes, Report, ReportIndexes, ReportKey, Reservation,
-  ReservationIndexes, UserName, name_key,
+  Car, CarIndexes, Hold, HoldIndexes, InvitationIndexes, Kind, KindIndexes, Line, LineIndexes,
+  LineKey, NameIndexes, OpenInvitation, Part, PartIndexes, Report, ReportIndexes, ReportKey,
+  Reservation, ReservationIndexes, UserName, name_key,
 }
 import ./spare_rules
 
-// Nothing in these rows is a secret from anyone who is signed in, so none of them is private.
+// None of these rows is private. Anyone who is signed in may read them all, apart from the holds,
+// which src/access.stet gives only to the people concerned.
 pub type State {
   // By user id. Show these to others, and not email addresses.
   pub names: Table<Text, UserName, InMemory, NameIndexes> = Table(),
@@ -24,6 +25,7 @@ pub type State {
   pub parts: Table<Text, Part, InMemory, PartIndexes> = Table(),
   pub reports: Table<ReportKey, Report, InMemory, ReportIndexes> = Table(),
   pub lines: Table<LineKey, Line, InMemory, LineIndexes> = Table(),
+  pub holds: Table<Text, Hold, InMemory, HoldIndexes> = Table(),
 }
 
 pub State is store.Tables
@@ -32,9 +34,15 @@ pub fn State.car_has_results(self, id: Str) -> Bool { @reports.count_under(id) >
 pub fn State.part_has_results(self, id: Str) -> Bool { @reports.count_by(it => it.part, id) > 0 }
 pub fn State.part_has_spares(self, id: Str) -> Bool { @lines.count_under(id) > 0 }
 
+// These three count the holds that have run out too, unless `holds.end_expired` is called first.
+pub fn State.car_has_holds(self, id: Str) -> Bool { @holds.count_by(it => it.car, id) > 0 }
+pub fn State.holds_on(self, line: LineKey) -> Int { @holds.count_by(it => it.line, line) }
+
 // Whether others see this person's name on anything.
 pub fn State.is_known_by_name(self, id: Str) -> Bool {
-  @reports.count_by(it => it.mechanic, id) > 0 or @lines.count_by(it => it.owner, id) > 0
+  @reports.count_by(it => it.mechanic, id) > 0
+    or @lines.count_by(it => it.owner, id) > 0
+    or @holds.count_by(it => it.holder, id) > 0
 }
 
 // Whether the sender's account, as it is now, could send this person's invitation.
@@ -64,7 +72,7 @@ pub State is saved_state.Stored {
   // nothing is saved. state.tests breaks each one on purpose.
   fn rules(before: State, after: State, edit tx: Tx) {
     // A new table won't compile until it's listed here.
-    State { names, reserved_names, invitations, cars, kinds, parts, reports, lines: _ } = after
+    State { names, reserved_names, invitations, cars, kinds, parts, reports, lines, holds } = after
     is_senior = tx.role >= Role.senior.rank()
 
     only_own_name = names.all_changes(before.names, (member_id, _, _) => member_id == tx.user_id)
@@ -94,13 +102,16 @@ pub State is saved_state.Stored {
 
     is_set_aside = names.all_changes(before.names, (id, was, _) => {
       name = was else return true
-      signed =
-        before.reports.count_by(it => it.mechanic, id) + before.lines.count_by(it => it.owner, id)
+      signed = before.reports.count_by(it => it.mechanic, id)
+        + lines.count_by(it => it.owner, id)
+        + holds.count_by(it => it.holder, id)
       signed == 0 or reserved_names.has((id, name))
     })
 
-    kept_set_aside =
-      tx.keeps_rule("a name that's given up with results or spares is reserved", is_set_aside)
+    kept_set_aside = tx.keeps_rule(
+      "a name that's given up with results, spares or holds is reserved",
+      is_set_aside,
+    )
     proved require kept_set_aside
 
     is_lasting = reserved_names.all_changes(before.reserved_names, ((id, name), _, now) => {
@@ -168,12 +179,12 @@ pub State is saved_state.Stored {
     // Renaming a car or a part would be a way round the rule above. These count the results
     // themselves, so that they don't share a mistake with the mutations' helpers.
     same_cars = cars.all_changes(before.cars, (id, was, now) => {
-      before.reports.count_under(id) == 0
+      before.reports.count_under(id) + holds.count_by(it => it.car, id) == 0
         or was is none
         or (was?.year, was?.model) == (now?.year, now?.model)
     })
 
-    kept_cars = tx.keeps_rule("a car with results isn't renamed or removed", same_cars)
+    kept_cars = tx.keeps_rule("a car with results or a hold isn't renamed or removed", same_cars)
     proved require kept_cars
 
     same_parts = parts.all_changes(before.parts, (id, was, now) => {
@@ -190,8 +201,17 @@ pub State is saved_state.Stored {
 
   // These hold of all the rows, and a new release tests them on those that it starts with.
   fn invariants(before: State, after: State, edit checks: saved_state.Checks) {
-    State { names, reserved_names: _, invitations: _, cars, kinds, parts, reports, lines: _ } =
-      after
+    State {
+      names,
+      reserved_names: _,
+      invitations: _,
+      cars,
+      kinds,
+      parts,
+      reports,
+      lines: _,
+      holds: _,
+    } = after
 
     has_kind = parts.all_new_values(before.parts, part => part.kind_id, id => kinds.has(id))
       and kinds.all_changes(before.kinds, (id, _, _) => {

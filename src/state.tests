@@ -8,7 +8,7 @@ const no_fit = Report { outcome: :no_fit, note: "", at: Moment.epoch() }
 const bolted_on = Report { ..no_fit, outcome: :bolted_on }
 
 // Yoel, who used to go by Yoyo, has reported that the pump doesn't fit the Chevrolet. Cuca has
-// two spare fans.
+// 99 spare belts and two fans, and Omar holds one of them for the Dodge.
 fn sample_state() -> State {
   var sample = State {}
   sample.names.insert("dani", "Dani")
@@ -21,6 +21,11 @@ fn sample_state() -> State {
   sample.names.insert("cuca", "Cuca")
   sample.parts.insert("fan", fan)
   sample.lines.insert(("fan", "cuca"), two_fans)
+  sample.parts.insert("belt", Part { ..pump, name: "Belt" })
+  sample.lines.insert(("belt", "cuca"), Line { count: 99, note: "" })
+  sample.names.insert("omar", "Omar")
+  sample.cars.insert("dodge", Car { ..ford, model: "Dodge" })
+  sample.holds.insert("omar's", fan_for("omar"))
   sample
 }
 
@@ -194,7 +199,7 @@ test "only its owner can add, change or remove a line" {
   expect is_allowed(user, role, db => db.lines.put(("pump", "cuca"), two_fans)) == is_owner
   expect is_allowed(user, role, db => db.lines.put(("fan", "cuca"), Line { count: 3, note: "" }))
     == is_owner
-  expect is_allowed(user, role, db => db.lines.remove(("fan", "cuca"))) == is_owner
+  expect is_allowed(user, role, db => db.lines.remove(("belt", "cuca"))) == is_owner
 }
 
 test "a line names a listed part, which isn't then renamed or removed" {
@@ -203,13 +208,89 @@ test "a line names a listed part, which isn't then renamed or removed" {
   expect not is_allowed("nena", :admin, db => db.parts.remove("fan"))
 }
 
-test "a name that's given up with spares is reserved" {
-  expect not is_allowed("cuca", :mechanic, db => db.names.put("cuca", "Raúl"))
+test "a name that's given up with spares or a hold is reserved" {
+  id = each("cuca", "omar")
+  expect not is_allowed(id, :mechanic, db => db.names.put(id, "Raúl"))
 }
 
-test "spares never change a result or a lead" {
+test "spares and holds never change a result or a lead" {
+  expect not is_allowed("dani", :mechanic, db => {
+    db.holds.put("new", fan_for("dani"))
+    db.reports.put(("dodge", "fan", "dani"), bolted_on)
+  })
+
   expect not is_allowed("yoel", :mechanic, db => {
     db.lines.put(("pump", "yoel"), two_fans)
     db.reports.put(("chevy", "pump", "yoel"), bolted_on)
   })
+}
+
+// ## Holds
+
+fn fan_for(holder_id: Str) -> Hold {
+  Hold {
+    part_id: "fan",
+    owner_id: "cuca",
+    car_id: "dodge",
+    holder_id,
+    ends_at: Moment.epoch() + 48h,
+  }
+}
+
+test "a hold is made by its holder for 48 hours, and isn't edited" {
+  hold = fan_for("dani")
+  expect is_allowed("dani", :mechanic, db => db.holds.put("new", hold))
+  expect not is_allowed("cuca", :admin, db => db.holds.put("new", hold))
+  expect not is_allowed("dani", :admin, db => db.holds.put("omar's", hold))
+  longer = Hold { ..hold, ends_at: hold.ends_at + 1s }
+  expect not is_allowed("dani", :mechanic, db => db.holds.put("new", longer))
+}
+
+test "no part is newly held for a car that it's reported not to fit" {
+  car_id = each("chevy", "dodge")
+  is_accepted = is_allowed("cuca", :mechanic, db => {
+    db.lines.put(("pump", "cuca"), two_fans)
+    db.holds.put("new", Hold { ..fan_for("cuca"), part_id: "pump", car_id })
+  })
+
+  expect is_accepted == (car_id == "dodge")
+}
+
+test "nobody has over ten holds, or two for one car and part" {
+  expect not is_allowed("omar", :mechanic, db => db.holds.put("new", fan_for("omar")))
+  further = each(9, 10)
+  is_accepted = is_allowed("omar", :mechanic, db => {
+    for n in 0..further {
+      db.holds.put("{n}", Hold { ..fan_for("omar"), part_id: "belt", car_id: "car-{n}" })
+    }
+  })
+
+  expect is_accepted == (further == 9)
+}
+
+test "only its two people can end a running hold" {
+  user = each("omar", "cuca", "nena", "")
+  expect is_allowed(user, :admin, db => db.holds.remove("omar's"))
+    == (user == "omar" or user == "cuca")
+}
+
+test "no line has more holds than spares" {
+  expect not is_allowed("cuca", :mechanic, db => db.lines.remove(("fan", "cuca")))
+  expect not is_allowed("dani", :mechanic, db => db.holds.put("new", Hold {
+    ..fan_for("dani"),
+    owner_id: "?",
+  }))
+
+  count = each(1, 2)
+  is_accepted = is_allowed("cuca", :mechanic, db => {
+    db.lines.put(("fan", "cuca"), Line { count, note: "" })
+    db.holds.put("new", fan_for("cuca"))
+  })
+
+  expect is_accepted == (count == 2)
+}
+
+test "a car with a hold isn't renamed or removed" {
+  expect not is_allowed("nena", :admin, db => db.cars.put("dodge", Car { ..ford, model: "DeSoto" }))
+  expect not is_allowed("nena", :admin, db => db.cars.remove("dodge"))
 }

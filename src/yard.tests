@@ -2,7 +2,9 @@
 import calls { Edit, ExportCall, Seen }
 import server/scenarios { TestClient }
 import ./cars { CarDetails }
-import ./people { invited }
+import ./finder
+import ./holds
+import ./people { id_of, invited }
 import ./spares { NamedPart, Stock }
 import ./workshop { Workshop, workshop_with }
 
@@ -50,6 +52,10 @@ pub fn removing(shop: Workshop, part: Str, seen: Stock) -> ExportCall<()> {
   Server.spares.remove(shop.id(part), Seen.of(seen))
 }
 
+pub fn holding(shop: Workshop, car: Str, part: Str, owner: Str = "Yoel") -> ExportCall<Text> {
+  Server.holds.add(Seen.of(shop.record(car, part).fit), id_of(shop.nena, owner))
+}
+
 pub const one = Stock { count: 1 }
 pub const two = Stock { count: 2 }
 pub const three = Stock { count: 3 }
@@ -58,4 +64,11 @@ pub const three = Stock { count: 3 }
 pub fn owners(shop: Workshop, part: Str) -> List<Text> {
   lines = copy shop.nena.send(Server.spares.by_part()).get(shop.id(part)) else return []
   lines.map(line => "{line.owner} {line.stock.count}")
+}
+
+// Who has how many free, for an alternator that's one of the car's options.
+pub fn offered(shop: Workshop, car: Str, part: Str) -> List<Text> {
+  found = shop.nena.send(Server.finder.search(shop.id(car), shop.id("Alternators"))) else never
+  option = found.options.first_where(it => it.part.id == shop.id(part)) else panic("not an option")
+  option.offers.map(offer => "{offer.owner} {offer.free}")
 }

@@ -1,0 +1,63 @@
+// Holding a spare for a car.
+import calls { Seen }
+import server/backend { Tx, User }
+import ./access
+import ./finder
+import ./reports { Fit }
+import ./rows { Hold }
+import ./state { State }
+
+const lifetime = 48h
+const max_holds = 10
+
+// Holds one of an owner's free spares, and returns the hold's id.
+export mutation add(
+  user: User,
+  edit db: State,
+  edit tx: Tx,
+  seen: Seen<Fit>,
+  owner_id: Text,
+) -> Text {
+  Fit { car_id, part_id, .. } = seen.value
+  seen.check_unchanged(reports.fit(db, car_id, part_id))
+  finder.check_is_option(user, db, car_id, part_id)
+
+  end_expired(edit db, tx.now)
+  hold = Hold { part_id, owner_id, car_id, holder_id: tx.user_id, ends_at: tx.now + lifetime }
+  if db.holds.count_by(it => it.square, hold.square()) > 0 {
+    fail calls.invalid("You already hold one of these for this car.")
+  }
+
+  if db.holds_on(hold.line()) >= (db.lines.get(hold.line())?.count else 0) {
+    fail calls.invalid("That spare is gone.")
+  }
+
+  if db.holds.count_by(it => it.holder, tx.user_id) >= max_holds {
+    fail calls.invalid("You can have up to ten holds. Cancel one first.")
+  }
+
+  id = tx.new_id()
+  db.holds.insert(id, hold)
+  id
+}
+
+export mutation cancel(_: User, edit db: State, edit tx: Tx, id: Text) {
+  _ = access.hold(db, tx, id)
+  db.holds.remove(id)
+}
+
+// The job that brings open screens up to date when a hold runs out.
+pub fn expire(edit db: State, edit tx: Tx, id: Str) {
+  if db.holds.get(id) is some(hold) and not hold.is_running(tx.now) { db.holds.remove(id) }
+}
+
+// That job can be late, so a change calls this before it counts holds.
+pub fn end_expired(edit db: State, now: Moment) {
+  for id in db.holds.all_by(it => it.ends.index).through(now).keys() { db.holds.remove(id) }
+}
+
+// For someone who has been disabled. It ends the holds by them, and those on their lines.
+pub fn end_all_of(edit db: State, person_id: Str) {
+  for id in db.holds.all_with_key(it => it.holder, person_id).keys() { db.holds.remove(id) }
+  for id in db.holds.all_with_key(it => it.owner, person_id).keys() { db.holds.remove(id) }
+}
