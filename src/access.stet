@@ -73,6 +73,18 @@ pub fn held_count(db: State, _user: User, now: Moment, line: LineKey) -> Int {
   db.holds.all_with_key(it => it.line, line).values().count(hold => hold.is_running(now))
 }
 
+pub fn own_holds(db: State, user: User, now: Moment) -> List<(Text, Hold)> {
+  running(db.holds.all_with_key(it => it.holder, user.id).to_list(), now)
+}
+
+pub fn holds_on_own_lines(db: State, user: User, now: Moment) -> List<(Text, Hold)> {
+  running(db.holds.all_with_key(it => it.owner, user.id).to_list(), now)
+}
+
+fn running(holds: [(Text, Hold)], now: Moment) -> List<(Text, Hold)> {
+  holds.filter(((_, it)) => it.is_running(now)).sorted_by(((_, it)) => it.ends_at)
+}
+
 // A running hold, for its holder or the spare's owner. Anyone else is told that it has ended.
 pub fn hold(db: State, tx: Tx, id: Str) -> Hold {
   if db.holds.get(id) is some(found)

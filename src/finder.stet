@@ -26,6 +26,7 @@ pub data Candidate {
   tally: Tally,
   partners: List<Text>,
   offers: List<Offer>,
+  is_held: Bool,  // by the reader, for this car
 }
 
 // A part that's reported not to fit, which is sent with no spares.
@@ -42,6 +43,7 @@ export query choices(user: User, db: State) -> Choices {
 export query search(user: User, db: State, now: Now, car_id: Text, kind_id: Text) -> Found? {
   if not db.cars.has(car_id) or not db.kinds.has(kind_id) { return none }
   (leads, all_cars) = (evidence.leads_for(db, car_id, kind_id), cars.in_order(user, db))
+  own_holds = access.own_holds(db, user, now)
   var found = Found { car_id }
   for part in by_donor_and_name(user, db, kind_id) {
     counts = tally_of(user, db, car_id, part.id)
@@ -55,6 +57,7 @@ export query search(user: User, db: State, now: Now, car_id: Text, kind_id: Text
       tally: counts,
       partners: all_cars.filter(car => partner_ids.has(car.id)).map(car => car.name),
       offers: offers_of(user, db, now, part.id),
+      is_held: own_holds.any(((_, hold)) => hold.car_id == car_id and hold.part_id == part.id),
     })
   }
 
@@ -98,7 +101,7 @@ fn by_donor_and_name(user: User, db: State, kind_id: Str) -> List<Part> {
   of_kind
 }
 
-fn tally_of(user: User, db: State, car_id: Str, part_id: Str) -> Tally {
+pub fn tally_of(user: User, db: State, car_id: Str, part_id: Str) -> Tally {
   var counts = Tally {}
   for (_, report) in access.reports_on(db, user, car_id, part_id) { counts.add(report.outcome) }
   counts

@@ -1,19 +1,64 @@
-// What one person has to lend.
+// One person's spares, and the holds that concern them.
 import extra/text_order
-import server/backend { User }
+import server/backend { Now, User }
 import ./access
+import ./account
+import ./finder
+import ./reports { Fit }
+import ./rows { Hold }
 import ./spares { NamedPart, Stock }
 import ./state { State }
 
-pub data OwnLine { part: NamedPart, stock: Stock }
-pub data MySpares { lines: List<OwnLine> }
+// `is_misfit` says that the part is now reported not to fit the car.
+pub data ShownHold {
+  key id: Text,
+  fit: Fit,
+  owner: Text,
+  holder: Text,
+  ends_at: Moment,
+  is_misfit: Bool,
+}
 
-export query whole(user: User, db: State) -> MySpares {
+pub data OwnLine { part: NamedPart, stock: Stock, holds: List<ShownHold> }
+
+// `note` is the line's, which may say where to collect the spare.
+pub data OwnHold { hold: ShownHold, note: Text }
+
+// The holds that end soonest come first.
+pub data MySpares { lines: List<OwnLine>, holds: List<OwnHold> }
+
+export query whole(user: User, db: State, now: Now) -> MySpares {
+  on_lines = access.holds_on_own_lines(db, user, now).map(((id, it)) => shown(user, db, id, it))
   var lines = access.own_lines(db, user).map((((part_id, _), line)) => OwnLine {
     part: spares.named_part(db, part_id),
     stock: spares.stock_of(line),
+    holds: on_lines.filter(hold => hold.fit.part_id == part_id),
   })
 
+  // A line with a hold has someone waiting on it, so those come first.
   text_order.sort_by(edit lines, line => line.part.label)
-  MySpares { lines }
+  lines.sort_by(line => line.holds.is_empty())
+
+  holds = access.own_holds(db, user, now).map(((id, hold)) => OwnHold {
+    hold: shown(user, db, id, hold),
+    note: (db.lines.get(hold.line()) else panic("a line with a hold isn't removed")).note,
+  })
+
+  MySpares { lines, holds }
+}
+
+// The number in the navigation.
+export query waiting(user: User, db: State, now: Now) -> Int {
+  access.holds_on_own_lines(db, user, now).size
+}
+
+fn shown(user: User, db: State, id: Str, hold: Hold) -> ShownHold {
+  ShownHold {
+    id,
+    fit: reports.fit(db, hold.car_id, hold.part_id),
+    owner: account.name_of(db, hold.owner_id),
+    holder: account.name_of(db, hold.holder_id),
+    ends_at: hold.ends_at,
+    is_misfit: finder.tally_of(user, db, hold.car_id, hold.part_id).no_fit > 0,
+  }
 }

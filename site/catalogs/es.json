@@ -379,5 +379,15 @@
   "text: More than that are held. Cancel a hold first.": "Hay más apartados que eso. Cancela uno primero.",
   "text: Someone holds one of these, so they can't be removed.": "Alguien tiene uno de estos apartado, así que no se pueden quitar.",
   "text: A spare is held for this car, so it can't be renamed.": "Hay un repuesto apartado para este carro, así que no se le puede cambiar el nombre.",
-  "text: A spare is held for this car, so it can't be removed.": "Hay un repuesto apartado para este carro, así que no se puede quitar."
+  "text: A spare is held for this car, so it can't be removed.": "Hay un repuesto apartado para este carro, así que no se puede quitar.",
+  "site/src/words.Say.held_by: Held by {name} for the {car}": "Apartado por {name} para el {car}",
+  "site/src/words.Say.held_from: From {name}, for the {car}": "De {name}, para el {car}",
+  "site/src/words.Say.ends_at: Ends {time}": "Vence el {time}",
+  "site/src/words.Say.reported_not_to_fit: This part is reported not to fit the {car}.": "Reportaron que esta pieza no le sirve al {car}.",
+  "text: Hold one": "Apartar uno",
+  "text: It's held for you for 48 hours.": "Queda apartado para ti por 48 horas.",
+  "text: You're holding one for this car.": "Tienes uno apartado para este carro.",
+  "text: Cancel the hold": "Cancelar el apartado",
+  "text: What you're holding": "Lo que tienes apartado",
+  "text: You aren't holding any spares.": "No tienes ningún repuesto apartado."
 }

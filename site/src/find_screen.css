@@ -10,3 +10,4 @@ article > p, .offer { padding: 0 1rem 0.6rem; font-size: 0.9rem }
 .fit-row { flex-wrap: wrap; gap: 0.25rem 0.75rem; margin: 0; padding-inline: 1rem }
 .support { color: var(--primary-text); font-size: 0.85rem; white-space: normal }
 .offer { display: flex; align-items: center; justify-content: space-between; gap: 0.75rem }
+.offer > button { flex: none }

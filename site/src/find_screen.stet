@@ -1,7 +1,10 @@
 // The parts of one kind that are worth trying on one car, and who has them.
+import calls
 import locale
 import messages { translate }
+import widgets/toasts
 import ../../src/finder { Candidate, Found, Group, Offer }
+import ../../src/holds
 import ../../src/parts { Part }
 import ./layout { Shell }
 import ./marks { PartName }
@@ -99,7 +102,10 @@ view OptionRow(option: Candidate) {
   <article>
     <SheetButton car_id={option.fit.car_id} part={option.part} status={status}/>
     if option.offers.is_empty() { <p class="muted">{translate("No free spare")}</p> }
-    for offer in option.offers { <OfferRow offer={offer}/> }
+    for offer in option.offers { <OfferRow option={option} offer={offer}/> }
+    if option.is_held {
+      <p><a href="/spares">{translate("You're holding one for this car.")}</a></p>
+    }
   </article>
 }
 
@@ -111,11 +117,25 @@ view SheetButton(car_id: Text, part: Part, status: Text) {
   </button>
 }
 
-view OfferRow(offer: Offer) {
+view OfferRow(option: Candidate, offer: Offer) {
+  live decision = calls.deciding_on(option.fit)
+  live summary = say(:has_free(offer.owner, offer.free))
+
   <div class="offer">
     <div>
-      <p>{say(:has_free(offer.owner, offer.free))}</p>
+      <p>{@summary}</p>
       if not offer.note.is_blank() { <p class="note muted">{offer.note}</p> }
     </div>
+    if not option.is_held {
+      <button
+        aria-label="{translate("Hold one")}: {option.fit.part}. {@summary}"
+        on.click={
+          _ = await Server.holds.add(@decision.seen, offer.owner_id)
+          toasts.show(translate("It's held for you for 48 hours."), kind: :success)
+        }
+      >
+        {translate("Hold one")}
+      </button>
+    }
   </div>
 }

@@ -8,6 +8,7 @@ import widgets/menus
 import widgets/toasts
 import widgets/tooltips
 import ../../src/account
+import ../../src/my_spares
 import ./car_picture { CarPicture }
 import ./fit_sheet { FitSheet }
 import ./language
@@ -30,6 +31,7 @@ pub view Layout(children: view()) {
 pub view Shell(children: view()) in Layout {
   live name = await Server.account.my_name()
   live is_senior = await Server.account.is_senior()
+  live waiting = await Server.my_spares.waiting()
 
   task live { await Server.follow_changes() }
 
@@ -39,7 +41,7 @@ pub view Shell(children: view()) in Layout {
         <CarPicture year={1957} paint={:mango}/>
         <span>{translate("What Fit the Old Taxi")}</span>
       </a>
-      <Sections/>
+      <Sections waiting={@waiting}/>
       <div class="row"><AccountMenu name={@name} is_senior={@is_senior}/></div>
     </header>
     children()
@@ -50,7 +52,7 @@ pub view Shell(children: view()) in Layout {
   <tooltips.Tooltips/>
 }
 
-view Sections() {
+view Sections(waiting: Int) {
   <nav>
     <a href="/" aria-current={page_if("")}><Icon name={icons.grid_3x3}/>{translate("Grid")}</a>
     <a href="/map" aria-current={page_if("map")}>
@@ -69,8 +71,14 @@ view Sections() {
     <a href="/find" aria-current={page_if("find")} aria-label={translate("Find a part")}>
       <Icon name={icons.search}/>{translate("Find")}
     </a>
-    <a href="/spares" aria-current={page_if("spares")} aria-label={translate("My spares")}>
+    <a
+      href="/spares"
+      aria-current={page_if("spares")}
+      aria-label={translate("My spares")}
+      aria-describedby={if waiting > 0 { "waiting" }}
+    >
       <Icon name={icons.package}/>{translate("Spares")}
+      if waiting > 0 { <span class="badge" id="waiting">"{waiting}"</span> }
     </a>
   </nav>
 }

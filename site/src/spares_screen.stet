@@ -1,9 +1,10 @@
-// A person's own spares.
+// A person's own spares, the holds on those, and the holds that they've made.
 import calls
 import icons { Icon }
 import messages { translate }
-import ../../src/my_spares { OwnLine }
+import ../../src/my_spares { OwnHold, OwnLine }
 import ../../src/spares
+import ./hold_details { HoldDetails }
 import ./layout { Shell }
 import ./list_buttons { EditButton, RemoveButton }
 import ./spare_form { EditLineDialog, RecordSparesDialog }
@@ -25,6 +26,15 @@ view SparesScreen() at "/spares" in Shell {
         <Icon name={icons.plus}/>{translate("Record spares")}
       </button>
     </header>
+    <section id="holds">
+      <h2>{translate("What you're holding")}</h2>
+      if @mine.holds.is_empty() {
+        <p class="muted">{translate("You aren't holding any spares.")}</p>
+      }
+      <div class="cards">
+        for own in @mine.holds key own.hold.id { <HoldCard own={own}/> }
+      </div>
+    </section>
     <section id="lines">
       <h2>{translate("What you have")}</h2>
       if @mine.lines.is_empty() {
@@ -49,18 +59,31 @@ view SparesScreen() at "/spares" in Shell {
   </main>
 }
 
+view HoldCard(own: OwnHold) {
+  <article class="card">
+    <h3>{own.hold.fit.part}</h3>
+    if not own.note.is_blank() { <p class="note">{own.note}</p> }
+    <HoldDetails hold={own.hold} summary={say(:held_from(own.hold.owner, own.hold.fit.car))}/>
+  </article>
+}
+
 view LineCard(line: OwnLine, on.edit) {
   live decision = calls.deciding_on(line.stock)
 
   <article class="card">
     <div class="title">
       <hgroup><h3>{line.part.label}</h3><p>{say(:count_spares(line.stock.count))}</p></hgroup>
-      <RemoveButton
-        name={line.part.label}
-        on.confirm={await Server.spares.remove(line.part.id, @decision.seen)}
-      />
+      if line.holds.is_empty() {
+        <RemoveButton
+          name={line.part.label}
+          on.confirm={await Server.spares.remove(line.part.id, @decision.seen)}
+        />
+      }
       <EditButton name={line.part.label} on.click={on.edit()}/>
     </div>
     if not line.stock.note.is_blank() { <p class="note">{line.stock.note}</p> }
+    for hold in line.holds {
+      <HoldDetails hold={hold} summary={say(:held_by(hold.holder, hold.fit.car))}/>
+    }
   </article>
 }

@@ -22,6 +22,10 @@ pub table Say                             | text: Literal? {
   has_spares(name: Text, count: Int)      | `{name} has {count, plural, one {# spare} other {# spares}}`
   has_free(name: Text, count: Int)        | `{name} has {count} free`
   partners(count: Int, names: Text)       | `{count, plural, one {Partner} other {Partners}}: {names}`
+  held_by(name: Text, car: Text)          | `Held by {name} for the {car}`
+  held_from(name: Text, car: Text)        | `From {name}, for the {car}`
+  ends_at(time: Text)                     | `Ends {time}`
+  reported_not_to_fit(car: Text)          | `This part is reported not to fit the {car}.`
 }
 
 pub Say is translated
