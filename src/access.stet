@@ -1,5 +1,5 @@
-// Who may see and do what. Everyone who is signed in may read every row but the holds, so a
-// function that only reads takes a User as its proof of that. The exports that change the lists
+// Who may see and do what. Everyone who is signed in may read every row but holds and reminders, so
+// a function that only reads takes a User as its proof of that. The exports that change the lists
 // take `Staff`.
 import calls
 import server/backend { Tx, User }
@@ -94,4 +94,17 @@ pub fn hold(db: State, tx: Tx, id: Str) -> Hold {
   }
 
   fail calls.not_found("That hold has ended.")
+}
+
+pub fn hold_to_hand_over(db: State, tx: Tx, id: Str) -> Hold {
+  found = hold(db, tx, id)
+  if found.owner_id != tx.user_id {
+    fail calls.forbidden("Only its owner can hand a spare over.")
+  }
+
+  found
+}
+
+pub fn own_reminders(db: State, user: User) -> List<ReportKey> {
+  db.reminders.all_with_key(it => it.holder, user.id).keys()
 }

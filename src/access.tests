@@ -45,6 +45,9 @@ test "each route keeps users apart" with scenarios {
     :shared_input("/_calls/holds/add", "car_id"),
     :shared_input("/_calls/holds/add", "part_id"),
     :shared_input("/_calls/holds/add", "owner_id"),
+    // These only say which of the caller's own reminders to dismiss.
+    :shared_input("/_calls/reminders/dismiss", "car_id"),
+    :shared_input("/_calls/reminders/dismiss", "part_id"),
   ])
 }
 
@@ -218,17 +221,19 @@ fn report_on_new_car(senior: TestClient, mechanic: TestClient, name: Str) {
   }
 }
 
-// One hold is cancelled, which leaves holds/add a square to fill, and the other stays.
+// One hold is cancelled, which leaves holds/add a square to fill. One is handed over, and the last
+// stays.
 fn hold_own_spares(senior: TestClient, mechanic: TestClient, name: Str) {
   kind_id = senior.send(Server.kinds.add("belts-{name}"))
   part_id = senior.send(Server.parts.add(PartDetails { kind_id, donor: name, name: "Belt" }))
   part = NamedPart { id: part_id, label: "{name} · Belt" }
   mechanic.send(Server.spares.add(calls.Seen.of(part), Stock { count: 99 }))
-  for year in [1950, 1951] {
+  for year in [1950, 1951, 1952] {
     car_id = senior.send(Server.cars.add(CarDetails { year, model: name }))
     fit = calls.Seen.of(mechanic.send(Server.fits.one(car_id, part_id)).fit)
     senior.send(Server.reports.add(fit, Finding { outcome: :bolted_on }))
     id = mechanic.send(Server.holds.add(fit, id_of(senior, name)))
     if year == 1950 { mechanic.send(Server.holds.cancel(id)) }
+    if year == 1951 { mechanic.send(Server.holds.hand_over(id)) }
   }
 }

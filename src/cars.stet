@@ -6,6 +6,7 @@ import server/backend { Staff, Tx, User }
 import ./access
 import ./hidden_text
 import ./holds
+import ./reminders
 import ./rows { Name, Notes, Year, name_key }
 import ./state { State }
 
@@ -75,6 +76,7 @@ export mutation remove(_: Staff, edit db: State, edit tx: Tx, seen: Seen<Car>) {
   }
 
   db.cars.remove(id)
+  reminders.remove_for_car(edit db, id)
 }
 
 // Tidies what was typed, and refuses a new name if another car has it.

@@ -3,8 +3,9 @@ import calls { Seen }
 import server/backend { Tx, User }
 import ./access
 import ./finder
+import ./reminders
 import ./reports { Fit }
-import ./rows { Hold }
+import ./rows { Hold, Line, SpareCount }
 import ./state { State }
 
 const lifetime = 48h
@@ -44,6 +45,18 @@ export mutation add(
 export mutation cancel(_: User, edit db: State, edit tx: Tx, id: Text) {
   _ = access.hold(db, tx, id)
   db.holds.remove(id)
+}
+
+export mutation hand_over(_: User, edit db: State, edit tx: Tx, id: Text) {
+  hold = access.hold_to_hand_over(db, tx, id)
+  line = db.lines.get(hold.line()) else panic("a line with a hold isn't removed")
+  db.holds.remove(id)
+  match SpareCount.of(line.count - 1) {
+    some(count) => db.lines.put(hold.line(), Line { ..line, count })
+    none => db.lines.remove(hold.line())
+  }
+
+  reminders.add_unless_reported(edit db, hold.square())
 }
 
 // The job that brings open screens up to date when a hold runs out.

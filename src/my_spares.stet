@@ -1,4 +1,4 @@
-// One person's spares, and the holds that concern them.
+// One person's spares, and the holds and reminders that concern them.
 import extra/text_order
 import server/backend { Now, User }
 import ./access
@@ -25,7 +25,7 @@ pub data OwnLine { part: NamedPart, stock: Stock, holds: List<ShownHold> }
 pub data OwnHold { hold: ShownHold, note: Text }
 
 // The holds that end soonest come first.
-pub data MySpares { lines: List<OwnLine>, holds: List<OwnHold> }
+pub data MySpares { lines: List<OwnLine>, holds: List<OwnHold>, reminders: List<Fit> }
 
 export query whole(user: User, db: State, now: Now) -> MySpares {
   on_lines = access.holds_on_own_lines(db, user, now).map(((id, it)) => shown(user, db, id, it))
@@ -44,12 +44,14 @@ export query whole(user: User, db: State, now: Now) -> MySpares {
     note: (db.lines.get(hold.line()) else panic("a line with a hold isn't removed")).note,
   })
 
-  MySpares { lines, holds }
+  var reminders = access.own_reminders(db, user).map(key => reports.fit(db, key.0, key.1))
+  text_order.sort_by(edit reminders, fit => fit.part)
+  MySpares { lines, holds, reminders }
 }
 
 // The number in the navigation.
 export query waiting(user: User, db: State, now: Now) -> Int {
-  access.holds_on_own_lines(db, user, now).size
+  access.holds_on_own_lines(db, user, now).size + access.own_reminders(db, user).size
 }
 
 fn shown(user: User, db: State, id: Str, hold: Hold) -> ShownHold {

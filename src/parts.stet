@@ -5,6 +5,7 @@ import extra/text_order
 import server/backend { Staff, Tx, User }
 import ./access
 import ./hidden_text
+import ./reminders
 import ./rows { Name, Notes }
 import ./state { State }
 
@@ -70,6 +71,7 @@ export mutation remove(_: Staff, edit db: State, seen: Seen<Part>) {
   }
 
   db.parts.remove(id)
+  reminders.remove_for_part(edit db, id)
 }
 
 // Tidies what was typed, and refuses it if its kind has gone or another part has its new name.

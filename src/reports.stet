@@ -46,6 +46,7 @@ export mutation add(_: User, edit db: State, edit tx: Tx, seen: Seen<Fit>, findi
   }
 
   db.reports.insert(key, Report { outcome: finding.outcome, note: finding.note, at: tx.now })
+  db.reminders.remove(key)
 }
 
 export mutation revise(

@@ -14,6 +14,7 @@ import ./logbook
 import ./my_spares
 import ./parts
 import ./people
+import ./reminders
 import ./reports
 import ./reset
 import ./spares
@@ -40,6 +41,7 @@ pub fn add(edit router: backend.Router) {
   my_spares.add_routes(edit router)
   parts.add_routes(edit router)
   people.add_routes(edit router)
+  reminders.add_routes(edit router)
   reports.add_routes(edit router)
   reset.add_routes(edit router)
   spares.add_routes(edit router)

@@ -195,3 +195,13 @@ pub HoldIndexes is store.Indexes<Text, Hold> {
     @ends.add(hold.ends_at)
   }
 }
+
+// A reminder has the key of the result that it asks for.
+pub data ReminderIndexes { part: store.Index<Text>, holder: store.Index<Text> }
+
+pub ReminderIndexes is store.Indexes<ReportKey, ()> {
+  fn add_keys(edit self, key: ReportKey, _row: ()) {
+    @part.add(key.1)
+    @holder.add(key.2)
+  }
+}

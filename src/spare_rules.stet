@@ -105,6 +105,16 @@ pub fn check_rows(before: State, after: State, edit checks: Checks) {
   ) and after.lines.all_changes(before.lines, (key, _, _) => has_enough(after, key))
   kept_covered = checks.keeps_rule("no line has more holds than spares", is_covered)
   proved require kept_covered
+
+  is_wanted = after.reminders.all_changes(before.reminders, (square, _, now) => {
+    now is none or not after.reports.has(square)
+  })
+    and after.reports.all_changes(before.reports, (square, was, _) => {
+      was is not none or not after.reminders.has(square)
+    })
+
+  kept_wanted = checks.keeps_rule("nobody is reminded of a result that they've given", is_wanted)
+  proved require kept_wanted
 }
 
 fn has_enough(db: State, key: LineKey) -> Bool {

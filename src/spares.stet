@@ -6,6 +6,7 @@ import ./access
 import ./account
 import ./holds
 import ./parts
+import ./reminders
 import ./rows { Line, SpareCount, SpareNote }
 import ./state { State }
 
@@ -79,8 +80,9 @@ export mutation remove(_: User, edit db: State, edit tx: Tx, part_id: Text, seen
   db.lines.remove(key)
 }
 
-// For someone who has been disabled.
+// For someone who has been disabled. Their holds and reminders go with their lines.
 pub fn remove_all_of(edit db: State, person_id: Str) {
+  reminders.remove_for_holder(edit db, person_id)
   holds.end_all_of(edit db, person_id)
   for key in db.lines.all_with_key(it => it.owner, person_id).keys() { db.lines.remove(key) }
 }

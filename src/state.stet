@@ -7,13 +7,13 @@ import ./person_names { is_plain, look }
 import ./roles { Role }
 import ./rows {
   Car, CarIndexes, Hold, HoldIndexes, InvitationIndexes, Kind, KindIndexes, Line, LineIndexes,
-  LineKey, NameIndexes, OpenInvitation, Part, PartIndexes, Report, ReportIndexes, ReportKey,
-  Reservation, ReservationIndexes, UserName, name_key,
+  LineKey, NameIndexes, OpenInvitation, Part, PartIndexes, ReminderIndexes, Report, ReportIndexes,
+  ReportKey, Reservation, ReservationIndexes, UserName, name_key,
 }
 import ./spare_rules
 
-// None of these rows is private. Anyone who is signed in may read them all, apart from the holds,
-// which src/access.stet gives only to the people concerned.
+// None of these rows is private. Anyone who is signed in may read them all, apart from holds and
+// reminders, which src/access.stet gives only to the people concerned.
 pub type State {
   // By user id. Show these to others, and not email addresses.
   pub names: Table<Text, UserName, InMemory, NameIndexes> = Table(),
@@ -26,6 +26,7 @@ pub type State {
   pub reports: Table<ReportKey, Report, InMemory, ReportIndexes> = Table(),
   pub lines: Table<LineKey, Line, InMemory, LineIndexes> = Table(),
   pub holds: Table<Text, Hold, InMemory, HoldIndexes> = Table(),
+  pub reminders: Table<ReportKey, (), InMemory, ReminderIndexes> = Table(),
 }
 
 pub State is store.Tables
@@ -72,7 +73,19 @@ pub State is saved_state.Stored {
   // nothing is saved. state.tests breaks each one on purpose.
   fn rules(before: State, after: State, edit tx: Tx) {
     // A new table won't compile until it's listed here.
-    State { names, reserved_names, invitations, cars, kinds, parts, reports, lines, holds } = after
+    State {
+      names,
+      reserved_names,
+      invitations,
+      cars,
+      kinds,
+      parts,
+      reports,
+      lines,
+      holds,
+      reminders: _,
+    } = after
+
     is_senior = tx.role >= Role.senior.rank()
 
     only_own_name = names.all_changes(before.names, (member_id, _, _) => member_id == tx.user_id)
@@ -211,6 +224,7 @@ pub State is saved_state.Stored {
       reports,
       lines: _,
       holds: _,
+      reminders: _,
     } = after
 
     has_kind = parts.all_new_values(before.parts, part => part.kind_id, id => kinds.has(id))

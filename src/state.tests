@@ -8,7 +8,8 @@ const no_fit = Report { outcome: :no_fit, note: "", at: Moment.epoch() }
 const bolted_on = Report { ..no_fit, outcome: :bolted_on }
 
 // Yoel, who used to go by Yoyo, has reported that the pump doesn't fit the Chevrolet. Cuca has
-// 99 spare belts and two fans, and Omar holds one of them for the Dodge.
+// 99 spare belts and two fans, and Omar holds one of them for the Dodge. He has been
+// handed a belt for the Chevrolet.
 fn sample_state() -> State {
   var sample = State {}
   sample.names.insert("dani", "Dani")
@@ -26,6 +27,7 @@ fn sample_state() -> State {
   sample.names.insert("omar", "Omar")
   sample.cars.insert("dodge", Car { ..ford, model: "Dodge" })
   sample.holds.insert("omar's", fan_for("omar"))
+  sample.reminders.insert(("chevy", "belt", "omar"), ())
   sample
 }
 
@@ -293,4 +295,11 @@ test "no line has more holds than spares" {
 test "a car with a hold isn't renamed or removed" {
   expect not is_allowed("nena", :admin, db => db.cars.put("dodge", Car { ..ford, model: "DeSoto" }))
   expect not is_allowed("nena", :admin, db => db.cars.remove("dodge"))
+}
+
+test "nobody is reminded of a result that they've given" {
+  id = each("yoel", "dani")
+  expect is_allowed("cuca", :mechanic, db => db.reminders.put(("chevy", "pump", id), ()))
+    == (id == "dani")
+  expect not is_allowed("omar", :mechanic, db => db.reports.put(("chevy", "belt", "omar"), no_fit))
 }

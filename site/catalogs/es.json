@@ -389,5 +389,10 @@
   "text: You're holding one for this car.": "Tienes uno apartado para este carro.",
   "text: Cancel the hold": "Cancelar el apartado",
   "text: What you're holding": "Lo que tienes apartado",
-  "text: You aren't holding any spares.": "No tienes ningún repuesto apartado."
+  "text: You aren't holding any spares.": "No tienes ningún repuesto apartado.",
+  "site/src/words.Say.ask_if_handed_over: Did you hand one {part} to {name}? You'll have one fewer.": "¿Le entregaste a {name} un repuesto de {part}? Te quedará uno menos.",
+  "text: Only its owner can hand a spare over.": "Solo su dueño puede entregar un repuesto.",
+  "text: How did it fit?": "¿Cómo le entró?",
+  "text: Handed over": "Entregado",
+  "text: Yes, handed over": "Sí, lo entregué"
 }

@@ -2,11 +2,16 @@
 import calls
 import icons { Icon }
 import messages { translate }
-import ../../src/my_spares { OwnHold, OwnLine }
+import widgets/dialog
+import ../../src/holds
+import ../../src/my_spares { OwnHold, OwnLine, ShownHold }
+import ../../src/reminders
+import ../../src/reports { Fit }
 import ../../src/spares
 import ./hold_details { HoldDetails }
 import ./layout { Shell }
 import ./list_buttons { EditButton, RemoveButton }
+import ./open_fit
 import ./spare_form { EditLineDialog, RecordSparesDialog }
 import ./words { say }
 
@@ -26,6 +31,14 @@ view SparesScreen() at "/spares" in Shell {
         <Icon name={icons.plus}/>{translate("Record spares")}
       </button>
     </header>
+    if not @mine.reminders.is_empty() {
+      <section id="reminders">
+        <h2>{translate("How did it fit?")}</h2>
+        <div class="cards">
+          for fit in @mine.reminders key "{fit.car_id}-{fit.part_id}" { <Reminder fit={fit}/> }
+        </div>
+      </section>
+    }
     <section id="holds">
       <h2>{translate("What you're holding")}</h2>
       if @mine.holds.is_empty() {
@@ -59,6 +72,29 @@ view SparesScreen() at "/spares" in Shell {
   </main>
 }
 
+view Reminder(fit: Fit) {
+  square = say(:part_on_car(fit.part, fit.car))
+
+  <article class="card">
+    <h3>{square}</h3>
+    <div class="row">
+      <button
+        aria-label="{translate("Report a result")}: {square}"
+        on.click={open_fit.show(fit.car_id, fit.part_id)}
+      >
+        {translate("Report a result")}
+      </button>
+      <button
+        class="ghost"
+        aria-label="{translate("Dismiss")}: {square}"
+        on.click={await Server.reminders.dismiss(fit.car_id, fit.part_id)}
+      >
+        {translate("Dismiss")}
+      </button>
+    </div>
+  </article>
+}
+
 view HoldCard(own: OwnHold) {
   <article class="card">
     <h3>{own.hold.fit.part}</h3>
@@ -82,8 +118,24 @@ view LineCard(line: OwnLine, on.edit) {
       <EditButton name={line.part.label} on.click={on.edit()}/>
     </div>
     if not line.stock.note.is_blank() { <p class="note">{line.stock.note}</p> }
-    for hold in line.holds {
-      <HoldDetails hold={hold} summary={say(:held_by(hold.holder, hold.fit.car))}/>
-    }
+    for hold in line.holds { <HoldOnLine hold={hold}/> }
   </article>
+}
+
+view HoldOnLine(hold: ShownHold) {
+  summary = say(:held_by(hold.holder, hold.fit.car))
+
+  <HoldDetails hold={hold} summary={summary}>
+    <button
+      aria-label="{translate("Handed over")}: {hold.fit.part}. {summary}"
+      on.click={
+        question = say(:ask_if_handed_over(hold.fit.part, hold.holder))
+        if await dialog.confirm(question, accept: translate("Yes, handed over")) {
+          await Server.holds.hand_over(hold.id)
+        }
+      }
+    >
+      <Icon name={icons.check}/>{translate("Handed over")}
+    </button>
+  </HoldDetails>
 }

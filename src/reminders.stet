@@ -1,0 +1,25 @@
+// After a handover, the holder is reminded to say how the part fitted.
+import server/backend { Tx, User }
+import ./access
+import ./rows { ReportKey }
+import ./state { State }
+
+pub fn add_unless_reported(edit db: State, square: ReportKey) {
+  if not db.reports.has(square) { db.reminders.put(square, ()) }
+}
+
+export mutation dismiss(_: User, edit db: State, edit tx: Tx, car_id: Text, part_id: Text) {
+  db.reminders.remove(access.own_key(tx, car_id, part_id))
+}
+
+pub fn remove_for_car(edit db: State, id: Str) {
+  for key in db.reminders.all().under(id).keys() { db.reminders.remove(key) }
+}
+
+pub fn remove_for_part(edit db: State, id: Str) {
+  for key in db.reminders.all_with_key(it => it.part, id).keys() { db.reminders.remove(key) }
+}
+
+pub fn remove_for_holder(edit db: State, id: Str) {
+  for key in db.reminders.all_with_key(it => it.holder, id).keys() { db.reminders.remove(key) }
+}
