@@ -1,0 +1,239 @@
+// Generated steps are taken both on the server and in a plain model of the ticket's rules.
+import calls { Seen }
+import server/scenarios { TestClient, kill, start, wait }
+import ./account { signed_in }
+import ./finder
+import ./holds
+import ./main { play }
+import ./my_spares
+import ./people { id_of }
+import ./reminders
+import ./reports { Finding }
+import ./spares { Stock }
+import ./workshop { Workshop }
+import ./yard { answer, holding, open_yard, recording, recounting, removing }
+
+with scenarios
+
+// Only Cuca reports during a run. Yoel has results wherever a part isn't a lead.
+table Who | shown: Str {
+  yoel    | "Yoel"
+  cuca    | "Cuca"
+  nena    | "Nena"
+}
+
+table Auto  | shown: Str {
+  ford      | "Ford"
+  chevrolet | "Chevrolet"
+}
+
+// The Toyota is a lead for the Ford, and both are proven on the Chevrolet.
+table Donor | shown: Str {
+  toyota    | "Toyota"
+  peugeot   | "Peugeot"
+}
+
+type Small = Int where 0 <= it <= 3
+
+// A count of 0 removes the line. A `Small` after a person picks one of the latest holds, even one
+// that has ended.
+type Step =
+  | set_count(Who, Donor, Small)
+  | hold(Who, Auto, Donor, Who)
+  | cancel(Who, Small)
+  | hand_over(Who, Small)
+  | dismiss(Who, Auto, Donor)
+  | report_or_withdraw_misfit(Auto, Donor)
+  | wait_a_day
+  | restart
+  | disable_and_enable(Who)
+
+type Steps = List<Step> where it.size <= 16
+
+data Held { id: Text, holder: Who, car: Auto, part: Donor, owner: Who, days_left: Int = 2 }
+
+data Model {
+  shop: Workshop,
+  counts: Map<(Who, Donor), Int> = Map(),
+  holds: List<Held> = [],
+  ids: List<Text> = [],  // of every hold, from the newest
+  reminders: List<(Who, Auto, Donor)> = [],
+  cuca_said_no: Set<(Auto, Donor)> = Set(),
+}
+
+fn Who.client(self) -> TestClient { signed_in(@shown) }
+
+fn Model.count(self, owner: Who, part: Donor) -> Int { @counts.get((owner, part)) else 0 }
+
+fn Model.free(self, owner: Who, part: Donor) -> Int {
+  @count(owner, part) - @holds.count(it => it.owner == owner and it.part == part)
+}
+
+fn Model.is_misfit(self, car: Auto, part: Donor) -> Bool {
+  (car is :ford and part is :peugeot) or @cuca_said_no.has((car, part))
+}
+
+fn Model.has_result(self, who: Who, car: Auto, part: Donor) -> Bool {
+  match who {
+    :yoel => car is :chevrolet or part is :peugeot
+    :cuca => @cuca_said_no.has((car, part))
+    :nena => false
+  }
+}
+
+// A "wouldn't fit" on the Chevrolet also ends the Toyota's lead.
+fn Model.is_option(self, car: Auto, part: Donor) -> Bool {
+  not @is_misfit(car, part) and not @is_misfit(:chevrolet, part)
+}
+
+fn Model.set_count(edit self, who: Who, part: Donor, count: Small) {
+  was = @count(who, part)
+  if was == 0 and count == 0 { return }
+  reply = if was == 0 {
+    answer(who.client(), recording(@shop, part.shown, Stock { count }))
+  } else if count == 0 {
+    answer(who.client(), removing(@shop, part.shown, Stock { count: was }))
+  } else {
+    answer(who.client(), recounting(@shop, part.shown, Stock { count: was }, Stock { count }))
+  }
+
+  expect (reply == "ok") == (count >= was - @free(who, part))
+  if reply == "ok" { @counts[(who, part)] = count }
+}
+
+fn Model.hold(edit self, holder: Who, car: Auto, part: Donor, owner: Who) {
+  may = @is_option(car, part)
+    and @free(owner, part) > 0
+    and not @holds.any(it => (it.holder, it.car, it.part) == (holder, car, part))
+  id = holder.client().send(holding(@shop, car.shown, part.shown, owner.shown)) catch _ {
+    expect not may
+    return
+  }
+
+  expect may
+  @holds.push(Held { id, holder, car, part, owner })
+  @ids.insert(0, id)
+}
+
+fn Model.end_hold(edit self, who: Who, age: Int, is_handover: Bool) {
+  id = copy @ids.get(age) else return
+  call = if is_handover { Server.holds.hand_over(id) } else { Server.holds.cancel(id) }
+  ended = copy @holds.first_where(it => {
+    it.id == id and (who == it.owner or (who == it.holder and not is_handover))
+  })
+
+  expect (answer(who.client(), call) == "ok") == (ended is not none)
+  held = ended else return
+  @holds.retain(it => it.id != id)
+  if not is_handover { return }
+  @counts[(held.owner, held.part)] = @count(held.owner, held.part) - 1
+  square = (held.holder, held.car, held.part)
+  if not @has_result(held.holder, held.car, held.part) and not @reminders.has(square) {
+    @reminders.push(square)
+  }
+}
+
+fn Model.report_or_withdraw_misfit(edit self, car: Auto, part: Donor) {
+  if @cuca_said_no.has((car, part)) {
+    seen = Seen.of(Finding { outcome: :no_fit })
+    Who.cuca.client().send(Server.reports.withdraw(@shop.id(car.shown), @shop.id(part.shown), seen))
+    _ = @cuca_said_no.swap_remove((car, part))
+  } else {
+    Who.cuca.client().send(@shop.reporting(car.shown, part.shown, :no_fit))
+    @cuca_said_no.add((car, part))
+    @reminders.retain(it => it != (Who.cuca, car, part))
+  }
+}
+
+fn Model.disable_and_enable(edit self, who: Who) {
+  admin = signed_in("admin")
+  for is_disabled in [true, false] {
+    admin.send(Server.people.set_disabled(id_of(admin, who.shown), is_disabled))
+  }
+
+  @shop.nena = Who.nena.client()
+  @counts.retain((line, _) => line.0 != who)
+  @holds.retain(it => it.holder != who and it.owner != who)
+  @reminders.retain(it => it.0 != who)
+}
+
+fn Model.take_step(edit self, step: Step) {
+  match step {
+    :set_count(who, part, count) => @set_count(who, part, count)
+    :hold(holder, car, part, owner) => @hold(holder, car, part, owner)
+    :cancel(who, age) => @end_hold(who, age, false)
+    :hand_over(who, age) => @end_hold(who, age, true)
+    :dismiss(who, car, part) => {
+      who.client().send(Server.reminders.dismiss(@shop.id(car.shown), @shop.id(part.shown)))
+      @reminders.retain(it => it != (who, car, part))
+    }
+    :report_or_withdraw_misfit(car, part) => @report_or_withdraw_misfit(car, part)
+    :wait_a_day => {
+      wait(24h)
+      for edit held in @holds { held.days_left -= 1 }
+      @holds.retain(it => it.days_left > 0)
+    }
+    :restart => {
+      kill()
+      start([])
+    }
+    :disable_and_enable(who) => @disable_and_enable(who)
+  }
+}
+
+fn Model.compare_own_screen(self, who: Who) {
+  client = who.client()
+  mine = client.send(Server.my_spares.whole())
+  expect mine.lines.map(it => (copy it.part.id, Int(it.stock.count))).sorted()
+    == Donor.all
+      .map(part => (@shop.id(part.shown), @count(who, part)))
+      .filter(it => it.1 > 0)
+      .sorted()
+
+  on_lines = @holds.filter(it => it.owner == who)
+  expect mine.lines.flat_map(line => line.holds.map(it => copy it.id)).sorted()
+    == on_lines.map(it => copy it.id).sorted()
+  expect mine.holds.map(it => (copy it.hold.id, it.hold.is_misfit))
+    == @holds.filter(it => it.holder == who).map(it => (copy it.id, @is_misfit(it.car, it.part)))
+
+  squares = @reminders.filter(it => it.0 == who)
+  expect mine.reminders.map(it => (copy it.car_id, copy it.part_id)).sorted()
+    == squares.map(it => (@shop.id(it.1.shown), @shop.id(it.2.shown))).sorted()
+  expect client.send(Server.my_spares.waiting()) == on_lines.size + squares.size
+}
+
+fn Model.compare_options(self, car: Auto) {
+  found =
+    @shop.nena.send(Server.finder.search(@shop.id(car.shown), @shop.id("Alternators"))) else never
+  for part in Donor.all {
+    option = found.options.first_where(it => it.part.details.donor == part.shown)
+    expect (option is not none) == @is_option(car, part)
+    expect found.misfits.any(it => it.part.details.donor == part.shown) == @is_misfit(car, part)
+    offers = (option else continue).offers
+    expect offers.map(it => (copy it.owner, it.free))
+      == Who.all.map(who => (Text(who.shown), @free(who, part))).filter(it => it.1 > 0).sorted()
+  }
+}
+
+// Few generated runs would get as far as a hold, so each begins with three.
+const opening: List<Step> = [
+  :set_count(:yoel, :toyota, 2),
+  :set_count(:cuca, :peugeot, 2),
+  :hold(:cuca, :ford, :toyota, :yoel),
+  :wait_a_day,
+  :hold(:yoel, :chevrolet, :peugeot, :cuca),
+  :hold(:cuca, :chevrolet, :toyota, :yoel),
+]
+
+test "spares, holds and reminders follow the model" (steps: Steps) {
+  set_time_limit(5m)
+  play(() => {
+    var model = Model { shop: open_yard().0 }
+    for step in opening { model.take_step(step) }
+    for step in steps {
+      model.take_step(step)
+      for who in Who.all { model.compare_own_screen(who) }
+      for car in Auto.all { model.compare_options(car) }
+    }
+  })
+}
