@@ -16,9 +16,13 @@ h1, h2, h3, hgroup { overflow-wrap: anywhere }
 .brand { --car-width: 3.25rem; font-family: var(--font-heading); line-height: 1.1 }
 .account .wide-only { max-width: 6rem; overflow: hidden; text-overflow: ellipsis }
 
-/* The count sits on its link's corner, so it takes no room from the others. */
-nav a:has(> #waiting) { position: relative }
-#waiting { position: absolute; inset: 0 0 auto auto; min-height: 0; margin: 0; padding: 0 0.35rem; border-radius: 1rem; background: var(--taxi-yellow); color: #26282b; font-size: 0.7rem; font-weight: 700; line-height: 1rem }
+#waiting { min-height: 0; margin: 0; padding: 0 0.35rem; border-radius: 1rem; background: var(--taxi-yellow); color: #26282b; font-size: 0.7rem; font-weight: 700; line-height: 1rem }
+
+/* On a phone that count sits on its link's corner, so it takes no room from the others. */
+@media (width <= 48rem) {
+  nav a:has(> #waiting) { position: relative }
+  #waiting { position: absolute; inset: 0 0 auto auto }
+}
 
 /* On a tablet the sections are in the bar, and leave no room for the names. */
 @media (40rem <= width < 76rem) {

@@ -35,6 +35,12 @@ test "a handover takes one spare, changes no result, and reminds its holder" wit
     ids = [shop.dani, cuca].map(holder => holder.send(holding(shop, "Ford", "Toyota")))
     yoel = shop.yoel.open_tab("/spares")
     expect badge(yoel) == ["2"]
+    yoel.click("Edit Toyota · Alternator")
+    yoel.type("How many you have", "1")
+    yoel.click("Save")
+    expect yoel.is_visible("More than that are held. Cancel a hold first.")
+    yoel.click("Cancel")
+
     expect answer(shop.dani, Server.holds.hand_over(ids[0]))
       == "Only its owner can hand a spare over."
     for other in [shop.dani, shop.nena, signed_in("admin")] {

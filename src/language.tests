@@ -1,9 +1,11 @@
 import json
 import test_tabs { css, open_tab }
 import server/scenarios
+import ./finder { address }
 import ./main { play }
 import ./people { invited }
 import ./workshop { open_workshop }
+import ./yard { open_yard, recording, two }
 
 with scenarios
 
@@ -37,6 +39,25 @@ test "a mechanic who follows a link to People is refused in Spanish" with test_t
   play(() => {
     tab = invited("Yoel").0.open_tab("/people?lang=es")
     expect tab.texts(css("h1")) == ["No tienes permiso para hacer eso."]
+  })
+}
+
+test "a spare is found, held and handed over in Spanish" with test_tabs {
+  play(() => {
+    (shop, cuca) = open_yard()
+    shop.yoel.send(recording(shop, "Toyota", two))
+    tab = cuca.open_tab("{address(shop, "Ford")}&lang=es")
+    expect tab.is_visible("Carro afín: 1957 Chevrolet Bel Air")
+    tab.click("Apartar uno: Toyota · Alternator. Yoel tiene 2 libres")
+
+    owner = shop.yoel.open_tab("/spares?lang=es")
+    expect owner.is_visible("Apartado por Cuca para el 1956 Ford Fairlane")
+    owner.click(css("button", text: "Entregado"))
+    owner.click("Sí, lo entregué")
+    expect owner.is_visible("1 repuesto")
+    tab.click("Mis repuestos")
+    expect tab.texts(css("#reminders :is(h2, h3)"))
+      == ["¿Cómo le entró?", "Toyota · Alternator en el 1956 Ford Fairlane"]
   })
 }
 

@@ -1,11 +1,40 @@
 // These measure the navigation, and the screens for spares, in both languages.
 import test_tabs { BrowserTab, css }
 import server/scenarios
+import ./cars { CarDetails }
+import ./finder { address }
 import ./given_up_names { rename }
 import ./main { play }
-import ./yard { open_yard }
+import ./holds
+import ./parts { PartDetails }
+import ./spares { Stock }
+import ./workshop { Workshop }
+import ./yard { holding, open_yard, recording }
 
 with scenarios, test_tabs
+
+// Yoel's screens have one of everything, and each name and note is as long as it can be.
+pub fn crowded_yard(filler: Str) -> Workshop {
+  var (shop, cuca) = open_yard()
+  (name, note) = (filler.repeat(60).first_bytes(60), filler.repeat(200).first_bytes(200))
+  shop.ids["Long"] = shop.nena.send(Server.cars.add(CarDetails { year: 1950, model: name }))
+  details = PartDetails { kind_id: shop.id("Alternators"), donor: name, name }
+  shop.ids["Wide"] = shop.nena.send(Server.parts.add(details))
+  for part in ["Wide", "Lada", "Hyundai"] {
+    shop.dani.send(shop.reporting("Long", part, :bolted_on))
+    shop.yoel.send(recording(shop, part, Stock { count: 99, note }))
+  }
+
+  shop.yoel.send(Server.holds.hand_over(shop.yoel.send(holding(shop, "Long", "Wide"))))
+  for (holder, part) in [(shop.yoel, "Lada"), (cuca, "Wide")] {
+    _ = holder.send(holding(shop, "Long", part))
+  }
+
+  cuca.send(shop.reporting("Long", "Lada", :no_fit))
+  expect rename(shop.yoel, note.first_bytes(100)) is none
+  expect rename(cuca, "C{note.first_bytes(99)}") is none
+  shop
+}
 
 fn expect_whole_navigation(tab: BrowserTab, width: Int) {
   (links, menu) = (tab.bounding_boxes(css("nav a")), tab.bounding_box(css(".account")))
@@ -20,12 +49,41 @@ fn expect_whole_navigation(tab: BrowserTab, width: Int) {
 test "the navigation fits a phone, and every wider screen" {
   set_time_limit(2m)
   play(() => {
-    (shop, _) = open_yard()
-    expect rename(shop.yoel, "W".repeat(100)) is none
-    tab = shop.yoel.open_tab("/spares?lang={each("en", "es")}")
+    tab = crowded_yard("W").yoel.open_tab("/spares?lang={each("en", "es")}")
+    expect tab.texts(css("nav .badge")) == ["3"]
     for width in [360, 640, 767, 768, 769, 959, 960, 1215, 1216, 1600] {
       tab.resize(width, 800)
       expect_whole_navigation(tab, width)
+    }
+  })
+}
+
+test "the new screens fit a phone, with the longest names and notes" {
+  set_time_limit(2m)
+  play(() => {
+    shop = crowded_yard("W")
+    tab = shop.yoel.open_tab("/?lang={each("en", "es")}")
+    tab.resize(360, 800)
+    for place in [
+      address(shop, "Long"),
+      address(shop, "Ford"),
+      "/cars/{shop.id("Long")}",
+      "/parts",
+      "/spares",
+    ] {
+      tab.visit(place)
+      expect not tab.overflows_horizontally(css("html, main, .card, .card *"))
+      expect_whole_navigation(tab, 360)
+    }
+
+    for opener in [
+      ".hold .row > :first-child[aria-label*=CW]",
+      "#lines .card:first-child .title > :last-child",
+      "main .primary",
+    ] {
+      tab.click(css(opener))
+      expect tab.count(css("dialog")) == 1 and not tab.overflows_horizontally(css("html, dialog"))
+      tab.press("escape")
     }
   })
 }

@@ -14,7 +14,7 @@ pub view HoldDetails(hold: ShownHold, summary: Text, children: view()) {
     <p class="muted">{say(:ends_at(locale.date_time(hold.ends_at)))}</p>
     if hold.is_misfit {
       <button
-        class="plain alert danger"
+        class="plain misfit tone-no_fit"
         on.click={open_fit.show(hold.fit.car_id, hold.fit.part_id)}
       >
         <Icon name={icons.triangle_alert}/>{say(:reported_not_to_fit(hold.fit.car))}
