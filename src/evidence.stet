@@ -112,7 +112,7 @@ fn Evidence.leads(self, db: State, car: Text, kind: Text) -> List<Lead> {
   leads
 }
 
-spec fn is_sound(db: State, lead: Lead) -> Bool {
+pub spec fn is_sound(db: State, lead: Lead) -> Bool {
   lead.partner_ids.size > 0 and are_backers(db, lead.partner_ids, lead.car_id, lead.part_id)
 }
 

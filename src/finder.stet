@@ -2,12 +2,13 @@
 import calls
 import extra/text_order
 import server/backend { Now, User }
-import ../share/tally { Tally }
+import ../share/tally { Outcome, Tally }
 import ./access
 import ./account
 import ./cars { Car }
-import ./evidence
+import ./evidence { Lead, is_sound }
 import ./kinds { Kind }
+import ./lead_rules { backs }
 import ./parts { Part }
 import ./reports { Fit }
 import ./state { State }
@@ -35,20 +36,62 @@ pub data Misfit { part: Part, tally: Tally }
 pub data Found { car_id: Text, options: List<Candidate> = [], misfits: List<Misfit> = [] }
 pub data Choices { cars: List<Car>, kinds: List<Kind> }
 
+spec fn is_reported(db: State, car: Text, part: Text, outcome: Outcome) -> Bool {
+  any mechanic: Text { db.reports.row((car, part, mechanic))?.outcome == outcome }
+}
+
+spec fn is_backed(db: State, car: Text, part: Text) -> Bool {
+  any partner: Text { backs(db, partner, car, part) }
+}
+
+// Which group a part is in, said directly of the saved rows.
+spec fn belongs(db: State, car: Text, part: Text, group: Group) -> Bool {
+  (bolted, machined) =
+    (is_reported(db, car, part, :bolted_on), is_reported(db, car, part, :machined))
+  not is_reported(db, car, part, :no_fit) and match group {
+    :proven => bolted and not machined
+    :lead => not bolted and not machined and is_backed(db, car, part)
+    :machined => machined and not bolted
+    :disputed => bolted and machined
+  }
+}
+
 export query choices(user: User, db: State) -> Choices {
   Choices { cars: cars.in_order(user, db), kinds: kinds.in_order(user, db) }
 }
 
 // Returns none unless the car and the kind are both listed.
 export query search(user: User, db: State, now: Now, car_id: Text, kind_id: Text) -> Found? {
+  // Nobody is offered a part that a mechanic has found not to fit.
+  claim if succeeds and result is some(found) {
+    every option in found.options {
+      every mechanic: Text {
+        db.reports.row((car_id, option.part.id, mechanic))?.outcome != :no_fit
+      }
+    }
+  }
+
+  // Each option is in the right group, and its button would hold that part for this car.
+  claim if succeeds and result is some(found) {
+    every option in found.options {
+      belongs(db, car_id, option.part.id, option.group)
+        and (option.fit.car_id, option.fit.part_id) == (car_id, option.part.id)
+    }
+  }
+
   if not db.cars.has(car_id) or not db.kinds.has(kind_id) { return none }
   (leads, all_cars) = (evidence.leads_for(db, car_id, kind_id), cars.in_order(user, db))
   own_holds = access.own_holds(db, user, now)
   var found = Found { car_id }
   for part in by_donor_and_name(user, db, kind_id) {
+    invariant every option in found.options {
+      belongs(db, car_id, option.part.id, option.group)
+        and (option.fit.car_id, option.fit.part_id) == (car_id, option.part.id)
+    }
+
     counts = tally_of(user, db, car_id, part.id)
     if counts.no_fit > 0 { found.misfits.push(Misfit { part, tally: counts }) }
-    partner_ids = leads.first_where(it => it.part_id == part.id)?.partner_ids else []
+    partner_ids = partners_behind(db, leads, car_id, part.id)
     group = group_of(counts, is_lead: not partner_ids.is_empty()) else continue
     found.options.push(Candidate {
       fit: reports.fit(db, car_id, part.id),
@@ -65,19 +108,31 @@ export query search(user: User, db: State, now: Now, car_id: Text, kind_id: Text
   found
 }
 
-pub fn check_is_option(user: User, db: State, car_id: Text, part_id: Text) {
+// Returns the part's group, and refuses a part that has none.
+pub fn check_is_option(user: User, db: State, car_id: Text, part_id: Text) -> Group {
+  claim if succeeds { belongs(db, car_id, part_id, result) }
+
   counts = tally_of(user, db, car_id, part_id)
   if counts.no_fit > 0 {
     fail calls.invalid("That part is reported not to fit this car.")
   }
 
   // Finding the leads reads every result, so that's only done for an untried part.
-  is_lead = counts.verdict() is :untried
-    and evidence.leads_for(db, car_id, access.part(db, part_id).kind_id)
-      .any(it => it.part_id == part_id)
-  if group_of(counts, is_lead) is none {
-    fail calls.invalid("That part isn't an option for this car.")
-  }
+  kind_id = access.part(db, part_id).kind_id
+  leads = if counts.verdict() is :untried { evidence.leads_for(db, car_id, kind_id) } else { [] }
+  is_lead = not partners_behind(db, leads, car_id, part_id).is_empty()
+  group_of(counts, is_lead) else fail calls.invalid("That part isn't an option for this car.")
+}
+
+fn partners_behind(db: State, leads: [Lead], car_id: Text, part_id: Text) -> List<Text> {
+  proved require every lead in leads { is_sound(db, lead) }
+  claim if not result.is_empty() { is_backed(db, car_id, part_id) }
+
+  lead = leads.first_where(it => it.car_id == car_id and it.part_id == part_id) else return []
+
+  // Any one partner shows that it's a lead.
+  prove backs(db, lead.partner_ids[0], car_id, part_id)
+  lead.partner_ids
 }
 
 // A lead has no results, and nothing else has partners.
@@ -102,8 +157,21 @@ fn by_donor_and_name(user: User, db: State, kind_id: Str) -> List<Part> {
 }
 
 pub fn tally_of(user: User, db: State, car_id: Str, part_id: Str) -> Tally {
+  claim every outcome: Outcome {
+    result.count(outcome) >= 0
+      and (result.count(outcome) > 0) == is_reported(db, car_id, part_id, outcome)
+  }
+
   var counts = Tally {}
-  for (_, report) in access.reports_on(db, user, car_id, part_id) { counts.add(report.outcome) }
+  saved = access.reports_on(db, user, car_id, part_id)
+  for done, (_, report) in saved {
+    invariant every outcome: Outcome {
+      counts.count(outcome) == saved[..done].count(it => it.1.outcome == outcome)
+    }
+
+    counts.add(report.outcome)
+  }
+
   counts
 }
 

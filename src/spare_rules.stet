@@ -9,6 +9,19 @@ pub fn check_change(before: State, after: State, edit tx: Tx) {
   check_lines(before, after, edit tx)
   check_holds(before, after, edit tx)
 
+  // The tables began empty, so it's enough that no change is the first to break this.
+  is_covered = after.holds.all_new_values(
+    before.holds,
+    hold => hold.line(),
+    key => has_enough(after, key),
+  )
+    and after.lines.all_changes(before.lines, (key, _, _) => {
+      has_enough(after, key) or not has_enough(before, key)
+    })
+
+  kept_covered = tx.keeps_rule("no line has more holds than spares", is_covered)
+  proved require kept_covered
+
   // Leads come from these tables alone.
   same_book = after.reports.all_changes(before.reports, (_, _, _) => false)
     and after.cars.all_changes(before.cars, (_, _, _) => false)
@@ -58,8 +71,7 @@ fn check_holds(before: State, after: State, edit tx: Tx) {
 
   may_fit = holds.all_changes(before.holds, (_, _, now) => {
     hold = now else return true
-    results = before.reports.all().under((hold.car_id, hold.part_id)).values()
-    results.all(report => report.outcome != :no_fit)
+    not is_misfit(before, hold.car_id, hold.part_id)
   })
 
   kept_fit = tx.keeps_rule("no part is newly held for a car that it's reported not to fit", may_fit)
@@ -88,6 +100,16 @@ fn check_holds(before: State, after: State, edit tx: Tx) {
   tx.guard_rule("only its two people, a disabling or time can end a hold", is_ended_fairly)
 }
 
+fn is_misfit(db: State, car_id: Text, part_id: Text) -> Bool {
+  claim result == any mechanic: Text {
+    db.reports.row((car_id, part_id, mechanic))?.outcome == :no_fit
+  }
+
+  results = db.reports.all().under((car_id, part_id)).to_list()
+  prove every (key, report) in results { db.reports.row((car_id, part_id, key.2)) == report }
+  results.any(((_, report)) => report.outcome == :no_fit)
+}
+
 fn is_disabled(tx: Tx, id: Str) -> Bool { tx.members.get(id)?.disabled == true }
 
 pub fn check_rows(before: State, after: State, edit checks: Checks) {
@@ -97,14 +119,6 @@ pub fn check_rows(before: State, after: State, edit checks: Checks) {
 
   kept_listed = checks.keeps_rule("a line names a listed part", is_listed)
   proved require kept_listed
-
-  is_covered = after.holds.all_new_values(
-    before.holds,
-    hold => hold.line(),
-    key => has_enough(after, key),
-  ) and after.lines.all_changes(before.lines, (key, _, _) => has_enough(after, key))
-  kept_covered = checks.keeps_rule("no line has more holds than spares", is_covered)
-  proved require kept_covered
 
   is_wanted = after.reminders.all_changes(before.reminders, (square, _, now) => {
     now is none or not after.reports.has(square)

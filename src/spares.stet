@@ -84,5 +84,8 @@ export mutation remove(_: User, edit db: State, edit tx: Tx, part_id: Text, seen
 pub fn remove_all_of(edit db: State, person_id: Str) {
   reminders.remove_for_holder(edit db, person_id)
   holds.end_all_of(edit db, person_id)
-  for key in db.lines.all_with_key(it => it.owner, person_id).keys() { db.lines.remove(key) }
+  for key in db.lines.all_with_key(it => it.owner, person_id).keys() {
+    if db.holds_on(key) > 0 { panic("the holds on their lines have just been ended") }
+    db.lines.remove(key)
+  }
 }
