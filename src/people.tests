@@ -153,3 +153,13 @@ test "each admin that the settings add has a name of their own" with scenarios {
     expect all_names(signed_in("spare")) == ["Admin", "Admin 3", "admin2"]
   })
 }
+
+test "someone who had over 100 invitations before the limit can send those again, but no more" {
+  var db = State {}
+  for n in 0..150 {
+    db.invitations.insert("guest-{n}", OpenInvitation { sender_id: "nena" })
+  }
+
+  expect make_sender(edit db, "guest-7", "nena") succeeds
+  expect make_sender(edit db, "pepe", "nena") fails _
+}

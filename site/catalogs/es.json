@@ -237,7 +237,7 @@
   "text: Their role": "Su función",
   "text: An admin can demote or disable any other admin, including you.": "Un administrador puede bajar de rango o desactivar a cualquier otro, incluso a ti.",
   "text: Invite": "Invitar",
-  "text: If you disable someone who has left, their results stay.": "Si desactivas a alguien que se fue, sus resultados se quedan.",
+  "text: If you disable someone who has left, their results stay. Their spares and holds go.": "Si desactivas a alguien que se fue, sus resultados se quedan. Sus repuestos y apartados se quitan.",
   "text: Invited": "Invitado",
   "text: Disabled": "Desactivado",
   "text: Senior mechanic": "Maestro mecánico",

@@ -21,7 +21,11 @@ view PeopleScreen() at "/people" in Shell {
     <header>
       <hgroup>
         <h1>{translate("People")}</h1>
-        <p>{translate("If you disable someone who has left, their results stay.")}</p>
+        <p>
+          {translate(
+            "If you disable someone who has left, their results stay. Their spares and holds go."
+          )}
+        </p>
       </hgroup>
     </header>
     <div class="columns">
