@@ -1,7 +1,8 @@
 # Notes
 
 ## Open questions
-None.
+- The ticket says that everyone sees a line, but Find a part shows only the free spares of options. So the list of parts shows every line too, with its whole count. Is that the right place?
+- The limit of 100 doesn't touch invitations that are already open. Disabling their sender withdrew 50,000 of those within a request's usual limits, but failed at about 90,000. Someone with that many could only be disabled once some had been withdrawn. Is that acceptable?
 
 ## Rules that always hold
 Who may see and do what:
@@ -44,7 +45,7 @@ Spares and holds:
 - A mechanic has one result for each part on each car. A senior mechanic may report too, and their result counts the same as anyone's.
 - A mechanic may change or withdraw their own result. A "wouldn't fit" then no longer counts, so that part may be suggested again.
 - A car or a part with results can still have its notes edited, and a part can move to another kind, which can make or end leads.
-- Closing the form for a result, a car or a part keeps what was typed, on that device and for that account, even through a sign-out. Cancel or Discard throws it away.
+- Closing the form for a result, a car, a part or spares keeps what was typed, on that device and for that account, even through a sign-out. Cancel or Discard throws it away.
 - A note of more than 15 lines scrolls, so that it can't push other results far down the screen.
 - Leads with more partners behind them are listed first. A lead's drawing shows the partner that shares the most parts, and at most three of those parts. Each part in it shows its donor and its name, which wrap on a phone.
 - The map leaves out a car or a part that has no proven swap and no lead in that kind.
@@ -75,5 +76,7 @@ Finding a part:
 - A hold stays if its part stops being an option, or changes kind. While the part is reported not to fit that car, the hold warns both people, and can still be handed over.
 - A hold gives its holder the line's note, since that may say where to collect it.
 - After a handover, a holder with no result in that square has one reminder for it, however many they were handed. It goes for good when they report or dismiss it, or the car or the part is removed.
+- My spares lists the lines that have holds first, and the holds that end soonest first. A handover asks the owner to confirm it.
+- The navigation calls the two screens "Find" and "Spares", so that it fits a phone.
 - The navigation's count is the holds on a person's lines plus their reminders. Their holds on other people's lines aren't in it.
 - Disabling someone removes their lines and reminders, and ends the holds by them and on their lines. Enabling them revives nothing.
