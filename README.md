@@ -52,7 +52,7 @@ Of the verdict on a square's counts (share/tally.stet): it's untried just when t
 The proofs about what's sent stop at the value that each query returns. They all take the word of Stet's libraries for how rows are kept and who is signed in. Those about changes don't cover what an earlier release saved, so two people, cars, kinds or parts that already share a name keep it.
 
 ## What's checked at run time
-- The proofs about names rest on two checks that end the request if they fail: that whoever reports has a name, and that someone who hasn't accepted their invitation has no results, spares or holds. Those about holds rest on three more: that a new hold's id is unused, that a held spare's line is there, and that a disabled person's lines have no holds left when they're removed. A search of generated requests trips none of them.
+- The proofs about names rest on two checks that end the request if they fail: that whoever reports has a name, and that someone who hasn't accepted their invitation has no results, spares or holds. Those about holds rest on three more: that a new hold's id is unused, that a held spare's line is there, and that a disabled person's lines have no holds left when they're removed. A search of generated requests trips none of them. It doesn't manage to make a new hold, so that's left to the generated steps in src/spares_model.tests.
 - An invitation isn't saved or accepted unless its sender has the right to send it at that moment. Those from before senders were recorded are exempt, so look over People once after upgrading.
 - Another's line is removed only when they're disabled, and a disabled person gets no new line or hold. A running hold is ended only by its holder, the spare's owner or the disabling of either.
 - Each rule in src/state.stet and src/spare_rules.stet is also checked on every change.

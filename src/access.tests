@@ -112,7 +112,7 @@ fn accept_invitation(staff: TestClient, name: Str, since: scenarios.Checkpoint) 
 }
 
 // The rules' proofs say nothing of a call that panics, as a few would if an account had no name.
-// Each seed takes most of a minute, so this has just four.
+// Each seed takes over a minute, so this has just four.
 test "no request panics or gets a 500" with scenarios {
   set_time_limit(10m)
 
