@@ -1,8 +1,7 @@
 # Notes
 
 ## Open questions
-- The ticket says that everyone sees a line, but Find a part shows only the free spares of options. So the list of parts shows every line too, with its whole count. Is that the right place?
-- The limit of 100 doesn't touch invitations that are already open. Disabling their sender withdrew 50,000 of those within a request's usual limits, but failed at about 90,000. Someone with that many could only be disabled once some had been withdrawn. Is that acceptable?
+- The ticket lists every part that isn't an option among the other spares, and keeps one there that the reader holds. But no part may be offered for a car that it's reported not to fit. So such a part is only under "Reported not to fit", even for someone who already holds it, whose hold stays in My spares with its warning. Is that what was meant?
 
 ## Rules that always hold
 Who may see and do what:
@@ -33,7 +32,7 @@ Spares and holds:
 - Each person has at most one line for a part, of 1 to 99 spares. Only they can change or remove it, unless they're disabled.
 - No line ever has more holds than spares, and each handover takes exactly one, through races, repeated requests and restarts.
 - No part is offered, or newly held, for a car that it's reported not to fit.
-- Spares, holds and handovers never change a result or a lead.
+- Spares, holds and handovers never change a result or a lead, and never make a part an option or change its group.
 - Nobody has more than one hold for a car and a part, or more than ten in all.
 - A hold ends only when its holder or the spare's owner cancels it or is disabled, when the owner hands it over, or when 48 hours have passed.
 - A part with spares, or a car with a hold, can't be renamed or removed.
@@ -70,8 +69,11 @@ Finding a part:
 - A spare's note is optional, and has up to 200 characters. The list of parts shows every line, under its owner's name. A spare that nobody holds is free.
 - Find a part keeps its car and kind in the address. Its options are proven swaps, then leads, then parts that needed machining, then those disputed between bolting on and machining.
 - Within a group, parts with a free spare come first, then those with more results (for leads, more partners), then by donor and name. An option lists, by name, just the people who have a free one.
-- Parts with any "wouldn't fit" on the car come last, by donor and name, with their counts and no spares. Untried parts that aren't leads don't appear.
-- Anyone may hold a free spare of an option, even their own. A hold can't be extended, but once it has ended its holder may hold again.
+- Parts with any "wouldn't fit" on the car come last, by donor and name, with their counts and no spares.
+- "Other spares of this kind" comes between the options and those. It has each untried part that isn't a lead, if someone has a free one or the reader holds one for this car, and is left out when it's empty.
+- Other spares that are proven on the most cars come first, and then they go by donor and name. One that the reader holds keeps its place, even with none free.
+- The messages about no option and no free spare speak only of the options, so other spares can follow either.
+- Anyone may hold a free spare of any part that isn't reported not to fit the car, even their own. A hold can't be extended, but once it has ended its holder may hold again.
 - An owner can't lower a count below its holds, or remove a line that has any. A handover lowers the count by one, and at zero the line goes, with its note.
 - A hold stays if its part stops being an option, or changes kind. While the part is reported not to fit that car, the hold warns both people, and can still be handed over.
 - A hold gives its holder the line's note, since that may say where to collect it.
