@@ -1,5 +1,4 @@
 // What to try on one car, in one kind of part, and who has one.
-import calls
 import extra/text_order
 import server/backend { Now, User }
 import ../share/tally { Outcome, Tally }
@@ -106,22 +105,6 @@ export query search(user: User, db: State, now: Now, car_id: Text, kind_id: Text
 
   found.options.sort_by(it => (Int(it.group), it.offers.is_empty(), -it.support()))
   found
-}
-
-// Returns the part's group, and refuses a part that has none.
-pub fn check_is_option(user: User, db: State, car_id: Text, part_id: Text) -> Group {
-  claim if succeeds { belongs(db, car_id, part_id, result) }
-
-  counts = tally_of(user, db, car_id, part_id)
-  if counts.no_fit > 0 {
-    fail calls.invalid("That part is reported not to fit this car.")
-  }
-
-  // Finding the leads reads every result, so that's only done for an untried part.
-  kind_id = access.part(db, part_id).kind_id
-  leads = if counts.verdict() is :untried { evidence.leads_for(db, car_id, kind_id) } else { [] }
-  is_lead = not partners_behind(db, leads, car_id, part_id).is_empty()
-  group_of(counts, is_lead) else fail calls.invalid("That part isn't an option for this car.")
 }
 
 fn partners_behind(db: State, leads: [Lead], car_id: Text, part_id: Text) -> List<Text> {

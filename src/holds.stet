@@ -21,7 +21,9 @@ export mutation add(
 ) -> Text {
   Fit { car_id, part_id, .. } = seen.value
   seen.check_unchanged(reports.fit(db, car_id, part_id))
-  _ = finder.check_is_option(user, db, car_id, part_id)
+  if finder.tally_of(user, db, car_id, part_id).no_fit > 0 {
+    fail calls.invalid("That part is reported not to fit this car.")
+  }
 
   // A proof doesn't know that this can't be the id of a hold that's about to be cleared away.
   id = tx.new_id()

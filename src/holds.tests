@@ -19,14 +19,13 @@ pub const is_gone = "That spare is gone."
 pub const has_ended = "That hold has ended."
 pub const is_misfit = "That part is reported not to fit this car."
 
-test "only an option can be held, and only once for each car" {
+test "any part but a misfit can be held, and only once for each car" {
   play(() => {
     (shop, _) = open_yard()
     for owner in [shop.yoel, shop.nena] { owner.send(recording(shop, "Peugeot", three)) }
     shop.yoel.send(recording(shop, "Nissan", two))
     expect answer(shop.dani, holding(shop, "Ford", "Peugeot")) == is_misfit
-    expect answer(shop.dani, holding(shop, "Ford", "Nissan"))
-      == "That part isn't an option for this car."
+    expect answer(shop.dani, holding(shop, "Ford", "Nissan")) == "ok"
     expect answer(shop.dani, holding(shop, "Ford", "Lada")) == is_gone
 
     _ = shop.dani.send(holding(shop, "Chevrolet", "Peugeot"))

@@ -102,7 +102,7 @@ fn Model.set_count(edit self, who: Who, part: Donor, count: Small) {
 }
 
 fn Model.hold(edit self, holder: Who, car: Auto, part: Donor, owner: Who) {
-  may = @is_option(car, part)
+  may = not @is_misfit(car, part)
     and @free(owner, part) > 0
     and not @holds.any(it => (it.holder, it.car, it.part) == (holder, car, part))
   id = holder.client().send(holding(@shop, car.shown, part.shown, owner.shown)) catch _ {

@@ -375,7 +375,6 @@
   "text: You can have up to ten holds. Cancel one first.": "Puedes tener hasta diez apartados. Cancela uno primero.",
   "text: That hold has ended.": "Ese apartado ya terminó.",
   "text: That part is reported not to fit this car.": "Reportaron que esa pieza no le sirve a este carro.",
-  "text: That part isn't an option for this car.": "Esa pieza no es una opción para este carro.",
   "text: More than that are held. Cancel a hold first.": "Hay más apartados que eso. Cancela uno primero.",
   "text: Someone holds one of these, so they can't be removed.": "Alguien tiene uno de estos apartado, así que no se pueden quitar.",
   "text: A spare is held for this car, so it can't be renamed.": "Hay un repuesto apartado para este carro, así que no se le puede cambiar el nombre.",
