@@ -133,6 +133,19 @@ pub fn leads_for(db: State, car: Text, kind: Text) -> List<Lead> {
   Evidence(db).leads(db, car, kind)
 }
 
+// The cars that a part is proven on. It reads just that part's results.
+pub fn cars_proven(db: State, part: Text) -> Set<Text> {
+  claim every car: Text { result.has(car) == is_proven(db, car, part) }
+
+  reports = db.reports.all_with_key(it => it.part, part).to_list()
+  doubts = reports.filter(((_, report)) => report.outcome != :bolted_on)
+  cars_in(reports).difference(cars_in(doubts))
+}
+
+fn cars_in(reports: [(ReportKey, Report)]) -> Set<Text> {
+  Set.of(reports.map(((key, _)) => key.0))
+}
+
 pub fn all_leads(db: State) -> List<Lead> {
   // Each lead follows the rule and names all its partners, and none that the rule gives is left
   // out.

@@ -29,10 +29,25 @@ pub data Candidate {
   is_held: Bool,  // by the reader, for this car
 }
 
+// A part that's untried on the car and isn't a lead, but is on someone's shelf.
+pub data OtherSpare {
+  fit: Fit,
+  part: Part,
+  cars_proven: Int,
+  offers: List<Offer>,
+  is_held: Bool,  // by the reader, for this car
+}
+
 // A part that's reported not to fit, which is sent with no spares.
 pub data Misfit { part: Part, tally: Tally }
 
-pub data Found { car_id: Text, options: List<Candidate> = [], misfits: List<Misfit> = [] }
+pub data Found {
+  car_id: Text,
+  options: List<Candidate> = [],
+  others: List<OtherSpare> = [],
+  misfits: List<Misfit> = [],
+}
+
 pub data Choices { cars: List<Car>, kinds: List<Kind> }
 
 spec fn is_reported(db: State, car: Text, part: Text, outcome: Outcome) -> Bool {
@@ -89,21 +104,37 @@ export query search(user: User, db: State, now: Now, car_id: Text, kind_id: Text
     }
 
     counts = tally_of(user, db, car_id, part.id)
-    if counts.no_fit > 0 { found.misfits.push(Misfit { part, tally: counts }) }
+    if counts.no_fit > 0 {
+      found.misfits.push(Misfit { part, tally: counts })
+      continue
+    }
+
     partner_ids = partners_behind(db, leads, car_id, part.id)
-    group = group_of(counts, is_lead: not partner_ids.is_empty()) else continue
-    found.options.push(Candidate {
-      fit: reports.fit(db, car_id, part.id),
-      part,
-      group,
-      tally: counts,
-      partners: all_cars.filter(car => partner_ids.has(car.id)).map(car => car.name),
-      offers: offers_of(user, db, now, part.id),
-      is_held: own_holds.any(((_, hold)) => hold.car_id == car_id and hold.part_id == part.id),
-    })
+    offers = offers_of(user, db, now, part.id)
+    is_held = own_holds.any(((_, hold)) => hold.car_id == car_id and hold.part_id == part.id)
+    if group_of(counts, is_lead: not partner_ids.is_empty()) is some(group) {
+      found.options.push(Candidate {
+        fit: reports.fit(db, car_id, part.id),
+        part,
+        group,
+        tally: counts,
+        partners: all_cars.filter(car => partner_ids.has(car.id)).map(car => car.name),
+        offers,
+        is_held,
+      })
+    } else if is_held or not offers.is_empty() {
+      found.others.push(OtherSpare {
+        fit: reports.fit(db, car_id, part.id),
+        part,
+        cars_proven: evidence.cars_proven(db, part.id).size,
+        offers,
+        is_held,
+      })
+    }
   }
 
   found.options.sort_by(it => (Int(it.group), it.offers.is_empty(), -it.support()))
+  found.others.sort_by(it => -it.cars_proven)
   found
 }
 
@@ -123,7 +154,8 @@ fn Candidate.support(self) -> Int { @tally.bolted_on + @tally.machined + @partne
 
 // Returns none for a part that isn't an option.
 fn group_of(counts: Tally, is_lead: Bool) -> Group? {
-  if counts.no_fit > 0 { return none }
+  proved require counts.no_fit == 0
+
   match (counts.bolted_on > 0, counts.machined > 0) {
     (true, false) => :proven
     (false, true) => :machined

@@ -49,6 +49,16 @@ test "the screens show a hold until the moment that it runs out" {
   expect my_spares.waiting(fake_user("Yoel"), db, now) == held
 }
 
+test "another spare is shown as held until the moment that its hold runs out" {
+  var db = held_fan()
+  db.reports.remove(("ford", "fan", "Yoel"))
+  now = Now(each(ends_at - 1ms, ends_at))
+  held = Int(now < ends_at)
+  own = finder.search(fake_user("Cuca"), db, now, "ford", "fans") else never
+  expect own.others[0].offers.size == 1 - held and Int(own.others[0].is_held) == held
+  expect finder.search(fake_user("Dani"), db, now, "ford", "fans")?.others.size == 1 - held
+}
+
 // Returns whether the change is accepted.
 fn is_accepted<E>(
   name: Str,

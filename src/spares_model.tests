@@ -15,7 +15,7 @@ import ./yard { answer, holding, open_yard, recording, recounting, removing }
 
 with scenarios
 
-// Only Cuca reports during a run. Yoel has results wherever a part isn't a lead.
+// Only Cuca reports during a run. Yoel has results wherever a part has been tried.
 table Who | shown: Str {
   yoel    | "Yoel"
   cuca    | "Cuca"
@@ -27,10 +27,12 @@ table Auto  | shown: Str {
   chevrolet | "Chevrolet"
 }
 
-// The Toyota is a lead for the Ford, and both are proven on the Chevrolet.
+// The Toyota is a lead for the Ford. It and the Peugeot are proven on the Chevrolet, and nobody has
+// tried the Nissan.
 table Donor | shown: Str {
   toyota    | "Toyota"
   peugeot   | "Peugeot"
+  nissan    | "Nissan"
 }
 
 type Small = Int where 0 <= it <= 3
@@ -69,13 +71,21 @@ fn Model.free(self, owner: Who, part: Donor) -> Int {
   @count(owner, part) - @holds.count(it => it.owner == owner and it.part == part)
 }
 
+fn Model.offers(self, part: Donor) -> List<(Text, Int)> {
+  Who.all.map(who => (Text(who.shown), @free(who, part))).filter(it => it.1 > 0).sorted()
+}
+
+fn Model.is_holding(self, who: Who, car: Auto, part: Donor) -> Bool {
+  @holds.any(it => (it.holder, it.car, it.part) == (who, car, part))
+}
+
 fn Model.is_misfit(self, car: Auto, part: Donor) -> Bool {
   (car is :ford and part is :peugeot) or @cuca_said_no.has((car, part))
 }
 
 fn Model.has_result(self, who: Who, car: Auto, part: Donor) -> Bool {
   match who {
-    :yoel => car is :chevrolet or part is :peugeot
+    :yoel => part is :peugeot or (car is :chevrolet and part is :toyota)
     :cuca => @cuca_said_no.has((car, part))
     :nena => false
   }
@@ -83,7 +93,11 @@ fn Model.has_result(self, who: Who, car: Auto, part: Donor) -> Bool {
 
 // A "wouldn't fit" on the Chevrolet also ends the Toyota's lead.
 fn Model.is_option(self, car: Auto, part: Donor) -> Bool {
-  not @is_misfit(car, part) and not @is_misfit(:chevrolet, part)
+  part is not :nissan and not @is_misfit(car, part) and not @is_misfit(:chevrolet, part)
+}
+
+fn Model.cars_proven(self, part: Donor) -> Int {
+  Auto.all.count(car => @has_result(:yoel, car, part) and not @is_misfit(car, part))
 }
 
 fn Model.set_count(edit self, who: Who, part: Donor, count: Small) {
@@ -102,9 +116,7 @@ fn Model.set_count(edit self, who: Who, part: Donor, count: Small) {
 }
 
 fn Model.hold(edit self, holder: Who, car: Auto, part: Donor, owner: Who) {
-  may = not @is_misfit(car, part)
-    and @free(owner, part) > 0
-    and not @holds.any(it => (it.holder, it.car, it.part) == (holder, car, part))
+  may = not @is_misfit(car, part) and @free(owner, part) > 0 and not @is_holding(holder, car, part)
   id = holder.client().send(holding(@shop, car.shown, part.shown, owner.shown)) catch _ {
     expect not may
     return
@@ -210,12 +222,29 @@ fn Model.compare_options(self, car: Auto) {
     expect (option is not none) == @is_option(car, part)
     expect found.misfits.any(it => it.part.details.donor == part.shown) == @is_misfit(car, part)
     offers = (option else continue).offers
-    expect offers.map(it => (copy it.owner, it.free))
-      == Who.all.map(who => (Text(who.shown), @free(who, part))).filter(it => it.1 > 0).sorted()
+    expect offers.map(it => (copy it.owner, it.free)) == @offers(part)
   }
 }
 
-// Few generated runs would get as far as a hold, so each begins with three.
+fn Model.compare_other_spares(self, who: Who, car: Auto) {
+  found =
+    who.client().send(Server.finder.search(@shop.id(car.shown), @shop.id("Alternators"))) else never
+  listed = Donor.all.filter(part => {
+    not @is_option(car, part)
+      and not @is_misfit(car, part)
+      and (@is_holding(who, car, part) or not @offers(part).is_empty())
+  })
+
+  expect found.others.size == listed.size
+  for i, part in listed.sorted_by(it => (-@cars_proven(it), it.shown)) {
+    other = found.others[i]
+    expect other.part.details.donor == part.shown and other.cars_proven == @cars_proven(part)
+    expect other.offers.map(it => (copy it.owner, it.free)) == @offers(part)
+    expect other.is_held == @is_holding(who, car, part)
+  }
+}
+
+// Few generated runs would get as far as a hold, so each begins with four.
 const opening: List<Step> = [
   :set_count(:yoel, :toyota, 2),
   :set_count(:cuca, :peugeot, 2),
@@ -223,6 +252,8 @@ const opening: List<Step> = [
   :wait_a_day,
   :hold(:yoel, :chevrolet, :peugeot, :cuca),
   :hold(:cuca, :chevrolet, :toyota, :yoel),
+  :set_count(:yoel, :nissan, 1),
+  :hold(:nena, :ford, :nissan, :yoel),
 ]
 
 test "spares, holds and reminders follow the model" (steps: Steps) {
@@ -233,7 +264,10 @@ test "spares, holds and reminders follow the model" (steps: Steps) {
     for step in steps {
       model.take_step(step)
       for who in Who.all { model.compare_own_screen(who) }
-      for car in Auto.all { model.compare_options(car) }
+      for car in Auto.all {
+        model.compare_options(car)
+        for who in Who.all { model.compare_other_spares(who, car) }
+      }
     }
   })
 }

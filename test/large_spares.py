@@ -32,6 +32,10 @@ def timed(title, work):
     return result
 
 
+def offers_in(entry):
+    return [(offer["owner"], offer["free"]) for offer in entry["offers"]]
+
+
 class Yard:
     """`counts` is the model, and goes by the part and its owner's name."""
 
@@ -58,6 +62,12 @@ class Yard:
         outcomes = tuple(sorted(set(self.outcomes[car, part])))
         return GROUPS.get(outcomes) if outcomes or self.partners[car, part] else None
 
+    def is_misfit(self, car, part):
+        return "no_fit" in self.outcomes[car, part]
+
+    def cars_proven(self, part):
+        return sum(self.group(car, part) == "proven" for car in self.shop.cars)
+
     def offers(self, part):
         return [(name, self.counts[part, name]) for name in sorted(MECHANICS) if self.counts.get((part, name))]
 
@@ -69,11 +79,15 @@ class Yard:
         parts = self.shop.kinds[kind]  # already by donor
         found = self.shop.admin.call("finder/search", car_id=car, kind_id=self.kind_ids[f"Kind {kind}"])
         options = sorted((part for part in parts if self.group(car, part)), key=rank)
-        assert [
-            (it["part"]["id"], it["group"], [(offer["owner"], offer["free"]) for offer in it["offers"]])
-            for it in found["options"]
-        ] == [(part, self.group(car, part), self.offers(part)) for part in options]
-        assert [it["part"]["id"] for it in found["misfits"]] == [part for part in parts if "no_fit" in self.outcomes[car, part]]
+        assert [(it["part"]["id"], it["group"], offers_in(it)) for it in found["options"]] == [
+            (part, self.group(car, part), self.offers(part)) for part in options
+        ]
+        assert [it["part"]["id"] for it in found["misfits"]] == [part for part in parts if self.is_misfit(car, part)]
+
+        others = [part for part in parts if self.offers(part) and not self.group(car, part) and not self.is_misfit(car, part)]
+        assert [(it["part"]["id"], it["cars_proven"], offers_in(it)) for it in found["others"]] == [
+            (part, self.cars_proven(part), self.offers(part)) for part in sorted(others, key=self.cars_proven, reverse=True)
+        ]
 
     def compare_all(self):
         for car in self.shop.cars:
@@ -100,8 +114,10 @@ def check():
     book = admin.call("book/whole")
     timed("180 searches", yard.compare_all)
 
-    for part in [part for part, owner in yard.counts if owner == "Dani"]:
-        yard.race_for(dice.choice([car for car in yard.shop.cars if yard.group(car, part)]), part)
+    # Half of the races are for an option, and half for another spare.
+    for n, part in enumerate([part for part, owner in yard.counts if owner == "Dani"]):
+        cars = [car for car in yard.shop.cars if not yard.is_misfit(car, part)]
+        yard.race_for(dice.choice([car for car in cars if bool(yard.group(car, part)) == (n % 2 == 0)]), part)
 
     assert len(timed("My spares", lambda: yoel.call("my_spares/whole"))["lines"]) == len(yard.shop.parts)
     timed("Disabling", lambda: admin.call("people/set_disabled", id=yard.ids["Yoel"], is_disabled=True))
