@@ -17,7 +17,11 @@ pub fn listing(tab: BrowserTab) -> List<Text> { tab.texts(css(".card :is(h2, .fi
 
 pub fn donors(tab: BrowserTab) -> List<Text> { tab.texts(css(".fit-row b")) }
 
-const no_spares = "Nobody has a free spare of any of these."
+pub const no_option =
+  "This car has no option of this kind yet: no part known to go on it, and no lead."
+
+pub const no_spares = "None of this car's options has a free spare."
+pub const others_follow = "Other spares of this kind are listed below."
 
 test "a car's options come in four groups, and then the parts that are reported not to fit" {
   play(() => {
@@ -54,7 +58,7 @@ test "a car's options come in four groups, and then the parts that are reported 
     tab.click("Close")
     tab.type("Car", "1957 Chevrolet Bel Air")
     tab.type("Kind of part", "Brakes")
-    expect tab.is_visible("There's no option of this kind for this car yet.") and listing(tab) == []
+    expect tab.is_visible(no_option) and listing(tab) == []
   })
 }
 
@@ -65,15 +69,15 @@ test "a free spare moves an option up its group, and a misfit shows none" {
     shop.yoel.send(recording(shop, "Peugeot", three))
     shop.yoel.send(recording(shop, "Nissan", two))
     tab.reload()
-    expect tab.is_visible(no_spares)
+    expect tab.is_visible("{no_spares} {others_follow}")
 
     shop.yoel.send(recording(shop, "Hyundai", Stock { count: 1, note: "Calle 23, mornings" }))
     shop.dani.send(recording(shop, "Kia", one))
     tab.reload()
-    expect donors(tab) == ["Hyundai", "Lada", "Toyota", "Volga", "Kia", "Peugeot"]
+    expect donors(tab) == ["Hyundai", "Lada", "Toyota", "Volga", "Kia", "Nissan", "Peugeot"]
     expect tab.texts(css(".offer p"))
-      == ["Yoel has 1 free", "Calle 23, mornings", "Dani has 1 free"]
-    expect not tab.is_visible(no_spares)
+      == ["Yoel has 1 free", "Calle 23, mornings", "Dani has 1 free", "Yoel has 2 free"]
+    expect not tab.screen().contains(no_spares)
   })
 }
 

@@ -363,8 +363,12 @@
   "site/src/words.Say.has_free: {name} has {count} free": "{name} tiene {count, plural, one {# libre} other {# libres}}",
   "site/src/words.Say.partners: {count, plural, one {Partner} other {Partners}}: {names}": "{count, plural, one {Carro afín} other {Carros afines}}: {names}",
   "text: Choose a car and a kind of part.": "Elige un carro y un tipo de pieza.",
-  "text: There's no option of this kind for this car yet.": "Aún no hay opciones de este tipo para este carro.",
-  "text: Nobody has a free spare of any of these.": "Nadie tiene un repuesto libre de ninguna de estas.",
+  "text: This car has no option of this kind yet: no part known to go on it, and no lead.": "Este carro aún no tiene opciones de este tipo: ni piezas que se sepa que le entran, ni pistas.",
+  "text: None of this car's options has a free spare.": "Ninguna de las opciones para este carro tiene un repuesto libre.",
+  "text: Other spares of this kind are listed below.": "Más abajo hay otros repuestos de este tipo.",
+  "text: Other spares of this kind": "Otros repuestos de este tipo",
+  "text: These aren't options: they're untried on this car, and aren't leads.": "No son opciones: nadie los ha probado en este carro, y no son pistas.",
+  "site/src/words.Say.proven_on: {count, plural, =0 {Proven on no car} one {Proven on # car} other {Proven on # cars}}": "{count, plural, =0 {Sin comprobar en ningún carro} one {Comprobada en # carro} other {Comprobada en # carros}}",
   "text: Reported not to fit": "Reportaron que no sirve",
   "text: Disputed: bolted on or needed machining": "En discusión: entró directo o llevó torno",
   "text: No free spare": "Ningún repuesto libre",

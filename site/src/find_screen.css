@@ -3,6 +3,8 @@ main { max-width: 48rem }
 .choices label { grid-template-columns: minmax(0, 1fr); margin: 0 }
 .card { display: flex; flex-direction: column; gap: 0; padding: 0; overflow: hidden }
 h2 { margin: 0; padding: 0.6rem 1rem; background: var(--tone-fill); color: var(--tone-ink); font-size: 1rem }
+hgroup { margin: 0; padding: 0.6rem 1rem; background: var(--muted) }
+hgroup > h2 { padding: 0 }
 article { display: grid; grid-template-columns: minmax(0, 1fr); overflow-wrap: anywhere }
 article + article { border-top: 1px solid var(--border) }
 article p { margin: 0 }

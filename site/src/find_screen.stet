@@ -1,11 +1,12 @@
-// The parts of one kind that are worth trying on one car, and who has them.
+// The parts of one kind that are worth trying on one car, who has them, and what else is to hand.
 import calls
 import locale
 import messages { translate }
 import widgets/toasts
-import ../../src/finder { Candidate, Found, Group, Offer }
+import ../../src/finder { Candidate, Found, Group, Offer, OtherSpare }
 import ../../src/holds
 import ../../src/parts { Part }
+import ../../src/reports { Fit }
 import ./layout { Shell }
 import ./marks { PartName }
 import ./open_fit
@@ -48,9 +49,11 @@ view FindScreen(edit car: Text = "", edit kind: Text = "") at "/find" in Shell {
 
 view Findings(found: Found) {
   if found.options.is_empty() {
-    <p class="empty">{translate("There's no option of this kind for this car yet.")}</p>
+    <Shortage found={found}>
+      {translate("This car has no option of this kind yet: no part known to go on it, and no lead.")}
+    </Shortage>
   } else if found.options.all(it => it.offers.is_empty()) {
-    <p class="alert">{translate("Nobody has a free spare of any of these.")}</p>
+    <Shortage found={found}>{translate("None of this car's options has a free spare.")}</Shortage>
   }
   for group in Group.all if found.options.any(it => it.group == group) {
     <div class="card tone-{tone_of(group)}" id="group-{group.name}">
@@ -58,6 +61,15 @@ view Findings(found: Found) {
       for option in found.options if option.group == group key option.part.id {
         <OptionRow option={option}/>
       }
+    </div>
+  }
+  if not found.others.is_empty() {
+    <div class="card" id="others">
+      <hgroup>
+        <h2>{translate("Other spares of this kind")}</h2>
+        <small>{translate("These aren't options: they're untried on this car, and aren't leads.")}</small>
+      </hgroup>
+      for other in found.others key other.part.id { <OtherRow other={other}/> }
     </div>
   }
   if not found.misfits.is_empty() {
@@ -74,6 +86,14 @@ view Findings(found: Found) {
       }
     </div>
   }
+}
+
+// On a phone the other spares can be out of sight, so this says when there are some.
+view Shortage(found: Found, children: view()) {
+  <p class="alert">
+    children()
+    if not found.others.is_empty() { " {translate("Other spares of this kind are listed below.")}" }
+  </p>
 }
 
 table tone_of(group: Group) -> Literal {
@@ -101,11 +121,16 @@ view OptionRow(option: Candidate) {
 
   <article>
     <SheetButton car_id={option.fit.car_id} part={option.part} status={status}/>
-    if option.offers.is_empty() { <p class="muted">{translate("No free spare")}</p> }
-    for offer in option.offers { <OfferRow option={option} offer={offer}/> }
-    if option.is_held {
-      <p><a href="/spares">{translate("You're holding one for this car.")}</a></p>
-    }
+    <Offers fit={option.fit} offers={option.offers} is_held={option.is_held}/>
+  </article>
+}
+
+view OtherRow(other: OtherSpare) {
+  status = say(:proven_on(other.cars_proven))
+
+  <article>
+    <SheetButton car_id={other.fit.car_id} part={other.part} status={status}/>
+    <Offers fit={other.fit} offers={other.offers} is_held={other.is_held}/>
   </article>
 }
 
@@ -117,8 +142,14 @@ view SheetButton(car_id: Text, part: Part, status: Text) {
   </button>
 }
 
-view OfferRow(option: Candidate, offer: Offer) {
-  live decision = calls.deciding_on(option.fit)
+view Offers(fit: Fit, offers: List<Offer>, is_held: Bool) {
+  if offers.is_empty() { <p class="muted">{translate("No free spare")}</p> }
+  for offer in offers { <OfferRow fit={fit} offer={offer} is_held={is_held}/> }
+  if is_held { <p><a href="/spares">{translate("You're holding one for this car.")}</a></p> }
+}
+
+view OfferRow(fit: Fit, offer: Offer, is_held: Bool) {
+  live decision = calls.deciding_on(fit)
   live summary = say(:has_free(offer.owner, offer.free))
 
   <div class="offer">
@@ -126,9 +157,9 @@ view OfferRow(option: Candidate, offer: Offer) {
       <p>{@summary}</p>
       if not offer.note.is_blank() { <p class="note muted">{offer.note}</p> }
     </div>
-    if not option.is_held {
+    if not is_held {
       <button
-        aria-label="{translate("Hold one")}: {option.fit.part}. {@summary}"
+        aria-label="{translate("Hold one")}: {fit.part}. {@summary}"
         on.click={
           _ = await Server.holds.add(@decision.seen, offer.owner_id)
           toasts.show(translate("It's held for you for 48 hours."), kind: :success)
