@@ -61,6 +61,27 @@ test "a spare is found, held and handed over in Spanish" with test_tabs {
   })
 }
 
+test "other spares are listed and held in Spanish" with test_tabs {
+  play(() => {
+    (shop, cuca) = open_yard()
+    for part in ["Nissan", "Mercedes"] { shop.yoel.send(recording(shop, part, two)) }
+    tab = cuca.open_tab("{address(shop, "Chevrolet")}&lang=es")
+    more = "Más abajo hay otros repuestos de este tipo."
+    expect tab.is_visible("Ninguna de las opciones para este carro tiene un repuesto libre. {more}")
+    tab.click("Apartar uno: Nissan · Alternator. Yoel tiene 2 libres")
+    expect tab.texts(css("#others :is(hgroup > *, .support, .offer p)")) == [
+      "Otros repuestos de este tipo",
+      "No son opciones: nadie los ha probado en este carro, y no son pistas.",
+      "Sin comprobar en ningún carro",
+      "Yoel tiene 1 libre",
+    ]
+
+    tab.type("Tipo de pieza", "Brakes")
+    expect tab.has_text(css(".alert"), "Este carro aún no tiene opciones de este tipo")
+    expect tab.texts(css("#others .support")) == ["Comprobada en 1 carro"]
+  })
+}
+
 const catalog: [u8] = embed "../site/catalogs/es.json"
 
 // These sentences come from the library for accounts, and `stet build` doesn't list them.

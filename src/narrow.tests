@@ -87,3 +87,16 @@ test "the new screens fit a phone, with the longest names and notes" {
     }
   })
 }
+
+test "the other spares fit a phone, both free and held" {
+  set_time_limit(2m)
+  play(() => {
+    shop = crowded_yard("W")
+    tab = shop.dani.open_tab("{address(shop, "Ford")}&lang={each("en", "es")}")
+    tab.resize(360, 800)
+    everything = css("html, main, .alert, .card, .card *")
+    expect tab.count(css("#others .note")) == 1 and not tab.overflows_horizontally(everything)
+    tab.click(css("#others .offer button"))
+    expect tab.count(css("#others a")) == 1 and not tab.overflows_horizontally(everything)
+  })
+}
