@@ -11,6 +11,8 @@ pub fn kinds(db: State, _user: User) -> List<(Text, Kind)> { db.kinds.all().to_l
 pub fn parts(db: State, _user: User) -> List<(Text, Part)> { db.parts.all().to_list() }
 
 pub fn parts_of(db: State, _user: User, kind_id: Str) -> List<(Text, Part)> {
+  claim every (id, _) in result { db.parts.row(id)?.kind_id == kind_id }
+
   db.parts.all_with_key(it => it.kind, kind_id).to_list()
 }
 

@@ -120,7 +120,7 @@ spec fn has_lead(leads: [Lead], car: Text, part: Text) -> Bool {
   any lead in leads { lead.car_id == car and lead.part_id == part }
 }
 
-spec fn misses_none(db: State, leads: [Lead], car: Text, kind: Text) -> Bool {
+pub spec fn misses_none(db: State, leads: [Lead], car: Text, kind: Text) -> Bool {
   every part: Text, partner: Text {
     if is_of_kind(db, part, kind) and backs(db, partner, car, part) { has_lead(leads, car, part) }
   }
@@ -137,13 +137,24 @@ pub fn leads_for(db: State, car: Text, kind: Text) -> List<Lead> {
 pub fn cars_proven(db: State, part: Text) -> Set<Text> {
   claim every car: Text { result.has(car) == is_proven(db, car, part) }
 
-  reports = db.reports.all_with_key(it => it.part, part).to_list()
-  doubts = reports.filter(((_, report)) => report.outcome != :bolted_on)
-  cars_in(reports).difference(cars_in(doubts))
+  keys = db.reports.all_with_key(it => it.part, part).keys()
+  doubts = keys.filter(key => db.reports.get(key)?.outcome != :bolted_on)
+  (tried, doubted) = (cars_in(keys), cars_in(doubts))
+  prove every key: ReportKey {
+    keys.has(key) == (db.reports.row(key) is not none and key.1 == part)
+  }
+
+  prove every car: Text { tried.has(car) == is_tried(db, car, part) }
+  prove every car: Text { doubted.has(car) == is_doubted(db, car, part) }
+  tried.difference(doubted)
 }
 
-fn cars_in(reports: [(ReportKey, Report)]) -> Set<Text> {
-  Set.of(reports.map(((key, _)) => key.0))
+fn cars_in(keys: [ReportKey]) -> Set<Text> {
+  claim every car: Text {
+    result.has(car) == any key in keys { key.0 == car }
+  }
+
+  Set.of(keys.map(key => key.0))
 }
 
 pub fn all_leads(db: State) -> List<Lead> {

@@ -5,9 +5,9 @@ import ../share/tally { Outcome, Tally }
 import ./access
 import ./account
 import ./cars { Car }
-import ./evidence { Lead, is_sound }
+import ./evidence { Lead, is_sound, misses_none }
 import ./kinds { Kind }
-import ./lead_rules { backs }
+import ./lead_rules { backs, is_of_kind }
 import ./parts { Part }
 import ./reports { Fit }
 import ./state { State }
@@ -70,6 +70,11 @@ spec fn belongs(db: State, car: Text, part: Text, group: Group) -> Bool {
   }
 }
 
+spec fn is_other(db: State, car: Text, part: Text) -> Bool {
+  not is_backed(db, car, part)
+    and every outcome: Outcome { not is_reported(db, car, part, outcome) }
+}
+
 export query choices(user: User, db: State) -> Choices {
   Choices { cars: cars.in_order(user, db), kinds: kinds.in_order(user, db) }
 }
@@ -85,11 +90,28 @@ export query search(user: User, db: State, now: Now, car_id: Text, kind_id: Text
     }
   }
 
+  // Nor is such a part among the other spares, even for someone who holds it.
+  claim if succeeds and result is some(found) {
+    every other in found.others {
+      every mechanic: Text {
+        db.reports.row((car_id, other.part.id, mechanic))?.outcome != :no_fit
+      }
+    }
+  }
+
   // Each option is in the right group, and its button would hold that part for this car.
   claim if succeeds and result is some(found) {
     every option in found.options {
       belongs(db, car_id, option.part.id, option.group)
         and (option.fit.car_id, option.fit.part_id) == (car_id, option.part.id)
+    }
+  }
+
+  // No other spare has a result on this car or is a lead for it, so none is also an option.
+  claim if succeeds and result is some(found) {
+    every other in found.others {
+      is_other(db, car_id, other.part.id)
+        and (other.fit.car_id, other.fit.part_id) == (car_id, other.part.id)
     }
   }
 
@@ -101,6 +123,11 @@ export query search(user: User, db: State, now: Now, car_id: Text, kind_id: Text
     invariant every option in found.options {
       belongs(db, car_id, option.part.id, option.group)
         and (option.fit.car_id, option.fit.part_id) == (car_id, option.part.id)
+    }
+
+    invariant every other in found.others {
+      is_other(db, car_id, other.part.id)
+        and (other.fit.car_id, other.fit.part_id) == (car_id, other.part.id)
     }
 
     counts = tally_of(user, db, car_id, part.id)
@@ -140,7 +167,11 @@ export query search(user: User, db: State, now: Now, car_id: Text, kind_id: Text
 
 fn partners_behind(db: State, leads: [Lead], car_id: Text, part_id: Text) -> List<Text> {
   proved require every lead in leads { is_sound(db, lead) }
-  claim if not result.is_empty() { is_backed(db, car_id, part_id) }
+  proved require any kind: Text {
+    is_of_kind(db, part_id, kind) and misses_none(db, leads, car_id, kind)
+  }
+
+  claim result.is_empty() != is_backed(db, car_id, part_id)
 
   lead = leads.first_where(it => it.car_id == car_id and it.part_id == part_id) else return []
 
@@ -165,6 +196,8 @@ fn group_of(counts: Tally, is_lead: Bool) -> Group? {
 }
 
 fn by_donor_and_name(user: User, db: State, kind_id: Str) -> List<Part> {
+  claim every part in result { is_of_kind(db, part.id, kind_id) }
+
   var of_kind = access.parts_of(db, user, kind_id).map(((id, saved)) => parts.shown(id, saved))
   text_order.sort_by(edit of_kind, part => part.details.name)
   text_order.sort_by(edit of_kind, part => part.details.donor)

@@ -50,7 +50,9 @@ view FindScreen(edit car: Text = "", edit kind: Text = "") at "/find" in Shell {
 view Findings(found: Found) {
   if found.options.is_empty() {
     <Shortage found={found}>
-      {translate("This car has no option of this kind yet: no part known to go on it, and no lead.")}
+      {translate(
+        "This car has no option of this kind yet: no part known to go on it, and no lead."
+      )}
     </Shortage>
   } else if found.options.all(it => it.offers.is_empty()) {
     <Shortage found={found}>{translate("None of this car's options has a free spare.")}</Shortage>
@@ -67,7 +69,9 @@ view Findings(found: Found) {
     <div class="card" id="others">
       <hgroup>
         <h2>{translate("Other spares of this kind")}</h2>
-        <small>{translate("These aren't options: they're untried on this car, and aren't leads.")}</small>
+        <small>
+          {translate("These aren't options: they're untried on this car, and aren't leads.")}
+        </small>
       </hgroup>
       for other in found.others key other.part.id { <OtherRow other={other}/> }
     </div>
@@ -92,7 +96,9 @@ view Findings(found: Found) {
 view Shortage(found: Found, children: view()) {
   <p class="alert">
     children()
-    if not found.others.is_empty() { " {translate("Other spares of this kind are listed below.")}" }
+    if not found.others.is_empty() {
+      " {translate("Other spares of this kind are listed below.")}"
+    }
   </p>
 }
 
@@ -145,7 +151,9 @@ view SheetButton(car_id: Text, part: Part, status: Text) {
 view Offers(fit: Fit, offers: List<Offer>, is_held: Bool) {
   if offers.is_empty() { <p class="muted">{translate("No free spare")}</p> }
   for offer in offers { <OfferRow fit={fit} offer={offer} is_held={is_held}/> }
-  if is_held { <p><a href="/spares">{translate("You're holding one for this car.")}</a></p> }
+  if is_held {
+    <p><a href="/spares">{translate("You're holding one for this car.")}</a></p>
+  }
 }
 
 view OfferRow(fit: Fit, offer: Offer, is_held: Bool) {

@@ -22,7 +22,7 @@ pub table Say                                | text: Literal? {
   has_spares(name: Text, count: Int)         | `{name} has {count, plural, one {# spare} other {# spares}}`
   has_free(name: Text, count: Int)           | `{name} has {count} free`
   partners(count: Int, names: Text)          | `{count, plural, one {Partner} other {Partners}}: {names}`
-  proven_on(count: Int) | `{count, plural, =0 {Proven on no car} one {Proven on # car} other {Proven on # cars}}`
+  proven_on(count: Int)                      | `{count, plural, =0 {Proven on no car} one {Proven on # car} other {Proven on # cars}}`
   held_by(name: Text, car: Text)             | `Held by {name} for the {car}`
   held_from(name: Text, car: Text)           | `From {name}, for the {car}`
   ends_at(time: Text)                        | `Ends {time}`
