@@ -1,6 +1,6 @@
 # What Fit the Old Taxi
 
-Havana's mechanics report which donor parts bolted on to which old cars, which needed machining, and which wouldn't fit. The app draws a grid of the results with every disagreement showing, a map of the proven swaps, and the leads worth trying, each with its reason. There's also a screen for each car, and a logbook of everyone's notes. Find a part ranks one car's options of one kind and says who has a spare, which a mechanic can hold for 48 hours until its owner hands it over. It's in English and Spanish, and suits a phone. NOTES.md has the rules.
+Havana's mechanics report which donor parts bolted on to which old cars, which needed machining, and which wouldn't fit. The app draws a grid of the results with every disagreement showing, a map of the proven swaps, and the leads worth trying, each with its reason. There's also a screen for each car, and a logbook of everyone's notes. Find a part ranks one car's options of one kind, says who has a spare, and then lists the other spares of that kind on people's shelves. A mechanic can hold either for 48 hours, until its owner hands it over. It's in English and Spanish, and suits a phone. NOTES.md has the rules.
 
 It knows that "GAZ-24", "GAZ 24" and "gaz24" are one name, but it doesn't guess at other likenesses, such as "ГАЗ-24". A car or a part that's listed under two such spellings counts as two, so a part that didn't fit under one can be suggested under the other. Two listings can't be merged.
 
@@ -34,7 +34,11 @@ Of every change that the server can make (src/state.stet and src/spare_rules.ste
 
 Of a handover (src/holds.stet): it succeeds only for the spare's owner, and before the hold's time is up. It then lowers that line by exactly one, ends that hold, and touches no other line or hold. So a second request for the same hold takes nothing.
 
-Of what Find a part is sent (src/finder.stet): no option is reported not to fit that car, and each is in the group that its results or the rule for leads give it. That no option is left out is only tested.
+Of what Find a part is sent (src/finder.stet):
+- No option or other spare is reported not to fit that car.
+- Each option is in the group that its results or the rule for leads give it, whatever spares there are.
+- No other spare has a result on that car or is a lead for it, so no part is in both lists.
+- That nothing is left out of either list is only tested. So is each other spare's count of the cars that it's proven on, though finding those cars (src/evidence.stet) is proved.
 
 Of adding, changing and withdrawing a result (src/reports.stet): each touches just the caller's result in that square. If it succeeds, an added result is saved as it was sent, a changed one as the reply gives it, and a withdrawn one is gone.
 
@@ -65,14 +69,15 @@ The proofs about what's sent stop at the value that each query returns. They all
 - Signing in, invitations and roles, that a visitor sees no data, and that a mechanic can't learn another's email address, even from a result or a refusal.
 - That disabling or demoting someone withdraws just the invitations that they could no longer send, for good. Generated steps are compared with a model (src/invitations.tests). test/many_invitations.py sends a flood at the built server, which takes 100, and then withdraws those.
 - The order of Find a part, its counts, partners and free spares, and the parts that it lists as reported not to fit (src/finder.tests).
-- That only an option can be held, when holds and reminders come and go, the warning on a hold and the navigation's count. Generated steps are compared with a model (src/spares_model.tests). Scenes race for the last spare, and repeat a handover through lost replies and crashes.
+- That a part is among the other spares just while someone has a free one or the reader holds one for that car, and their order (src/other_spares.tests, src/spares_model.tests and test/large_spares.py).
+- That options and other spares can be held, when holds and reminders come and go, the warning on a hold and the navigation's count. Generated steps are compared with a model (src/spares_model.tests). Scenes race for the last spare, and repeat a handover through lost replies and crashes.
 - That a hold ends at 48 hours even if the job that clears it away is late, and that only its two people are shown it.
 - That the navigation, Find a part and My spares fit a screen 360 pixels wide, in both languages and with the longest names.
 - That a name's owner may take it back, and that one given up with no results, spares or holds is free (src/given_up_names.tests).
 - That the server starts on an earlier release's rows, and that a pair of spellings among them can still be edited and reported on (src/earlier_data.tests).
 - That a half-written note outlasts its dialog, and that a long note or name can't bury other results.
 - That a new name for a car, a kind or a part can't have a hidden character.
-- The built server with 60 cars, 400 parts and about 6,800 results, which four mechanics report, dispute, change and withdraw at the same time. Its counts, leads and sheets are compared with a plain model (test/large_workshop.py). The same script times the costliest searches of the logbook. test/large_spares.py adds 600 lines to such a workshop, compares Find a part with a model, and races for 200 of the lines.
+- The built server with 60 cars, 400 parts and about 6,800 results, which four mechanics report, dispute, change and withdraw at the same time. Its counts, leads and sheets are compared with a plain model (test/large_workshop.py). The same script times the costliest searches of the logbook. test/large_spares.py adds 600 lines to such a workshop, compares Find a part with a model, and races for 200 of the lines, half of them as other spares.
 
 ## Finding your way
 src/ is the server. Start with rows.stet, state.stet and lead_rules.stet. Most screens are drawn from the one query in book.stet, and the two for spares from finder.stet and my_spares.stet. Every mechanic may read every row, apart from holds and reminders, which access.stet gives only to the people concerned. No table is private.
