@@ -56,6 +56,7 @@ data Held { id: Text, holder: Who, car: Auto, part: Donor, owner: Who, days_left
 
 data Model {
   shop: Workshop,
+  cuca: TestClient,
   counts: Map<(Who, Donor), Int> = Map(),
   holds: List<Held> = [],
   ids: List<Text> = [],  // of every hold, from the newest
@@ -63,7 +64,14 @@ data Model {
   cuca_said_no: Set<(Auto, Donor)> = Set(),
 }
 
-fn Who.client(self) -> TestClient { signed_in(@shown) }
+// Each person stays signed in, since a 21st session would end their first.
+fn Model.client(self, who: Who) -> TestClient {
+  match who {
+    :yoel => @shop.yoel
+    :cuca => @cuca
+    :nena => @shop.nena
+  }
+}
 
 fn Model.count(self, owner: Who, part: Donor) -> Int { @counts.get((owner, part)) else 0 }
 
@@ -104,11 +112,11 @@ fn Model.set_count(edit self, who: Who, part: Donor, count: Small) {
   was = @count(who, part)
   if was == 0 and count == 0 { return }
   reply = if was == 0 {
-    answer(who.client(), recording(@shop, part.shown, Stock { count }))
+    answer(@client(who), recording(@shop, part.shown, Stock { count }))
   } else if count == 0 {
-    answer(who.client(), removing(@shop, part.shown, Stock { count: was }))
+    answer(@client(who), removing(@shop, part.shown, Stock { count: was }))
   } else {
-    answer(who.client(), recounting(@shop, part.shown, Stock { count: was }, Stock { count }))
+    answer(@client(who), recounting(@shop, part.shown, Stock { count: was }, Stock { count }))
   }
 
   expect (reply == "ok") == (count >= was - @free(who, part))
@@ -117,7 +125,7 @@ fn Model.set_count(edit self, who: Who, part: Donor, count: Small) {
 
 fn Model.hold(edit self, holder: Who, car: Auto, part: Donor, owner: Who) {
   may = not @is_misfit(car, part) and @free(owner, part) > 0 and not @is_holding(holder, car, part)
-  id = holder.client().send(holding(@shop, car.shown, part.shown, owner.shown)) catch _ {
+  id = @client(holder).send(holding(@shop, car.shown, part.shown, owner.shown)) catch _ {
     expect not may
     return
   }
@@ -134,7 +142,7 @@ fn Model.end_hold(edit self, who: Who, age: Int, is_handover: Bool) {
     it.id == id and (who == it.owner or (who == it.holder and not is_handover))
   })
 
-  expect (answer(who.client(), call) == "ok") == (ended is not none)
+  expect (answer(@client(who), call) == "ok") == (ended is not none)
   held = ended else return
   @holds.retain(it => it.id != id)
   if not is_handover { return }
@@ -148,10 +156,10 @@ fn Model.end_hold(edit self, who: Who, age: Int, is_handover: Bool) {
 fn Model.report_or_withdraw_misfit(edit self, car: Auto, part: Donor) {
   if @cuca_said_no.has((car, part)) {
     seen = Seen.of(Finding { outcome: :no_fit })
-    Who.cuca.client().send(Server.reports.withdraw(@shop.id(car.shown), @shop.id(part.shown), seen))
+    @cuca.send(Server.reports.withdraw(@shop.id(car.shown), @shop.id(part.shown), seen))
     _ = @cuca_said_no.swap_remove((car, part))
   } else {
-    Who.cuca.client().send(@shop.reporting(car.shown, part.shown, :no_fit))
+    @cuca.send(@shop.reporting(car.shown, part.shown, :no_fit))
     @cuca_said_no.add((car, part))
     @reminders.retain(it => it != (Who.cuca, car, part))
   }
@@ -163,7 +171,12 @@ fn Model.disable_and_enable(edit self, who: Who) {
     admin.send(Server.people.set_disabled(id_of(admin, who.shown), is_disabled))
   }
 
-  @shop.nena = Who.nena.client()
+  match who {
+    :yoel => @shop.yoel = signed_in(who.shown)
+    :cuca => @cuca = signed_in(who.shown)
+    :nena => @shop.nena = signed_in(who.shown)
+  }
+
   @counts.retain((line, _) => line.0 != who)
   @holds.retain(it => it.holder != who and it.owner != who)
   @reminders.retain(it => it.0 != who)
@@ -176,7 +189,7 @@ fn Model.take_step(edit self, step: Step) {
     :cancel(who, age) => @end_hold(who, age, false)
     :hand_over(who, age) => @end_hold(who, age, true)
     :dismiss(who, car, part) => {
-      who.client().send(Server.reminders.dismiss(@shop.id(car.shown), @shop.id(part.shown)))
+      @client(who).send(Server.reminders.dismiss(@shop.id(car.shown), @shop.id(part.shown)))
       @reminders.retain(it => it != (who, car, part))
     }
     :report_or_withdraw_misfit(car, part) => @report_or_withdraw_misfit(car, part)
@@ -194,7 +207,7 @@ fn Model.take_step(edit self, step: Step) {
 }
 
 fn Model.compare_own_screen(self, who: Who) {
-  client = who.client()
+  client = @client(who)
   mine = client.send(Server.my_spares.whole())
   expect mine.lines.map(it => (copy it.part.id, Int(it.stock.count))).sorted()
     == Donor.all
@@ -228,7 +241,7 @@ fn Model.compare_options(self, car: Auto) {
 
 fn Model.compare_other_spares(self, who: Who, car: Auto) {
   found =
-    who.client().send(Server.finder.search(@shop.id(car.shown), @shop.id("Alternators"))) else never
+    @client(who).send(Server.finder.search(@shop.id(car.shown), @shop.id("Alternators"))) else never
   listed = Donor.all.filter(part => {
     not @is_option(car, part)
       and not @is_misfit(car, part)
@@ -259,7 +272,8 @@ const opening: List<Step> = [
 test "spares, holds and reminders follow the model" (steps: Steps) {
   set_time_limit(5m)
   play(() => {
-    var model = Model { shop: open_yard().0 }
+    (shop, cuca) = open_yard()
+    var model = Model { shop, cuca }
     for step in opening { model.take_step(step) }
     for step in steps {
       model.take_step(step)
