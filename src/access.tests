@@ -126,6 +126,7 @@ fn set_up_for_search(name: Str) -> Customer {
   (user, admin) = (joined(name), signed_in("admin"))
   report_on_new_car(admin, user, name)
   hold_own_spares(admin, user, name)
+  admin.send(Server.people.set_disabled(invited("left-{name}").1, true))
 
   spare: Text = "spare-{name}"
   car_id = admin.send(Server.cars.add(CarDetails { year: 1948, model: spare }))
