@@ -15,45 +15,55 @@ Sign in at http://127.0.0.1:8080. List some cars, a kind of part and its parts, 
     stet accept                       # records the saved types, after they change
 
 ## What's proved
-Of every change that the server can make (src/state.stet and src/spare_rules.stet):
+A *square* is one part on one car. A *line* is one person's spares of one part. Two cars are *partners* in a kind of part when the same two parts of that kind are proven on both.
+
+**Results** (src/state.stet and src/reports.stet):
 - Nobody adds, changes or removes another mechanic's result.
-- A result's mechanic has a name. While the result stands, nobody else can change that name, and nobody can remove it.
-- A name that someone gives up while they have results, spares or holds is reserved for them, and stays so until they take it back.
-- Nobody is given a name that looks like one that another person has or has reserved, or that isn't in plain Latin letters. Judging what's alike and what's plain (src/person_names.stet) is only tested.
+- Adding, changing or withdrawing a result touches only the caller's own, in that square.
+- An added result is saved as it was sent, and a withdrawn one is gone. A changed one is saved as the server's reply shows it. That this is what was sent is only tested.
 - A result is saved only for a listed car and a listed part, and neither is renamed or removed while it has results.
-- No car, kind or part is added or renamed so that it comes to have the same name as another. Judging what's the same (`name_key` in src/rows.stet) is only tested.
-- Only a senior mechanic or an admin changes the lists or names someone else, and every part is of a listed kind.
-- Nobody is made the sender of more than 100 open invitations.
-- Nobody adds or changes another's line of spares, and nobody below a senior mechanic removes one. A line is saved only for a listed part.
+
+**People and lists** (src/state.stet):
+- Every result's mechanic has a name. While the result stands, nobody else can change that name, and nobody can remove it.
+- A name that someone gives up while they have results, spares or holds is reserved for them, until they take it back.
+- Nobody is given a name that looks like one that another person has or has reserved, or that isn't in plain Latin letters.
+- No car, kind or part is added or renamed so that it has the same name as another.
+- Only a senior mechanic or an admin changes the lists of cars, kinds and parts, or names someone else. Every part is of a listed kind.
+- Nobody is recorded as the sender of more than 100 open invitations. That every open invitation is recorded under its sender is only tested.
+
+**Spares and holds** (src/spare_rules.stet and src/holds.stet):
+- No spare is promised to two people: a line never has more holds than spares.
+- Nobody adds or changes another's line, and nobody below a senior mechanic removes another's. A line is saved only for a listed part.
 - A part with spares, or a car with a hold, isn't renamed or removed.
-- No line comes to have more holds than spares.
-- A hold is made only by its holder, to end in 48 hours, and is never edited. Nobody gets more than ten, or two for one car and part.
+- A hold is made only by its holder, is set to end in 48 hours, and is never edited. Nobody gets more than ten, or two for one car and part.
 - No part is newly held for a car that it's reported not to fit.
-- A change that touches a line or a running hold changes no result, car, kind or part, and so no lead.
+- Only the spare's owner can hand it over, and only before the hold's time is up. That takes exactly one from their line, and ends just that hold, so a second request takes nothing.
+- Recording, holding or handing over a spare changes no result, car, kind or part, and so no lead.
 - Nobody has a reminder for a square in which they have a result.
 
-Of a handover (src/holds.stet): it succeeds only for the spare's owner, and before the hold's time is up. It then lowers that line by exactly one, ends that hold, and touches no other line or hold. So a second request for the same hold takes nothing.
+**What the grid, the map, the leads and the cars' screens are sent,** which the code calls the *book* (src/book.stet and share/tally.stet):
+- It has every car and every part, and each square counts exactly its own results, outcome by outcome.
+- A square is untried if it has no result, agreed if all have the same outcome, and otherwise disputed. A swap is proven just when they all say that it bolted on.
+- Each lead's part is proven on one of the car's partners in that kind. Only results count, so no lead rests on another.
+- No part is a lead for a car that it's reported not to fit, or has any other result on.
+- No lead that this rule gives is left out, and each names every partner behind it, once.
 
-Of what Find a part is sent (src/finder.stet):
-- No option or other spare is reported not to fit that car.
-- Each option is in the group that its results or the rule for leads give it, whatever spares there are.
+**What's sent when a square is opened,** for its *sheet* (src/fits.stet):
+- It has the car's and the part's names, and every result, so opposing ones come together.
+- Each result comes once, as it was saved, with its own mechanic's name. The counts agree with them, and the one offered for changing is the reader's own.
+
+**What Find a part is sent** (src/finder.stet):
+- No option or other spare is reported not to fit the car that was asked about.
+- Each option is in the right group (proven, lead, machined or disputed), whatever spares there are.
 - No other spare has a result on that car or is a lead for it, so no part is in both lists.
-- That nothing is left out of either list is only tested. So is each other spare's count of the cars that it's proven on, though finding those cars (src/evidence.stet) is proved.
+- The rest is only tested: that nothing is left out, the order, the names, who has how many free, and the count of cars that a spare is proven on.
 
-Of adding, changing and withdrawing a result (src/reports.stet): each touches just the caller's result in that square. If it succeeds, an added result is saved as it was sent, a changed one as the reply gives it, and a withdrawn one is gone.
-
-Of the book that the grid, the map, the leads and the cars' screens are sent (src/book.stet, against src/book_rules.stet and src/lead_rules.stet):
-- It has every car and every part. Each square counts exactly its own results, outcome by outcome.
-- Those counts make a swap proven just when someone reported that it bolted on, and nobody reported anything else.
-- Each lead's part is an undisputed bolt-on fit on a partner, and the two cars have undisputed bolt-on fits of the same two parts of that kind. Only results count, so no lead rests on another.
-- No part is suggested for a car that it's reported not to fit, or has any other result on.
-- No lead that the rule gives is left out, and each names every partner behind it, once.
-
-Of what a square's sheet is sent (src/fits.stet): for any listed car and part, it has their names and every result, so opposing ones come together. Each comes once, as it was saved, with its own mechanic's name. The counts agree with them, and the one offered for changing is the reader's own.
-
-Of the verdict on a square's counts (share/tally.stet): it's untried just when there's no result, agreed just when all have the same outcome, and otherwise disputed.
-
-The proofs about what's sent stop at the value that each query returns. They all take the word of Stet's libraries for how rows are kept and who is signed in. Those about changes don't cover what an earlier release saved, so two people, cars, kinds or parts that already share a name keep it.
+**Where the proofs stop:**
+- They cover what the server saves and sends, and not what the page shows. On a slow or lost connection, Find a part is known to show the last car's parts under a newly chosen car, even one that doesn't fit it (REVIEWS.md).
+- They treat each listing as its own car or part. Judging whether two names are the same (`name_key` in src/rows.stet), or whether a person's name is plain or looks like another (src/person_names.stet), is only tested.
+- They say what a change can't do. That a valid one is accepted is only tested.
+- They don't cover what an earlier release saved, so two people, cars, kinds or parts that already share a name keep it.
+- They trust Stet's libraries for how rows are kept and who is signed in.
 
 ## What's checked at run time
 - The proofs about names rest on two checks that end the request if they fail: that whoever reports has a name, and that someone who hasn't accepted their invitation has no results, spares or holds. Those about holds rest on three more: that a new hold's id is unused, that a held spare's line is there, and that a disabled person's lines have no holds left when they're removed. A search of generated requests trips none of them. It doesn't manage to make a new hold, so that's left to the generated steps in src/spares_model.tests.
