@@ -1,10 +1,12 @@
 // Find a part, when the car or the kind is changed on a slow or lost connection.
 import test_tabs { BrowserTab, css, wait }
-import server/scenarios
-import ./finder { address, donors, listing, no_option }
+import server/scenarios { TestClient }
+import ./finder { address, donors, listing, no_option, others_follow }
 import ./garage { open_garage }
 import ./main { play }
 import ./my_spares
+import ./spares { Stock }
+import ./workshop { Workshop }
 import ./yard { recording, two }
 
 with scenarios, test_tabs
@@ -70,5 +72,106 @@ test "a hold that's confirmed after the choice has changed says which part and c
     expect tab.is_visible(
       "One Peugeot 405 · Alternator is held for you for 48 hours, for the 1957 Chevrolet Bel Air."
     ) == is_changed
+  })
+}
+
+// ## Any choices, on any connection
+
+table Auto  | word: Str   | shown: Str {
+  ford      | "Ford"      | "1956 Ford Fairlane"
+  chevrolet | "Chevrolet" | "1957 Chevrolet Bel Air"
+  dodge     | "Dodge"     | "1958 Dodge"
+}
+
+table Family  | shown: Str {
+  alternators | "Alternators"
+  brakes      | "Brakes"
+}
+
+// The messages, headings and donors that belong to a choice, when Yoel has spares of every part.
+fn list_for(car: Auto, kind: Family) -> List<Text> {
+  (proven, others) = ("Proven swaps", "Other spares of this kind")
+  (lada, peugeot, volga, nissan) = ("Lada 2107", "Peugeot 405", "Volga GAZ-24", "Nissan Patrol")
+  shortage = "{no_option} {others_follow}"
+  match (car, kind) {
+    (:ford, :alternators) => [proven, lada, others, volga, nissan, "Reported not to fit", peugeot]
+    (:chevrolet, :alternators) => [proven, lada, peugeot, volga, others, nissan]
+    (:dodge, :alternators) => [shortage, others, lada, peugeot, volga, nissan]
+    (:ford, :brakes) => [proven, "Mercedes W123"]
+    (_, :brakes) => [shortage, others, "Mercedes W123"]
+  }
+}
+
+type Connection = quick | slow | lost
+type Seconds = Int where 0 <= it <= 40
+
+// She chooses, perhaps presses the first "Hold one" that she sees, and waits.
+data Round { connection: Connection, car: Auto, kind: Family, is_holding: Bool, pause: Seconds }
+
+// There are too few to reach the limit of ten holds.
+type Rounds = List<Round> where 4 <= it.size <= 10
+
+data Visit {
+  shop: Workshop,
+  cuca: TestClient,
+  tab: BrowserTab,
+  car: Auto = :chevrolet,
+  kind: Family = :alternators,
+  has_list: Bool = true,             // whether this choice's list has been on the screen
+  pressed: List<(Text, Text)> = [],  // the car that was named at each press, and the part
+}
+
+fn Visit.play_round(edit self, round: Round) {
+  match round.connection {
+    :quick => @tab.set_network(:ok)
+    :slow => delay_list(@tab)
+    :lost => @tab.set_network(:offline)
+  }
+
+  @tab.type("Car", round.car.shown)
+  (@car, @has_list) = (round.car, @has_list and round.car == @car)
+  @compare()
+  @tab.type("Kind of part", round.kind.shown)
+  (@kind, @has_list) = (round.kind, @has_list and round.kind == @kind)
+  @compare()
+  if round.is_holding and @tab.texts(css("article:has(.offer button) b")).first() is some(donor) {
+    @tab.click(css(".offer button[aria-label*='{donor}']"))
+    @pressed.push((@shop.id(@car.word), @shop.id(donor.cut(' ').0)))
+  }
+
+  wait(1s * round.pause)
+  @compare()
+}
+
+fn Visit.compare(edit self) {
+  expect @tab.value("Car") == @shop.id(@car.word)
+  expect @tab.value("Kind of part") == @shop.id(@kind.shown)
+  shown = @tab.texts(css("main :is(.alert, .empty, h2, .fit-row b)"))
+  if not @has_list and (shown == [loading] or shown == [not_loaded]) {
+    expect @tab.count(css("main button")) == 0
+  } else {
+    expect shown == list_for(@car, @kind)
+    @has_list = true
+  }
+
+  for own in @cuca.send(Server.my_spares.whole()).holds {
+    expect @pressed.has((own.hold.fit.car_id, own.hold.fit.part_id))
+  }
+}
+
+test "the screen shows and holds only for the car and the kind that it names" (rounds: Rounds) {
+  set_time_limit(5m)
+  play(() => {
+    (shop, cuca) = open_garage()
+    for part in ["Lada", "Peugeot", "Volga", "Nissan", "Mercedes"] {
+      shop.yoel.send(recording(shop, part, Stock { count: 99 }))
+    }
+
+    var visit = Visit { shop, cuca, tab: cuca.open_tab(address(shop, "Chevrolet")) }
+    for round in rounds { visit.play_round(round) }
+    visit.tab.set_network(:ok)
+    wait(40s)
+    visit.compare()
+    expect visit.has_list
   })
 }
