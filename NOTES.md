@@ -32,6 +32,7 @@ Spares and holds:
 - Each person has at most one line for a part, of 1 to 99 spares. Only they can change or remove it, unless they're disabled.
 - No line ever has more holds than spares, and each handover takes exactly one, through races, repeated requests and restarts.
 - No part is offered, or newly held, for a car that it's reported not to fit.
+- Find a part never offers or holds a part for any car but the one that it names.
 - Spares, holds and handovers never change a result or a lead, and never make a part an option or change its group.
 - Nobody has more than one hold for a car and a part, or more than ten in all.
 - A hold ends only when its holder or the spare's owner cancels it or is disabled, when the owner hands it over, or when 48 hours have passed.
@@ -68,6 +69,9 @@ Spares and holds:
 Finding a part:
 - A spare's note is optional, and has up to 200 characters. The list of parts shows every line, under its owner's name. A spare that nobody holds is free.
 - Find a part keeps its car and kind in the address. Its options are proven swaps, then leads, then parts that needed machining, then those disputed between bolting on and machining.
+- Find a part shows a list, or a message about one, only for the car and the kind that it names. Until that comes it says that it's loading, or couldn't be loaded, and offers nothing. It comes by itself when the connection returns, and stays while the choice is unchanged.
+- If the page opens on a list, the car and the kind can't be changed until its script has loaded.
+- A hold that's confirmed after the choice has changed is announced with its own part and car.
 - Within a group, parts with a free spare come first, then those with more results (for leads, more partners), then by donor and name. An option lists, by name, just the people who have a free one.
 - Parts with any "wouldn't fit" on the car come last, by donor and name, with their counts and no spares.
 - "Other spares of this kind" comes between the options and those. It has each untried part that isn't a lead, if someone has a free one or the reader holds one for this car, and is left out when it's empty.

@@ -59,7 +59,7 @@ A *square* is one part on one car. A *line* is one person's spares of one part. 
 - The rest is only tested: that nothing is left out, the order, the names, who has how many free, and the count of cars that a spare is proven on.
 
 **Where the proofs stop:**
-- They cover what the server saves and sends, and not what the page shows. On a slow or lost connection, Find a part is known to show the last car's parts under a newly chosen car, even one that doesn't fit it (REVIEWS.md).
+- They cover what the server saves and sends, and not what the page shows.
 - They treat each listing as its own car or part. Judging whether two names are the same (`name_key` in src/rows.stet), or whether a person's name is plain or looks like another (src/person_names.stet), is only tested.
 - They say what a change can't do. That a valid one is accepted is only tested.
 - They don't cover what an earlier release saved, so two people, cars, kinds or parts that already share a name keep it.
@@ -79,6 +79,7 @@ A *square* is one part on one car. A *line* is one person's spares of one part. 
 - Signing in, invitations and roles, that a visitor sees no data, and that a mechanic can't learn another's email address, even from a result or a refusal.
 - That disabling or demoting someone withdraws just the invitations that they could no longer send, for good. Generated steps are compared with a model (src/invitations.tests). test/many_invitations.py sends a flood at the built server, which takes 100, and then withdraws those.
 - The order of Find a part, its counts, partners and free spares, and the parts that it lists as reported not to fit (src/finder.tests).
+- That Find a part shows and holds only for the car and the kind that it names, through generated choices on a slow or lost connection (src/changed_choice.tests), and before its script has come (test/first_draw.py).
 - That a part is among the other spares just while someone has a free one or the reader holds one for that car, and their order (src/other_spares.tests, src/spares_model.tests and test/large_spares.py).
 - That options and other spares can be held, when holds and reminders come and go, the warning on a hold and the navigation's count. Generated steps are compared with a model (src/spares_model.tests). Scenes race for the last spare, and repeat a handover through lost replies and crashes.
 - That a hold ends at 48 hours even if the job that clears it away is late, and that only its two people are shown it.

@@ -9,7 +9,7 @@
   --checker: repeating-conic-gradient(#26282b 0 25%, var(--taxi-yellow) 0 50%) 0 0 / 8px 8px;
 }
 
-h1, h2, h3, hgroup { overflow-wrap: anywhere }
+h1, h2, h3, hgroup, .toast { overflow-wrap: anywhere }
 
 /* The bar has a taxi's checkered band along its edge. */
 .shell > header::after { content: ""; position: absolute; inset: 100% 0 auto; height: 8px; background: var(--checker) }

@@ -1,5 +1,5 @@
 // These measure the navigation, and the screens for spares, in both languages.
-import test_tabs { BrowserTab, css }
+import test_tabs { BrowserTab, becomes_true, css, wait }
 import server/scenarios
 import ./cars { CarDetails }
 import ./finder { address }
@@ -98,5 +98,32 @@ test "the other spares fit a phone, both free and held" {
     expect tab.count(css("#others .note")) == 1 and not tab.overflows_horizontally(everything)
     tab.click(css("#others .offer button"))
     expect tab.count(css("#others a")) == 1 and not tab.overflows_horizontally(everything)
+  })
+}
+
+test "what Find a part says of a late list or a late hold fits a phone" {
+  set_time_limit(2m)
+  play(() => {
+    shop = crowded_yard("W")
+    (language, loading, not_loaded, held) = each(
+      ("en", "Loading the list…", "The list couldn't be loaded.", "is held for you for 48 hours"),
+      ("es", "Cargando la lista…", "No se pudo cargar la lista.", "queda apartado para ti por 48"),
+    )
+
+    tab = shop.dani.open_tab("{address(shop, "Long")}&lang={language}")
+    tab.resize(360, 800)
+    tab.set_network(:late_reply(4s))
+    tab.click(css(".offer button[aria-label*='WW · WW']"))
+    tab.type(css("label:first-child select"), "1956 Ford Fairlane")
+    expect tab.is_visible(loading)
+    expect becomes_true(5s, () => tab.has_text(css(".toast"), held))
+    expect not tab.overflows_horizontally(css("html, .toasts, .toast"))
+    expect tab.bounding_box(css(".toast")).x >= 0.0
+
+    tab.set_network(:offline)
+    tab.type(css("label:last-child select"), "Brakes")
+    wait(1m)
+    expect tab.has_text(css(".empty"), not_loaded)
+    expect not tab.overflows_horizontally(css("html, .empty"))
   })
 }

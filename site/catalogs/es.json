@@ -363,6 +363,8 @@
   "site/src/words.Say.has_free: {name} has {count} free": "{name} tiene {count, plural, one {# libre} other {# libres}}",
   "site/src/words.Say.partners: {count, plural, one {Partner} other {Partners}}: {names}": "{count, plural, one {Carro afín} other {Carros afines}}: {names}",
   "text: Choose a car and a kind of part.": "Elige un carro y un tipo de pieza.",
+  "text: Loading the list…": "Cargando la lista…",
+  "text: The list couldn't be loaded. It will appear when the connection is back.": "No se pudo cargar la lista. Aparecerá cuando vuelva la conexión.",
   "text: This car has no option of this kind yet: no part known to go on it, and no lead.": "Este carro aún no tiene opciones de este tipo: ni piezas que se sepa que le entran, ni pistas.",
   "text: None of this car's options has a free spare.": "Ninguna de las opciones para este carro tiene un repuesto libre.",
   "text: Other spares of this kind are listed below.": "Más abajo hay otros repuestos de este tipo.",
@@ -389,6 +391,7 @@
   "site/src/words.Say.reported_not_to_fit: This part is reported not to fit the {car}.": "Reportaron que esta pieza no le sirve al {car}.",
   "text: Hold one": "Apartar uno",
   "text: It's held for you for 48 hours.": "Queda apartado para ti por 48 horas.",
+  "site/src/words.Say.held_for: One {part} is held for you for 48 hours, for the {car}.": "Un repuesto de {part} queda apartado para ti por 48 horas, para el {car}.",
   "text: You're holding one for this car.": "Tienes uno apartado para este carro.",
   "text: Cancel the hold": "Cancelar el apartado",
   "text: What you're holding": "Lo que tienes apartado",

@@ -2,6 +2,7 @@
 import calls
 import locale
 import messages { translate }
+import router
 import widgets/toasts
 import ../../src/finder { Candidate, Found, Group, Offer, OtherSpare }
 import ../../src/holds
@@ -14,11 +15,20 @@ import ./words { say }
 
 view FindScreen(edit car: Text = "", edit kind: Text = "") at "/find" in Shell {
   live choices = await Server.finder.choices()
-  live found = await Server.finder.search(@car, @kind)
 
   // The address may name a car or a kind that has been removed.
   live chosen_car: Text = if @choices.cars.any(it => it.id == @car) { @car } else { "" }
   live chosen_kind: Text = if @choices.kinds.any(it => it.id == @kind) { @kind } else { "" }
+  live has_choice = @chosen_car != "" and @chosen_kind != ""
+
+  // A list that the server has drawn can't follow the choice until the page's script has come.
+  var has_script = false
+  live is_locked = @has_choice and not @has_script
+
+  task unlock {
+    await next_draw()
+    @has_script = true
+  }
 
   <title>{translate("Find a part")}</title>
   <main class="flow">
@@ -26,25 +36,42 @@ view FindScreen(edit car: Text = "", edit kind: Text = "") at "/find" in Shell {
     <div class="choices">
       <label>
         {translate("Car")}
-        <select value={@chosen_car} on.change={@car = value}>
+        <select value={@chosen_car} disabled={@is_locked} on.change={@car = value}>
           <option value="">{translate("Choose…")}</option>
           for choice in @choices.cars { <option value={choice.id}>{choice.name}</option> }
         </select>
       </label>
       <label>
         {translate("Kind of part")}
-        <select value={@chosen_kind} on.change={@kind = value}>
+        <select value={@chosen_kind} disabled={@is_locked} on.change={@kind = value}>
           <option value="">{translate("Choose…")}</option>
           for choice in @choices.kinds { <option value={choice.id}>{choice.name}</option> }
         </select>
       </label>
     </div>
-    if @found is some(found) {
-      <Findings found={found}/>
+    if @has_choice {
+      <ChosenList car_id={@chosen_car} kind_id={@chosen_kind}/>
     } else {
       <p class="empty">{translate("Choose a car and a kind of part.")}</p>
     }
   </main>
+}
+
+view ChosenList(car_id: Text, kind_id: Text) {
+  // An awaited query would keep the last choice's list on the screen until this one's had come.
+  live reply = Server.finder.search(car_id, kind_id)
+
+  if @reply is some(some(found)) {
+    <Findings found={found}/>
+  } else {
+    <p class="empty" role="status">
+      if @reply.failure is none {
+        {translate("Loading the list…")}
+      } else {
+        {translate("The list couldn't be loaded. It will appear when the connection is back.")}
+      }
+    </p>
+  }
 }
 
 view Findings(found: Found) {
@@ -169,8 +196,15 @@ view OfferRow(fit: Fit, offer: Offer, is_held: Bool) {
       <button
         aria-label="{translate("Hold one")}: {fit.part}. {@summary}"
         on.click={
+          (pressed_under, held) = (choice_in_address(), copy fit)
           _ = await Server.holds.add(@decision.seen, offer.owner_id)
-          toasts.show(translate("It's held for you for 48 hours."), kind: :success)
+          news = if choice_in_address() == pressed_under {
+            translate("It's held for you for 48 hours.")
+          } else {
+            say(:held_for(held.part, held.car))
+          }
+
+          toasts.show(news, kind: :success)
         }
       >
         {translate("Hold one")}
@@ -178,3 +212,6 @@ view OfferRow(fit: Fit, offer: Offer, is_held: Bool) {
     }
   </div>
 }
+
+// On a slow connection, this can change before a hold is confirmed.
+fn choice_in_address() -> (Text?, Text?) { (router.query("car"), router.query("kind")) }

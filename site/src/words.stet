@@ -25,6 +25,7 @@ pub table Say                                | text: Literal? {
   proven_on(count: Int)                      | `{count, plural, =0 {Proven on no car} one {Proven on # car} other {Proven on # cars}}`
   held_by(name: Text, car: Text)             | `Held by {name} for the {car}`
   held_from(name: Text, car: Text)           | `From {name}, for the {car}`
+  held_for(part: Text, car: Text)            | `One {part} is held for you for 48 hours, for the {car}.`
   ends_at(time: Text)                        | `Ends {time}`
   reported_not_to_fit(car: Text)             | `This part is reported not to fit the {car}.`
   ask_if_handed_over(part: Text, name: Text) | `Did you hand one {part} to {name}? You'll have one fewer.`
