@@ -1,7 +1,7 @@
 # Notes
 
 ## Open questions
-- The ticket lists every part that isn't an option among the other spares, and keeps one there that the reader holds. But no part may be offered for a car that it's reported not to fit. So such a part is only under "Reported not to fit", even for someone who already holds it, whose hold stays in My spares with its warning. Is that what was meant?
+None.
 
 ## Rules that always hold
 Who may see and do what:
@@ -32,6 +32,7 @@ Spares and holds:
 - Each person has at most one line for a part, of 1 to 99 spares. Only they can change or remove it, unless they're disabled.
 - No line ever has more holds than spares, and each handover takes exactly one, through races, repeated requests and restarts.
 - No part is offered, or newly held, for a car that it's reported not to fit.
+- In Find a part, such a part is only under "Reported not to fit", even for someone who holds it.
 - Find a part never offers or holds a part for any car but the one that it names.
 - Spares, holds and handovers never change a result or a lead, and never make a part an option or change its group.
 - Nobody has more than one hold for a car and a part, or more than ten in all.
