@@ -1,10 +1,10 @@
 // Disable and Enable, in a person's menu.
 import test_tabs { BrowserTab, becomes_true, css, wait }
-import server/scenarios { anonymous }
+import server/scenarios { TestClient, anonymous }
 import ./account { signed_in }
 import ./garage { open_garage }
 import ./main { play }
-import ./people { id_of }
+import ./people { Person, id_of, invited }
 import ./workshop { Workshop }
 import ./yard { answer }
 
@@ -67,5 +67,69 @@ test "a second press on a slow connection doesn't undo the first" {
       wait(5s)
       expect is_disabled(shop, "Dani") == is_disabling
     }
+  })
+}
+
+// ## Any item, whatever happens during the press
+
+// The last two can move the menu or its items, so that the finger ends up over another.
+type Meanwhile = nothing | switched | row_above_goes | presser_is_demoted
+type Pointer = finger | mouse
+
+fn pepe(admin: TestClient) -> Person? {
+  copy admin.send(Server.people.list()).first_where(it => it.name == "Pepe")
+}
+
+// What the item's words ask for.
+fn as_asked(person: Person, said: Str) -> Person? {
+  match said {
+    "Senior mechanic" => Person { ..person, role: :senior }
+    "Disable" => Person { ..person, is_disabled: true }
+    "Enable" => Person { ..person, is_disabled: false }
+    "Withdraw the invitation" => none
+    else => panic("there's no such item")
+  }
+}
+
+test "a press does what its item said when it began, or nothing" {
+  set_time_limit(5m)
+  was_disabled = each(false, true)
+  switch = if was_disabled { "Enable" } else { "Disable" }
+  said = each("Senior mechanic", switch, "Withdraw the invitation")
+  (meanwhile, pointer) = (each(Meanwhile.all), each(Pointer.all))
+  play(() => {
+    (admin, (raul, raul_id)) = (signed_in("admin"), invited("Raul", :admin))
+    for name in ["Omar", "Pepe"] {
+      admin.send(Server.people.invite(name, "{name.lower_ascii()}@example.com", :mechanic))
+    }
+
+    (omar_id, pepe_id) = (id_of(admin, "Omar"), id_of(admin, "Pepe"))
+    admin.send(Server.people.set_disabled(pepe_id, was_disabled))
+    tab = raul.open_tab("/people")
+    tab.resize(360, 800)
+    tab.click("Edit pepe@example.com")
+    target = css("[role^=menuitem]", text: said)
+    if pointer is :finger {
+      tab.finger_down(target, 20.0, 10.0)
+    } else {
+      tab.hover(target)
+      tab.pointer_down()
+    }
+
+    match meanwhile {
+      :nothing => {}
+      :switched => admin.send(Server.people.set_disabled(pepe_id, not was_disabled))
+      :row_above_goes => admin.send(Server.people.withdraw(omar_id))
+      :presser_is_demoted => admin.send(Server.people.set_role(raul_id, :senior))
+    }
+
+    wait(3s)
+    before = pepe(admin) else never
+    if pointer is :finger { tab.finger_up() } else { tab.pointer_up() }
+    expect said == "Disable" or not is_asking(tab)
+    agree_if_asked(tab)
+    wait(1s)
+    after = pepe(admin)
+    expect after == as_asked(before, said) or (after == before and meanwhile is not :nothing)
   })
 }
