@@ -10,6 +10,7 @@ Who may see and do what:
 - A hold is shown only to its holder and the spare's owner, and a reminder only to its holder.
 - A senior mechanic also lists cars, kinds and parts, invites mechanics and disables them. Nobody below that rank can change the lists, or see another person's email address.
 - An admin also gives out roles.
+- Nobody is enabled unless someone chose "Enable". A press in a person's menu does what its item said when the press began, or nothing.
 - No invitation with a recorded sender can be accepted once that sender has lost the right to send it. Its sender is whoever last sent it or changed its role.
 
 Results:
@@ -61,6 +62,7 @@ Spares and holds:
 - Two people who shared a name before that was refused keep it until they change it. If both give it up while they have results, neither can take it back, since the other has reserved it.
 - A name that's given up with no results, spares or holds is free, even with a reminder, as are those given up before names were reserved. Withdrawing results later, or being disabled, doesn't free a reserved one.
 - Someone who is invited or disabled still holds their name. Withdrawing an invitation frees it.
+- An open menu keeps the "Disable" or "Enable" that it opened with, even if someone else does that first.
 - Disabling someone withdraws all their open invitations, and demoting them withdraws those that their new role couldn't send. The link ends, the line leaves People, and the name and address are free. Enabling or promoting the sender revives nothing, and people who have accepted are untouched.
 - Nobody is made the sender of more than 100 open invitations, whether by sending one, by sending another's again or by changing its role. One whose link has expired is still open. Someone who had more before there was a limit keeps them, and can send them again.
 - Choosing the role that an invitation already has doesn't change its sender.

@@ -78,6 +78,7 @@ A *square* is one part on one car. A *line* is one person's spares of one part. 
 - That a valid change is accepted, and that a result is saved as it was typed, and just once, through races, stale screens, lost replies and crashes.
 - Signing in, invitations and roles, that a visitor sees no data, and that a mechanic can't learn another's email address, even from a result or a refusal.
 - That disabling or demoting someone withdraws just the invitations that they could no longer send, for good. Generated steps are compared with a model (src/invitations.tests). test/many_invitations.py sends a flood at the built server, which takes 100, and then withdraws those.
+- That a press in a person's menu does what its item said, or nothing, whatever changes under the finger (src/disabling.tests).
 - The order of Find a part, its counts, partners and free spares, and the parts that it lists as reported not to fit (src/finder.tests).
 - That Find a part shows and holds only for the car and the kind that it names, through generated choices on a slow or lost connection (src/changed_choice.tests), and before its script has come (test/first_draw.py).
 - That a part is among the other spares just while someone has a free one or the reader holds one for that car, and their order (src/other_spares.tests, src/spares_model.tests and test/large_spares.py).

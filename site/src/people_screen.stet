@@ -95,13 +95,27 @@ view PersonMenu(person: Person, is_admin: Bool) {
         {role_name(role)}
       </menus.RadioItem>
     }
-    <menus.MenuItem on.click={await Server.people.set_disabled(person.id, not person.is_disabled)}>
-      if person.is_disabled { {translate("Enable")} } else { {translate("Disable")} }
-    </menus.MenuItem>
+    <DisableOrEnable person={person}/>
     if person.is_invited {
       <menus.MenuItem on.click={await Server.people.withdraw(person.id)}>
         {translate("Withdraw the invitation")}
       </menus.MenuItem>
     }
   </menus.Menu>
+}
+
+// This keeps the meaning that it had when the menu opened, so it can't turn into its opposite under
+// a finger. If someone else has got there first, a press changes nothing.
+view DisableOrEnable(person: Person) {
+  var is_enabling = person.is_disabled
+
+  if @is_enabling {
+    <menus.MenuItem on.click={await Server.people.set_disabled(person.id, false)}>
+      {translate("Enable")}
+    </menus.MenuItem>
+  } else {
+    <menus.MenuItem on.click={await Server.people.set_disabled(person.id, true)}>
+      {translate("Disable")}
+    </menus.MenuItem>
+  }
 }
