@@ -1,12 +1,15 @@
 // Disable and Enable, in a person's menu.
 import test_tabs { BrowserTab, becomes_true, css, wait }
+import extra/data_table { Query }
 import server/scenarios { TestClient, anonymous }
 import ./account { signed_in }
 import ./garage { open_garage }
 import ./main { play }
+import ./my_spares
 import ./people { Person, id_of, invited }
 import ./workshop { Workshop }
-import ./yard { answer }
+import ./yard { answer, holding, owners, recording, two }
+import ./logbook
 
 with scenarios, test_tabs
 
@@ -67,6 +70,37 @@ test "a second press on a slow connection doesn't undo the first" {
       wait(5s)
       expect is_disabled(shop, "Dani") == is_disabling
     }
+  })
+}
+
+test "Disable asks first, and declining changes nothing" {
+  play(() => {
+    (shop, _) = open_garage()
+    shop.yoel.send(recording(shop, "Lada", two))
+    _ = shop.dani.send(holding(shop, "Ford", "Lada"))
+    tab = shop.nena.open_tab("/people")
+    tab.click("Edit yoel@example.com")
+    tab.click("Disable")
+    expect tab.texts(css("dialog :is(h2, p)")) == [
+      "Disable Yoel?",
+      "Their spares, holds and open invitations go for good. Their results stay.",
+    ]
+
+    if each(true, false) { tab.click("Cancel") } else { tab.press("escape") }
+    expect shop.yoel.send(Server.account.my_name()) == "Yoel" and owners(shop, "Lada") == ["Yoel 2"]
+    expect shop.dani.send(Server.my_spares.whole()).holds.size == 1
+
+    tab.click("Edit yoel@example.com")
+    tab.click("Disable")
+    agree_if_asked(tab)
+    expect is_disabled(shop, "Yoel") and owners(shop, "Lada") == []
+    expect shop.dani.send(Server.my_spares.whole()).holds == []
+    expect shop.nena.send(Server.logbook.page(Query { search: "Yoel" }, false)).total == 5
+
+    wait(1s)
+    tab.click("Edit yoel@example.com")
+    tab.click("Enable")
+    expect not is_asking(tab) and not is_disabled(shop, "Yoel")
   })
 }
 
