@@ -2,6 +2,7 @@
 import calls { CallError }
 import messages { translate }
 import site
+import widgets/dialog
 import ./layout { Layout }
 import ./account_screen
 import ./car_screen
@@ -16,6 +17,15 @@ import ./people_screen
 import ./reset_screens
 import ./spares_screen
 import ./welcome { Welcome }
+import ../../src/people
+import ../../src/reports
+
+// No screen disables someone, or withdraws a result, without asking first.
+claim before Server.people.set_disabled(_, is_disabled) {
+  if is_disabled { dialog.confirm returned true }
+}
+
+claim before Server.reports.withdraw { dialog.confirm returned true }
 
 const config = site.Config {}
 
