@@ -62,6 +62,7 @@ Spares and holds:
 - Two people who shared a name before that was refused keep it until they change it. If both give it up while they have results, neither can take it back, since the other has reserved it.
 - A name that's given up with no results, spares or holds is free, even with a reminder, as are those given up before names were reserved. Withdrawing results later, or being disabled, doesn't free a reserved one.
 - Someone who is invited or disabled still holds their name. Withdrawing an invitation frees it.
+- Disable asks first. The question names the person, and says that their spares, holds and open invitations go for good, and that their results stay. Declining changes nothing, and Enable doesn't ask.
 - An open menu keeps the "Disable" or "Enable" that it opened with, even if someone else does that first.
 - Disabling someone withdraws all their open invitations, and demoting them withdraws those that their new role couldn't send. The link ends, the line leaves People, and the name and address are free. Enabling or promoting the sender revives nothing, and people who have accepted are untouched.
 - Nobody is made the sender of more than 100 open invitations, whether by sending one, by sending another's again or by changing its role. One whose link has expired is still open. Someone who had more before there was a limit keeps them, and can send them again.

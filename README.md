@@ -58,6 +58,9 @@ A *square* is one part on one car. A *line* is one person's spares of one part. 
 - No other spare has a result on that car or is a lead for it, so no part is in both lists.
 - The rest is only tested: that nothing is left out, the order, the names, who has how many free, and the count of cars that a spare is proven on.
 
+**The page** (site/src/app.stet):
+- No screen disables someone, or withdraws a result, until a question has been answered with a yes. What the question says, and that it's about the same person or result, is only tested.
+
 **Where the proofs stop:**
 - They cover what the server saves and sends, and not what the page shows.
 - They treat each listing as its own car or part. Judging whether two names are the same (`name_key` in src/rows.stet), or whether a person's name is plain or looks like another (src/person_names.stet), is only tested.

@@ -127,3 +127,21 @@ test "what Find a part says of a late list or a late hold fits a phone" {
     expect not tab.overflows_horizontally(css("html, .empty"))
   })
 }
+
+test "the question about disabling fits a phone, with the longest name" {
+  set_time_limit(2m)
+  play(() => {
+    (shop, name) = (crowded_yard("W"), "W".repeat(100))
+    (language, question, ending) = each(
+      ("en", "Disable {name}?", "Their results stay."),
+      ("es", "¿Desactivar a {name}?", "Sus resultados se quedan."),
+    )
+
+    tab = shop.nena.open_tab("/people?lang={language}")
+    tab.resize(360, 800)
+    tab.click(css("button[aria-label$='yoel@example.com']"))
+    tab.click(css("[role=menuitem]"))
+    expect tab.is_visible(question) and tab.has_text(css("dialog"), ending)
+    expect not tab.overflows_horizontally(css("html, dialog, dialog *"))
+  })
+}

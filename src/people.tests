@@ -42,6 +42,7 @@ test "an admin invites a senior mechanic, demotes them, and disables them"
     expect ann.send(Server.people.list()) fails e and e.kind is :forbidden
     office.click("Edit ann@example.com")
     office.click("Disable")
+    office.click(test_tabs.css("dialog button", text: "Disable"))
     expect ann.send(Server.people.list()) fails e and e.kind is :signed_out
   })
 }

@@ -229,6 +229,8 @@
   "text: No parts yet. A senior mechanic adds a kind first, and then its parts.": "Aún no hay piezas. Un maestro mecánico añade primero un tipo, y luego sus piezas.",
   "text: Enable": "Activar",
   "text: Disable": "Desactivar",
+  "site/src/words.Say.ask_to_disable: Disable {name}?": "¿Desactivar a {name}?",
+  "text: Their spares, holds and open invitations go for good. Their results stay.": "Sus repuestos, apartados e invitaciones pendientes se quitan para siempre. Sus resultados se quedan.",
   "text: Withdraw the invitation": "Retirar la invitación",
   "text: The invitation is on its way.": "La invitación va en camino.",
   "text: Invite someone": "Invitar a alguien",

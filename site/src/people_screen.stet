@@ -3,6 +3,7 @@
 import avatar { Avatar }
 import icons { Icon }
 import messages { translate }
+import widgets/dialog
 import widgets/menus
 import widgets/toasts
 import ../../src/account
@@ -114,7 +115,20 @@ view DisableOrEnable(person: Person) {
       {translate("Enable")}
     </menus.MenuItem>
   } else {
-    <menus.MenuItem on.click={await Server.people.set_disabled(person.id, true)}>
+    <menus.MenuItem
+      on.click={
+        is_sure = await dialog.confirm(
+          say(:ask_to_disable(person.name)),
+          detail: translate(
+            "Their spares, holds and open invitations go for good. Their results stay."
+          ),
+          accept: translate("Disable"),
+          is_destructive: true,
+        )
+
+        if is_sure { await Server.people.set_disabled(person.id, true) }
+      }
+    >
       {translate("Disable")}
     </menus.MenuItem>
   }

@@ -7,6 +7,7 @@ pub table Say                                | text: Literal? {
   edit_named(name: Text)                     | `Edit {name}`
   remove_named(name: Text)                   | `Remove {name}`
   ask_to_remove(name: Text)                  | `Remove {name} from the list?`
+  ask_to_disable(name: Text)                 | `Disable {name}?`
   part_on_car(part: Text, car: Text)         | `{part} on the {car}`
   count_bolted_on(count: Int)                | `{count} bolted on`
   count_machined(count: Int)                 | `{count} needed machining`
