@@ -1,0 +1,90 @@
+// What becomes of a reminder when its car or its part is edited.
+import calls { Edit, ExportCall }
+import test_tabs { css }
+import server/scenarios { TestClient, kill, start }
+import ./cars { CarDetails }
+import ./garage { open_garage }
+import ./holds
+import ./main { play }
+import ./my_spares { badge }
+import ./parts { PartDetails }
+import ./workshop { Workshop }
+import ./yard { answer, holding, one, recording, two }
+
+with scenarios, test_tabs
+
+pub fn editing_car(
+  shop: Workshop,
+  car: Str,
+  change: fn(edit CarDetails),
+) -> ExportCall<CarDetails> {
+  was = shop.record(car, "Lada").car.details
+  var now = copy was
+  change(edit now)
+  Server.cars.update(shop.id(car), Edit.of(was, now))
+}
+
+pub fn editing_part(
+  shop: Workshop,
+  part: Str,
+  change: fn(edit PartDetails),
+) -> ExportCall<PartDetails> {
+  was = shop.record("Ford", part).part.details
+  var now = copy was
+  change(edit now)
+  Server.parts.update(shop.id(part), Edit.of(was, now))
+}
+
+fn reminded(person: TestClient) -> List<Text> {
+  person.send(Server.my_spares.whole()).reminders.map(fit => "{fit.part}, {fit.car}")
+}
+
+test "renaming a part ends its reminders for good, and other edits keep them" {
+  play(() => {
+    (shop, _) = open_garage()
+    for part in ["Nissan", "Lada"] {
+      shop.yoel.send(recording(shop, part, one))
+      shop.yoel.send(Server.holds.hand_over(shop.dani.send(holding(shop, "Dodge", part))))
+    }
+
+    _ = shop.nena.send(editing_part(shop, "Nissan", it => { it.notes = "70 A" }))
+    _ = shop.nena.send(editing_part(shop, "Nissan", it => { it.kind_id = shop.id("Brakes") }))
+    _ = shop.nena.send(editing_part(shop, "Nissan", it => { it.donor = " Nissan Patrol " }))
+    _ = shop.nena.send(editing_car(shop, "Dodge", it => { it.paint = :cherry }))
+    expect reminded(shop.dani).size == 2
+
+    (donor, name) =
+      each(("Moskvich", "Alternator"), ("Nissan Patrol", "Dynamo"), ("NISSAN-Patrol", "Alternator"))
+    _ = shop.nena.send(editing_part(shop, "Nissan", it => { (it.donor, it.name) = (donor, name) }))
+    tab = shop.dani.open_tab("/spares")
+    expect tab.texts(css("#reminders h3")) == ["Lada 2107 · Alternator on the 1958 Dodge"]
+    expect badge(tab) == ["1"]
+
+    _ = shop.nena.send(editing_part(shop, "Nissan", it => {
+      (it.donor, it.name) = ("Nissan Patrol", "Alternator")
+    }))
+
+    kill()
+    start([])
+    expect reminded(shop.dani) == ["Lada 2107 · Alternator, 1958 Dodge"]
+  })
+}
+
+test "renaming a car ends just its own reminders, unless it's refused" {
+  play(() => {
+    (shop, cuca) = open_garage()
+    shop.yoel.send(recording(shop, "Lada", two))
+    for (holder, car) in [(shop.dani, "Dodge"), (cuca, "Ford")] {
+      shop.yoel.send(Server.holds.hand_over(holder.send(holding(shop, car, "Lada"))))
+    }
+
+    clash = editing_car(shop, "Dodge", it => { (it.year, it.model) = (1956, "Ford Fairlane") })
+    expect answer(shop.nena, clash) == "That car is already listed."
+    expect reminded(shop.dani).size == 1 and reminded(cuca).size == 1
+
+    (year, model) = each((1959, "Dodge"), (1958, "DeSoto"), (1958, "dodge"))
+    _ = shop.nena.send(editing_car(shop, "Dodge", it => { (it.year, it.model) = (year, model) }))
+    expect reminded(shop.dani) == []
+    expect reminded(cuca) == ["Lada 2107 · Alternator, 1956 Ford Fairlane"]
+  })
+}
