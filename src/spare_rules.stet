@@ -8,6 +8,7 @@ import ./state { State }
 pub fn check_change(before: State, after: State, edit tx: Tx) {
   check_lines(before, after, edit tx)
   check_holds(before, after, edit tx)
+  check_reminders(before, after, edit tx)
 
   // The tables began empty, so it's enough that no change is the first to break this.
   is_covered = after.holds.all_new_values(
@@ -98,6 +99,24 @@ fn check_holds(before: State, after: State, edit tx: Tx) {
   })
 
   tx.guard_rule("only its two people, a disabling or time can end a hold", is_ended_fairly)
+}
+
+fn check_reminders(before: State, after: State, edit tx: Tx) {
+  same_cars = after.cars.all_changes(before.cars, (id, was, now) => {
+    was is none
+      or (was?.year, was?.model) == (now?.year, now?.model)
+      or after.reminders.count_under(id) == 0
+  })
+
+  same_parts = after.parts.all_changes(before.parts, (id, was, now) => {
+    was is none
+      or (was?.donor, was?.name) == (now?.donor, now?.name)
+      or after.reminders.count_by(it => it.part, id) == 0
+  })
+
+  kept_names =
+    tx.keeps_rule("no reminder outlasts the name of its car or its part", same_cars and same_parts)
+  proved require kept_names
 }
 
 fn is_misfit(db: State, car_id: Text, part_id: Text) -> Bool {

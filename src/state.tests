@@ -303,3 +303,27 @@ test "nobody is reminded of a result that they've given" {
     == (id == "dani")
   expect not is_allowed("omar", :mechanic, db => db.reports.put(("chevy", "belt", "omar"), no_fit))
 }
+
+test "no reminder outlasts the name of its car or its part" {
+  var before = State {}
+  before.cars.insert("ford", ford)
+  before.kinds.insert("pumps", Kind { name: "Water pumps" })
+  before.parts.insert("pump", pump)
+  before.reminders.insert(("ford", "pump", "omar"), ())
+
+  var after = copy before, tx = saved_state.fake_tx("nena", Moment.epoch(), Role.senior.rank())
+  (change, is_ended) = (each(0..=6), each(false, true))
+  match change {
+    0 => after.cars.put("ford", Car { ..ford, paint: :cream, notes: "V8" })
+    1 => after.cars.put("ford", Car { ..ford, year: 1955 })
+    2 => after.cars.put("ford", Car { ..ford, model: "FORD Fairlane" })
+    3 => after.cars.remove("ford")
+    4 => after.parts.put("pump", Part { ..pump, donor: "Moskvich" })
+    5 => after.parts.put("pump", Part { ..pump, name: "Fuel pump" })
+    else => after.parts.remove("pump")
+  }
+
+  if is_ended { after.reminders.remove(("ford", "pump", "omar")) }
+  saved_state.run_rules(before, after, edit tx)
+  expect (tx.broken_rule is none) == (is_ended or change == 0)
+}
