@@ -39,6 +39,7 @@ Spares and holds:
 - Nobody has more than one hold for a car and a part, or more than ten in all.
 - A hold ends only when its holder or the spare's owner cancels it or is disabled, when the owner hands it over, or when 48 hours have passed.
 - A part with spares, or a car with a hold, can't be renamed or removed.
+- A reminder names the car and the part as they were at the handover. One whose car or part was renamed under an earlier release stays, with the new name.
 
 ## Other rules
 - Nobody joins without an invitation, since one result is enough to dispute a swap, and nobody else can remove it.
@@ -85,7 +86,8 @@ Finding a part:
 - An owner can't lower a count below its holds, or remove a line that has any. A handover lowers the count by one, and at zero the line goes, with its note.
 - A hold stays if its part stops being an option, or changes kind. While the part is reported not to fit that car, the hold warns both people, and can still be handed over.
 - A hold gives its holder the line's note, since that may say where to collect it.
-- After a handover, a holder with no result in that square has one reminder for it, however many they were handed. It goes for good when they report or dismiss it, or the car or the part is removed.
+- After a handover, a holder with no result in that square has one reminder for it, however many they were handed. It goes for good when they report or dismiss it, or the car or the part is renamed or removed.
+- Any change to a car's year or model, or to a part's donor or name, is a renaming, even one of case. Other edits keep the reminders, and so does a renaming that's refused.
 - My spares lists the lines that have holds first, and the holds that end soonest first. A handover asks the owner to confirm it.
 - The navigation calls the two screens "Find" and "Spares", so that it fits a phone.
 - The navigation's count is the holds on a person's lines plus their reminders. Their holds on other people's lines aren't in it.

@@ -40,6 +40,7 @@ A *square* is one part on one car. A *line* is one person's spares of one part. 
 - Only the spare's owner can hand it over, and only before the hold's time is up. That takes exactly one from their line, and ends just that hold, so a second request takes nothing.
 - Recording, holding or handing over a spare changes no result, car, kind or part, and so no lead.
 - Nobody has a reminder for a square in which they have a result.
+- Renaming or removing a car or a part leaves no reminder for it. That other reminders stay, and that other edits end none, is only tested.
 
 **What the grid, the map, the leads and the cars' screens are sent,** which the code calls the *book* (src/book.stet and share/tally.stet):
 - It has every car and every part, and each square counts exactly its own results, outcome by outcome.

@@ -60,6 +60,7 @@ export mutation update(
   }
 
   db.cars.put(id, car)
+  if is_renamed { reminders.remove_for_car(edit db, id) }
   shown(id, car).details
 }
 

@@ -56,6 +56,7 @@ export mutation update(
   }
 
   db.parts.put(id, part)
+  if is_renamed { reminders.remove_for_part(edit db, id) }
   shown(id, part).details
 }
 

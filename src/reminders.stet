@@ -13,11 +13,21 @@ export mutation dismiss(_: User, edit db: State, edit tx: Tx, car_id: Text, part
 }
 
 pub fn remove_for_car(edit db: State, id: Str) {
-  for key in db.reminders.all().under(id).keys() { db.reminders.remove(key) }
+  keys = db.reminders.all().under(id).keys()
+  for done, key in keys {
+    invariant db.reminders.count_in(:under(id)) == keys.size - done
+
+    db.reminders.remove(key)
+  }
 }
 
 pub fn remove_for_part(edit db: State, id: Str) {
-  for key in db.reminders.all_with_key(it => it.part, id).keys() { db.reminders.remove(key) }
+  keys = db.reminders.all_with_key(it => it.part, id).keys()
+  for done, key in keys {
+    invariant db.reminders.rows_with(it => it.part, id).size() == keys.size - done
+
+    db.reminders.remove(key)
+  }
 }
 
 pub fn remove_for_holder(edit db: State, id: Str) {
