@@ -2,12 +2,13 @@
 import calls { Seen }
 import server/scenarios { TestClient, kill, start, wait }
 import ./account { signed_in }
+import ./cars { CarDetails }
 import ./finder
 import ./holds
 import ./main { play }
 import ./my_spares
 import ./people { id_of }
-import ./reminders
+import ./reminders { editing_car, editing_part }
 import ./reports { Finding }
 import ./spares { Stock }
 import ./workshop { Workshop }
@@ -22,9 +23,11 @@ table Who | shown: Str {
   nena    | "Nena"
 }
 
+// Nobody has tried anything on the Dodge.
 table Auto  | shown: Str {
   ford      | "Ford"
   chevrolet | "Chevrolet"
+  dodge     | "Dodge"
 }
 
 // The Toyota is a lead for the Ford. It and the Peugeot are proven on the Chevrolet, and nobody has
@@ -38,7 +41,7 @@ table Donor | shown: Str {
 type Small = Int where 0 <= it <= 3
 
 // A count of 0 removes the line. A `Small` after a person picks one of the latest holds, even one
-// that has ended.
+// that has ended. An edit's Bool says that it changes the name as well as the notes.
 type Step =
   | set_count(Who, Donor, Small)
   | hold(Who, Auto, Donor, Who)
@@ -46,6 +49,8 @@ type Step =
   | hand_over(Who, Small)
   | dismiss(Who, Auto, Donor)
   | report_or_withdraw_misfit(Auto, Donor)
+  | edit_car(Auto, Bool)
+  | edit_part(Donor, Bool)
   | wait_a_day
   | restart
   | disable_and_enable(Who)
@@ -93,7 +98,7 @@ fn Model.is_misfit(self, car: Auto, part: Donor) -> Bool {
 
 fn Model.has_result(self, who: Who, car: Auto, part: Donor) -> Bool {
   match who {
-    :yoel => part is :peugeot or (car is :chevrolet and part is :toyota)
+    :yoel => (car, part) is (:ford, :peugeot) | (:chevrolet, :peugeot) | (:chevrolet, :toyota)
     :cuca => @cuca_said_no.has((car, part))
     :nena => false
   }
@@ -101,7 +106,10 @@ fn Model.has_result(self, who: Who, car: Auto, part: Donor) -> Bool {
 
 // A "wouldn't fit" on the Chevrolet also ends the Toyota's lead.
 fn Model.is_option(self, car: Auto, part: Donor) -> Bool {
-  part is not :nissan and not @is_misfit(car, part) and not @is_misfit(:chevrolet, part)
+  car is not :dodge
+    and part is not :nissan
+    and not @is_misfit(car, part)
+    and not @is_misfit(:chevrolet, part)
 }
 
 fn Model.cars_proven(self, part: Donor) -> Int {
@@ -165,6 +173,30 @@ fn Model.report_or_withdraw_misfit(edit self, car: Auto, part: Donor) {
   }
 }
 
+fn Model.edit_car(edit self, car: Auto, is_renaming: Bool) {
+  is_locked = Donor.all.any(part => Who.all.any(who => @has_result(who, car, part)))
+    or @holds.any(it => it.car == car)
+  editing = editing_car(@shop, car.shown, it => {
+    it.notes = "{it.notes}."
+    if is_renaming { it.year += 1 }
+  })
+
+  expect (answer(@shop.nena, editing) == "ok") == not (is_renaming and is_locked)
+  if is_renaming and not is_locked { @reminders.retain(it => it.1 != car) }
+}
+
+fn Model.edit_part(edit self, part: Donor, is_renaming: Bool) {
+  is_locked =
+    Who.all.any(who => @count(who, part) > 0 or Auto.all.any(car => @has_result(who, car, part)))
+  editing = editing_part(@shop, part.shown, it => {
+    it.notes = "{it.notes}."
+    if is_renaming { it.name = "{it.name}x" }
+  })
+
+  expect (answer(@shop.nena, editing) == "ok") == not (is_renaming and is_locked)
+  if is_renaming and not is_locked { @reminders.retain(it => it.2 != part) }
+}
+
 fn Model.disable_and_enable(edit self, who: Who) {
   admin = signed_in("admin")
   for is_disabled in [true, false] {
@@ -193,6 +225,8 @@ fn Model.take_step(edit self, step: Step) {
       @reminders.retain(it => it != (who, car, part))
     }
     :report_or_withdraw_misfit(car, part) => @report_or_withdraw_misfit(car, part)
+    :edit_car(car, is_renaming) => @edit_car(car, is_renaming)
+    :edit_part(part, is_renaming) => @edit_part(part, is_renaming)
     :wait_a_day => {
       wait(24h)
       for edit held in @holds { held.days_left -= 1 }
@@ -257,8 +291,11 @@ fn Model.compare_other_spares(self, who: Who, car: Auto) {
   }
 }
 
-// Few generated runs would get as far as a hold, so each begins with four.
+// Few generated runs would get as far as a hold, so each begins with a reminder and four holds.
 const opening: List<Step> = [
+  :set_count(:nena, :nissan, 1),
+  :hold(:cuca, :dodge, :nissan, :nena),
+  :hand_over(:nena, 0),
   :set_count(:yoel, :toyota, 2),
   :set_count(:cuca, :peugeot, 2),
   :hold(:cuca, :ford, :toyota, :yoel),
@@ -272,7 +309,8 @@ const opening: List<Step> = [
 test "spares, holds and reminders follow the model" (steps: Steps) {
   set_time_limit(5m)
   play(() => {
-    (shop, cuca) = open_yard()
+    var (shop, cuca) = open_yard()
+    shop.ids["Dodge"] = shop.nena.send(Server.cars.add(CarDetails { year: 1958, model: "Dodge" }))
     var model = Model { shop, cuca }
     for step in opening { model.take_step(step) }
     for step in steps {
