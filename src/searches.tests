@@ -1,0 +1,79 @@
+// Finding a car or a part by typing, in each place that has a search.
+import test_tabs { BrowserTab, css, role, wait }
+import server/scenarios
+import ./garage { open_garage }
+import ./main { play }
+import ./parts { PartDetails }
+import ./workshop { Workshop }
+
+with scenarios, test_tabs
+
+table Place     | address: Str | opener: Str       | field: Str    | names: Str {
+  grid          | "/"          | ""                | "Find a part" | "td .part-name"
+  parts         | "/parts"     | ""                | "Search"      | "tbody tr:has(small)"
+  logbook       | "/logbook"   | ""                | "Search"      | "tbody b"
+  report        | "/"          | "Report a result" | "Part"        | "[role=option]"
+  record_spares | "/spares"    | "Record spares"   | "Part"        | "[role=option]"
+}
+
+fn Place.open(self, shop: Workshop) -> BrowserTab {
+  tab = shop.yoel.open_tab(@address)
+  if @opener != "" { tab.click(@opener) }
+  tab
+}
+
+// Types a search, and returns those of `known` that it finds. Each row has to be one of them.
+fn Place.search(self, tab: BrowserTab, typed: Str, known: [Str]) -> List<Text> {
+  tab.type(role(:field, @field), typed)
+  wait(1s)
+  rows = tab.texts(css(@names))
+  expect rows.all(row => known.any(name => row.contains(name)))
+  known.filter(name => rows.any(row => row.contains(name))).map(name => Text(name))
+}
+
+const donors = ["Lada 2107", "Peugeot 405", "Volga GAZ-24", "Nissan Patrol", "Mercedes W123"]
+
+test "a part is found however its hyphens and spaces are typed" {
+  set_time_limit(2m)
+  play(() => {
+    place = each(Place.all)
+    tab = place.open(open_garage().0)
+    for typed in ["gaz24", "GAZ 24", "gaz-24"] {
+      expect place.search(tab, typed, donors) == ["Volga GAZ-24"]
+    }
+
+    for typed in ["lada-2107", "lada2107", "2107 lada", "2107-lada"] {
+      expect place.search(tab, typed, donors) == ["Lada 2107"]
+    }
+
+    expect place.search(tab, "w-123", donors) == ["Mercedes W123"]
+    expect place.search(tab, "gaz2107", donors) == []
+  })
+}
+
+test "a car is found in the same way" {
+  play(() => {
+    tab = Place.report.open(open_garage().0)
+    tab.type(role(:field, "Car"), "bel-air")
+    expect tab.texts(css("[role=option]")) == ["1957 Chevrolet Bel Air"]
+    tab.visit("/logbook")
+    expect Place.logbook.search(tab, "bel-air", donors).size == 3
+    expect tab.texts(css("tbody small")) == List.filled(3, Text("1957 Chevrolet Bel Air"))
+  })
+}
+
+test "a space between two digits still matters" {
+  set_time_limit(2m)
+  play(() => {
+    ((shop, _), bores) = (open_garage(), ["Cylinder 11/16", "Cylinder 1 1/16"])
+    for name in bores {
+      details = PartDetails { kind_id: shop.id("Brakes"), donor: "Lada 2107", name }
+      _ = shop.nena.send(Server.parts.add(details))
+    }
+
+    place = each(Place.grid, Place.parts, Place.report)
+    tab = place.open(shop)
+    expect place.search(tab, "11/16", bores) == ["Cylinder 11/16"]
+    expect place.search(tab, "1-1/16", bores).has("Cylinder 1 1/16")
+  })
+}
