@@ -4,7 +4,9 @@ import server/scenarios
 import ./garage { open_garage }
 import ./main { play }
 import ./parts { PartDetails }
+import ./reminders { editing_part }
 import ./workshop { Workshop }
+import ./yard { answer }
 
 with scenarios, test_tabs
 
@@ -75,5 +77,53 @@ test "a space between two digits still matters" {
     tab = place.open(shop)
     expect place.search(tab, "11/16", bores) == ["Cylinder 11/16"]
     expect place.search(tab, "1-1/16", bores).has("Cylinder 1 1/16")
+  })
+}
+
+// The first gap is between two letters or two digits, and the second between one of each.
+fn spellings() -> List<Text> {
+  gaps = [(" ", " "), (" ", ""), ("-", "-"), ("\u{a0}", "\u{2011}"), (" \u{2014} ", "\u{2212}")]
+  gaps.map(((wide, slim)) => "Ñu{wide}Bel{slim}24{slim}Ж{slim}1{wide}1/16")
+}
+
+test "every place finds a name by any spelling that the lists would refuse as the same" {
+  set_time_limit(3m)
+  play(() => {
+    var (shop, _) = open_garage()
+    listed = ["Aro", "Fiat", "Opel", "Seat", "Uaz"]
+    for i, name in spellings() {
+      details = PartDetails { kind_id: shop.id("Brakes"), donor: listed[i], name }
+      shop.ids[listed[i]] = shop.nena.send(Server.parts.add(details))
+      shop.yoel.send(shop.reporting("Dodge", listed[i], :machined))
+      for other in spellings() {
+        expect answer(shop.nena, Server.parts.add(PartDetails { ..details, name: other }))
+          == "That part is already listed for this donor."
+      }
+    }
+
+    place = each(Place.all)
+    tab = place.open(shop)
+    for typed in spellings() {
+      expect place.search(tab, typed, listed) == listed.map(it => Text(it))
+      expect place.search(tab, "{typed} opel", listed) == ["Opel"]
+    }
+  })
+}
+
+test "a name's other spelling can be mixed with words from a note, which go as they're written" {
+  play(() => {
+    (shop, _) = open_garage()
+    for (part, note) in [("Volga", "New O-ring, 12V"), ("Lada", "Worn bearing, 12 bolts, V8")] {
+      _ = shop.nena.send(editing_part(shop, part, it => { it.notes = note }))
+      shop.dani.send(shop.reporting("Dodge", part, :machined, note))
+    }
+
+    place = each(Place.parts, Place.logbook)
+    tab = place.open(shop)
+    for typed in ["o-ring", "12v", "gaz24 o-ring", "z-2 ring"] {
+      expect place.search(tab, typed, donors) == ["Volga GAZ-24"]
+    }
+
+    expect place.search(tab, "gaz24 bearing", donors) == []
   })
 }
