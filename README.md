@@ -64,7 +64,7 @@ A *square* is one part on one car. A *line* is one person's spares of one part. 
 
 **Where the proofs stop:**
 - They cover what the server saves and sends, and not what the page shows.
-- They treat each listing as its own car or part. Judging whether two names are the same (`name_key` in src/rows.stet), or whether a person's name is plain or looks like another (src/person_names.stet), is only tested.
+- They treat each listing as its own car or part. Judging whether two names are the same (`name_key` in share/spelling.stet), or whether a person's name is plain or looks like another (src/person_names.stet), is only tested.
 - They say what a change can't do. That a valid one is accepted is only tested.
 - They don't cover what an earlier release saved, so two people, cars, kinds or parts that already share a name keep it.
 - They trust Stet's libraries for how rows are kept and who is signed in.

@@ -3,11 +3,12 @@ import calls { Edit, Seen }
 import unicode
 import extra/text_order
 import server/backend { Staff, Tx, User }
+import ../share/spelling { name_key }
 import ./access
 import ./hidden_text
 import ./holds
 import ./reminders
-import ./rows { Name, Notes, Year, name_key }
+import ./rows { Name, Notes, Year }
 import ./state { State }
 
 pub type Paint = rows.Paint

@@ -1,9 +1,9 @@
 import server/scenarios
+import ../share/spelling { name_key }
 import ./cars { CarDetails }
 import ./kinds
 import ./main { play }
 import ./parts { PartDetails }
-import ./rows { name_key }
 import ./workshop { open_workshop, small_workshop }
 
 expect check_name("Москвич 412, 1½\u{2033}\u{a0}ñ", none) succeeds

@@ -3,9 +3,10 @@ import calls { Edit, Seen }
 import unicode
 import extra/text_order
 import server/backend { Staff, Tx, User }
+import ../share/spelling { name_key }
 import ./access
 import ./hidden_text
-import ./rows { Name, name_key }
+import ./rows { Name }
 import ./state { State }
 
 pub data Kind { key id: Text, name: Name }

@@ -2,9 +2,9 @@
 //
 // No index of names is unique, since earlier releases saved pairs that now count as the same, and
 // the store wouldn't open on those rows. `State.rules` stops any more.
-import text_search
 import unicode
 import server/store
+import ../share/spelling { name_key }
 import ../share/tally { Outcome }
 import ./person_names
 
@@ -16,40 +16,6 @@ pub type Name = Text
     "Enter a name of up to 60 characters."
 
 pub type Notes = Text where it.char_count() <= 1_000, "Keep the notes to 1,000 characters."
-
-// Two names with the same key would be taken for the same thing. A dash counts as a space, and a
-// space between a letter and a digit is left out. One between digits stays, as 1 1/16 isn't 11/16.
-pub fn name_key(name: Str) -> Text {
-  var key = "", last: Char? = none, has_gap = false
-  for character in text_search.fold(unicode.trim(name)).chars {
-    if character.is_space() or is_dash(character) {
-      has_gap = true
-      continue
-    }
-
-    if has_gap and last is some(before) and not are_letter_and_digit(before, character) {
-      key.add(" ")
-    }
-
-    key.push_char(character)
-    (last, has_gap) = (character, false)
-  }
-
-  key
-}
-
-// Unicode puts the hyphen bullet, the swung dash and the minus signs in other categories.
-fn is_dash(character: Char) -> Bool {
-  unicode.category(character) is :dash_punctuation
-    or character is '\u{2043}' | '\u{2053}' | '\u{207b}' | '\u{208b}' | '\u{2212}'
-}
-
-fn are_letter_and_digit(a: Char, b: Char) -> Bool {
-  (unicode.is_letter(a) and unicode.is_digit(b)) or (unicode.is_digit(a) and unicode.is_letter(b))
-}
-
-expect name_key("  Bomba  de AGUA ") == name_key("bomba de água")
-expect name_key("Lada 2107") != name_key("Lada 2106")
 
 // ## People
 

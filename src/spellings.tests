@@ -2,12 +2,12 @@
 import calls { Edit }
 import unicode
 import server/scenarios
+import ../share/spelling { name_key }
 import ./account { signed_in }
 import ./cars { CarDetails }
 import ./kinds
 import ./main { play }
 import ./parts { PartDetails }
-import ./rows { name_key }
 
 const car_is_listed = "That car is already listed."
 const kind_is_listed = "That kind is already listed."

@@ -3,12 +3,13 @@
 import server/members
 import server/saved_state { Tx }
 import server/store { InMemory, Table }
+import ../share/spelling { name_key }
 import ./person_names { is_plain, look }
 import ./roles { Role }
 import ./rows {
   Car, CarIndexes, Hold, HoldIndexes, InvitationIndexes, Kind, KindIndexes, Line, LineIndexes,
   LineKey, NameIndexes, OpenInvitation, Part, PartIndexes, ReminderIndexes, Report, ReportIndexes,
-  ReportKey, Reservation, ReservationIndexes, UserName, name_key,
+  ReportKey, Reservation, ReservationIndexes, UserName,
 }
 import ./spare_rules
 
