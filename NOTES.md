@@ -52,6 +52,7 @@ Spares and holds:
 - A note of more than 15 lines scrolls, so that it can't push other results far down the screen.
 - Leads with more partners behind them are listed first. A lead's drawing shows the partner that shares the most parts, and at most three of those parts. Each part in it shows its donor and its name, which wrap on a phone.
 - The map leaves out a car or a part that has no proven swap and no lead in that kind.
+- The grid, the parts, the logbook, Report a result and Record spares find a car's or a part's name by the lists' rule: a hyphen or a dash counts as a space, and a space between a letter and a digit is ignored. The words may come in any order, so "1-1/16" finds 11/16 too, as "1 1/16" does, but "11/16" doesn't find 1 1/16. Notes and the other columns are searched as they're written, apart from case and accents.
 - A search of the logbook uses its first 20 different words.
 - A disabled mechanic's results stay, and still count.
 - Adding or renaming can't give two cars the same year and model, two kinds the same name, or two parts the same donor and name. Case, accents and extra spaces make no difference. A hyphen or a dash counts as a space, and a space between a letter and a digit is ignored. One between two digits matters, so 1 1/16 isn't 11/16.

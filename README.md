@@ -2,7 +2,7 @@
 
 Havana's mechanics report which donor parts bolted on to which old cars, which needed machining, and which wouldn't fit. The app draws a grid of the results with every disagreement showing, a map of the proven swaps, and the leads worth trying, each with its reason. There's also a screen for each car, and a logbook of everyone's notes. Find a part ranks one car's options of one kind, says who has a spare, and then lists the other spares of that kind on people's shelves. A mechanic can hold either for 48 hours, until its owner hands it over. It's in English and Spanish, and suits a phone. NOTES.md has the rules.
 
-It knows that "GAZ-24", "GAZ 24" and "gaz24" are one name, but it doesn't guess at other likenesses, such as "ГАЗ-24". A car or a part that's listed under two such spellings counts as two, so a part that didn't fit under one can be suggested under the other. Two listings can't be merged.
+It knows that "GAZ-24", "GAZ 24" and "gaz24" are one name, in its lists and its searches, but it doesn't guess at other likenesses, such as "ГАЗ-24". A car or a part that's listed under two such spellings counts as two, so a part that didn't fit under one can be suggested under the other. Two listings can't be merged.
 
 ## Starting it
 
@@ -78,6 +78,7 @@ A *square* is one part on one car. A *line* is one person's spares of one part. 
 ## What's only tested
 - All that the screens draw from what they're sent, including the order of the leads and the shared parts that a lead's drawing names. Scenes read back the grid, the map's lines, the lists and the figures, and compare them with the chart in src/workshop.tests.
 - That a lead's drawing fits a screen 360 pixels wide, with its names whole and its lines meeting their boxes.
+- That each search finds a name by any spelling that the lists count as the same (src/searches.tests and src/spellings.tests).
 - The logbook, the order of a sheet's results, and that the book has each car and part once, in order and under the right name.
 - That a valid change is accepted, and that a result is saved as it was typed, and just once, through races, stale screens, lost replies and crashes.
 - Signing in, invitations and roles, that a visitor sees no data, and that a mechanic can't learn another's email address, even from a result or a refusal.

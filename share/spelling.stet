@@ -1,4 +1,4 @@
-// Which spellings of a car, a kind or a part count as one name.
+// Which spellings of a car, a kind or a part count as one name, in the lists and in a search.
 import text_search
 import unicode
 
@@ -35,3 +35,25 @@ fn are_letter_and_digit(a: Char, b: Char) -> Bool {
 
 expect name_key("  Bomba  de AGUA ") == name_key("bomba de água")
 expect name_key("Lada 2107") != name_key("Lada 2106")
+
+// What someone typed, cut at its spaces and dashes. Each piece is looked for by itself.
+pub type SearchTerm { pieces: Set<Text> }
+
+pub fn SearchTerm.new(typed: Str) -> SearchTerm {
+  var spaced = ""
+  for character in text_search.fold(typed).chars {
+    spaced.push_char(if character.is_space() or is_dash(character) { ' ' } else { character })
+  }
+
+  SearchTerm { pieces: Set.of(spaced.words().list().map(piece => Text(piece))) }
+}
+
+// `key` is a `name_key`, which has lost the gaps that don't matter.
+pub fn SearchTerm.is_in(self, key: Str) -> Bool { @pieces.all(piece => key.contains(piece)) }
+
+// A data table only finds a word as it's written. So a row also gives it this to search, which has
+// those of the search's words that are in its name under any spelling.
+pub fn words_found(words: [Text], name: Str) -> Text {
+  key = name_key(name)
+  words.filter(word => SearchTerm(word).is_in(key)).join(" ")
+}

@@ -3,6 +3,7 @@ import fields
 import text_search
 import extra/data_table { Query, ServerPage }
 import server/backend { User }
+import ../share/spelling { SearchTerm, name_key }
 import ../share/tally { Outcome }
 import ./access
 import ./account
@@ -20,12 +21,13 @@ const most_search_words = 20
 export query page(user: User, db: State, query: Query, only_mine: Bool) -> ServerPage<Line> {
   var words = query.search_words()
   words.truncate(most_search_words)
+  sought = words.map(word => (word, SearchTerm(word)))
   outcomes = Set.of(query.filter_values("outcome"))
   var found = access.reports(db, user)
   found.retain(((key, report)) => {
     (not only_mine or key.2 == user.id)
       and (outcomes.is_empty() or outcomes.has(report.outcome.name))
-      and (words.is_empty() or Line(db, key, report).has_words(words))
+      and (words.is_empty() or Line(db, key, report).has_words(sought))
   })
 
   found.sort_by(((_, report)) => -report.at.ms())
@@ -45,7 +47,9 @@ fn Line.new(db: State, key: ReportKey, report: Report) -> Line {
   }
 }
 
-fn Line.has_words(self, words: [Text]) -> Bool {
+// A word may be anywhere as it's written, or in the car's or the part's name under any spelling.
+fn Line.has_words(self, words: [(Text, SearchTerm)]) -> Bool {
   text = text_search.fold("{@fit.car} {@fit.part} {@mechanic} {@note}")
-  words.all(word => text.contains(word))
+  names = "{name_key(@fit.car)} {name_key(@fit.part)}"
+  words.all(((written, word)) => text.contains(written) or word.is_in(names))
 }

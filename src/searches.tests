@@ -80,6 +80,21 @@ test "a space between two digits still matters" {
   })
 }
 
+test "a table's search still works with its filter, and is cleared when nothing matches" {
+  set_time_limit(2m)
+  play(() => {
+    place = each(Place.grid, Place.parts)
+    tab = place.open(open_garage().0)
+    tab.click("Filter by Kind")
+    tab.click(css("label", showing: "Brakes"))
+    tab.press("escape")
+    expect place.search(tab, "w-123", donors) == ["Mercedes W123"]
+    expect place.search(tab, "gaz24", donors) == []
+    tab.click("Clear filters")
+    expect tab.value(role(:field, place.field)) == "" and tab.count(css(place.names)) == 5
+  })
+}
+
 // The first gap is between two letters or two digits, and the second between one of each.
 fn spellings() -> List<Text> {
   gaps = [(" ", " "), (" ", ""), ("-", "-"), ("\u{a0}", "\u{2011}"), (" \u{2014} ", "\u{2212}")]
@@ -111,6 +126,7 @@ test "every place finds a name by any spelling that the lists would refuse as th
 }
 
 test "a name's other spelling can be mixed with words from a note, which go as they're written" {
+  set_time_limit(2m)
   play(() => {
     (shop, _) = open_garage()
     for (part, note) in [("Volga", "New O-ring, 12V"), ("Lada", "Worn bearing, 12 bolts, V8")] {

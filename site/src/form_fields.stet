@@ -1,7 +1,7 @@
 // What the forms share.
 import messages { translate }
-import text_search
 import widgets/combobox { Option, SearchableSelect }
+import ../../share/spelling { SearchTerm, name_key }
 
 // An input and its label. If what's typed is refused, Stet puts the reason after the label, inside
 // the div.
@@ -25,8 +25,9 @@ pub view SaveOrCancel(on.cancel) {
 // A field for choosing one of many by typing.
 pub view Picker(label: Str, name: HtmlName, options: List<Option>, initial: Option? = none) {
   var typed = ""
-  live matches =
-    options.filter(it => @typed.words().all(word => text_search.contains(it.label, word)))
+  live term = SearchTerm(@typed)
+  live keyed = options.map(it => (it, name_key(it.label)))
+  live matches = @keyed.filter(((_, key)) => @term.is_in(key)).map(((option, _)) => option)
 
   <div>
     <label>

@@ -1,7 +1,8 @@
 // The first screen: every part against every car.
 import fields
 import messages { translate }
-import extra/data_table
+import extra/data_table { Query }
+import ../../share/spelling
 import ../../src/book { Book }
 import ../../src/cars { Car }
 import ./car_picture { CarPicture }
@@ -37,21 +38,26 @@ view GridScreen() at "/" in Shell {
 }
 
 // What the table searches, sorts and groups by. The squares are drawn from the part's Entry.
-data GridRow { id: Text, label: Text, kind: Text }
+data GridRow { id: Text, label: Text, kind: Text, found_by: Text }
 
 GridRow is fields.Fields
 
-fn rows_of(known: Book, only_disputes: Bool) -> List<GridRow> {
+fn rows_of(known: Book, only_disputes: Bool, words: [Text]) -> List<GridRow> {
   known.chapters.flat_map(chapter => {
     chapter.entries
       .filter(entry => not only_disputes or entry.tallies.any((_, it) => it.verdict() is :disputed))
-      .map(entry => GridRow { id: entry.part.id, label: entry.part.label, kind: chapter.kind.name })
+      .map(entry => GridRow {
+        id: entry.part.id,
+        label: entry.part.label,
+        kind: chapter.kind.name,
+        found_by: spelling.words_found(words, entry.part.label),
+      })
   })
 }
 
 fn columns_of(known: Book) -> List<data_table.Column> {
   var columns: List<data_table.Column> = [
-    data_table.column("label", translate("Donor part"), width: 144),
+    data_table.column("label", translate("Donor part"), width: 144, also_shows: ["found_by"]),
     data_table.column("kind", translate("Kind"), filter: true, hidden: true),
   ]
   for car in known.cars {
@@ -63,12 +69,15 @@ fn columns_of(known: Book) -> List<data_table.Column> {
 
 view Grid(known: Book) {
   var only_disputes = false
+  var query = Query {}
   live cars_by_id = Map.of(known.cars, car => (car.id, car))
   live table = data_table.table(
-    rows_of(known, @only_disputes),
+    rows_of(known, @only_disputes, @query.search_words()),
     row => row.id,
     columns_of(known),
+    @query,
     is_paged: false,
+    on.query: @query = value,
   )
 
   <div class="row">

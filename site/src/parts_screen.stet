@@ -3,7 +3,8 @@ import calls
 import fields
 import icons { Icon }
 import messages { translate }
-import extra/data_table
+import extra/data_table { Query }
+import ../../share/spelling
 import ../../src/account
 import ../../src/book { Book }
 import ../../src/parts { Part }
@@ -15,7 +16,7 @@ import ./part_form { EditPartDialog, NewPartDialog }
 import ./reading
 import ./words { say }
 
-data PartRow { part: Part, kind: Text, tried_on: Int, proven_on: Int }
+data PartRow { part: Part, kind: Text, tried_on: Int, proven_on: Int, found_by: Text = "" }
 
 PartRow is fields.Fields
 
@@ -65,6 +66,7 @@ fn columns(is_senior: Bool) -> List<data_table.Column> {
     data_table.column("part.details.donor", translate("Donor")),
     data_table.column("part.details.name", translate("Part"), cell_class: "wrap", also_shows: [
       "part.details.notes",
+      "found_by",
     ]),
     data_table.column("kind", translate("Kind"), filter: true),
     data_table.column("proven_on", translate("Cars it's proven on")),
@@ -86,7 +88,16 @@ fn rows_of(known: Book) -> List<PartRow> {
 }
 
 view PartTable(known: Book, lines: Map<Text, List<SignedStock>>, is_senior: Bool, on.edit: Text) {
-  live table = data_table.table(rows_of(known), row => row.part.id, columns(is_senior))
+  var query = Query {}
+  live words = @query.search_words()
+  live rows = rows_of(known)
+  live table = data_table.table(
+    @rows.map(row => PartRow { ..row, found_by: spelling.words_found(@words, row.part.label) }),
+    row => row.part.id,
+    columns(is_senior),
+    @query,
+    on.query: @query = value,
+  )
 
   <div class="stack parts">
     <div class="row">
