@@ -1,4 +1,5 @@
 # Reviews
+Both bugs below have since been fixed, and so have items 3, 6 and 13. The open question in item 5 is settled in NOTES.md. The other items stay as they are.
 
 ## 2027-01-08, at c79d66c
 One bug was found, on the page. None was found in the server.
