@@ -55,11 +55,11 @@ Spares and holds:
 - The grid, the parts, the logbook, Report a result and Record spares find a car's or a part's name by the lists' rule: a hyphen or a dash counts as a space, and a space between a letter and a digit is ignored. The words may come in any order, so "1-1/16" finds 11/16 too, as "1 1/16" does, but "11/16" doesn't find 1 1/16. Notes and the other columns are searched as they're written, apart from case and accents.
 - A search of the logbook uses its first 20 different words.
 - A disabled mechanic's results stay, and still count.
-- Adding or renaming can't give two cars the same year and model, two kinds the same name, or two parts the same donor and name. Case, accents and extra spaces make no difference. A hyphen or a dash counts as a space, and a space between a letter and a digit is ignored. One between two digits matters, so 1 1/16 isn't 11/16.
+- Adding or renaming can't give two cars the same year and model, two kinds the same name, or two parts the same donor and name. Case and accents make no difference. A hyphen or a dash counts as a space, and several spaces in a row count as one. A space is ignored at either end, and between a letter and a digit. Any other counts, even beside punctuation, so "1 1/16" isn't "11/16", and "Alternator, 55 A" isn't "Alternator,55 A".
 - A pair that was saved before its names counted as the same stays as two, each with its own results, and can be edited. Any new name for either, even a change of case, has to differ from the other's.
 - A kind can be removed only when it has no parts.
 - A new name for a car, a kind or a part is refused if it has a character that can't be seen, other than an ordinary or a no-break space. Spaces at either end are dropped.
-- People can change their own name. A person's name has at least one letter, and only Latin letters, the digits 0 to 9, ordinary spaces and `. , - ' " ( )`. The name of a car, a kind or a part may be in any alphabet, or have an emoji.
+- People can change their own name. A person's name has at least one letter, and only Latin letters, the digits 0 to 9, ordinary spaces and `. , - ' " ( )`. The name of a car, a kind or a part may be in any alphabet. It may have an emoji such as 🔧, but not one that includes an invisible character, as ⚙️ and 👨‍🔧 do.
 - Two people's names look alike if they differ only in case, accents, spaces or punctuation, or in I, l and 1, or O and 0. Looser likenesses, such as "rn" and "m", are allowed.
 - Two people who shared a name before that was refused keep it until they change it. If both give it up while they have results, neither can take it back, since the other has reserved it.
 - A name that's given up with no results, spares or holds is free, even with a reminder, as are those given up before names were reserved. Withdrawing results later, or being disabled, doesn't free a reserved one.
