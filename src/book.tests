@@ -1,9 +1,9 @@
-// These read the grid back, and compare it with the chart in workshop.tests.
+// These read the grid back, and compare it with the chart in `shop_with_two_leads`.
 import test_tabs { BrowserTab, css }
 import server/scenarios { wait }
 import ./account { joined }
 import ./main { play }
-import ./workshop { open_workshop }
+import ./helpers/samples { shop_with_two_leads }
 
 with scenarios
 
@@ -17,7 +17,7 @@ pub fn squares(tab: BrowserTab, donor: Str) -> List<Text> {
 
 test "the grid has each result under its car, and every side of a dispute" with test_tabs {
   play(() => {
-    tab = open_workshop().yoel.open_tab("/")
+    tab = shop_with_two_leads().yoel.open_tab("/")
     expect tab.texts(css("th .car")) == [
       "1948 Plymouth Deluxe",
       "1953 Buick Special",
@@ -52,7 +52,7 @@ fn leads(tab: BrowserTab) -> List<Text> {
 test "the grid's leads follow other people's results as they come in" with test_tabs {
   set_time_limit(2m)
   play(() => {
-    shop = open_workshop()
+    shop = shop_with_two_leads()
     tab = shop.yoel.open_tab("/")
     expect leads(tab) == ["Hyundai for Chevrolet", "Toyota for Ford"]
 
@@ -74,7 +74,7 @@ test "the grid's leads follow other people's results as they come in" with test_
 
 test "each square is drawn under its own car, on a phone too" with test_tabs {
   play(() => {
-    tab = open_workshop().yoel.open_tab("/")
+    tab = shop_with_two_leads().yoel.open_tab("/")
     for width in [1280, 800, 700, 390] {
       tab.resize(width, 800)
       row = tab.bounding_boxes(css(".square[aria-label^=Hyundai]"))
@@ -89,7 +89,7 @@ test "each square is drawn under its own car, on a phone too" with test_tabs {
 
 test "the grid narrows to the disagreements, or to a search" with test_tabs {
   play(() => {
-    tab = open_workshop().yoel.open_tab("/")
+    tab = shop_with_two_leads().yoel.open_tab("/")
     expect tab.count(css("td b")) == 8
     tab.click("Only disagreements")
     expect tab.texts(css("td b")) == ["Volga GAZ-24", "Nissan Patrol"]
@@ -101,7 +101,7 @@ test "the grid narrows to the disagreements, or to a search" with test_tabs {
 
 test "the Kind column, once it's switched on, has each part's kind" with test_tabs {
   play(() => {
-    tab = open_workshop().yoel.open_tab("/")
+    tab = shop_with_two_leads().yoel.open_tab("/")
     tab.click("Only disagreements")
     tab.click("Columns")
     tab.click(test_tabs.role(:checkbox, "Kind"))

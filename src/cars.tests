@@ -4,7 +4,7 @@ import ./account { joined, signed_in }
 import ./book
 import ./main { play }
 import ./people { invited }
-import ./workshop { open_workshop, small_workshop }
+import ./helpers/samples { shop_with_one_square, shop_with_two_leads }
 
 with scenarios
 
@@ -61,7 +61,7 @@ test "a mechanic can't list a car, and a visitor can't see any" {
 
 test "each car's card counts its parts, and its screen sorts them" with test_tabs {
   play(() => {
-    tab = open_workshop().yoel.open_tab("/cars")
+    tab = shop_with_two_leads().yoel.open_tab("/cars")
     badges = [1, 2, 3, 4].map(n => tab.texts(css("li:nth-child({n}) .badge")).join(", "))
     expect badges
       == ["2 proven, 1 disputed", "4 proven", "3 proven, 1 lead", "5 proven, 1 lead, 1 disputed"]
@@ -97,7 +97,7 @@ test "a senior mechanic corrects a new car's name, and then removes it" with tes
 
 test "a car with results can be repainted by a senior mechanic, but not renamed or removed" {
   play(() => {
-    shop = open_workshop()
+    shop = shop_with_two_leads()
     ford = shop.record("Ford", "Lada").car
     was = ford.details
     for renamed in [CarDetails { ..was, year: 1958 }, CarDetails { ..was, model: "Edsel" }] {
@@ -118,7 +118,7 @@ test "a car with results can be repainted by a senior mechanic, but not renamed 
 test "a result that locks a car's name in mid-edit doesn't stop its notes being saved"
     with test_tabs {
   play(() => {
-    shop = small_workshop()
+    shop = shop_with_one_square()
     tab = shop.nena.open_tab("/cars/{shop.id("Buick")}")
     tab.click("Edit 1953 Buick Special")
     tab.type(each("Year", "Make and model"), each("1955", ""))

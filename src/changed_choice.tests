@@ -2,12 +2,12 @@
 import test_tabs { BrowserTab, css, wait }
 import server/scenarios { TestClient }
 import ./finder { address, donors, listing, no_option, others_follow }
-import ./garage { open_garage }
 import ./main { play }
 import ./my_spares
 import ./spares { Stock }
-import ./workshop { Workshop }
-import ./yard { recording, two }
+import ./helpers/samples { shop_with_numbered_donors }
+import ./helpers/shelves { recording, two }
+import ./helpers/workshop { Workshop }
 
 with scenarios, test_tabs
 
@@ -21,7 +21,7 @@ fn delay_list(tab: BrowserTab) {
 
 test "while another car's list is on its way, nothing is offered" {
   play(() => {
-    (shop, cuca) = open_garage()
+    (shop, cuca) = shop_with_numbered_donors()
     shop.yoel.send(recording(shop, "Peugeot", two))
     tab = cuca.open_tab(address(shop, "Chevrolet"))
     expect tab.texts(css(".offer")) == ["Yoel has 2 free Hold one"]
@@ -43,7 +43,7 @@ test "while another car's list is on its way, nothing is offered" {
 
 test "with no connection a list stays until the choice changes, and the next comes by itself" {
   play(() => {
-    (shop, cuca) = open_garage()
+    (shop, cuca) = shop_with_numbered_donors()
     tab = cuca.open_tab(address(shop, "Ford"))
     tab.set_network(:offline)
     wait(1m)
@@ -61,7 +61,7 @@ test "with no connection a list stays until the choice changes, and the next com
 
 test "a hold that's confirmed after the choice has changed says which part and car it's for" {
   play(() => {
-    (shop, cuca) = open_garage()
+    (shop, cuca) = shop_with_numbered_donors()
     shop.yoel.send(recording(shop, "Peugeot", two))
     (tab, is_changed) = (cuca.open_tab(address(shop, "Chevrolet")), each(false, true))
     tab.set_network(:late_reply(4s))
@@ -162,7 +162,7 @@ fn Visit.compare(edit self) {
 test "the screen shows and holds only for the car and the kind that it names" (rounds: Rounds) {
   set_time_limit(5m)
   play(() => {
-    (shop, cuca) = open_garage()
+    (shop, cuca) = shop_with_numbered_donors()
     for part in ["Lada", "Peugeot", "Volga", "Nissan", "Mercedes"] {
       shop.yoel.send(recording(shop, part, Stock { count: 99 }))
     }

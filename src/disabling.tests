@@ -3,13 +3,13 @@ import test_tabs { BrowserTab, becomes_true, css, wait }
 import extra/data_table { Query }
 import server/scenarios { TestClient, anonymous }
 import ./account { signed_in }
-import ./garage { open_garage }
+import ./logbook
 import ./main { play }
 import ./my_spares
 import ./people { Person, id_of, invited }
-import ./workshop { Workshop }
-import ./yard { answer, holding, owners, recording, two }
-import ./logbook
+import ./helpers/samples { shop_with_numbered_donors }
+import ./helpers/shelves { answer, holding, owners, recording, two }
+import ./helpers/workshop { Workshop }
 
 with scenarios, test_tabs
 
@@ -32,7 +32,7 @@ fn agree_if_asked(tab: BrowserTab) {
 test "a press on Disable or Enable isn't reversed by an admin who gets there first" {
   set_time_limit(2m)
   play(() => {
-    ((shop, _), admin) = (open_garage(), signed_in("admin"))
+    ((shop, _), admin) = (shop_with_numbered_donors(), signed_in("admin"))
     tab = shop.nena.open_tab("/people")
     for (item, is_disabling) in [("Disable", true), ("Enable", false)] {
       tab.click("Edit dani@example.com")
@@ -52,7 +52,7 @@ test "a press on Disable or Enable isn't reversed by an admin who gets there fir
 test "a second press on a slow connection doesn't undo the first" {
   set_time_limit(2m)
   play(() => {
-    (shop, _) = open_garage()
+    (shop, _) = shop_with_numbered_donors()
     tab = shop.nena.open_tab("/people")
     for (item, is_disabling) in [("Disable", true), ("Enable", false)] {
       tab.set_network(:late_request(1500ms))
@@ -75,7 +75,7 @@ test "a second press on a slow connection doesn't undo the first" {
 
 test "Disable asks first, and declining changes nothing" {
   play(() => {
-    (shop, _) = open_garage()
+    (shop, _) = shop_with_numbered_donors()
     shop.yoel.send(recording(shop, "Lada", two))
     _ = shop.dani.send(holding(shop, "Ford", "Lada"))
     tab = shop.nena.open_tab("/people")

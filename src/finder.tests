@@ -3,8 +3,9 @@ import server/scenarios
 import ./cars { CarDetails }
 import ./main { play }
 import ./spares { Stock }
-import ./workshop { Workshop, workshop_with }
-import ./yard { one, open_yard, recording, three, two }
+import ./helpers/samples { shop_with_every_group }
+import ./helpers/shelves { one, recording, three, two }
+import ./helpers/workshop { Workshop, workshop_with }
 
 with scenarios, test_tabs
 
@@ -25,7 +26,7 @@ pub const others_follow = "Other spares of this kind are listed below."
 
 test "a car's options come in four groups, and then the parts that are reported not to fit" {
   play(() => {
-    (shop, cuca) = open_yard()
+    (shop, cuca) = shop_with_every_group()
     tab = cuca.open_tab("/cars/{shop.id("Ford")}")
     tab.click(css("main a", text: "Find a part"))
     expect tab.is_visible("Choose a car and a kind of part.")
@@ -64,7 +65,7 @@ test "a car's options come in four groups, and then the parts that are reported 
 
 test "a free spare moves an option up its group, and a misfit shows none" {
   play(() => {
-    (shop, cuca) = open_yard()
+    (shop, cuca) = shop_with_every_group()
     tab = cuca.open_tab(address(shop, "Ford"))
     shop.yoel.send(recording(shop, "Peugeot", three))
     shop.yoel.send(recording(shop, "Nissan", two))
@@ -116,7 +117,7 @@ test "more results or partners come first, and then the donor and the name decid
 
 test "an address that names no listed car asks for one" {
   play(() => {
-    (shop, cuca) = open_yard()
+    (shop, cuca) = shop_with_every_group()
     tab = cuca.open_tab("/find?car=gone&kind={shop.id("Brakes")}")
     expect tab.is_visible("Choose a car and a kind of part.")
     tab.type("Car", "1956 Ford Fairlane")

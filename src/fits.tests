@@ -5,7 +5,8 @@ import server/scenarios { TestClient, becomes_true, wait }
 import ./book { squares }
 import ./main { play }
 import ./parts { PartDetails }
-import ./workshop { Workshop, open_workshop, small_workshop }
+import ./helpers/samples { shop_with_one_square, shop_with_two_leads }
+import ./helpers/workshop { Workshop }
 
 with scenarios
 
@@ -19,7 +20,7 @@ fn names_under(tab: BrowserTab, outcome: Str) -> List<Text> {
 
 test "a mechanic presses a square, and their result goes beside the opposing one" with test_tabs {
   play(() => {
-    tab = open_workshop().dani.open_tab("/")
+    tab = shop_with_two_leads().dani.open_tab("/")
     tab.click("Lada 2107 · Alternator on the 1953 Buick Special: 1 bolted on")
     expect tab.texts(css("dialog hgroup > *")) == ["1953 Buick Special", "Lada 2107 · Alternator"]
     expect tab.is_visible("A proven swap. It bolted on for everyone who tried it.")
@@ -39,7 +40,7 @@ test "a mechanic presses a square, and their result goes beside the opposing one
 
 test "a mechanic changes their result and withdraws it, while another watches" with test_tabs {
   play(() => {
-    shop = open_workshop()
+    shop = shop_with_two_leads()
     (nena, yoel) = (
       open_sheet(shop, shop.nena, "Plymouth", "Volga"),
       open_sheet(shop, shop.yoel, "Plymouth", "Volga"),
@@ -62,7 +63,7 @@ test "a mechanic changes their result and withdraws it, while another watches" w
 
 test "no outcome is chosen for the mechanic" with test_tabs {
   play(() => {
-    shop = open_workshop()
+    shop = shop_with_two_leads()
     tab = open_sheet(shop, shop.dani, "Ford", "Kia")
     tab.type("Note for the next mechanic", "Five studs")
     tab.click("Save my result")
@@ -73,7 +74,7 @@ test "no outcome is chosen for the mechanic" with test_tabs {
 
 test "a result is saved once, whatever the network does" with test_tabs {
   play(() => {
-    shop = open_workshop()
+    shop = shop_with_two_leads()
     tab = open_sheet(shop, shop.dani, "Ford", "Kia")
     tab.click("Bolted on")
     tab.set_network(each(:lost_request(1), :lost_reply(1), :repeat(5s)))
@@ -86,7 +87,7 @@ test "a result is saved once, whatever the network does" with test_tabs {
 
 test "a link to a part that has gone says so" with test_tabs {
   play(() => {
-    shop = open_workshop()
+    shop = shop_with_two_leads()
     tab = shop.dani.open_tab("/cars?fit={shop.id("Ford")}-gone")
     expect tab.is_visible("That part is no longer listed.")
   })
@@ -94,7 +95,7 @@ test "a link to a part that has gone says so" with test_tabs {
 
 test "a lead's sheet draws the partner and the parts that it rests on" with test_tabs {
   play(() => {
-    shop = open_workshop()
+    shop = shop_with_two_leads()
     tab = open_sheet(shop, shop.dani, "Ford", "Toyota")
     expect tab.texts(css("figure .car")) == ["1957 Chevrolet Bel Air", "1956 Ford Fairlane"]
     expect tab.texts(css("figure li.tone-bolted_on"))
@@ -114,7 +115,7 @@ test "a lead's sheet draws the partner and the parts that it rests on" with test
 
 test "from a car's screen, a mechanic finds an untried part by typing" with test_tabs {
   play(() => {
-    shop = open_workshop()
+    shop = shop_with_two_leads()
     tab = shop.dani.open_tab("/cars/{shop.id("Ford")}")
     tab.click("Report a result")
     tab.type("Part", "caliper merc")
@@ -130,7 +131,7 @@ test "from a car's screen, a mechanic finds an untried part by typing" with test
 
 test "a half-written note survives someone else's result, which ends the lead" with test_tabs {
   play(() => {
-    shop = open_workshop()
+    shop = shop_with_two_leads()
     tab = open_sheet(shop, shop.dani, "Ford", "Toyota")
     tab.click("Bolted on")
     tab.type("Note for the next mechanic", "Use the long belt.")
@@ -144,7 +145,7 @@ test "a half-written note survives someone else's result, which ends the lead" w
 
 test "adding only a note is saved, and makes that result the newest" with test_tabs {
   play(() => {
-    shop = open_workshop()
+    shop = shop_with_two_leads()
     wait(2h)
     tab = open_sheet(shop, shop.yoel, "Chevrolet", "Lada")
     expect names_under(tab, "bolted_on") == ["Nena", "Dani", "Yoel"]
@@ -159,7 +160,7 @@ test "adding only a note is saved, and makes that result the newest" with test_t
 
 test "a note of blank lines doesn't push the opposing result out of sight" with test_tabs {
   play(() => {
-    shop = small_workshop()
+    shop = shop_with_one_square()
     shop.yoel.send(shop.reporting("Buick", "Toyota", :no_fit, "It hits the fan."))
     shop.dani.send(shop.reporting("Buick", "Toyota", :bolted_on, "Fine{"\n".repeat(990)}."))
     tab = open_sheet(shop, shop.nena, "Buick", "Toyota")
@@ -172,7 +173,7 @@ test "the longest texts stay within a phone's width, and no note takes half of i
     with test_tabs {
   set_time_limit(2m)
   play(() => {
-    shop = small_workshop()
+    shop = shop_with_one_square()
     (name, note) = each(
       ("W".repeat(100), "W".repeat(1000)),
       ("Dani ".repeat(20), "buje ".repeat(200)),

@@ -7,7 +7,8 @@ import ./account { UserName, signed_in }
 import ./main { play }
 import ./people { invited }
 import ./reports { Finding }
-import ./workshop { Workshop, small_workshop }
+import ./helpers/samples { shop_with_one_square }
+import ./helpers/workshop { Workshop }
 
 with scenarios
 
@@ -31,7 +32,7 @@ fn invite_guest(staff: TestClient, name: Str) -> Text? {
 
 test "a name that's given up with results is kept for its owner" {
   play(() => {
-    shop = small_workshop()
+    shop = shop_with_one_square()
     shop.yoel.send(shop.reporting("Buick", "Toyota", :no_fit))
     shop.dani.send(shop.reporting("Buick", "Toyota", :bolted_on))
     expect rename(shop.yoel, "Yoel Prieto") is none
@@ -55,7 +56,7 @@ test "a name that's given up with no results is free" {
 
 test "the form says that someone used to go by the name, in either language" with test_tabs {
   play(() => {
-    shop = small_workshop()
+    shop = shop_with_one_square()
     shop.yoel.send(shop.reporting("Buick", "Toyota", :no_fit))
     expect rename(shop.yoel, "Yoel Prieto") is none
 
@@ -69,7 +70,7 @@ test "the form says that someone used to go by the name, in either language" wit
 
 test "an admin whom the settings add doesn't get a reserved name" {
   play(() => {
-    (shop, admin) = (small_workshop(), signed_in("admin"))
+    (shop, admin) = (shop_with_one_square(), signed_in("admin"))
     admin.send(shop.reporting("Buick", "Toyota", :no_fit))
     expect rename(admin, "Ramón") is none
     kill()
@@ -80,7 +81,7 @@ test "an admin whom the settings add doesn't get a reserved name" {
 
 test "a name can't be taken at the moment that it's given up" {
   play(() => {
-    shop = small_workshop()
+    shop = shop_with_one_square()
     shop.yoel.send(shop.reporting("Buick", "Toyota", :no_fit))
     requests = [
       shop.yoel.new_call(Server.account.rename(Edit.of("Yoel", "Yoel Prieto"))),
@@ -159,7 +160,7 @@ fn Model.take_step(edit self, shop: Workshop, step: Step) {
 // Yoel begins with a result, and Dani with none. At the end, a guest is offered every name.
 fn compare_with_model(steps: [Step]) {
   play(() => {
-    shop = small_workshop()
+    shop = shop_with_one_square()
     var model = Model {}
     model.names[Who.yoel] = :yoel
     model.names[Who.dani] = :dani

@@ -4,16 +4,17 @@ import test_tabs { css, wait }
 import server/scenarios { TestClient, kill, start }
 import ./account { signed_in }
 import ./book
-import ./cars { CarDetails }
+import ./cars
 import ./holds { has_ended }
 import ./main { play }
 import ./my_spares { badge }
-import ./people { id_of }
-import ./reports { Finding }
-import ./workshop { Workshop }
-import ./yard { answer, holding, offered, one, open_yard, owners, recording, three, two }
-import ./reminders
 import ./parts
+import ./people { id_of }
+import ./reminders
+import ./reports { Finding }
+import ./helpers/samples { shop_with_every_group }
+import ./helpers/shelves { answer, holding, offered, one, owners, recording, three, two }
+import ./helpers/workshop { Workshop }
 
 with scenarios
 
@@ -29,7 +30,7 @@ fn hand_one(shop: Workshop, holder: TestClient, car: Str, part: Str) {
 
 test "a handover takes one spare, changes no result, and reminds its holder" with test_tabs {
   play(() => {
-    (shop, cuca) = open_yard()
+    (shop, cuca) = shop_with_every_group()
     known = shop.nena.send(Server.book.whole())
     shop.yoel.send(recording(shop, "Toyota", two))
     ids = [shop.dani, cuca].map(holder => holder.send(holding(shop, "Ford", "Toyota")))
@@ -73,7 +74,7 @@ test "a handover takes one spare, changes no result, and reminds its holder" wit
 
 test "a late handover is refused, and doesn't reach a newer hold by the same person" {
   play(() => {
-    (shop, cuca) = open_yard()
+    (shop, cuca) = shop_with_every_group()
     shop.yoel.send(recording(shop, "Hyundai", one))
     late = Server.holds.hand_over(cuca.send(holding(shop, "Ford", "Hyundai")))
     scenarios.wait(48h)
@@ -86,7 +87,7 @@ test "a late handover is refused, and doesn't reach a newer hold by the same per
 
 test "of two handovers and a cancellation at the same moment, just one counts" {
   play(() => {
-    (shop, cuca) = open_yard()
+    (shop, cuca) = shop_with_every_group()
     shop.yoel.send(recording(shop, "Lada", three))
     id = cuca.send(holding(shop, "Ford", "Lada"))
     requests = [
@@ -105,7 +106,7 @@ test "of two handovers and a cancellation at the same moment, just one counts" {
 test "a handover takes exactly one, even if the server crashes or its disk fails" {
   set_time_limit(3m)
   play(() => {
-    (shop, cuca) = open_yard()
+    (shop, cuca) = shop_with_every_group()
     shop.yoel.send(recording(shop, "Lada", three))
     handing_over = Server.holds.hand_over(cuca.send(holding(shop, "Ford", "Lada")))
     same_call = shop.yoel.with_header("idempotency-key", "during-a-power-cut")
@@ -121,7 +122,7 @@ test "a handover takes exactly one, even if the server crashes or its disk fails
 
 test "a square has one reminder, and none for a holder who has a result in it" {
   play(() => {
-    (shop, cuca) = open_yard()
+    (shop, cuca) = shop_with_every_group()
     for holder in [cuca, cuca, shop.dani] { hand_one(shop, holder, "Ford", "Lada") }
     shop.yoel.send(Server.reminders.dismiss(shop.id("Ford"), shop.id("Lada")))
     expect reminders_of(cuca) == ["Lada · Alternator"] and reminders_of(shop.dani) == []
@@ -135,8 +136,7 @@ test "a square has one reminder, and none for a holder who has a result in it" {
 
 test "a reminder goes with its car, its part or its holder's account" {
   play(() => {
-    var (shop, cuca) = open_yard()
-    shop.ids["Dodge"] = shop.nena.send(Server.cars.add(CarDetails { year: 1950, model: "Dodge" }))
+    (shop, cuca) = shop_with_every_group()
     shop.yoel.send(shop.reporting("Dodge", "Nissan", :machined))
     hand_one(shop, cuca, "Dodge", "Nissan")
     hand_one(shop, cuca, "Ford", "Lada")

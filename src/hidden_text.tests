@@ -4,7 +4,7 @@ import ./cars { CarDetails }
 import ./kinds
 import ./main { play }
 import ./parts { PartDetails }
-import ./workshop { open_workshop, small_workshop }
+import ./helpers/samples { shop_with_one_square, shop_with_two_leads }
 
 expect check_name("Москвич 412, 1½\u{2033}\u{a0}ñ", none) succeeds
 expect check_name("Lada\u{200b}", "Lada\u{200b}") succeeds
@@ -16,7 +16,7 @@ test "a new name with a hidden character is refused" {
 
 test "a hidden character doesn't get a car, a kind or a part listed twice" with scenarios {
   play(() => {
-    shop = small_workshop()
+    shop = shop_with_one_square()
     toyota = shop.record("Buick", "Toyota").part.details
     for listing in [
       Server.cars.add(CarDetails { year: 1953, model: "Buick Special\u{200b}" }),
@@ -32,7 +32,7 @@ test "a hidden character doesn't get a car, a kind or a part listed twice" with 
 // U+FFFC is left where a picture was, and U+2028 and U+000B are word processors' line breaks.
 test "a part that didn't fit can't be listed again by pasting its name" with scenarios {
   play(() => {
-    shop = open_workshop()
+    shop = shop_with_two_leads()
     peugeot = shop.record("Ford", "Peugeot").part.details
     for donor in ["Peugeot 405\u{fffc}", "Peugeot\u{2028}405", "Peugeot\u{b}405"] {
       expect shop.nena.send(Server.parts.add(PartDetails { ..peugeot, donor })) fails e

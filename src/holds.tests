@@ -9,8 +9,9 @@ import ./parts { PartDetails }
 import ./people { id_of }
 import ./reports { Finding }
 import ./spares { Stock }
-import ./yard {
-  answer, holding, offered, one, open_yard, owners, recording, recounting, removing, three, two,
+import ./helpers/samples { shop_with_every_group }
+import ./helpers/shelves {
+  answer, holding, offered, one, owners, recording, recounting, removing, three, two,
 }
 
 with scenarios
@@ -21,7 +22,7 @@ pub const is_misfit = "That part is reported not to fit this car."
 
 test "any part but a misfit can be held, and only once for each car" {
   play(() => {
-    (shop, _) = open_yard()
+    (shop, _) = shop_with_every_group()
     for owner in [shop.yoel, shop.nena] { owner.send(recording(shop, "Peugeot", three)) }
     shop.yoel.send(recording(shop, "Nissan", two))
     expect answer(shop.dani, holding(shop, "Ford", "Peugeot")) == is_misfit
@@ -45,7 +46,7 @@ test "any part but a misfit can be held, and only once for each car" {
 
 test "of two people after the last spare, one gets it and the other is told that it's gone" {
   play(() => {
-    (shop, cuca) = open_yard()
+    (shop, cuca) = shop_with_every_group()
     shop.yoel.send(recording(shop, "Hyundai", one))
     (rivals, call) = ([shop.dani, cuca], holding(shop, "Ford", "Hyundai"))
     answers = simulate(only: [], () => tasks.map_index(2, i => answer(rivals[i], call)))
@@ -56,7 +57,7 @@ test "of two people after the last spare, one gets it and the other is told that
 
 test "a line isn't lowered or removed at the moment that its last spare is held" {
   play(() => {
-    (shop, cuca) = open_yard()
+    (shop, cuca) = shop_with_every_group()
     shop.yoel.send(recording(shop, "Hyundai", two))
     _ = cuca.send(holding(shop, "Ford", "Hyundai"))
     requests = [
@@ -73,7 +74,7 @@ test "a line isn't lowered or removed at the moment that its last spare is held"
 
 test "a hold outlasts a restart, and ends when 48 hours have passed" {
   play(() => {
-    (shop, cuca) = open_yard()
+    (shop, cuca) = shop_with_every_group()
     shop.yoel.send(recording(shop, "Hyundai", one))
     id = shop.dani.send(holding(shop, "Ford", "Hyundai"))
     kill()
@@ -95,7 +96,7 @@ test "a hold outlasts a restart, and ends when 48 hours have passed" {
 
 test "only its holder or the spare's owner can cancel a hold" {
   play(() => {
-    (shop, cuca) = open_yard()
+    (shop, cuca) = shop_with_every_group()
     shop.yoel.send(recording(shop, "Toyota", two))
     ids = [shop.dani, cuca].map(holder => holder.send(holding(shop, "Ford", "Toyota")))
     expect answer(shop.yoel, recounting(shop, "Toyota", two, one))
@@ -114,7 +115,7 @@ test "only its holder or the spare's owner can cancel a hold" {
 
 test "an eleventh hold is refused until one of the ten is cancelled or runs out" {
   play(() => {
-    (shop, _) = open_yard()
+    (shop, _) = shop_with_every_group()
     for part in ["Lada", "Hyundai", "Toyota", "Peugeot", "Kia", "Volga", "Mercedes"] {
       shop.yoel.send(recording(shop, part, two))
     }
@@ -138,9 +139,7 @@ test "an eleventh hold is refused until one of the ten is cancelled or runs out"
 
 test "a hold stays when its part stops being an option, and keeps its car's and holder's names" {
   play(() => {
-    var (shop, cuca) = open_yard()
-    dodge = CarDetails { year: 1950, model: "Dodge" }
-    shop.ids["Dodge"] = shop.nena.send(Server.cars.add(dodge))
+    (shop, cuca) = shop_with_every_group()
     shop.yoel.send(shop.reporting("Dodge", "Nissan", :machined))
     shop.yoel.send(recording(shop, "Nissan", one))
     _ = cuca.send(holding(shop, "Dodge", "Nissan"))
@@ -154,6 +153,7 @@ test "a hold stays when its part stops being an option, and keeps its car's and 
     moving = Edit.of(was, PartDetails { ..was, kind_id: shop.id("Brakes") })
     _ = shop.nena.send(Server.parts.update(part_id, moving))
 
+    dodge = shop.record("Dodge", "Nissan").car.details
     renaming = Server.cars.update(car_id, Edit.of(dodge, CarDetails { ..dodge, year: 1951 }))
     expect answer(shop.nena, renaming) == "A spare is held for this car, so it can't be renamed."
     expect answer(shop.nena, Server.cars.remove(Seen.of(shop.record("Dodge", "Nissan").car)))
@@ -169,7 +169,7 @@ test "a hold stays when its part stops being an option, and keeps its car's and 
 
 test "disabling someone ends the holds by them and on their lines, for good" {
   play(() => {
-    (shop, cuca) = open_yard()
+    (shop, cuca) = shop_with_every_group()
     shop.yoel.send(recording(shop, "Hyundai", one))
     shop.dani.send(recording(shop, "Lada", one))
     _ = shop.dani.send(holding(shop, "Ford", "Hyundai"))

@@ -4,14 +4,14 @@ import server/scenarios
 import ./finder { address }
 import ./main { play }
 import ./people { invited }
-import ./workshop { open_workshop }
-import ./yard { open_yard, recording, two }
+import ./helpers/samples { shop_with_every_group, shop_with_two_leads }
+import ./helpers/shelves { recording, two }
 
 with scenarios
 
 test "a mechanic switches to Spanish, which lasts through a reload" with test_tabs {
   play(() => {
-    tab = open_workshop().yoel.open_tab("/leads")
+    tab = shop_with_two_leads().yoel.open_tab("/leads")
     tab.click("Your menu")
     tab.click("Español")
     expect tab.is_visible("2 pistas para probar")
@@ -44,7 +44,7 @@ test "a mechanic who follows a link to People is refused in Spanish" with test_t
 
 test "a spare is found, held and handed over in Spanish" with test_tabs {
   play(() => {
-    (shop, cuca) = open_yard()
+    (shop, cuca) = shop_with_every_group()
     shop.yoel.send(recording(shop, "Toyota", two))
     tab = cuca.open_tab("{address(shop, "Ford")}&lang=es")
     expect tab.is_visible("Carro afín: 1957 Chevrolet Bel Air")
@@ -63,7 +63,7 @@ test "a spare is found, held and handed over in Spanish" with test_tabs {
 
 test "other spares are listed and held in Spanish" with test_tabs {
   play(() => {
-    (shop, cuca) = open_yard()
+    (shop, cuca) = shop_with_every_group()
     for part in ["Nissan", "Mercedes"] { shop.yoel.send(recording(shop, part, two)) }
     tab = cuca.open_tab("{address(shop, "Chevrolet")}&lang=es")
     more = "Más abajo hay otros repuestos de este tipo."

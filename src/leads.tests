@@ -2,13 +2,13 @@
 import test_tabs { css }
 import server/scenarios
 import ./main { play }
-import ./workshop { open_workshop }
+import ./helpers/samples { shop_with_two_leads }
 
 with scenarios
 
 test "the leads are listed for every car or for one, and trying one uses it up" with test_tabs {
   play(() => {
-    tab = open_workshop().dani.open_tab("/leads")
+    tab = shop_with_two_leads().dani.open_tab("/leads")
     expect tab.is_visible("2 leads worth trying")
     expect tab.texts(css("article h2"))
       == ["Hyundai H100 · Alternator", "Toyota Hilux · Alternator"]
@@ -29,7 +29,7 @@ test "the leads are listed for every car or for one, and trying one uses it up" 
 
 test "a lead with two partners comes first, and draws the one that shares more" with test_tabs {
   play(() => {
-    shop = open_workshop()
+    shop = shop_with_two_leads()
     shop.dani.send(shop.reporting("Chevrolet", "Hyundai", :bolted_on))
     shop.dani.send(shop.reporting("Plymouth", "Toyota", :bolted_on))
     tab = shop.dani.open_tab("/leads")
@@ -42,7 +42,7 @@ test "a lead with two partners comes first, and draws the one that shares more" 
 
 test "a link to the leads of a car that has gone shows every car's" with test_tabs {
   play(() => {
-    tab = open_workshop().dani.open_tab("/leads?car=gone")
+    tab = shop_with_two_leads().dani.open_tab("/leads?car=gone")
     expect tab.texts(css("h1")) == ["2 leads worth trying"] and tab.value("Car") == ""
   })
 }

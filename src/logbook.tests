@@ -1,13 +1,13 @@
 import test_tabs { css }
 import server/scenarios { wait }
 import ./main { play }
-import ./workshop { open_workshop }
+import ./helpers/samples { shop_with_two_leads }
 
 with scenarios
 
 test "the logbook has the newest first, and finds a note or the user's own results" with test_tabs {
   play(() => {
-    shop = open_workshop()
+    shop = shop_with_two_leads()
     wait(3h)
     shop.dani.send(shop.reporting("Ford", "Kia", :machined, "Rebajé el buje 2 mm"))
     tab = shop.nena.open_tab("/logbook")
@@ -29,7 +29,7 @@ test "the logbook has the newest first, and finds a note or the user's own resul
 
 test "the pages have each result once, and a filter counts only its own" {
   play(() => {
-    yoel = open_workshop().yoel
+    yoel = shop_with_two_leads().yoel
     pages =
       [1, 2, 3].map(n => yoel.send(Server.logbook.page(Query { page: n, page_size: 10 }, false)))
     expect pages.map(it => it.rows.size) == [10, 10, 4]
@@ -42,7 +42,7 @@ test "the pages have each result once, and a filter counts only its own" {
 
 test "a search goes by its first 20 words" {
   play(() => {
-    shop = open_workshop()
+    shop = shop_with_two_leads()
     words = List.filled_by(20, n => "buje{n}")
     shop.dani.send(shop.reporting("Ford", "Kia", :machined, words.join(" ")))
     for (matching, total) in [(19, 0), (20, 1)] {

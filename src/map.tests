@@ -1,8 +1,8 @@
-// These read the map's lines back, and compare them with the chart in workshop.tests.
+// These read the map's lines back, and compare them with the chart in `shop_with_two_leads`.
 import test_tabs { BrowserTab, css }
 import server/scenarios { wait }
 import ./main { play }
-import ./workshop { open_workshop }
+import ./helpers/samples { shop_with_two_leads }
 
 with scenarios
 
@@ -33,7 +33,7 @@ test "the map joins each car to its proven parts and its leads, and to nothing e
     with test_tabs {
   set_time_limit(2m)
   play(() => {
-    tab = open_workshop().yoel.open_tab("/map")
+    tab = shop_with_two_leads().yoel.open_tab("/map")
     expect lines(tab, "lead") == ["1956 Toyota", "1957 Hyundai"]
     expect lines(tab, "bolted_on") == [
       "1948 Hyundai", "1948 Lada", "1953 Lada", "1956 Hyundai", "1956 Lada", "1956 Volga",
@@ -49,7 +49,7 @@ test "the map joins each car to its proven parts and its leads, and to nothing e
 
 test "choosing a car or a part picks out its lines, until it leaves the map" with test_tabs {
   play(() => {
-    shop = open_workshop()
+    shop = shop_with_two_leads()
     tab = shop.yoel.open_tab("/map")
     tab.click("Toyota Hilux Alternator")
     expect tab.texts(css("aside b")) == ["1956 Ford Fairlane", "1957 Chevrolet Bel Air"]

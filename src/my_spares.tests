@@ -6,7 +6,8 @@ import ./holds { is_gone, is_misfit }
 import ./main { play }
 import ./reports { Finding }
 import ./spares { Stock }
-import ./yard { holding, one, open_yard, recording, two }
+import ./helpers/samples { shop_with_every_group }
+import ./helpers/shelves { holding, one, recording, two }
 
 with scenarios, test_tabs
 
@@ -16,7 +17,7 @@ pub fn badge(tab: BrowserTab) -> List<Text> { tab.texts(css("nav .badge")) }
 
 test "a hold shows on both people's screens, until either cancels it" {
   play(() => {
-    (shop, _) = open_yard()
+    (shop, _) = shop_with_every_group()
     shop.yoel.send(recording(shop, "Hyundai", Stock { count: 1, note: "Calle 23, mornings" }))
     (yoel, dani) = (shop.yoel.open_tab("/spares"), shop.dani.open_tab(address(shop, "Ford")))
     scenarios.wait(30m)
@@ -45,7 +46,7 @@ test "a hold shows on both people's screens, until either cancels it" {
 
 test "a hold that runs out leaves the screens that are open" {
   play(() => {
-    (shop, cuca) = open_yard()
+    (shop, cuca) = shop_with_every_group()
     shop.yoel.send(recording(shop, "Hyundai", one))
     _ = shop.dani.send(holding(shop, "Ford", "Hyundai"))
     scenarios.wait(47h + 59m)
@@ -58,7 +59,7 @@ test "a hold that runs out leaves the screens that are open" {
 
 test "whoever presses a moment too late is told that the spare is gone" {
   play(() => {
-    (shop, cuca) = open_yard()
+    (shop, cuca) = shop_with_every_group()
     shop.yoel.send(recording(shop, "Hyundai", one))
     (tab, rival) = (cuca.open_tab(address(shop, "Ford")), holding(shop, "Ford", "Hyundai"))
     tab.set_network(:late_request(5s), only: "/_calls/holds/add")
@@ -71,7 +72,7 @@ test "whoever presses a moment too late is told that the spare is gone" {
 
 test "a hold stays and warns both people while its part is reported not to fit" {
   play(() => {
-    (shop, cuca) = open_yard()
+    (shop, cuca) = shop_with_every_group()
     shop.yoel.send(recording(shop, "Toyota", two))
     _ = shop.dani.send(holding(shop, "Ford", "Toyota"))
     tabs = [shop.yoel, shop.dani].map(it => it.open_tab("/spares"))

@@ -4,18 +4,19 @@ import server/scenarios
 import ./cars { CarDetails }
 import ./finder { address }
 import ./given_up_names { rename }
-import ./main { play }
 import ./holds
+import ./main { play }
 import ./parts { PartDetails }
 import ./spares { Stock }
-import ./workshop { Workshop }
-import ./yard { holding, open_yard, recording }
+import ./helpers/samples { shop_with_every_group }
+import ./helpers/shelves { holding, recording }
+import ./helpers/workshop { Workshop }
 
 with scenarios, test_tabs
 
 // Yoel's screens have one of everything, and each name and note is as long as it can be.
-pub fn crowded_yard(filler: Str) -> Workshop {
-  var (shop, cuca) = open_yard()
+pub fn shop_with_longest_names(filler: Str) -> Workshop {
+  var (shop, cuca) = shop_with_every_group()
   (name, note) = (filler.repeat(60).first_bytes(60), filler.repeat(200).first_bytes(200))
   shop.ids["Long"] = shop.nena.send(Server.cars.add(CarDetails { year: 1950, model: name }))
   details = PartDetails { kind_id: shop.id("Alternators"), donor: name, name }
@@ -49,7 +50,7 @@ fn expect_whole_navigation(tab: BrowserTab, width: Int) {
 test "the navigation fits a phone, and every wider screen" {
   set_time_limit(2m)
   play(() => {
-    tab = crowded_yard("W").yoel.open_tab("/spares?lang={each("en", "es")}")
+    tab = shop_with_longest_names("W").yoel.open_tab("/spares?lang={each("en", "es")}")
     expect tab.texts(css("nav .badge")) == ["3"]
     for width in [360, 640, 767, 768, 769, 959, 960, 1215, 1216, 1600] {
       tab.resize(width, 800)
@@ -61,7 +62,7 @@ test "the navigation fits a phone, and every wider screen" {
 test "the new screens fit a phone, with the longest names and notes" {
   set_time_limit(2m)
   play(() => {
-    shop = crowded_yard("W")
+    shop = shop_with_longest_names("W")
     tab = shop.yoel.open_tab("/?lang={each("en", "es")}")
     tab.resize(360, 800)
     for place in [
@@ -91,7 +92,7 @@ test "the new screens fit a phone, with the longest names and notes" {
 test "the other spares fit a phone, both free and held" {
   set_time_limit(2m)
   play(() => {
-    shop = crowded_yard("W")
+    shop = shop_with_longest_names("W")
     tab = shop.dani.open_tab("{address(shop, "Ford")}&lang={each("en", "es")}")
     tab.resize(360, 800)
     everything = css("html, main, .alert, .card, .card *")
@@ -104,7 +105,7 @@ test "the other spares fit a phone, both free and held" {
 test "what Find a part says of a late list or a late hold fits a phone" {
   set_time_limit(2m)
   play(() => {
-    shop = crowded_yard("W")
+    shop = shop_with_longest_names("W")
     (language, loading, not_loaded, held) = each(
       ("en", "Loading the list…", "The list couldn't be loaded.", "is held for you for 48 hours"),
       ("es", "Cargando la lista…", "No se pudo cargar la lista.", "queda apartado para ti por 48"),
@@ -131,7 +132,7 @@ test "what Find a part says of a late list or a late hold fits a phone" {
 test "the question about disabling fits a phone, with the longest name" {
   set_time_limit(2m)
   play(() => {
-    (shop, name) = (crowded_yard("W"), "W".repeat(100))
+    (shop, name) = (shop_with_longest_names("W"), "W".repeat(100))
     (language, question, ending) = each(
       ("en", "Disable {name}?", "Their results stay."),
       ("es", "¿Desactivar a {name}?", "Sus resultados se quedan."),

@@ -3,23 +3,22 @@ import tasks
 import test_tabs { BrowserTab, css, wait }
 import server/scenarios { TestClient }
 import ./book
-import ./cars { CarDetails }
 import ./finder { address, donors, listing, no_option, no_spares, others_follow }
 import ./holds { is_gone, is_misfit }
 import ./main { play }
 import ./my_spares
 import ./spares { Stock }
-import ./workshop { Workshop }
-import ./yard { answer, holding, one, open_yard, owners, recording, two }
+import ./helpers/samples { shop_with_every_group }
+import ./helpers/shelves { answer, holding, one, owners, recording, two }
+import ./helpers/workshop { Workshop }
 
 with scenarios, test_tabs
 
 const is_held = "You're holding one for this car."
 
 // The Volga is the Dodge's only option.
-fn yard_with_dodge() -> (Workshop, TestClient) {
-  var (shop, cuca) = open_yard()
-  shop.ids["Dodge"] = shop.nena.send(Server.cars.add(CarDetails { year: 1950, model: "Dodge" }))
+fn shop_with_volga_on_dodge() -> (Workshop, TestClient) {
+  (shop, cuca) = shop_with_every_group()
   shop.yoel.send(shop.reporting("Dodge", "Volga", :bolted_on))
   (shop, cuca)
 }
@@ -30,7 +29,7 @@ fn has_section(tab: BrowserTab) -> Bool { tab.screen().contains("Other spares of
 
 test "an untried part follows the options once someone has a free one, and is no lead" {
   play(() => {
-    (shop, cuca) = yard_with_dodge()
+    (shop, cuca) = shop_with_volga_on_dodge()
     (tab, known) = (cuca.open_tab(address(shop, "Chevrolet")), cuca.send(Server.book.whole()))
     options = listing(tab)
     expect donors(tab) == ["Hyundai", "Lada", "Peugeot", "Toyota"] and not has_section(tab)
@@ -55,7 +54,7 @@ test "an untried part follows the options once someone has a free one, and is no
 
 test "those proven on the most cars come first, whether or not there's an option with a spare" {
   play(() => {
-    (shop, cuca) = yard_with_dodge()
+    (shop, cuca) = shop_with_volga_on_dodge()
     for part in ["Volga", "Toyota", "Nissan", "Mercedes", "Lada", "Kia", "Hyundai"] {
       shop.yoel.send(recording(shop, part, one))
     }
@@ -81,7 +80,7 @@ test "those proven on the most cars come first, whether or not there's an option
 
 test "of two people after the last one, just its holder still sees it, and just for that car" {
   play(() => {
-    (shop, cuca) = yard_with_dodge()
+    (shop, cuca) = shop_with_volga_on_dodge()
     shop.yoel.send(recording(shop, "Nissan", one))
     (rivals, call) = ([shop.dani, cuca], holding(shop, "Chevrolet", "Nissan"))
     answers = simulate(only: [], () => tasks.map_index(2, i => answer(rivals[i], call)))
@@ -112,7 +111,7 @@ test "of two people after the last one, just its holder still sees it, and just 
 
 test "another spare is held and handed over like an option, and only a result makes it one" {
   play(() => {
-    (shop, _) = yard_with_dodge()
+    (shop, _) = shop_with_volga_on_dodge()
     shop.yoel.send(recording(shop, "Nissan", two))
     tab = shop.dani.open_tab(address(shop, "Ford"))
     tab.click("Hold one: Nissan · Alternator. Yoel has 2 free")
@@ -144,7 +143,7 @@ test "another spare is held and handed over like an option, and only a result ma
 
 test "holds on other spares count towards the ten" {
   play(() => {
-    (shop, _) = yard_with_dodge()
+    (shop, _) = shop_with_volga_on_dodge()
     var ids = List<Text>()
     for part in ["Hyundai", "Kia", "Lada", "Nissan", "Toyota"] {
       shop.yoel.send(recording(shop, part, two))
@@ -161,7 +160,7 @@ test "holds on other spares count towards the ten" {
 
 test "a part that's reported not to fit leaves the section, even for its holder" {
   play(() => {
-    (shop, cuca) = yard_with_dodge()
+    (shop, cuca) = shop_with_volga_on_dodge()
     for part in ["Nissan", "Peugeot"] { shop.yoel.send(recording(shop, part, two)) }
     _ = shop.dani.send(holding(shop, "Ford", "Nissan"))
     tab = shop.dani.open_tab(address(shop, "Ford"))

@@ -5,7 +5,7 @@ import ./book
 import ./kinds { Kind }
 import ./main { play }
 import ./people { invited }
-import ./workshop { open_workshop, small_workshop }
+import ./helpers/samples { shop_with_one_square, shop_with_two_leads }
 
 with scenarios
 
@@ -87,7 +87,7 @@ test "the largest edit fits in a request" {
 
 test "moving a part to another kind moves the leads that rest on it" {
   play(() => {
-    shop = open_workshop()
+    shop = shop_with_two_leads()
     lada = shop.record("Ford", "Lada").part
     moved = PartDetails { ..lada.details, kind_id: shop.id("Brakes") }
     _ = shop.nena.send(Server.parts.update(lada.id, Edit.of(lada.details, moved)))
@@ -151,7 +151,7 @@ test "a mechanic sees the parts, and can't change them even without the page" wi
 
 test "the list counts only proven swaps, and locks a part that has results" with test_tabs {
   play(() => {
-    tab = open_workshop().nena.open_tab("/parts")
+    tab = shop_with_two_leads().nena.open_tab("/parts")
     expect tab.texts(css("tbody td:nth-child(4)")) == ["2", "4", "1", "1", "2", "1", "2", "1"]
     expect not tab.is_visible("Remove Kia Bongo · Drum")
     tab.click("Edit Kia Bongo · Drum")
@@ -162,7 +162,7 @@ test "the list counts only proven swaps, and locks a part that has results" with
 test "a result that locks a part's name in mid-edit doesn't stop its notes being saved"
     with test_tabs {
   play(() => {
-    shop = small_workshop()
+    shop = shop_with_one_square()
     tab = shop.nena.open_tab("/parts")
     tab.click("Edit Toyota Hilux · Alternator")
     tab.type(each("Donor vehicle", "Name of the part"), each("Other", ""))

@@ -3,13 +3,13 @@ import calls { Edit, ExportCall }
 import test_tabs { css }
 import server/scenarios { TestClient, kill, start }
 import ./cars { CarDetails }
-import ./garage { open_garage }
 import ./holds
 import ./main { play }
 import ./my_spares { badge }
 import ./parts { PartDetails }
-import ./workshop { Workshop }
-import ./yard { answer, holding, one, recording, two }
+import ./helpers/samples { shop_with_numbered_donors }
+import ./helpers/shelves { answer, holding, one, recording, two }
+import ./helpers/workshop { Workshop }
 
 with scenarios, test_tabs
 
@@ -41,7 +41,7 @@ fn reminded(person: TestClient) -> List<Text> {
 
 test "renaming a part ends its reminders for good, and other edits keep them" {
   play(() => {
-    (shop, _) = open_garage()
+    (shop, _) = shop_with_numbered_donors()
     for part in ["Nissan", "Lada"] {
       shop.yoel.send(recording(shop, part, one))
       shop.yoel.send(Server.holds.hand_over(shop.dani.send(holding(shop, "Dodge", part))))
@@ -72,7 +72,7 @@ test "renaming a part ends its reminders for good, and other edits keep them" {
 
 test "renaming a car ends just its own reminders, unless it's refused" {
   play(() => {
-    (shop, cuca) = open_garage()
+    (shop, cuca) = shop_with_numbered_donors()
     shop.yoel.send(recording(shop, "Lada", two))
     for (holder, car) in [(shop.dani, "Dodge"), (cuca, "Ford")] {
       shop.yoel.send(Server.holds.hand_over(holder.send(holding(shop, car, "Lada"))))

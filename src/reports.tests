@@ -5,7 +5,7 @@ import ./fits
 import ./main { play }
 import ./parts { PartDetails }
 import ./people { invited }
-import ./workshop { open_workshop, small_workshop }
+import ./helpers/samples { shop_with_one_square, shop_with_two_leads }
 
 with scenarios
 
@@ -14,7 +14,7 @@ const machined = Finding { outcome: :machined }
 
 test "a mechanic's calls reach only their own result, whatever their rank" {
   play(() => {
-    shop = open_workshop()
+    shop = shop_with_two_leads()
     (buick, lada) = (shop.id("Buick"), shop.id("Lada"))
     revising = Server.reports.revise(buick, lada, Edit.of(bolted_on, machined))
     withdrawing = Server.reports.withdraw(buick, lada, Seen.of(bolted_on))
@@ -34,7 +34,7 @@ test "a mechanic's calls reach only their own result, whatever their rank" {
 
 test "three mechanics report at the same moment, and all three results stand" {
   play(() => {
-    shop = small_workshop()
+    shop = shop_with_one_square()
     mechanics = [shop.yoel, shop.dani, shop.nena]
     reporting = Outcome.all.map(outcome => shop.reporting("Buick", "Toyota", outcome))
     simulate(only: [], () => {
@@ -47,7 +47,7 @@ test "three mechanics report at the same moment, and all three results stand" {
 
 test "a device that's out of date doesn't replace its owner's newer result" {
   play(() => {
-    shop = open_workshop()
+    shop = shop_with_two_leads()
     (buick, volga) = (shop.id("Buick"), shop.id("Volga"))
     expect shop.yoel.send(shop.reporting("Buick", "Volga", :no_fit)) fails e
       and e.message.starts_with("You've already reported on this.")
@@ -62,7 +62,7 @@ test "a device that's out of date doesn't replace its owner's newer result" {
 
 test "a part with results can be moved to another kind, but not renamed or removed" {
   play(() => {
-    shop = open_workshop()
+    shop = shop_with_two_leads()
     lada = shop.record("Buick", "Lada").part
     was = lada.details
     for renamed in [
@@ -82,7 +82,7 @@ test "a part with results can be moved to another kind, but not renamed or remov
 
 test "a result isn't saved for a part that has just been renamed or removed" {
   play(() => {
-    var shop = open_workshop()
+    var shop = shop_with_two_leads()
     drum = PartDetails { kind_id: shop.id("Brakes"), donor: "Fiat 125", name: "Drum" }
     shop.ids["Fiat"] = shop.nena.send(Server.parts.add(drum))
     late_report = shop.reporting("Ford", "Fiat", :bolted_on)
@@ -98,7 +98,7 @@ test "a result isn't saved for a part that has just been renamed or removed" {
 
 test "a result outlasts a restart, a second try and its author's leaving" {
   play(() => {
-    (shop, (raul, raul_id)) = (open_workshop(), invited("Raul"))
+    (shop, (raul, raul_id)) = (shop_with_two_leads(), invited("Raul"))
     reporting = shop.reporting("Buick", "Toyota", :no_fit)
     same_call = raul.with_header("idempotency-key", "first-report")
     same_call.send(reporting)
@@ -119,7 +119,7 @@ test "a result outlasts a restart, a second try and its author's leaving" {
 test "a result is saved beside the others, even if the server crashes or its disk fails" {
   set_time_limit(3m)
   play(() => {
-    shop = open_workshop()
+    shop = shop_with_two_leads()
     reporting = shop.reporting("Buick", "Lada", :no_fit)
     same_call = shop.dani.with_header("idempotency-key", "during-a-power-cut")
     _ = simulate(() => same_call.post_call(reporting))

@@ -1,12 +1,12 @@
 // Finding a car or a part by typing, in each place that has a search.
 import test_tabs { BrowserTab, css, role, wait }
 import server/scenarios
-import ./garage { open_garage }
 import ./main { play }
 import ./parts { PartDetails }
 import ./reminders { editing_part }
-import ./workshop { Workshop }
-import ./yard { answer }
+import ./helpers/samples { shop_with_numbered_donors }
+import ./helpers/shelves { answer }
+import ./helpers/workshop { Workshop }
 
 with scenarios, test_tabs
 
@@ -39,7 +39,7 @@ test "a part is found however its hyphens and spaces are typed" {
   set_time_limit(2m)
   play(() => {
     place = each(Place.all)
-    tab = place.open(open_garage().0)
+    tab = place.open(shop_with_numbered_donors().0)
     for typed in ["gaz24", "GAZ 24", "gaz-24"] {
       expect place.search(tab, typed, donors) == ["Volga GAZ-24"]
     }
@@ -55,7 +55,7 @@ test "a part is found however its hyphens and spaces are typed" {
 
 test "a car is found in the same way" {
   play(() => {
-    tab = Place.report.open(open_garage().0)
+    tab = Place.report.open(shop_with_numbered_donors().0)
     tab.type(role(:field, "Car"), "bel-air")
     expect tab.texts(css("[role=option]")) == ["1957 Chevrolet Bel Air"]
     tab.visit("/logbook")
@@ -67,7 +67,7 @@ test "a car is found in the same way" {
 test "a space between two digits still matters" {
   set_time_limit(2m)
   play(() => {
-    ((shop, _), bores) = (open_garage(), ["Cylinder 11/16", "Cylinder 1 1/16"])
+    ((shop, _), bores) = (shop_with_numbered_donors(), ["Cylinder 11/16", "Cylinder 1 1/16"])
     for name in bores {
       details = PartDetails { kind_id: shop.id("Brakes"), donor: "Lada 2107", name }
       _ = shop.nena.send(Server.parts.add(details))
@@ -84,7 +84,7 @@ test "a table's search still works with its filter, and is cleared when nothing 
   set_time_limit(2m)
   play(() => {
     place = each(Place.grid, Place.parts)
-    tab = place.open(open_garage().0)
+    tab = place.open(shop_with_numbered_donors().0)
     tab.click("Filter by Kind")
     tab.click(css("label", showing: "Brakes"))
     tab.press("escape")
@@ -104,7 +104,7 @@ fn spellings() -> List<Text> {
 test "every place finds a name by any spelling that the lists would refuse as the same" {
   set_time_limit(3m)
   play(() => {
-    var (shop, _) = open_garage()
+    var (shop, _) = shop_with_numbered_donors()
     listed = ["Aro", "Fiat", "Opel", "Seat", "Uaz"]
     for i, name in spellings() {
       details = PartDetails { kind_id: shop.id("Brakes"), donor: listed[i], name }
@@ -128,7 +128,7 @@ test "every place finds a name by any spelling that the lists would refuse as th
 test "a name's other spelling can be mixed with words from a note, which go as they're written" {
   set_time_limit(2m)
   play(() => {
-    (shop, _) = open_garage()
+    (shop, _) = shop_with_numbered_donors()
     for (part, note) in [("Volga", "New O-ring, 12V"), ("Lada", "Worn bearing, 12 bolts, V8")] {
       _ = shop.nena.send(editing_part(shop, part, it => { it.notes = note }))
       shop.dani.send(shop.reporting("Dodge", part, :machined, note))

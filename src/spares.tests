@@ -6,13 +6,14 @@ import ./given_up_names { is_reserved, rename }
 import ./main { play }
 import ./parts { PartDetails }
 import ./people { id_of }
-import ./yard { answer, one, open_yard, owners, recording, recounting, removing, three, two }
+import ./helpers/samples { shop_with_every_group }
+import ./helpers/shelves { answer, one, owners, recording, recounting, removing, three, two }
 
 with scenarios
 
 test "each person has one line for a part, which only they can change or remove" {
   play(() => {
-    (shop, _) = open_yard()
+    (shop, _) = shop_with_every_group()
     shop.yoel.send(recording(shop, "Nissan", two))
     expect answer(shop.yoel, recording(shop, "Nissan", one)).starts_with("You've already recorded")
     for other in [shop.dani, shop.nena, signed_in("admin")] {
@@ -32,7 +33,7 @@ test "each person has one line for a part, which only they can change or remove"
 
 test "a count is from 1 to 99, and a note has up to 200 characters" {
   play(() => {
-    (shop, _) = open_yard()
+    (shop, _) = shop_with_every_group()
     seen = json.encode(Map.of([("id", shop.id("Kia")), ("label", "Kia · Alternator")], it => it))
     for (count, length, status) in [(0, 0, 400), (100, 0, 400), (1, 201, 400), (99, 200, 200)] {
       stock = "\{\"count\": {count}, \"note\": \"{"ñ".repeat(length)}\"}"
@@ -46,7 +47,7 @@ test "a count is from 1 to 99, and a note has up to 200 characters" {
 
 test "a screen that's out of date doesn't record, change or remove a line" {
   play(() => {
-    (shop, _) = open_yard()
+    (shop, _) = shop_with_every_group()
     (late, was) = (recording(shop, "Nissan", one), shop.record("Ford", "Nissan").part.details)
     renaming = Edit.of(was, PartDetails { ..was, name: "Starter" })
     _ = shop.nena.send(Server.parts.update(shop.id("Nissan"), renaming))
@@ -62,7 +63,7 @@ test "a screen that's out of date doesn't record, change or remove a line" {
 
 test "spares keep a part's name, and reserve the one that their owner gives up" {
   play(() => {
-    (shop, cuca) = open_yard()
+    (shop, cuca) = shop_with_every_group()
     cuca.send(recording(shop, "Nissan", one))
     nissan = shop.record("Ford", "Nissan").part
     was = nissan.details
@@ -86,7 +87,7 @@ test "spares keep a part's name, and reserve the one that their owner gives up" 
 
 test "someone who is disabled has no line, even one that they recorded at that moment" {
   play(() => {
-    (shop, _) = open_yard()
+    (shop, _) = shop_with_every_group()
     for owner in [shop.yoel, shop.dani] { owner.send(recording(shop, "Lada", one)) }
     requests = [
       shop.dani.new_call(recording(shop, "Kia", one)),

@@ -2,7 +2,6 @@
 import calls { Seen }
 import server/scenarios { TestClient, kill, start, wait }
 import ./account { signed_in }
-import ./cars { CarDetails }
 import ./finder
 import ./holds
 import ./main { play }
@@ -11,8 +10,9 @@ import ./people { id_of }
 import ./reminders { editing_car, editing_part }
 import ./reports { Finding }
 import ./spares { Stock }
-import ./workshop { Workshop }
-import ./yard { answer, holding, open_yard, recording, recounting, removing }
+import ./helpers/samples { shop_with_every_group }
+import ./helpers/shelves { answer, holding, recording, recounting, removing }
+import ./helpers/workshop { Workshop }
 
 with scenarios
 
@@ -309,8 +309,7 @@ const opening: List<Step> = [
 test "spares, holds and reminders follow the model" (steps: Steps) {
   set_time_limit(5m)
   play(() => {
-    var (shop, cuca) = open_yard()
-    shop.ids["Dodge"] = shop.nena.send(Server.cars.add(CarDetails { year: 1958, model: "Dodge" }))
+    (shop, cuca) = shop_with_every_group()
     var model = Model { shop, cuca }
     for step in opening { model.take_step(step) }
     for step in steps {

@@ -2,7 +2,8 @@ import test_tabs { BrowserTab, css }
 import server/scenarios
 import ./main { play }
 import ./spares { Stock }
-import ./yard { one, open_yard, owners, recording }
+import ./helpers/samples { shop_with_every_group }
+import ./helpers/shelves { one, owners, recording }
 
 with scenarios, test_tabs
 
@@ -14,7 +15,7 @@ pub fn choose_part(tab: BrowserTab, label: Str) {
 
 test "a mechanic records spares, changes them and removes them" {
   play(() => {
-    (shop, _) = open_yard()
+    (shop, _) = shop_with_every_group()
     tab = shop.yoel.open_tab("/")
     tab.click("My spares")
     expect tab.is_visible("You haven't recorded any spares.")
@@ -47,7 +48,7 @@ test "a mechanic records spares, changes them and removes them" {
 
 test "everyone sees a line in the list of parts, though the part is no car's option" {
   play(() => {
-    (shop, cuca) = open_yard()
+    (shop, cuca) = shop_with_every_group()
     shop.yoel.send(recording(shop, "Nissan", Stock { count: 2, note: "Calle 23" }))
     cuca.send(recording(shop, "Nissan", one))
     tab = shop.nena.open_tab("/parts")

@@ -3,14 +3,15 @@ import test_tabs { BrowserTab, css }
 import server/scenarios
 import ./main { play }
 import ./spares_screen { choose_part }
-import ./workshop { Workshop, open_workshop }
-import ./yard { one, recording }
+import ./helpers/samples { shop_with_two_leads }
+import ./helpers/shelves { one, recording }
+import ./helpers/workshop { Workshop }
 
 with scenarios
 
 test "a press beside the sheet doesn't lose a half-written note" with test_tabs {
   play(() => {
-    tab = open_workshop().dani.open_tab("/leads")
+    tab = shop_with_two_leads().dani.open_tab("/leads")
     opener = "I've tried it: Toyota Hilux · Alternator on the 1956 Ford Fairlane"
     tab.click(opener)
     tab.type("Note for the next mechanic", "Use the long belt.")
@@ -89,7 +90,7 @@ test "each form that's closed with a note in it still has that, and can save it"
   set_time_limit(2m)
   play(() => {
     form = each(NoteForm.all)
-    tab = form.type_and_close(open_workshop())
+    tab = form.type_and_close(shop_with_two_leads())
     form.open(tab)
     expect tab.value(form.field) == "Five studs"
     form.fill_in_the_rest(tab)
@@ -107,7 +108,7 @@ test "Cancel throws a kept note away" with test_tabs {
   set_time_limit(2m)
   play(() => {
     form = each(NoteForm.all.filter(it => it is not :new_result))  // That one has no Cancel.
-    tab = form.type_and_close(open_workshop())
+    tab = form.type_and_close(shop_with_two_leads())
     form.open(tab)
     tab.click("Cancel")
     tab.press("escape")
@@ -119,7 +120,7 @@ test "Cancel throws a kept note away" with test_tabs {
 test "a kept note follows its square to another screen, and goes in no other square"
     with test_tabs {
   play(() => {
-    shop = open_workshop()
+    shop = shop_with_two_leads()
     tab = NoteForm.new_result.type_and_close(shop)
     for (car, part, note) in [
       ("Ford", "Lada", ""), ("Plymouth", "Kia", ""), ("Plymouth", "Lada", "Five studs"),

@@ -1,37 +1,13 @@
-// A workshop for the scenes to start from.
+// Three people and what they've listed and reported. samples.tests has some ready to use.
 import calls { ExportCall, Seen }
 import server/scenarios { TestClient }
-import ../share/tally { Outcome }
-import ./cars { CarDetails }
-import ./fits { FitRecord }
-import ./kinds
-import ./parts { PartDetails }
-import ./people { invited }
-import ./reports { Finding }
-
-const models = [
-  CarDetails { year: 1948, model: "Plymouth Deluxe", paint: :cobalt },
-  CarDetails { year: 1953, model: "Buick Special", paint: :flamingo },
-  CarDetails { year: 1956, model: "Ford Fairlane", paint: :lime },
-  CarDetails { year: 1957, model: "Chevrolet Bel Air", paint: :cherry },
-]
-
-// A cell has Yoel's result, then Dani's, then Nena's: Bolted on, Machined or No fit.
-//
-// In alternators, the Ford is a partner of both the Chevrolet and the Plymouth. That makes just two
-// leads: the Toyota for the Ford, and the Hyundai for the Chevrolet. The other cells are there to
-// tempt a wrong one.
-const results = """
-  Kind        | Donor         | Part       | Plymouth | Buick | Ford | Chevrolet
-  Alternators | Hyundai H100  | Alternator | B        |       | B    |
-  Alternators | Lada 2107     | Alternator | B        | B     | BB   | BBB
-  Alternators | Peugeot 405   | Alternator |          |       | N    | B
-  Alternators | Toyota Hilux  | Alternator |          |       |      | B
-  Alternators | Volga GAZ-24  | Alternator | BBN      | M     | B    | B
-  Brakes      | Kia Bongo     | Drum       |          | B     |      |
-  Brakes      | Mercedes W123 | Caliper    |          | B     |      | B
-  Brakes      | Nissan Patrol | Booster    |          | B     |      | BM
-  """
+import ../../share/tally { Outcome }
+import ../cars { CarDetails }
+import ../fits { FitRecord }
+import ../kinds
+import ../parts { PartDetails }
+import ../people { invited }
+import ../reports { Finding }
 
 // Nena is the senior mechanic. `ids` goes by the first word of a model, a donor or a kind.
 pub data Workshop {
@@ -41,13 +17,7 @@ pub data Workshop {
   ids: Map<Text, Text> = Map(),
 }
 
-pub fn open_workshop() -> Workshop { workshop_with(models, results) }
-
-// One car and one part, for a simulation that has to run many times.
-pub fn small_workshop() -> Workshop {
-  workshop_with(models[1..2], "Kind | Donor | Part\nAlternators | Toyota Hilux | Alternator")
-}
-
+// Lists the cars and the chart's parts, and reports the results in its cells.
 pub fn workshop_with(listed: [CarDetails], chart: Str) -> Workshop {
   var shop = Workshop {
     yoel: invited("Yoel").0,
@@ -80,7 +50,9 @@ fn Workshop.list_part(edit self, kind: Str, donor: Str, name: Str) {
 
 fn Workshop.report_each(self, car: Str, part: Str, letters: Str) {
   mechanics = [@yoel, @dani, @nena]
-  for i, letter in letters.bytes { mechanics[i].send(@reporting(car, part, outcome_of(letter))) }
+  for i, letter in letters.bytes {
+    if letter != '-' { mechanics[i].send(@reporting(car, part, outcome_of(letter))) }
+  }
 }
 
 table outcome_of(letter: u8) -> Outcome {

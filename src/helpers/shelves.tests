@@ -1,37 +1,11 @@
-// The workshop that the scenes about spares and holds start from.
+// The calls for spares and holds, and what the server then says of them.
 import calls { Edit, ExportCall, Seen }
 import server/scenarios { TestClient }
-import ./cars { CarDetails }
-import ./finder
-import ./holds
-import ./people { id_of, invited }
-import ./spares { NamedPart, Stock }
-import ./workshop { Workshop, workshop_with }
-
-const models = [
-  CarDetails { year: 1956, model: "Ford Fairlane", paint: :lime },
-  CarDetails { year: 1957, model: "Chevrolet Bel Air", paint: :cherry },
-]
-
-// A cell has Yoel's result, and then Dani's. The Toyota is a lead for the Ford.
-const results = """
-  Kind        | Donor    | Part       | Ford | Chevrolet
-  Alternators | Lada     | Alternator | BB   | B
-  Alternators | Hyundai  | Alternator | B    | B
-  Alternators | Toyota   | Alternator |      | B
-  Alternators | Peugeot  | Alternator | BN   | B
-  Alternators | Kia      | Alternator | BM   |
-  Alternators | Volga    | Alternator |      |
-  Alternators | Nissan   | Alternator |      |
-  Brakes      | Mercedes | Caliper    | B    |
-  """
-
-// Also returns Cuca, who has no results.
-pub fn open_yard() -> (Workshop, TestClient) {
-  shop = workshop_with(models, results)
-  shop.dani.send(shop.reporting("Ford", "Volga", :machined))
-  (shop, invited("Cuca").0)
-}
+import ../finder
+import ../holds
+import ../people { id_of }
+import ../spares { NamedPart, Stock }
+import ./workshop { Workshop }
 
 // Returns "ok", or else the refusal.
 pub fn answer<T: Copy + Owned>(sender: TestClient, call: ExportCall<T>) -> Text {
