@@ -4,16 +4,9 @@ import server/scenarios { wait }
 import ./account { joined }
 import ./main { play }
 import ./helpers/samples { shop_with_two_leads }
+import ./helpers/screens { squares }
 
 with scenarios
-
-// What each square in a part's row says, from the oldest car to the newest.
-pub fn squares(tab: BrowserTab, donor: Str) -> List<Text> {
-  [2, 3, 4, 5].map(column => {
-    name = tab.name_of(css("td:nth-child({column}) .square[aria-label^='{donor}']"))
-    Text(name.cut_text(": ").1 else "")
-  })
-}
 
 test "the grid has each result under its car, and every side of a dispute" with test_tabs {
   play(() => {

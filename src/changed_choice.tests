@@ -1,11 +1,11 @@
 // Find a part, when the car or the kind is changed on a slow or lost connection.
 import test_tabs { BrowserTab, css, wait }
 import server/scenarios { TestClient }
-import ./finder { address, donors, listing, no_option, others_follow }
 import ./main { play }
 import ./my_spares
 import ./spares { Stock }
 import ./helpers/samples { shop_with_numbered_donors }
+import ./helpers/screens { address, donors, listing, no_option, others_follow }
 import ./helpers/shelves { recording, two }
 import ./helpers/workshop { Workshop }
 

@@ -7,8 +7,9 @@ import ./logbook
 import ./main { play }
 import ./my_spares
 import ./people { Person, id_of, invited }
+import ./helpers/answers { answer }
 import ./helpers/samples { shop_with_numbered_donors }
-import ./helpers/shelves { answer, holding, owners, recording, two }
+import ./helpers/shelves { holding, owners, recording, two }
 import ./helpers/workshop { Workshop }
 
 with scenarios, test_tabs

@@ -9,8 +9,6 @@ import ./account { mailed_code, signed_in }
 import ./book
 import ./cars { CarDetails }
 import ./fits
-import ./given_up_names { is_reserved, rename }
-import ./invitations { accept }
 import ./kinds
 import ./main { scene_settings }
 import ./parts { PartDetails }
@@ -19,6 +17,8 @@ import ./reports { Finding }
 import ./roles { Role }
 import ./rows { Car, Kind, Part, Report, ReportKey, UserName }
 import ./state { store_options }
+import ./helpers/accounts { accept, rename }
+import ./helpers/answers { is_reserved }
 
 with scenarios
 

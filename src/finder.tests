@@ -4,25 +4,11 @@ import ./cars { CarDetails }
 import ./main { play }
 import ./spares { Stock }
 import ./helpers/samples { shop_with_every_group }
+import ./helpers/screens { address, donors, listing, no_option, no_spares, others_follow }
 import ./helpers/shelves { one, recording, three, two }
-import ./helpers/workshop { Workshop, workshop_with }
+import ./helpers/workshop { workshop_with }
 
 with scenarios, test_tabs
-
-pub fn address(shop: Workshop, car: Str) -> Text {
-  "/find?car={shop.id(car)}&kind={shop.id("Alternators")}"
-}
-
-// The groups, the parts and their spares, from the top of the screen.
-pub fn listing(tab: BrowserTab) -> List<Text> { tab.texts(css(".card :is(h2, .fit-row, p)")) }
-
-pub fn donors(tab: BrowserTab) -> List<Text> { tab.texts(css(".fit-row b")) }
-
-pub const no_option =
-  "This car has no option of this kind yet: no part known to go on it, and no lead."
-
-pub const no_spares = "None of this car's options has a free spare."
-pub const others_follow = "Other spares of this kind are listed below."
 
 test "a car's options come in four groups, and then the parts that are reported not to fit" {
   play(() => {

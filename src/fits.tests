@@ -2,17 +2,12 @@
 import calls { Edit }
 import test_tabs { BrowserTab, css }
 import server/scenarios { TestClient, becomes_true, wait }
-import ./book { squares }
 import ./main { play }
 import ./parts { PartDetails }
 import ./helpers/samples { shop_with_one_square, shop_with_two_leads }
-import ./helpers/workshop { Workshop }
+import ./helpers/screens { open_sheet, squares }
 
 with scenarios
-
-pub fn open_sheet(shop: Workshop, mechanic: TestClient, car: Str, part: Str) -> BrowserTab {
-  mechanic.open_tab("/cars?fit={shop.id(car)}-{shop.id(part)}")
-}
 
 fn names_under(tab: BrowserTab, outcome: Str) -> List<Text> {
   tab.texts(css("dialog .outcome.tone-{outcome} b"))

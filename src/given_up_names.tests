@@ -7,19 +7,12 @@ import ./account { UserName, signed_in }
 import ./main { play }
 import ./people { invited }
 import ./reports { Finding }
+import ./helpers/accounts { rename }
+import ./helpers/answers { is_reserved }
 import ./helpers/samples { shop_with_one_square }
 import ./helpers/workshop { Workshop }
 
 with scenarios
-
-pub const is_reserved = "Someone used to go by that name."
-
-// Returns the refusal, if there is one.
-pub fn rename(person: TestClient, name: Str) -> Text? {
-  change = Edit<UserName>.of(person.send(Server.account.my_name()), name)
-  _ = person.send(Server.account.rename(change)) catch refusal { return refusal.message }
-  none
-}
 
 // Returns the refusal, if there is one. There's just one guest, so this renames any earlier one.
 fn invite_guest(staff: TestClient, name: Str) -> Text? {

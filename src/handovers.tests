@@ -5,15 +5,17 @@ import server/scenarios { TestClient, kill, start }
 import ./account { signed_in }
 import ./book
 import ./cars
-import ./holds { has_ended }
+import ./holds
 import ./main { play }
-import ./my_spares { badge }
+import ./my_spares
 import ./parts
 import ./people { id_of }
 import ./reminders
 import ./reports { Finding }
+import ./helpers/answers { answer, has_ended }
 import ./helpers/samples { shop_with_every_group }
-import ./helpers/shelves { answer, holding, offered, one, owners, recording, three, two }
+import ./helpers/screens { badge }
+import ./helpers/shelves { holding, offered, one, owners, recording, three, two }
 import ./helpers/workshop { Workshop }
 
 with scenarios

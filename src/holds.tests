@@ -3,22 +3,18 @@ import tasks
 import server/scenarios { kill, start, wait }
 import ./account { signed_in }
 import ./cars { CarDetails }
-import ./given_up_names { is_reserved, rename }
 import ./main { play }
-import ./parts { PartDetails }
 import ./people { id_of }
 import ./reports { Finding }
 import ./spares { Stock }
+import ./helpers/accounts { rename }
+import ./helpers/answers { answer, has_ended, is_gone, is_misfit, is_reserved }
 import ./helpers/samples { shop_with_every_group }
 import ./helpers/shelves {
-  answer, holding, offered, one, owners, recording, recounting, removing, three, two,
+  holding, offered, one, owners, recording, recounting, removing, three, two,
 }
 
 with scenarios
-
-pub const is_gone = "That spare is gone."
-pub const has_ended = "That hold has ended."
-pub const is_misfit = "That part is reported not to fit this car."
 
 test "any part but a misfit can be held, and only once for each car" {
   play(() => {
@@ -149,21 +145,18 @@ test "a hold stays when its part stops being an option, and keeps its car's and 
       outcome: :machined,
     })))
 
-    was = shop.record("Dodge", "Nissan").part.details
-    moving = Edit.of(was, PartDetails { ..was, kind_id: shop.id("Brakes") })
-    _ = shop.nena.send(Server.parts.update(part_id, moving))
+    _ = shop.nena.send(shop.editing_part("Nissan", it => { it.kind_id = shop.id("Brakes") }))
 
-    dodge = shop.record("Dodge", "Nissan").car.details
-    renaming = Server.cars.update(car_id, Edit.of(dodge, CarDetails { ..dodge, year: 1951 }))
+    renaming = shop.editing_car("Dodge", it => { it.year = 1951 })
     expect answer(shop.nena, renaming) == "A spare is held for this car, so it can't be renamed."
-    expect answer(shop.nena, Server.cars.remove(Seen.of(shop.record("Dodge", "Nissan").car)))
+    expect answer(shop.nena, Server.cars.remove(Seen.of(shop.car("Dodge"))))
       == "A spare is held for this car, so it can't be removed."
     expect rename(cuca, "Cuca Valdés") is none and rename(shop.dani, "Cuca") == is_reserved
 
     wait(48h)
     expect rename(cuca, "Cuquita") is none and rename(shop.dani, "Cuca Valdés") is none
     _ = shop.nena.send(renaming)
-    shop.nena.send(Server.cars.remove(Seen.of(shop.record("Dodge", "Nissan").car)))
+    shop.nena.send(Server.cars.remove(Seen.of(shop.car("Dodge"))))
   })
 }
 

@@ -4,9 +4,10 @@ import tasks
 import server/scenarios { TestClient, anonymous, checkpoint, kill, start }
 import ./account { mailed_code, signed_in }
 import ./main { play }
-import ./people { all_names, id_of, invited }
+import ./people { id_of, invited }
 import ./reset
 import ./roles { Role }
+import ./helpers/accounts { accept, all_names }
 
 with scenarios
 
@@ -15,16 +16,6 @@ fn invite(sender: TestClient, name: Str, role: Role = :mechanic) -> Text {
   since = checkpoint()
   sender.send(Server.people.invite(name, "{name.lower_ascii()}@example.com", role))
   mailed_code(name, since)
-}
-
-// Follows a link, and returns whether it worked.
-pub fn accept(code: Str) -> Bool {
-  anonymous().send(Server.reset.set_password(code, "a-password")) catch refusal {
-    expect refusal.code == "bad-link"
-    return false
-  }
-
-  true
 }
 
 test "disabling an admin withdraws their open invitations for good" {

@@ -1,10 +1,10 @@
 import json
 import test_tabs { css, open_tab }
 import server/scenarios
-import ./finder { address }
 import ./main { play }
 import ./people { invited }
 import ./helpers/samples { shop_with_every_group, shop_with_two_leads }
+import ./helpers/screens { address }
 import ./helpers/shelves { recording, two }
 
 with scenarios

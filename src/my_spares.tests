@@ -1,19 +1,17 @@
 import calls { Seen }
 import test_tabs { BrowserTab, css, wait }
 import server/scenarios
-import ./finder { address, donors }
-import ./holds { is_gone, is_misfit }
 import ./main { play }
 import ./reports { Finding }
 import ./spares { Stock }
+import ./helpers/answers { is_gone, is_misfit }
 import ./helpers/samples { shop_with_every_group }
+import ./helpers/screens { address, badge, donors }
 import ./helpers/shelves { holding, one, recording, two }
 
 with scenarios, test_tabs
 
 const hold_hyundai = "Hold one: Hyundai · Alternator. Yoel has 1 free"
-
-pub fn badge(tab: BrowserTab) -> List<Text> { tab.texts(css("nav .badge")) }
 
 test "a hold shows on both people's screens, until either cancels it" {
   play(() => {

@@ -2,13 +2,13 @@
 import test_tabs { BrowserTab, becomes_true, css, wait }
 import server/scenarios
 import ./cars { CarDetails }
-import ./finder { address }
-import ./given_up_names { rename }
 import ./holds
 import ./main { play }
 import ./parts { PartDetails }
 import ./spares { Stock }
+import ./helpers/accounts { rename }
 import ./helpers/samples { shop_with_every_group }
+import ./helpers/screens { address }
 import ./helpers/shelves { holding, recording }
 import ./helpers/workshop { Workshop }
 

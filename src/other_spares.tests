@@ -3,13 +3,14 @@ import tasks
 import test_tabs { BrowserTab, css, wait }
 import server/scenarios { TestClient }
 import ./book
-import ./finder { address, donors, listing, no_option, no_spares, others_follow }
-import ./holds { is_gone, is_misfit }
+import ./holds
 import ./main { play }
 import ./my_spares
 import ./spares { Stock }
+import ./helpers/answers { answer, is_gone, is_misfit }
 import ./helpers/samples { shop_with_every_group }
-import ./helpers/shelves { answer, holding, one, owners, recording, two }
+import ./helpers/screens { address, donors, listing, no_option, no_spares, others_follow }
+import ./helpers/shelves { holding, one, owners, recording, two }
 import ./helpers/workshop { Workshop }
 
 with scenarios, test_tabs

@@ -8,6 +8,7 @@ import ./people
 import ./person_names { imitations }
 import ./reset
 import ./roles { Role }
+import ./helpers/accounts { all_names }
 
 // Returns someone whom the admin has invited, and their account's id.
 pub fn invited(name: Str, role: Role = :mechanic) -> (TestClient, Text) {
@@ -74,10 +75,6 @@ test "a senior mechanic can't take a name off its results by way of an invitatio
     expect ann.send(Server.people.withdraw(bo_id)) fails _
     expect bo.send(Server.account.my_name()) == "bo"
   })
-}
-
-pub fn all_names(staff: TestClient) -> List<Text> {
-  staff.send(Server.people.list()).map(person => person.name).sorted()
 }
 
 test "nobody becomes a second Yoel, by an invitation or by changing their name" with scenarios {

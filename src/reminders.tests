@@ -2,38 +2,15 @@
 import calls { Edit, ExportCall }
 import test_tabs { css }
 import server/scenarios { TestClient, kill, start }
-import ./cars { CarDetails }
 import ./holds
 import ./main { play }
-import ./my_spares { badge }
-import ./parts { PartDetails }
+import ./my_spares
+import ./helpers/answers { answer }
 import ./helpers/samples { shop_with_numbered_donors }
-import ./helpers/shelves { answer, holding, one, recording, two }
-import ./helpers/workshop { Workshop }
+import ./helpers/screens { badge }
+import ./helpers/shelves { holding, one, recording, two }
 
 with scenarios, test_tabs
-
-pub fn editing_car(
-  shop: Workshop,
-  car: Str,
-  change: fn(edit CarDetails),
-) -> ExportCall<CarDetails> {
-  was = shop.record(car, "Lada").car.details
-  var now = copy was
-  change(edit now)
-  Server.cars.update(shop.id(car), Edit.of(was, now))
-}
-
-pub fn editing_part(
-  shop: Workshop,
-  part: Str,
-  change: fn(edit PartDetails),
-) -> ExportCall<PartDetails> {
-  was = shop.record("Ford", part).part.details
-  var now = copy was
-  change(edit now)
-  Server.parts.update(shop.id(part), Edit.of(was, now))
-}
 
 fn reminded(person: TestClient) -> List<Text> {
   person.send(Server.my_spares.whole()).reminders.map(fit => "{fit.part}, {fit.car}")
@@ -47,20 +24,20 @@ test "renaming a part ends its reminders for good, and other edits keep them" {
       shop.yoel.send(Server.holds.hand_over(shop.dani.send(holding(shop, "Dodge", part))))
     }
 
-    _ = shop.nena.send(editing_part(shop, "Nissan", it => { it.notes = "70 A" }))
-    _ = shop.nena.send(editing_part(shop, "Nissan", it => { it.kind_id = shop.id("Brakes") }))
-    _ = shop.nena.send(editing_part(shop, "Nissan", it => { it.donor = " Nissan Patrol " }))
-    _ = shop.nena.send(editing_car(shop, "Dodge", it => { it.paint = :cherry }))
+    _ = shop.nena.send(shop.editing_part("Nissan", it => { it.notes = "70 A" }))
+    _ = shop.nena.send(shop.editing_part("Nissan", it => { it.kind_id = shop.id("Brakes") }))
+    _ = shop.nena.send(shop.editing_part("Nissan", it => { it.donor = " Nissan Patrol " }))
+    _ = shop.nena.send(shop.editing_car("Dodge", it => { it.paint = :cherry }))
     expect reminded(shop.dani).size == 2
 
     (donor, name) =
       each(("Moskvich", "Alternator"), ("Nissan Patrol", "Dynamo"), ("NISSAN-Patrol", "Alternator"))
-    _ = shop.nena.send(editing_part(shop, "Nissan", it => { (it.donor, it.name) = (donor, name) }))
+    _ = shop.nena.send(shop.editing_part("Nissan", it => { (it.donor, it.name) = (donor, name) }))
     tab = shop.dani.open_tab("/spares")
     expect tab.texts(css("#reminders h3")) == ["Lada 2107 · Alternator on the 1958 Dodge"]
     expect badge(tab) == ["1"]
 
-    _ = shop.nena.send(editing_part(shop, "Nissan", it => {
+    _ = shop.nena.send(shop.editing_part("Nissan", it => {
       (it.donor, it.name) = ("Nissan Patrol", "Alternator")
     }))
 
@@ -78,12 +55,12 @@ test "renaming a car ends just its own reminders, unless it's refused" {
       shop.yoel.send(Server.holds.hand_over(holder.send(holding(shop, car, "Lada"))))
     }
 
-    clash = editing_car(shop, "Dodge", it => { (it.year, it.model) = (1956, "Ford Fairlane") })
+    clash = shop.editing_car("Dodge", it => { (it.year, it.model) = (1956, "Ford Fairlane") })
     expect answer(shop.nena, clash) == "That car is already listed."
     expect reminded(shop.dani).size == 1 and reminded(cuca).size == 1
 
     (year, model) = each((1959, "Dodge"), (1958, "DeSoto"), (1958, "dodge"))
-    _ = shop.nena.send(editing_car(shop, "Dodge", it => { (it.year, it.model) = (year, model) }))
+    _ = shop.nena.send(shop.editing_car("Dodge", it => { (it.year, it.model) = (year, model) }))
     expect reminded(shop.dani) == []
     expect reminded(cuca) == ["Lada 2107 · Alternator, 1956 Ford Fairlane"]
   })

@@ -3,9 +3,8 @@ import test_tabs { BrowserTab, css, role, wait }
 import server/scenarios
 import ./main { play }
 import ./parts { PartDetails }
-import ./reminders { editing_part }
+import ./helpers/answers { answer }
 import ./helpers/samples { shop_with_numbered_donors }
-import ./helpers/shelves { answer }
 import ./helpers/workshop { Workshop }
 
 with scenarios, test_tabs
@@ -130,7 +129,7 @@ test "a name's other spelling can be mixed with words from a note, which go as t
   play(() => {
     (shop, _) = shop_with_numbered_donors()
     for (part, note) in [("Volga", "New O-ring, 12V"), ("Lada", "Worn bearing, 12 bolts, V8")] {
-      _ = shop.nena.send(editing_part(shop, part, it => { it.notes = note }))
+      _ = shop.nena.send(shop.editing_part(part, it => { it.notes = note }))
       shop.dani.send(shop.reporting("Dodge", part, :machined, note))
     }
 

@@ -2,12 +2,13 @@ import json
 import tasks
 import server/scenarios { anonymous }
 import ./account { signed_in }
-import ./given_up_names { is_reserved, rename }
 import ./main { play }
 import ./parts { PartDetails }
 import ./people { id_of }
+import ./helpers/accounts { rename }
+import ./helpers/answers { answer, is_reserved }
 import ./helpers/samples { shop_with_every_group }
-import ./helpers/shelves { answer, one, owners, recording, recounting, removing, three, two }
+import ./helpers/shelves { one, owners, recording, recounting, removing, three, two }
 
 with scenarios
 

@@ -7,11 +7,12 @@ import ./holds
 import ./main { play }
 import ./my_spares
 import ./people { id_of }
-import ./reminders { editing_car, editing_part }
+import ./reminders
 import ./reports { Finding }
 import ./spares { Stock }
+import ./helpers/answers { answer, is_misfit }
 import ./helpers/samples { shop_with_every_group }
-import ./helpers/shelves { answer, holding, recording, recounting, removing }
+import ./helpers/shelves { holding, recording, recounting, removing }
 import ./helpers/workshop { Workshop }
 
 with scenarios
@@ -176,7 +177,7 @@ fn Model.report_or_withdraw_misfit(edit self, car: Auto, part: Donor) {
 fn Model.edit_car(edit self, car: Auto, is_renaming: Bool) {
   is_locked = Donor.all.any(part => Who.all.any(who => @has_result(who, car, part)))
     or @holds.any(it => it.car == car)
-  editing = editing_car(@shop, car.shown, it => {
+  editing = @shop.editing_car(car.shown, it => {
     it.notes = "{it.notes}."
     if is_renaming { it.year += 1 }
   })
@@ -188,7 +189,7 @@ fn Model.edit_car(edit self, car: Auto, is_renaming: Bool) {
 fn Model.edit_part(edit self, part: Donor, is_renaming: Bool) {
   is_locked =
     Who.all.any(who => @count(who, part) > 0 or Auto.all.any(car => @has_result(who, car, part)))
-  editing = editing_part(@shop, part.shown, it => {
+  editing = @shop.editing_part(part.shown, it => {
     it.notes = "{it.notes}."
     if is_renaming { it.name = "{it.name}x" }
   })

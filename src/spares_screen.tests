@@ -3,15 +3,10 @@ import server/scenarios
 import ./main { play }
 import ./spares { Stock }
 import ./helpers/samples { shop_with_every_group }
+import ./helpers/screens { choose_part }
 import ./helpers/shelves { one, owners, recording }
 
 with scenarios, test_tabs
-
-pub fn choose_part(tab: BrowserTab, label: Str) {
-  tab.click("Record spares")
-  tab.type("Part", label)
-  tab.press("enter")
-}
 
 test "a mechanic records spares, changes them and removes them" {
   play(() => {

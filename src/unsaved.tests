@@ -2,8 +2,8 @@
 import test_tabs { BrowserTab, css }
 import server/scenarios
 import ./main { play }
-import ./spares_screen { choose_part }
 import ./helpers/samples { shop_with_two_leads }
+import ./helpers/screens { address, choose_part }
 import ./helpers/shelves { one, recording }
 import ./helpers/workshop { Workshop }
 

@@ -1,20 +1,13 @@
 // The calls for spares and holds, and what the server then says of them.
 import calls { Edit, ExportCall, Seen }
-import server/scenarios { TestClient }
 import ../finder
 import ../holds
 import ../people { id_of }
 import ../spares { NamedPart, Stock }
 import ./workshop { Workshop }
 
-// Returns "ok", or else the refusal.
-pub fn answer<T: Copy + Owned>(sender: TestClient, call: ExportCall<T>) -> Text {
-  _ = sender.send(call) catch refusal { return refusal.message }
-  "ok"
-}
-
 pub fn recording(shop: Workshop, part: Str, stock: Stock) -> ExportCall<()> {
-  listed = shop.record("Ford", part).part
+  listed = shop.part(part)
   Server.spares.add(Seen.of(NamedPart { id: listed.id, label: listed.label }), stock)
 }
 

@@ -1,11 +1,12 @@
 // Three people and what they've listed and reported. samples.tests has some ready to use.
-import calls { ExportCall, Seen }
+import calls { Edit, ExportCall, Seen }
 import server/scenarios { TestClient }
 import ../../share/tally { Outcome }
-import ../cars { CarDetails }
+import ../book
+import ../cars { Car, CarDetails }
 import ../fits { FitRecord }
 import ../kinds
-import ../parts { PartDetails }
+import ../parts { Part, PartDetails }
 import ../people { invited }
 import ../reports { Finding }
 
@@ -65,6 +66,34 @@ pub fn Workshop.id(self, word: Str) -> Text { @ids.get(word) else panic("it isn'
 
 pub fn Workshop.record(self, car: Str, part: Str) -> FitRecord {
   @nena.send(Server.fits.one(@id(car), @id(part)))
+}
+
+pub fn Workshop.car(self, word: Str) -> Car {
+  copy @nena.send(Server.book.whole()).cars.first_where(it => it.id == @id(word)) else never
+}
+
+pub fn Workshop.part(self, word: Str) -> Part {
+  entries = @nena.send(Server.book.whole()).chapters.flat_map(it => it.entries)
+  entries.first_where(it => it.part.id == @id(word))?.part else never
+}
+
+// The call that edits a car, for a senior mechanic to send.
+pub fn Workshop.editing_car(self, car: Str, change: fn(edit CarDetails)) -> ExportCall<CarDetails> {
+  was = @car(car).details
+  var now = copy was
+  change(edit now)
+  Server.cars.update(@id(car), Edit.of(was, now))
+}
+
+pub fn Workshop.editing_part(
+  self,
+  part: Str,
+  change: fn(edit PartDetails),
+) -> ExportCall<PartDetails> {
+  was = @part(part).details
+  var now = copy was
+  change(edit now)
+  Server.parts.update(@id(part), Edit.of(was, now))
 }
 
 // The call that reports a result, for any mechanic to send.
