@@ -142,12 +142,12 @@ test "someone who shares a name keeps it when the other gives it up" {
     fit = second.send(Server.fits.one("spaced", "spaced")).fit
     second.send(Server.reports.add(Seen.of(fit), Finding { outcome: :bolted_on }))
 
-    expect rename(first, "Yoel Prieto") is none
-    expect rename(second, "Yoel") is none
+    expect rename(first, "Yoel Prieto") == "ok"
+    expect rename(second, "Yoel") == "ok"
     expect rename(first, "Yoel") == "Someone else goes by that name."
 
     // Readers knew both by it, so now neither may have it.
-    expect rename(second, "Yoel Valdés") is none
+    expect rename(second, "Yoel Valdés") == "ok"
     for person in [first, second] { expect rename(person, "Yoel") == is_reserved }
   })
 }

@@ -8,19 +8,15 @@ import ./main { play }
 import ./people { invited }
 import ./reports { Finding }
 import ./helpers/accounts { rename }
-import ./helpers/answers { is_reserved }
+import ./helpers/answers { answer, is_reserved }
 import ./helpers/samples { shop_with_one_square }
 import ./helpers/workshop { Workshop }
 
 with scenarios
 
-// Returns the refusal, if there is one. There's just one guest, so this renames any earlier one.
-fn invite_guest(staff: TestClient, name: Str) -> Text? {
-  staff.send(Server.people.invite(name, "guest@example.com", :mechanic)) catch refusal {
-    return refusal.message
-  }
-
-  none
+// There's just one guest, so this renames any earlier one.
+fn invite_guest(staff: TestClient, name: Str) -> Text {
+  answer(staff, Server.people.invite(name, "guest@example.com", :mechanic))
 }
 
 test "a name that's given up with results is kept for its owner" {
@@ -28,13 +24,13 @@ test "a name that's given up with results is kept for its owner" {
     shop = shop_with_one_square()
     shop.yoel.send(shop.reporting("Buick", "Toyota", :no_fit))
     shop.dani.send(shop.reporting("Buick", "Toyota", :bolted_on))
-    expect rename(shop.yoel, "Yoel Prieto") is none
+    expect rename(shop.yoel, "Yoel Prieto") == "ok"
     kill()
     start([])
 
     for name in ["Yoel", "Y0EL"] { expect rename(shop.dani, name) == is_reserved }
     expect invite_guest(shop.nena, "Yoel") == is_reserved
-    expect rename(shop.yoel, "Yoel") is none
+    expect rename(shop.yoel, "Yoel") == "ok"
     expect rename(shop.dani, "Yoel Prieto") == is_reserved
     expect shop.said("Buick", "Toyota") == ["Dani bolted_on", "Yoel no_fit"]
   })
@@ -42,8 +38,8 @@ test "a name that's given up with results is kept for its owner" {
 
 test "a name that's given up with no results is free" {
   play(() => {
-    expect rename(invited("Cuca").0, "Cuca Valdés") is none
-    expect rename(invited("Dani").0, "Cuca") is none
+    expect rename(invited("Cuca").0, "Cuca Valdés") == "ok"
+    expect rename(invited("Dani").0, "Cuca") == "ok"
   })
 }
 
@@ -51,7 +47,7 @@ test "the form says that someone used to go by the name, in either language" wit
   play(() => {
     shop = shop_with_one_square()
     shop.yoel.send(shop.reporting("Buick", "Toyota", :no_fit))
-    expect rename(shop.yoel, "Yoel Prieto") is none
+    expect rename(shop.yoel, "Yoel Prieto") == "ok"
 
     (language, refusal) = each(("en", is_reserved), ("es", "Otra persona usaba ese nombre antes."))
     (tab, field) = (shop.dani.open_tab("/account?lang={language}"), css("[autocomplete=name]"))
@@ -65,7 +61,7 @@ test "an admin whom the settings add doesn't get a reserved name" {
   play(() => {
     (shop, admin) = (shop_with_one_square(), signed_in("admin"))
     admin.send(shop.reporting("Buick", "Toyota", :no_fit))
-    expect rename(admin, "Ramón") is none
+    expect rename(admin, "Ramón") == "ok"
     kill()
     start(["ADMIN_EMAIL=spare@example.com"])
     expect signed_in("spare").send(Server.account.my_name()) == "Admin 2"
@@ -110,8 +106,8 @@ data Model {
   with_results: Set<Who> = Set(),
 }
 
-// Returns the refusal, if there is one.
-fn Model.ask_for(edit self, who: Who?, wanted: Spelling) -> Text? {
+// Returns "ok", or else the refusal.
+fn Model.ask_for(edit self, who: Who?, wanted: Spelling) -> Text {
   for other, name in @names {
     if other != who and name.passes_for == wanted.passes_for {
       return "Someone else goes by that name."
@@ -128,7 +124,7 @@ fn Model.ask_for(edit self, who: Who?, wanted: Spelling) -> Text? {
   }
 
   @names[who] = wanted
-  none
+  "ok"
 }
 
 // Takes a step both on the server and in the model.

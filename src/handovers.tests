@@ -15,14 +15,12 @@ import ./reports { Finding }
 import ./helpers/answers { answer, has_ended }
 import ./helpers/samples { shop_with_every_group }
 import ./helpers/screens { badge }
-import ./helpers/shelves { holding, offered, one, owners, recording, three, two }
+import ./helpers/shelves { holding, offered, one, owners, recording, reminders_of, three, two }
 import ./helpers/workshop { Workshop }
 
 with scenarios
 
-fn reminders_of(person: TestClient) -> List<Text> {
-  person.send(Server.my_spares.whole()).reminders.map(fit => fit.part)
-}
+const lada_for_ford = "Lada · Alternator, 1956 Ford Fairlane"
 
 // Yoel records one spare, and hands it over.
 fn hand_one(shop: Workshop, holder: TestClient, car: Str, part: Str) {
@@ -118,7 +116,7 @@ test "a handover takes exactly one, even if the server crashes or its disk fails
     start([])
     same_call.send(handing_over)
     expect offered(shop, "Ford", "Lada") == ["Yoel 2"] and owners(shop, "Lada") == ["Yoel 2"]
-    expect reminders_of(cuca) == ["Lada · Alternator"]
+    expect reminders_of(cuca) == [lada_for_ford]
   })
 }
 
@@ -127,7 +125,7 @@ test "a square has one reminder, and none for a holder who has a result in it" {
     (shop, cuca) = shop_with_every_group()
     for holder in [cuca, cuca, shop.dani] { hand_one(shop, holder, "Ford", "Lada") }
     shop.yoel.send(Server.reminders.dismiss(shop.id("Ford"), shop.id("Lada")))
-    expect reminders_of(cuca) == ["Lada · Alternator"] and reminders_of(shop.dani) == []
+    expect reminders_of(cuca) == [lada_for_ford] and reminders_of(shop.dani) == []
 
     cuca.send(shop.reporting("Ford", "Lada", :machined))
     seen = Seen.of(Finding { outcome: :machined })
@@ -150,7 +148,7 @@ test "a reminder goes with its car, its part or its holder's account" {
     shop.nena.send(
       each(Server.cars.remove(Seen.of(record.car)), Server.parts.remove(Seen.of(record.part)))
     )
-    expect reminders_of(cuca) == ["Lada · Alternator"]
+    expect reminders_of(cuca) == [lada_for_ford]
     for is_disabled in [true, false] {
       shop.nena.send(Server.people.set_disabled(id_of(shop.nena, "Cuca"), is_disabled))
     }

@@ -151,10 +151,10 @@ test "a hold stays when its part stops being an option, and keeps its car's and 
     expect answer(shop.nena, renaming) == "A spare is held for this car, so it can't be renamed."
     expect answer(shop.nena, Server.cars.remove(Seen.of(shop.car("Dodge"))))
       == "A spare is held for this car, so it can't be removed."
-    expect rename(cuca, "Cuca Valdés") is none and rename(shop.dani, "Cuca") == is_reserved
+    expect rename(cuca, "Cuca Valdés") == "ok" and rename(shop.dani, "Cuca") == is_reserved
 
     wait(48h)
-    expect rename(cuca, "Cuquita") is none and rename(shop.dani, "Cuca Valdés") is none
+    expect rename(cuca, "Cuquita") == "ok" and rename(shop.dani, "Cuca Valdés") == "ok"
     _ = shop.nena.send(renaming)
     shop.nena.send(Server.cars.remove(Seen.of(shop.car("Dodge"))))
   })

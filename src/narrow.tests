@@ -32,8 +32,8 @@ pub fn shop_with_longest_names(filler: Str) -> Workshop {
   }
 
   cuca.send(shop.reporting("Long", "Lada", :no_fit))
-  expect rename(shop.yoel, note.first_bytes(100)) is none
-  expect rename(cuca, "C{note.first_bytes(99)}") is none
+  expect rename(shop.yoel, note.first_bytes(100)) == "ok"
+  expect rename(cuca, "C{note.first_bytes(99)}") == "ok"
   shop
 }
 

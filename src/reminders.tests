@@ -4,17 +4,12 @@ import test_tabs { css }
 import server/scenarios { TestClient, kill, start }
 import ./holds
 import ./main { play }
-import ./my_spares
 import ./helpers/answers { answer }
 import ./helpers/samples { shop_with_numbered_donors }
 import ./helpers/screens { badge }
-import ./helpers/shelves { holding, one, recording, two }
+import ./helpers/shelves { holding, one, recording, reminders_of, two }
 
 with scenarios, test_tabs
-
-fn reminded(person: TestClient) -> List<Text> {
-  person.send(Server.my_spares.whole()).reminders.map(fit => "{fit.part}, {fit.car}")
-}
 
 test "renaming a part ends its reminders for good, and other edits keep them" {
   play(() => {
@@ -28,7 +23,7 @@ test "renaming a part ends its reminders for good, and other edits keep them" {
     _ = shop.nena.send(shop.editing_part("Nissan", it => { it.kind_id = shop.id("Brakes") }))
     _ = shop.nena.send(shop.editing_part("Nissan", it => { it.donor = " Nissan Patrol " }))
     _ = shop.nena.send(shop.editing_car("Dodge", it => { it.paint = :cherry }))
-    expect reminded(shop.dani).size == 2
+    expect reminders_of(shop.dani).size == 2
 
     (donor, name) =
       each(("Moskvich", "Alternator"), ("Nissan Patrol", "Dynamo"), ("NISSAN-Patrol", "Alternator"))
@@ -43,7 +38,7 @@ test "renaming a part ends its reminders for good, and other edits keep them" {
 
     kill()
     start([])
-    expect reminded(shop.dani) == ["Lada 2107 · Alternator, 1958 Dodge"]
+    expect reminders_of(shop.dani) == ["Lada 2107 · Alternator, 1958 Dodge"]
   })
 }
 
@@ -57,11 +52,11 @@ test "renaming a car ends just its own reminders, unless it's refused" {
 
     clash = shop.editing_car("Dodge", it => { (it.year, it.model) = (1956, "Ford Fairlane") })
     expect answer(shop.nena, clash) == "That car is already listed."
-    expect reminded(shop.dani).size == 1 and reminded(cuca).size == 1
+    expect reminders_of(shop.dani).size == 1 and reminders_of(cuca).size == 1
 
     (year, model) = each((1959, "Dodge"), (1958, "DeSoto"), (1958, "dodge"))
     _ = shop.nena.send(shop.editing_car("Dodge", it => { (it.year, it.model) = (year, model) }))
-    expect reminded(shop.dani) == []
-    expect reminded(cuca) == ["Lada 2107 · Alternator, 1956 Ford Fairlane"]
+    expect reminders_of(shop.dani) == []
+    expect reminders_of(cuca) == ["Lada 2107 · Alternator, 1956 Ford Fairlane"]
   })
 }

@@ -78,7 +78,7 @@ test "spares keep a part's name, and reserve the one that their owner gives up" 
     moved = PartDetails { ..was, kind_id: shop.id("Brakes") }
     expect shop.nena.send(Server.parts.update(nissan.id, Edit.of(was, moved))) == moved
 
-    expect rename(cuca, "Cuca Valdés") is none
+    expect rename(cuca, "Cuca Valdés") == "ok"
     expect rename(shop.dani, "Cuca") == is_reserved
     expect owners(shop, "Nissan") == ["Cuca Valdés 1"]
     cuca.send(removing(shop, "Nissan", one))

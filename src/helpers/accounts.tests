@@ -4,12 +4,12 @@ import server/scenarios { TestClient, anonymous }
 import ../account { UserName }
 import ../people
 import ../reset
+import ./answers { answer }
 
-// Returns the refusal, if there is one.
-pub fn rename(person: TestClient, name: Str) -> Text? {
+// Returns "ok", or else the refusal.
+pub fn rename(person: TestClient, name: Str) -> Text {
   change = Edit<UserName>.of(person.send(Server.account.my_name()), name)
-  _ = person.send(Server.account.rename(change)) catch refusal { return refusal.message }
-  none
+  answer(person, Server.account.rename(change))
 }
 
 // Follows a link, and returns whether it worked.

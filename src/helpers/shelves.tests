@@ -1,7 +1,9 @@
 // The calls for spares and holds, and what the server then says of them.
 import calls { Edit, ExportCall, Seen }
+import server/scenarios { TestClient }
 import ../finder
 import ../holds
+import ../my_spares
 import ../people { id_of }
 import ../spares { NamedPart, Stock }
 import ./workshop { Workshop }
@@ -38,4 +40,9 @@ pub fn offered(shop: Workshop, car: Str, part: Str) -> List<Text> {
   found = shop.nena.send(Server.finder.search(shop.id(car), shop.id("Alternators"))) else never
   option = found.options.first_where(it => it.part.id == shop.id(part)) else panic("not an option")
   option.offers.map(offer => "{offer.owner} {offer.free}")
+}
+
+// The part and the car of each, as in "Kia · Alternator, 1958 Dodge".
+pub fn reminders_of(person: TestClient) -> List<Text> {
+  person.send(Server.my_spares.whole()).reminders.map(fit => "{fit.part}, {fit.car}")
 }
