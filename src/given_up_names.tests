@@ -1,6 +1,5 @@
 // Who may have a name once its owner has changed to another.
 import calls { Edit, Seen }
-import tasks
 import test_tabs { css }
 import server/scenarios { TestClient, kill, start }
 import ./account { UserName, signed_in }
@@ -8,7 +7,7 @@ import ./main { play }
 import ./people { invited }
 import ./reports { Finding }
 import ./helpers/accounts { rename }
-import ./helpers/answers { answer, is_reserved }
+import ./helpers/answers { answer, is_reserved, race }
 import ./helpers/samples { shop_with_one_square }
 import ./helpers/workshop { Workshop }
 
@@ -72,12 +71,11 @@ test "a name can't be taken at the moment that it's given up" {
   play(() => {
     shop = shop_with_one_square()
     shop.yoel.send(shop.reporting("Buick", "Toyota", :no_fit))
-    requests = [
+    statuses = race([
       shop.yoel.new_call(Server.account.rename(Edit.of("Yoel", "Yoel Prieto"))),
       shop.dani.new_call(Server.account.rename(Edit.of("Dani", "Yoel"))),
-    ]
+    ])
 
-    statuses = simulate(only: [], () => tasks.map_index(2, i => requests[i].send().status()))
     expect statuses == [200, 400]
   })
 }

@@ -1,5 +1,4 @@
 import calls { Seen }
-import tasks
 import test_tabs { css, wait }
 import server/scenarios { TestClient, kill, start }
 import ./account { signed_in }
@@ -12,7 +11,7 @@ import ./parts
 import ./people { id_of }
 import ./reminders
 import ./reports { Finding }
-import ./helpers/answers { answer, has_ended }
+import ./helpers/answers { answer, has_ended, race }
 import ./helpers/samples { shop_with_every_group }
 import ./helpers/screens { badge }
 import ./helpers/shelves { holding, offered, one, owners, recording, reminders_of, three, two }
@@ -90,13 +89,12 @@ test "of two handovers and a cancellation at the same moment, just one counts" {
     (shop, cuca) = shop_with_every_group()
     shop.yoel.send(recording(shop, "Lada", three))
     id = cuca.send(holding(shop, "Ford", "Lada"))
-    requests = [
+    statuses = race([
       cuca.new_call(Server.holds.cancel(id)),
       shop.yoel.new_call(Server.holds.hand_over(id)),
       shop.yoel.new_call(Server.holds.hand_over(id)),
-    ]
+    ])
 
-    statuses = simulate(only: [], () => tasks.map_index(3, i => requests[i].send().status()))
     expect statuses.sorted() == [200, 404, 404]
     expect offered(shop, "Ford", "Lada") == [if statuses[0] == 200 { "Yoel 3" } else { "Yoel 2" }]
     expect reminders_of(cuca).is_empty() == (statuses[0] == 200)

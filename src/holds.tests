@@ -1,5 +1,4 @@
 import calls { Edit }
-import tasks
 import server/scenarios { kill, start, wait }
 import ./account { signed_in }
 import ./cars { CarDetails }
@@ -8,7 +7,7 @@ import ./people { id_of }
 import ./reports { Finding }
 import ./spares { Stock }
 import ./helpers/accounts { rename }
-import ./helpers/answers { answer, has_ended, is_gone, is_misfit, is_reserved }
+import ./helpers/answers { answer, has_ended, is_gone, is_misfit, is_reserved, race, race_for }
 import ./helpers/samples { shop_with_every_group }
 import ./helpers/shelves {
   holding, offered, one, owners, recording, recounting, removing, three, two,
@@ -44,8 +43,7 @@ test "of two people after the last spare, one gets it and the other is told that
   play(() => {
     (shop, cuca) = shop_with_every_group()
     shop.yoel.send(recording(shop, "Hyundai", one))
-    (rivals, call) = ([shop.dani, cuca], holding(shop, "Ford", "Hyundai"))
-    answers = simulate(only: [], () => tasks.map_index(2, i => answer(rivals[i], call)))
+    answers = race_for([shop.dani, cuca], holding(shop, "Ford", "Hyundai"))
     expect answers.sorted() == [is_gone, "ok"]
     expect offered(shop, "Ford", "Hyundai") == []
   })
@@ -56,13 +54,12 @@ test "a line isn't lowered or removed at the moment that its last spare is held"
     (shop, cuca) = shop_with_every_group()
     shop.yoel.send(recording(shop, "Hyundai", two))
     _ = cuca.send(holding(shop, "Ford", "Hyundai"))
-    requests = [
+    statuses = race([
       shop.dani.new_call(holding(shop, "Ford", "Hyundai")),
       shop.yoel.new_call(recounting(shop, "Hyundai", two, one)),
       shop.yoel.new_call(removing(shop, "Hyundai", two)),
-    ]
+    ])
 
-    statuses = simulate(only: [], () => tasks.map_index(3, i => requests[i].send().status()))
     expect statuses[..2].sorted() == [200, 400] and statuses[2] != 200
     expect owners(shop, "Hyundai") == [if statuses[0] == 200 { "Yoel 2" } else { "Yoel 1" }]
   })

@@ -1,6 +1,5 @@
 // What becomes of an open invitation when its sender is disabled or demoted.
 import calls
-import tasks
 import server/scenarios { TestClient, anonymous, checkpoint, kill, start }
 import ./account { mailed_code, signed_in }
 import ./main { play }
@@ -8,6 +7,7 @@ import ./people { id_of, invited }
 import ./reset
 import ./roles { Role }
 import ./helpers/accounts { accept, all_names }
+import ./helpers/answers { race }
 
 with scenarios
 
@@ -121,12 +121,11 @@ test "an invitation that's sent just as its sender loses the right doesn't stay 
     (admin, (nena, nena_id)) = (signed_in("admin"), invited("Nena", :senior))
     ousting =
       each(Server.people.set_disabled(nena_id, true), Server.people.set_role(nena_id, :mechanic))
-    requests = [
+    statuses = race([
       nena.new_call(Server.people.invite("Pepe", "pepe@example.com", :mechanic)),
       admin.new_call(ousting),
-    ]
+    ])
 
-    statuses = simulate(only: [], () => tasks.map_index(2, i => requests[i].send().status()))
     expect statuses[1] == 200
     expect all_names(admin) == ["Admin", "Nena"]
   })
@@ -135,12 +134,11 @@ test "an invitation that's sent just as its sender loses the right doesn't stay 
 test "someone who accepts just as their sender is disabled is either in, or refused and gone" {
   play(() => {
     (admin, (nena, nena_id)) = (signed_in("admin"), invited("Nena", :senior))
-    requests = [
+    statuses = race([
       anonymous().new_call(Server.reset.set_password(invite(nena, "Pepe"), "a-password")),
       admin.new_call(Server.people.set_disabled(nena_id, true)),
-    ]
+    ])
 
-    statuses = simulate(only: [], () => tasks.map_index(2, i => requests[i].send().status()))
     expect statuses[1] == 200 and open_invitations(admin) == []
     expect all_names(admin).has("Pepe") == (statuses[0] == 200)
   })

@@ -1,5 +1,4 @@
 // The parts on people's shelves that aren't a car's options.
-import tasks
 import test_tabs { BrowserTab, css, wait }
 import server/scenarios { TestClient }
 import ./book
@@ -7,7 +6,7 @@ import ./holds
 import ./main { play }
 import ./my_spares
 import ./spares { Stock }
-import ./helpers/answers { answer, is_gone, is_misfit }
+import ./helpers/answers { answer, is_gone, is_misfit, race_for }
 import ./helpers/samples { shop_with_every_group }
 import ./helpers/screens { address, donors, listing, no_option, no_spares, others_follow }
 import ./helpers/shelves { holding, one, owners, recording, two }
@@ -83,8 +82,8 @@ test "of two people after the last one, just its holder still sees it, and just 
   play(() => {
     (shop, cuca) = shop_with_volga_on_dodge()
     shop.yoel.send(recording(shop, "Nissan", one))
-    (rivals, call) = ([shop.dani, cuca], holding(shop, "Chevrolet", "Nissan"))
-    answers = simulate(only: [], () => tasks.map_index(2, i => answer(rivals[i], call)))
+    rivals = [shop.dani, cuca]
+    answers = race_for(rivals, holding(shop, "Chevrolet", "Nissan"))
     expect answers.sorted() == [is_gone, "ok"]
 
     for i, rival in rivals {

@@ -1,5 +1,4 @@
 import calls { Edit }
-import tasks
 import test_tabs { open_tab }
 import server/scenarios { TestClient, anonymous, checkpoint, kill, start, wait }
 import ./account { mailed_code, signed_in }
@@ -9,6 +8,7 @@ import ./person_names { imitations }
 import ./reset
 import ./roles { Role }
 import ./helpers/accounts { all_names }
+import ./helpers/answers { race }
 
 // Returns someone whom the admin has invited, and their account's id.
 pub fn invited(name: Str, role: Role = :mechanic) -> (TestClient, Text) {
@@ -132,12 +132,11 @@ test "someone who is invited or disabled keeps their name, and a withdrawal free
 test "when a name is asked for twice at the same moment, just one person gets it" with scenarios {
   play(() => {
     admin = signed_in("admin")
-    requests = [
+    statuses = race([
       admin.new_call(Server.account.rename(Edit.of("Admin", "Yoel"))),
       admin.new_call(Server.people.invite("Yoel", "yoel@example.com", :mechanic)),
-    ]
+    ])
 
-    statuses = simulate(only: [], () => tasks.map_index(2, i => requests[i].send().status()))
     expect statuses.sorted() == [200, 400]
     expect all_names(admin).count(name => name == "Yoel") == 1
   })

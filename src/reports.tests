@@ -1,10 +1,10 @@
-import tasks
 import server/scenarios { anonymous, kill, start }
 import ./account { signed_in }
 import ./fits
 import ./main { play }
 import ./parts { PartDetails }
 import ./people { invited }
+import ./helpers/answers { race }
 import ./helpers/samples { shop_with_one_square, shop_with_two_leads }
 
 with scenarios
@@ -35,12 +35,13 @@ test "a mechanic's calls reach only their own result, whatever their rank" {
 test "three mechanics report at the same moment, and all three results stand" {
   play(() => {
     shop = shop_with_one_square()
-    mechanics = [shop.yoel, shop.dani, shop.nena]
-    reporting = Outcome.all.map(outcome => shop.reporting("Buick", "Toyota", outcome))
-    simulate(only: [], () => {
-      _ = tasks.map_index(3, i => mechanics[i].post_call(reporting[i]))
-    })
+    statuses = race([
+      shop.yoel.new_call(shop.reporting("Buick", "Toyota", :bolted_on)),
+      shop.dani.new_call(shop.reporting("Buick", "Toyota", :machined)),
+      shop.nena.new_call(shop.reporting("Buick", "Toyota", :no_fit)),
+    ])
 
+    expect statuses == [200, 200, 200]
     expect shop.said("Buick", "Toyota") == ["Dani machined", "Nena no_fit", "Yoel bolted_on"]
   })
 }

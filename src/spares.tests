@@ -1,12 +1,11 @@
 import json
-import tasks
 import server/scenarios { anonymous }
 import ./account { signed_in }
 import ./main { play }
 import ./parts { PartDetails }
 import ./people { id_of }
 import ./helpers/accounts { rename }
-import ./helpers/answers { answer, is_reserved }
+import ./helpers/answers { answer, is_reserved, race }
 import ./helpers/samples { shop_with_every_group }
 import ./helpers/shelves { one, owners, recording, recounting, removing, three, two }
 
@@ -90,12 +89,11 @@ test "someone who is disabled has no line, even one that they recorded at that m
   play(() => {
     (shop, _) = shop_with_every_group()
     for owner in [shop.yoel, shop.dani] { owner.send(recording(shop, "Lada", one)) }
-    requests = [
+    statuses = race([
       shop.dani.new_call(recording(shop, "Kia", one)),
       shop.nena.new_call(Server.people.set_disabled(id_of(shop.nena, "Dani"), true)),
-    ]
+    ])
 
-    statuses = simulate(only: [], () => tasks.map_index(2, i => requests[i].send().status()))
     expect statuses == [200, 200] or statuses == [401, 200]
     expect owners(shop, "Lada") == ["Yoel 1"] and owners(shop, "Kia") == []
   })
