@@ -15,9 +15,9 @@ import ./helpers/workshop { Workshop }
 with scenarios, test_tabs
 
 // Yoel's screens have one of everything, and each name and note is as long as it can be.
-pub fn shop_with_longest_names(filler: Str) -> Workshop {
+fn shop_with_longest_names() -> Workshop {
   var (shop, cuca) = shop_with_every_group()
-  (name, note) = (filler.repeat(60).first_bytes(60), filler.repeat(200).first_bytes(200))
+  (name, note) = ("W".repeat(60), "W".repeat(200))
   shop.ids["Long"] = shop.nena.send(Server.cars.add(CarDetails { year: 1950, model: name }))
   details = PartDetails { kind_id: shop.id("Alternators"), donor: name, name }
   shop.ids["Wide"] = shop.nena.send(Server.parts.add(details))
@@ -32,8 +32,8 @@ pub fn shop_with_longest_names(filler: Str) -> Workshop {
   }
 
   cuca.send(shop.reporting("Long", "Lada", :no_fit))
-  expect rename(shop.yoel, note.first_bytes(100)) == "ok"
-  expect rename(cuca, "C{note.first_bytes(99)}") == "ok"
+  expect rename(shop.yoel, "W".repeat(100)) == "ok"
+  expect rename(cuca, "C{"W".repeat(99)}") == "ok"
   shop
 }
 
@@ -50,7 +50,7 @@ fn expect_whole_navigation(tab: BrowserTab, width: Int) {
 test "the navigation fits a phone, and every wider screen" {
   set_time_limit(2m)
   play(() => {
-    tab = shop_with_longest_names("W").yoel.open_tab("/spares?lang={each("en", "es")}")
+    tab = shop_with_longest_names().yoel.open_tab("/spares?lang={each("en", "es")}")
     expect tab.texts(css("nav .badge")) == ["3"]
     for width in [360, 640, 767, 768, 769, 959, 960, 1215, 1216, 1600] {
       tab.resize(width, 800)
@@ -62,7 +62,7 @@ test "the navigation fits a phone, and every wider screen" {
 test "the new screens fit a phone, with the longest names and notes" {
   set_time_limit(2m)
   play(() => {
-    shop = shop_with_longest_names("W")
+    shop = shop_with_longest_names()
     tab = shop.yoel.open_tab("/?lang={each("en", "es")}")
     tab.resize(360, 800)
     for place in [
@@ -92,7 +92,7 @@ test "the new screens fit a phone, with the longest names and notes" {
 test "the other spares fit a phone, both free and held" {
   set_time_limit(2m)
   play(() => {
-    shop = shop_with_longest_names("W")
+    shop = shop_with_longest_names()
     tab = shop.dani.open_tab("{address(shop, "Ford")}&lang={each("en", "es")}")
     tab.resize(360, 800)
     everything = css("html, main, .alert, .card, .card *")
@@ -105,7 +105,7 @@ test "the other spares fit a phone, both free and held" {
 test "what Find a part says of a late list or a late hold fits a phone" {
   set_time_limit(2m)
   play(() => {
-    shop = shop_with_longest_names("W")
+    shop = shop_with_longest_names()
     (language, loading, not_loaded, held) = each(
       ("en", "Loading the list…", "The list couldn't be loaded.", "is held for you for 48 hours"),
       ("es", "Cargando la lista…", "No se pudo cargar la lista.", "queda apartado para ti por 48"),
@@ -132,7 +132,7 @@ test "what Find a part says of a late list or a late hold fits a phone" {
 test "the question about disabling fits a phone, with the longest name" {
   set_time_limit(2m)
   play(() => {
-    (shop, name) = (shop_with_longest_names("W"), "W".repeat(100))
+    (shop, name) = (shop_with_longest_names(), "W".repeat(100))
     (language, question, ending) = each(
       ("en", "Disable {name}?", "Their results stay."),
       ("es", "¿Desactivar a {name}?", "Sus resultados se quedan."),
