@@ -2,7 +2,7 @@
 """The built server draws Find a part before its script has come. A list in that drawing can't follow
 the car or the kind, so neither may be changed yet."""
 import re, urllib.request
-from large_workshop import URL, serve, signed_in
+from helpers.server import URL, serve, signed_in
 
 
 def check():

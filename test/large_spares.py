@@ -5,7 +5,8 @@ disabled."""
 import json, time, urllib.error
 from collections import Counter, defaultdict
 from concurrent.futures import ThreadPoolExecutor
-from large_workshop import MECHANICS, Workshop, dice, expected_leads, first_findings, serve
+from helpers.server import serve
+from helpers.workshop import MECHANICS, Workshop, dice, expected_leads, first_findings
 
 GROUPS = {("bolted_on",): "proven", (): "lead", ("machined",): "machined", ("bolted_on", "machined"): "disputed"}
 NOTE = "🚕" * 200
@@ -36,7 +37,7 @@ def offers_in(entry):
     return [(offer["owner"], offer["free"]) for offer in entry["offers"]]
 
 
-class Yard:
+class Shelves:
     """`counts` is the model, and goes by the part and its owner's name."""
 
     def __init__(self):
@@ -109,22 +110,22 @@ class Yard:
 
 
 def check():
-    yard = Yard()
-    admin, yoel = yard.shop.admin, yard.shop.mechanics["Yoel"]
+    shelves = Shelves()
+    admin, yoel = shelves.shop.admin, shelves.shop.mechanics["Yoel"]
     book = admin.call("book/whole")
-    timed("180 searches", yard.compare_all)
+    timed("180 searches", shelves.compare_all)
 
     # Half of the races are for an option, and half for another spare.
-    for n, part in enumerate([part for part, owner in yard.counts if owner == "Dani"]):
-        cars = [car for car in yard.shop.cars if not yard.is_misfit(car, part)]
-        yard.race_for(dice.choice([car for car in cars if bool(yard.group(car, part)) == (n % 2 == 0)]), part)
+    for n, part in enumerate([part for part, owner in shelves.counts if owner == "Dani"]):
+        cars = [car for car in shelves.shop.cars if not shelves.is_misfit(car, part)]
+        shelves.race_for(dice.choice([car for car in cars if bool(shelves.group(car, part)) == (n % 2 == 0)]), part)
 
-    assert len(timed("My spares", lambda: yoel.call("my_spares/whole"))["lines"]) == len(yard.shop.parts)
-    timed("Disabling", lambda: admin.call("people/set_disabled", id=yard.ids["Yoel"], is_disabled=True))
-    yard.counts = {line: count for line, count in yard.counts.items() if line[1] != "Yoel"}
+    assert len(timed("My spares", lambda: yoel.call("my_spares/whole"))["lines"]) == len(shelves.shop.parts)
+    timed("Disabling", lambda: admin.call("people/set_disabled", id=shelves.ids["Yoel"], is_disabled=True))
+    shelves.counts = {line: count for line, count in shelves.counts.items() if line[1] != "Yoel"}
     lines = admin.call("spares/by_part")
-    assert {(part, it["owner"]): it["stock"]["count"] for part in lines for it in lines[part]} == yard.counts
-    yard.compare_all()
+    assert {(part, it["owner"]): it["stock"]["count"] for part in lines for it in lines[part]} == shelves.counts
+    shelves.compare_all()
     assert admin.call("book/whole") == book
 
 

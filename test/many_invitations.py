@@ -3,14 +3,12 @@
 however many are sent at once, and one request withdraws them all."""
 import urllib.error
 from concurrent.futures import ThreadPoolExecutor
-from large_workshop import PASSWORD, Browser, mailed_code, serve, signed_in
+from helpers.server import invited, serve, signed_in
 
 
 def check():
     admin = signed_in("admin@example.com")
-    admin.call("people/invite", name="Raul", email="raul@example.com", role="admin")
-    Browser().call("reset/set_password", code=mailed_code("raul@example.com"), password=PASSWORD)
-    raul = signed_in("raul@example.com")
+    raul = invited(admin, "Raul", "raul@example.com", role="admin")
     [raul_id] = [person["id"] for person in admin.call("people/list") if person["name"] == "Raul"]
 
     def is_sent(n):
