@@ -4,8 +4,9 @@ import test_tabs { BrowserTab, css }
 import server/scenarios { TestClient, becomes_true, wait }
 import ./main { play }
 import ./parts { PartDetails }
-import ./helpers/samples { shop_with_one_square, shop_with_two_leads }
+import ./helpers/samples { ford, shop_with_one_square, shop_with_two_leads }
 import ./helpers/screens { open_sheet, squares }
+import ./helpers/workshop { workshop_with }
 
 with scenarios
 
@@ -30,6 +31,23 @@ test "a mechanic presses a square, and their result goes beside the opposing one
     expect tab.texts(css(".tone-no_fit .note")) == ["It hits the fan."]
     tab.click("Close")
     expect tab.address() == "/" and squares(tab, "Lada")[1] == "1 bolted on, 1 wouldn't fit"
+  })
+}
+
+test "three different results make three sides, each with its own mechanic" with test_tabs {
+  play(() => {
+    chart = """
+      Kind        | Donor | Part       | Ford
+      Alternators | Kia   | Alternator | BMN
+      """
+
+    tab = workshop_with([ford], chart).dani.open_tab("/")
+    tab.click(
+      "Kia · Alternator on the 1956 Ford Fairlane: 1 bolted on, 1 needed machining, 1 wouldn't fit"
+    )
+    expect tab.is_visible("Mechanics disagree, so read each side. No lead rests on this.")
+    expect tab.texts(css("dialog .outcome :is(h3, b)"))
+      == ["Bolted on", "Yoel", "Needed machining", "Dani", "Wouldn't fit", "Nena"]
   })
 }
 

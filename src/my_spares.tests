@@ -92,3 +92,17 @@ test "a hold stays and warns both people while its part is reported not to fit" 
     expect nena.texts(css("#group-lead :is(b, .offer p)")) == ["Toyota", "Yoel has 1 free"]
   })
 }
+
+test "lines with holds come first, by name, and a holder's holds come as they'll end" {
+  play(() => {
+    (shop, _) = shop_with_every_group()
+    for part in ["Hyundai", "Kia", "Lada", "Toyota"] { shop.yoel.send(recording(shop, part, two)) }
+    _ = shop.dani.send(holding(shop, "Ford", "Toyota"))
+    wait(1m)
+    _ = shop.dani.send(holding(shop, "Ford", "Kia"))
+    expect shop.yoel.open_tab("/spares").texts(css("#lines h3"))
+      == ["Kia", "Toyota", "Hyundai", "Lada"].map(donor => "{donor} · Alternator")
+    expect shop.dani.open_tab("/spares").texts(css("#holds h3"))
+      == ["Toyota · Alternator", "Kia · Alternator"]
+  })
+}

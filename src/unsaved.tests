@@ -1,9 +1,12 @@
 // What becomes of a note that's been typed but not saved.
-import test_tabs { BrowserTab, css }
+import test_tabs { BrowserTab, becomes_true, css, open_tab }
 import server/scenarios
+import ./account { sign_in_by_form }
 import ./main { play }
-import ./helpers/samples { shop_with_two_leads }
-import ./helpers/screens { address, choose_part }
+import ./people { id_of }
+import ./reports { Finding }
+import ./helpers/samples { shop_with_one_square, shop_with_two_leads }
+import ./helpers/screens { address, choose_part, open_sheet }
 import ./helpers/shelves { one, recording }
 import ./helpers/workshop { Workshop }
 
@@ -128,5 +131,54 @@ test "a kept note follows its square to another screen, and goes in no other squ
       tab.visit("/leads?fit={shop.id(car)}-{shop.id(part)}")
       expect tab.value(NoteForm.new_result.field) == note
     }
+  })
+}
+
+test "a kept note waits for its own account, on a device that's shared" with test_tabs {
+  play(() => {
+    (_, tab, field) = (shop_with_one_square(), open_tab("/"), NoteForm.new_result.field)
+    open_square_as(tab, "dani")
+    tab.type(field, "Five studs")
+    close_and_sign_out(tab)
+
+    open_square_as(tab, "yoel")
+    expect tab.value(field) == "" and not tab.screen().contains("Five studs")
+    close_and_sign_out(tab)
+
+    open_square_as(tab, "dani")
+    expect tab.value(field) == "Five studs"
+    tab.click("Discard")
+    expect tab.value(field) == ""
+  })
+}
+
+fn open_square_as(tab: BrowserTab, name: Str) {
+  sign_in_by_form(tab, name, "a-password")
+  tab.click(css(".square"))
+}
+
+fn close_and_sign_out(tab: BrowserTab) {
+  tab.click("Close")
+  tab.click("Your menu")
+  tab.click("Sign out")
+}
+
+test "a sheet is hidden while its mechanic is disabled, and can be saved afterwards"
+    with test_tabs {
+  play(() => {
+    (shop, field) = (shop_with_one_square(), NoteForm.new_result.field)
+    (tab, dani_id) = (open_sheet(shop, shop.dani, "Buick", "Toyota"), id_of(shop.nena, "Dani"))
+    tab.click("Bolted on")
+    tab.type(field, "Five studs")
+    shop.nena.send(Server.people.set_disabled(dani_id, true))
+    expect becomes_true(5s, () => tab.is_visible("Your session has ended."))
+    expect not tab.is_visible(css(".fit-sheet")) and not tab.screen().contains("Toyota")
+
+    shop.nena.send(Server.people.set_disabled(dani_id, false))
+    sign_in_by_form(tab, "dani", "a-password")
+    expect tab.is_visible(css(".fit-sheet")) and tab.value(field) == "Five studs"
+    tab.click("Save my result")
+    expect shop.record("Buick", "Toyota").results.map(it => (it.mechanic, it.finding))
+      == [("Dani", Finding { outcome: :bolted_on, note: "Five studs" })]
   })
 }

@@ -5,11 +5,11 @@ import ../cars { CarDetails }
 import ../people { invited }
 import ./workshop { Workshop, workshop_with }
 
-const plymouth = CarDetails { year: 1948, model: "Plymouth Deluxe", paint: :cobalt }
-const buick = CarDetails { year: 1953, model: "Buick Special", paint: :flamingo }
-const ford = CarDetails { year: 1956, model: "Ford Fairlane", paint: :lime }
-const chevrolet = CarDetails { year: 1957, model: "Chevrolet Bel Air", paint: :cherry }
-const dodge = CarDetails { year: 1958, model: "Dodge" }
+pub const plymouth = CarDetails { year: 1948, model: "Plymouth Deluxe", paint: :cobalt }
+pub const buick = CarDetails { year: 1953, model: "Buick Special", paint: :flamingo }
+pub const ford = CarDetails { year: 1956, model: "Ford Fairlane", paint: :lime }
+pub const chevrolet = CarDetails { year: 1957, model: "Chevrolet Bel Air", paint: :cherry }
+pub const dodge = CarDetails { year: 1958, model: "Dodge" }
 
 // The quickest to set up. Nobody has tried its one part on its one car.
 pub fn shop_with_one_square() -> Workshop {
