@@ -4,7 +4,9 @@ import ./account { joined, signed_in }
 import ./book
 import ./main { play }
 import ./people { invited }
-import ./helpers/samples { shop_with_one_square, shop_with_two_leads }
+import ./helpers/answers { answer, has_hidden_character }
+import ./helpers/samples { shop_with_every_group, shop_with_one_square, shop_with_two_leads }
+import ./helpers/shelves { holding, one, recording }
 
 with scenarios
 
@@ -112,6 +114,25 @@ test "a car with results can be repainted by a senior mechanic, but not renamed 
     repainting = Server.cars.update(ford.id, Edit.of(was, CarDetails { ..was, paint: :mango }))
     expect shop.yoel.send(repainting) fails e and e.kind is :forbidden
     expect shop.nena.send(repainting).paint is :mango
+  })
+}
+
+test "a new name is refused for itself first, and then for a result before a hold" {
+  play(() => {
+    (shop, _) = shop_with_every_group()
+    shop.yoel.send(recording(shop, "Lada", one))
+    _ = shop.dani.send(holding(shop, "Ford", "Lada"))
+    for (year, model, refusal) in [
+      (1958, "Dodge\u{200b}", has_hidden_character),
+      (1958, "Dodge", "That car is already listed."),
+      (1956, "Edsel", "Mechanics have reported on this car, so it can't be renamed."),
+    ] {
+      renaming = shop.editing_car("Ford", it => { (it.year, it.model) = (year, model) })
+      expect answer(shop.nena, renaming) == refusal
+    }
+
+    expect answer(shop.nena, Server.cars.remove(Seen.of(shop.car("Ford"))))
+      == "Mechanics have reported on this car, so it can't be removed."
   })
 }
 

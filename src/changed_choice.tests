@@ -13,6 +13,10 @@ with scenarios, test_tabs
 
 const loading = "Loading the list…"
 const not_loaded = "The list couldn't be loaded. It will appear when the connection is back."
+const held = "It's held for you for 48 hours."
+
+const peugeot_is_held =
+  "One Peugeot 405 · Alternator is held for you for 48 hours, for the 1957 Chevrolet Bel Air."
 
 // The page asks again after two seconds, and the test's network doesn't hold that second try.
 fn delay_list(tab: BrowserTab) {
@@ -68,10 +72,26 @@ test "a hold that's confirmed after the choice has changed says which part and c
     tab.click(css(".offer button"))
     if is_changed { tab.type("Car", "1956 Ford Fairlane") }
     wait(4s)
-    expect tab.is_visible("It's held for you for 48 hours.") == not is_changed
-    expect tab.is_visible(
-      "One Peugeot 405 · Alternator is held for you for 48 hours, for the 1957 Chevrolet Bel Air."
-    ) == is_changed
+    expect tab.is_visible(held) == not is_changed
+    expect tab.is_visible(peugeot_is_held) == is_changed
+  })
+}
+
+test "a late hold also names its part after she has left the screen, but not if she's come back" {
+  play(() => {
+    (shop, cuca) = shop_with_numbered_donors()
+    shop.yoel.send(recording(shop, "Peugeot", two))
+    (tab, has_left) = (cuca.open_tab(address(shop, "Chevrolet")), each(false, true))
+    tab.set_network(:late_reply(4s), only: "/_calls/holds/add")
+    tab.click(css(".offer button"))
+    if has_left {
+      tab.click("Logbook")
+    } else {
+      for car in ["1956 Ford Fairlane", "1957 Chevrolet Bel Air"] { tab.type("Car", car) }
+    }
+
+    wait(4s)
+    expect tab.is_visible(held) == not has_left and tab.is_visible(peugeot_is_held) == has_left
   })
 }
 

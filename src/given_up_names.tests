@@ -8,7 +8,8 @@ import ./people { invited }
 import ./reports { Finding }
 import ./helpers/accounts { rename }
 import ./helpers/answers { answer, is_reserved, race }
-import ./helpers/samples { shop_with_one_square }
+import ./helpers/samples { shop_with_every_group, shop_with_one_square }
+import ./helpers/shelves { hand_one, reminders_of }
 import ./helpers/workshop { Workshop }
 
 with scenarios
@@ -39,6 +40,16 @@ test "a name that's given up with no results is free" {
   play(() => {
     expect rename(invited("Cuca").0, "Cuca Valdés") == "ok"
     expect rename(invited("Dani").0, "Cuca") == "ok"
+  })
+}
+
+test "a reminder reserves no name, and stays with its holder" {
+  play(() => {
+    (shop, cuca) = shop_with_every_group()
+    hand_one(shop, cuca, "Ford", "Lada")
+    expect rename(cuca, "Cuquita") == "ok"
+    expect reminders_of(cuca) == ["Lada · Alternator, 1956 Ford Fairlane"]
+    expect invite_guest(shop.nena, "Cuca") == "ok"
   })
 }
 

@@ -14,18 +14,13 @@ import ./reports { Finding }
 import ./helpers/answers { answer, has_ended, race }
 import ./helpers/samples { shop_with_every_group }
 import ./helpers/screens { badge }
-import ./helpers/shelves { holding, offered, one, owners, recording, reminders_of, three, two }
-import ./helpers/workshop { Workshop }
+import ./helpers/shelves {
+  hand_one, holding, offered, one, owners, recording, reminders_of, three, two,
+}
 
 with scenarios
 
 const lada_for_ford = "Lada · Alternator, 1956 Ford Fairlane"
-
-// Yoel records one spare, and hands it over.
-fn hand_one(shop: Workshop, holder: TestClient, car: Str, part: Str) {
-  shop.yoel.send(recording(shop, part, one))
-  shop.yoel.send(Server.holds.hand_over(holder.send(holding(shop, car, part))))
-}
 
 test "a handover takes one spare, changes no result, and reminds its holder" with test_tabs {
   play(() => {

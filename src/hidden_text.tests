@@ -4,6 +4,8 @@ import ./cars { CarDetails }
 import ./kinds
 import ./main { play }
 import ./parts { PartDetails }
+import ./people { invited }
+import ./helpers/answers { answer, has_hidden_character }
 import ./helpers/samples { shop_with_one_square, shop_with_two_leads }
 
 expect check_name("Москвич 412, 1½\u{2033}\u{a0}ñ", none) succeeds
@@ -25,6 +27,16 @@ test "a hidden character doesn't get a car, a kind or a part listed twice" with 
       Server.parts.add(PartDetails { ..toyota, name: "Alternator\u{200b}" }),
     ] {
       expect shop.nena.send(listing) fails e and e.message.contains("has a hidden character")
+    }
+  })
+}
+
+test "an emoji is allowed, unless it includes an invisible character" with scenarios {
+  play(() => {
+    (nena, _) = invited("Nena", :senior)
+    expect answer(nena, Server.kinds.add("🔧 Tools")) == "ok"
+    for name in ["\u{2699}\u{fe0f} Gears", "👨\u{200d}🔧 Repairs"] {
+      expect answer(nena, Server.kinds.add(name)) == has_hidden_character
     }
   })
 }

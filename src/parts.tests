@@ -5,7 +5,9 @@ import ./book
 import ./kinds { Kind }
 import ./main { play }
 import ./people { invited }
-import ./helpers/samples { shop_with_one_square, shop_with_two_leads }
+import ./helpers/answers { answer, has_hidden_character }
+import ./helpers/samples { shop_with_every_group, shop_with_one_square, shop_with_two_leads }
+import ./helpers/shelves { one, recording }
 
 with scenarios
 
@@ -58,6 +60,23 @@ test "a part isn't edited or removed from a screen that's out of date" {
       and e.code == "changed_elsewhere"
     expect admin.send(Server.parts.remove(Seen.of(pump))) fails e and e.code == "changed_elsewhere"
     expect listed(admin).map(part => part.details) == [noted]
+  })
+}
+
+test "a new name is refused for itself first, and then for a result before spares" {
+  play(() => {
+    (shop, _) = shop_with_every_group()
+    shop.yoel.send(recording(shop, "Lada", one))
+    for (donor, refusal) in [
+      ("Kia\u{200b}", has_hidden_character),
+      ("Kia", "That part is already listed for this donor."),
+      ("Fiat", "Mechanics have reported on this part, so it can't be renamed."),
+    ] {
+      expect answer(shop.nena, shop.editing_part("Lada", it => { it.donor = donor })) == refusal
+    }
+
+    expect answer(shop.nena, Server.parts.remove(Seen.of(shop.part("Lada"))))
+      == "Mechanics have reported on this part, so it can't be removed."
   })
 }
 

@@ -8,6 +8,7 @@ import ./cars { CarDetails }
 import ./kinds
 import ./main { play }
 import ./parts { PartDetails }
+import ./helpers/answers { answer }
 
 const car_is_listed = "That car is already listed."
 const kind_is_listed = "That kind is already listed."
@@ -42,6 +43,22 @@ test "a space between two digits makes another bore, and a hyphen there is that 
     }
 
     expect admin.send(Server.parts.add(lada)) fails e and e.message == part_is_listed
+  })
+}
+
+test "a space beside punctuation makes another part, and one beside a digit and a letter doesn't"
+    with scenarios {
+  play(() => {
+    admin = signed_in("admin")
+    kind_id = admin.send(Server.kinds.add("Alternators"))
+    for (name, expected) in [
+      ("Alternator, 55 A", "ok"),
+      ("Alternator,55 A", "ok"),
+      ("Alternator, 55A", part_is_listed),
+    ] {
+      listing = Server.parts.add(PartDetails { kind_id, donor: "Lada", name })
+      expect answer(admin, listing) == expected
+    }
   })
 }
 

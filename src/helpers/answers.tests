@@ -21,6 +21,7 @@ pub fn race_for<T: Copy + Owned>(rivals: [TestClient], call: ExportCall<T>) -> L
 }
 
 pub const is_reserved = "Someone used to go by that name."
+pub const has_hidden_character = "That name has a hidden character. Type it again, without pasting."
 pub const is_gone = "That spare is gone."
 pub const has_ended = "That hold has ended."
 pub const is_misfit = "That part is reported not to fit this car."

@@ -29,6 +29,12 @@ pub const one = Stock { count: 1 }
 pub const two = Stock { count: 2 }
 pub const three = Stock { count: 3 }
 
+// Yoel records one spare, and hands it over.
+pub fn hand_one(shop: Workshop, holder: TestClient, car: Str, part: Str) {
+  shop.yoel.send(recording(shop, part, one))
+  shop.yoel.send(Server.holds.hand_over(holder.send(holding(shop, car, part))))
+}
+
 // Who has how many, as in "Yoel 2".
 pub fn owners(shop: Workshop, part: Str) -> List<Text> {
   lines = copy shop.nena.send(Server.spares.by_part()).get(shop.id(part)) else return []
