@@ -1,5 +1,4 @@
-// The parts of `State.rules` and `State.invariants` that are about spares and holds. state.tests
-// breaks each one on purpose.
+// The parts of `State.rules` and `State.invariants` that are about spares and holds.
 import server/saved_state { Checks, Tx }
 import ./roles { Role }
 import ./rows { LineKey }

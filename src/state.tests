@@ -45,6 +45,8 @@ fn rename_yoel(edit db: State, name: UserName) {
   db.reserved_names.put(("yoel", "Yoel"), ())
 }
 
+// ## People
+
 test "only a senior mechanic can name someone else" {
   id = each("raul", "dani")
   expect is_allowed(id, :mechanic, db => db.names.put(id, "Raúl"))
@@ -135,6 +137,8 @@ fn add_member(edit tx: Tx, name: Str, role: Role) -> Text {
   member.id
 }
 
+// ## The lists
+
 test "only a senior mechanic can change the lists" {
   role = each(Role.mechanic, Role.senior, Role.admin)
   may = role != :mechanic
@@ -158,15 +162,6 @@ test "every part is of a listed kind" {
   expect not is_allowed("nena", :senior, db => db.parts.put("pump", Part { ..pump, kind_id: "?" }))
 }
 
-test "nobody can touch another mechanic's result" {
-  (user, role) = (each("yoel", "nena", ""), each(Role.mechanic, Role.senior, Role.admin))
-  is_author = user == "yoel"
-  expect is_allowed(user, role, db => db.reports.put(("chevy", "pump", "yoel"), bolted_on))
-    == is_author
-  expect is_allowed(user, role, db => db.reports.remove(("chevy", "pump", "yoel"))) == is_author
-  expect not is_allowed(user, role, db => db.reports.put(("chevy", "pump", "dani"), bolted_on))
-}
-
 test "a car with results isn't renamed or removed" {
   renamed = each(Car { ..chevy, year: 1955 }, Car { ..chevy, model: "Chevrolet 210" })
   expect not is_allowed("nena", :admin, db => db.cars.put("chevy", renamed))
@@ -177,6 +172,17 @@ test "a part with results isn't renamed or removed" {
   renamed = each(Part { ..pump, donor: "Volga" }, Part { ..pump, name: "Fuel pump" })
   expect not is_allowed("nena", :admin, db => db.parts.put("pump", renamed))
   expect not is_allowed("nena", :admin, db => db.parts.remove("pump"))
+}
+
+// ## Results
+
+test "nobody can touch another mechanic's result" {
+  (user, role) = (each("yoel", "nena", ""), each(Role.mechanic, Role.senior, Role.admin))
+  is_author = user == "yoel"
+  expect is_allowed(user, role, db => db.reports.put(("chevy", "pump", "yoel"), bolted_on))
+    == is_author
+  expect is_allowed(user, role, db => db.reports.remove(("chevy", "pump", "yoel"))) == is_author
+  expect not is_allowed(user, role, db => db.reports.put(("chevy", "pump", "dani"), bolted_on))
 }
 
 test "a result names a listed car and a listed part" {
