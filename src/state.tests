@@ -303,12 +303,23 @@ test "a car with a hold isn't renamed or removed" {
   expect not is_allowed("nena", :admin, db => db.cars.remove("dodge"))
 }
 
+// ## Reminders
+
 test "nobody is reminded of a result that they've given" {
   id = each("yoel", "dani")
   expect is_allowed("cuca", :mechanic, db => db.reminders.put(("chevy", "pump", id), ()))
     == (id == "dani")
   expect not is_allowed("omar", :mechanic, db => db.reports.put(("chevy", "belt", "omar"), no_fit))
 }
+
+type ListChange =
+  | new_paint_and_notes
+  | new_year
+  | model_in_capitals
+  | car_removed
+  | new_donor
+  | new_part_name
+  | part_removed
 
 test "no reminder outlasts the name of its car or its part" {
   var before = State {}
@@ -318,18 +329,18 @@ test "no reminder outlasts the name of its car or its part" {
   before.reminders.insert(("ford", "pump", "omar"), ())
 
   var after = copy before, tx = saved_state.fake_tx("nena", Moment.epoch(), Role.senior.rank())
-  (change, is_ended) = (each(0..=6), each(false, true))
+  (change, is_ended) = (each(ListChange.all), each(false, true))
   match change {
-    0 => after.cars.put("ford", Car { ..ford, paint: :cream, notes: "V8" })
-    1 => after.cars.put("ford", Car { ..ford, year: 1955 })
-    2 => after.cars.put("ford", Car { ..ford, model: "FORD Fairlane" })
-    3 => after.cars.remove("ford")
-    4 => after.parts.put("pump", Part { ..pump, donor: "Moskvich" })
-    5 => after.parts.put("pump", Part { ..pump, name: "Fuel pump" })
-    else => after.parts.remove("pump")
+    :new_paint_and_notes => after.cars.put("ford", Car { ..ford, paint: :cream, notes: "V8" })
+    :new_year => after.cars.put("ford", Car { ..ford, year: 1955 })
+    :model_in_capitals => after.cars.put("ford", Car { ..ford, model: "FORD Fairlane" })
+    :car_removed => after.cars.remove("ford")
+    :new_donor => after.parts.put("pump", Part { ..pump, donor: "Moskvich" })
+    :new_part_name => after.parts.put("pump", Part { ..pump, name: "Fuel pump" })
+    :part_removed => after.parts.remove("pump")
   }
 
   if is_ended { after.reminders.remove(("ford", "pump", "omar")) }
   saved_state.run_rules(before, after, edit tx)
-  expect (tx.broken_rule is none) == (is_ended or change == 0)
+  expect (tx.broken_rule is none) == (is_ended or change is :new_paint_and_notes)
 }
