@@ -6,12 +6,6 @@ import ./roles { Role }
 import ./state { State }
 
 pub fn check_change(before: State, after: State, edit tx: Tx) {
-  check_rank(before, after, edit tx)
-  check_names(before, after, edit tx)
-  check_locks(before, after, edit tx)
-}
-
-fn check_rank(before: State, after: State, edit tx: Tx) {
   State { cars, kinds, parts, .. } = after
   is_senior = tx.role >= Role.senior.rank()
 
@@ -20,6 +14,9 @@ fn check_rank(before: State, after: State, edit tx: Tx) {
     and parts.all_changes(before.parts, (_, _, _) => false)
   kept_lists = tx.keeps_rule("only a senior mechanic can change the lists", is_senior or same_lists)
   proved require kept_lists
+
+  check_names(before, after, edit tx)
+  check_locks(before, after, edit tx)
 }
 
 fn check_names(before: State, after: State, edit tx: Tx) {

@@ -5,6 +5,12 @@ import ./roles { Role }
 import ./state { State, could_invite }
 
 pub fn check_change(before: State, after: State, edit tx: Tx) {
+  is_senior = tx.role >= Role.senior.rank()
+  only_own_name = after.names.all_changes(before.names, (id, _, _) => id == tx.user_id)
+  kept_naming =
+    tx.keeps_rule("only a senior mechanic can name someone else", only_own_name or is_senior)
+  proved require kept_naming
+
   check_names(before, after, edit tx)
   check_reserved_names(before, after, edit tx)
   check_invitations(before, after, edit tx)
@@ -12,12 +18,6 @@ pub fn check_change(before: State, after: State, edit tx: Tx) {
 
 fn check_names(before: State, after: State, edit tx: Tx) {
   names = after.names
-  is_senior = tx.role >= Role.senior.rank()
-
-  only_own_name = names.all_changes(before.names, (member_id, _, _) => member_id == tx.user_id)
-  kept_naming =
-    tx.keeps_rule("only a senior mechanic can name someone else", only_own_name or is_senior)
-  proved require kept_naming
 
   same_signature = names.all_changes(before.names, (id, was, now) => {
     before.reports.count_by(it => it.mechanic, id) == 0

@@ -6,7 +6,6 @@ import server/store { InMemory, Table }
 import ./list_rules
 import ./people_rules
 import ./person_names { look }
-import ./result_rules
 import ./roles { Role }
 import ./rows {
   Car, CarIndexes, Hold, HoldIndexes, InvitationIndexes, Kind, KindIndexes, Line, LineIndexes,
@@ -74,6 +73,9 @@ pub State is saved_state.Stored {
 
   // This runs after every change, whichever mutation, job or sign-up made it. If a rule is broken,
   // nothing is saved. state.tests breaks each one on purpose.
+  //
+  // The rules about results are here, and each other subject has a file. A function that calls a
+  // group of rules needs a `proved require` of its own, or the group can't be proved of the routes.
   fn rules(before: State, after: State, edit tx: Tx) {
     // A new table won't compile until it's listed here, so that it isn't left without rules.
     State {
@@ -83,22 +85,40 @@ pub State is saved_state.Stored {
       cars: _,
       kinds: _,
       parts: _,
-      reports: _,
+      reports,
       lines: _,
       holds: _,
       reminders: _,
     } = after
 
+    only_own_results = reports.all_changes(before.reports, (key, _, _) => key.2 == tx.user_id)
+    kept_results = tx.keeps_rule("nobody can touch another mechanic's result", only_own_results)
+    proved require kept_results
+
     people_rules.check_change(before, after, edit tx)
     list_rules.check_change(before, after, edit tx)
-    result_rules.check_change(before, after, edit tx)
     spare_rules.check_change(before, after, edit tx)
   }
 
   // These hold of all the rows, and a new release tests them on those that it starts with.
   fn invariants(before: State, after: State, edit checks: saved_state.Checks) {
+    State { names, cars, parts, reports, .. } = after
+
+    is_listed = reports.all_changes(before.reports, ((car_id, part_id, _), was, _) => {
+      was is not none or (cars.has(car_id) and parts.has(part_id))
+    })
+
+    kept_listed = checks.keeps_rule("a result names a listed car and a listed part", is_listed)
+    proved require kept_listed
+
+    is_signed = reports.all_changes(before.reports, ((_, _, mechanic_id), was, _) => {
+      was is not none or names.has(mechanic_id)
+    })
+
+    kept_signed = checks.keeps_rule("a result's mechanic has a name", is_signed)
+    proved require kept_signed
+
     list_rules.check_rows(before, after, edit checks)
-    result_rules.check_rows(before, after, edit checks)
     spare_rules.check_rows(before, after, edit checks)
   }
 }
