@@ -5,6 +5,7 @@ import server/backend { Password, Session, Tx, User }
 import ../share/joining { anyone_may_join }
 import ./account_mail
 import ./holds
+import ./namesakes
 import ./person_names { is_plain, look }
 import ./roles { Role }
 import ./rows
@@ -21,10 +22,8 @@ pub fn objection_to(db: State, user_id: Str, name: Str) -> error.Sentence? {
     return "Type the name in Latin letters, with no symbols or hidden characters."
   }
 
-  is_own = db.names.get(user_id) is some(own) and look(own) == look(name)
-  if db.names.count_by(it => it.look, look(name)) > Int(is_own) {
-    return "Someone else goes by that name."
-  }
+  same_name = db.names.all_with_key(it => it.look, look(name)).keys()
+  if namesakes.has_other(same_name, user_id) { return "Someone else goes by that name." }
 
   // Someone who shared their name in an earlier release keeps it when the other gives it up.
   if db.names.get(user_id) == name { return none }

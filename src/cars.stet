@@ -7,6 +7,7 @@ import ../share/spelling { name_key }
 import ./access
 import ./hidden_text
 import ./holds
+import ./namesakes
 import ./reminders
 import ./rows { Name, Notes, Year }
 import ./state { State }
@@ -35,8 +36,8 @@ pub fn in_order(user: User, db: State) -> List<Car> {
 }
 
 export mutation add(_: Staff, edit db: State, edit tx: Tx, details: CarDetails) -> Text {
-  id = tx.new_id()
-  car = to_save(db, id, details)
+  (id, car) = (tx.new_id(), tidied(details))
+  check_new_name(db, id, car, was: none)
   db.cars.insert(id, car)
   id
 }
@@ -49,50 +50,56 @@ export mutation update(
   change: Edit<CarDetails>,
 ) -> CarDetails {
   saved = access.car(db, id)
-  car = to_save(db, id, change.over(shown(id, saved).details))
-  is_renamed = car.year != saved.year or car.model != saved.model
-  if is_renamed and db.car_has_results(id) {
-    fail calls.invalid("Mechanics have reported on this car, so it can't be renamed.")
-  }
-
+  car = tidied(change.over(shown(id, saved).details))
   holds.end_expired(edit db, tx.now)
-  if is_renamed and db.car_has_holds(id) {
-    fail calls.invalid("A spare is held for this car, so it can't be renamed.")
+  is_renamed = car.year != saved.year or car.model != saved.model
+  if is_renamed {
+    check_new_name(db, id, car, was: saved)
+    check_unlocked(db, id, :rename)
+    reminders.remove_for_car(edit db, id)
   }
 
   db.cars.put(id, car)
-  if is_renamed { reminders.remove_for_car(edit db, id) }
   shown(id, car).details
 }
 
 export mutation remove(_: Staff, edit db: State, edit tx: Tx, seen: Seen<Car>) {
   id = seen.value.id
   seen.check_unchanged(shown(id, access.car(db, id)))
-  if db.car_has_results(id) {
-    fail calls.invalid("Mechanics have reported on this car, so it can't be removed.")
-  }
-
   holds.end_expired(edit db, tx.now)
-  if db.car_has_holds(id) {
-    fail calls.invalid("A spare is held for this car, so it can't be removed.")
-  }
-
+  check_unlocked(db, id, :remove)
   db.cars.remove(id)
   reminders.remove_for_car(edit db, id)
 }
 
-// Tidies what was typed, and refuses a new name if another car has it.
-fn to_save(db: State, id: Str, details: CarDetails) -> rows.Car {
+fn tidied(details: CarDetails) -> rows.Car {
   CarDetails { year, model, paint, notes } = details
-  car = rows.Car { year, model: unicode.trim(model), paint, notes }
-  saved = db.cars.get(id)
-  hidden_text.check_name(car.model, saved?.model)
-  is_new_name = saved?.year != car.year or saved?.model != car.model
-  key = name_key(car.name())
-  is_own = saved is some(own) and name_key(own.name()) == key
-  if is_new_name and db.cars.count_by(it => it.name, key) > Int(is_own) {
+  rows.Car { year, model: unicode.trim(model), paint, notes }
+}
+
+fn check_new_name(db: State, id: Str, car: rows.Car, was: rows.Car?) {
+  hidden_text.check_name(car.model, was?.model)
+  same_name = db.cars.all_with_key(it => it.name, name_key(car.name())).keys()
+  if namesakes.has_other(same_name, id) {
     fail calls.invalid("That car is already listed.", field: "model")
   }
+}
 
-  car
+type Attempt = rename | remove
+
+// Each refusal is written out, so that `stet build` can tell if it has no Spanish.
+fn check_unlocked(db: State, id: Str, attempt: Attempt) {
+  if db.car_has_results(id) {
+    fail match attempt {
+      :rename => calls.invalid("Mechanics have reported on this car, so it can't be renamed.")
+      :remove => calls.invalid("Mechanics have reported on this car, so it can't be removed.")
+    }
+  }
+
+  if db.car_has_holds(id) {
+    fail match attempt {
+      :rename => calls.invalid("A spare is held for this car, so it can't be renamed.")
+      :remove => calls.invalid("A spare is held for this car, so it can't be removed.")
+    }
+  }
 }

@@ -6,6 +6,7 @@ import server/backend { Staff, Tx, User }
 import ../share/spelling { name_key }
 import ./access
 import ./hidden_text
+import ./namesakes
 import ./rows { Name }
 import ./state { State }
 
@@ -48,9 +49,8 @@ export mutation remove(_: Staff, edit db: State, seen: Seen<Kind>) {
 fn to_save(db: State, id: Str, name: Name) -> rows.Kind {
   (kind, saved) = (rows.Kind { name: unicode.trim(name) }, db.kinds.get(id))
   hidden_text.check_name(kind.name, saved?.name)
-  key = name_key(kind.name)
-  is_own = saved is some(own) and name_key(own.name) == key
-  if saved?.name != kind.name and db.kinds.count_by(it => it.name, key) > Int(is_own) {
+  same_name = db.kinds.all_with_key(it => it.name, name_key(kind.name)).keys()
+  if saved?.name != kind.name and namesakes.has_other(same_name, id) {
     fail calls.invalid("That kind is already listed.")
   }
 

@@ -5,6 +5,7 @@ import extra/text_order
 import server/backend { Staff, Tx, User }
 import ./access
 import ./hidden_text
+import ./namesakes
 import ./reminders
 import ./rows { Name, Notes }
 import ./state { State }
@@ -32,8 +33,9 @@ pub fn in_order(user: User, db: State) -> List<Part> {
 }
 
 export mutation add(_: Staff, edit db: State, edit tx: Tx, details: PartDetails) -> Text {
-  id = tx.new_id()
-  part = to_save(db, id, details)
+  (id, part) = (tx.new_id(), tidied(details))
+  _ = access.kind(db, part.kind_id)
+  check_new_name(db, id, part, was: none)
   db.parts.insert(id, part)
   id
 }
@@ -45,49 +47,56 @@ export mutation update(
   change: Edit<PartDetails>,
 ) -> PartDetails {
   saved = access.part(db, id)
-  part = to_save(db, id, change.over(shown(id, saved).details))
+  part = tidied(change.over(shown(id, saved).details))
+  _ = access.kind(db, part.kind_id)
   is_renamed = part.donor != saved.donor or part.name != saved.name
-  if is_renamed and db.part_has_results(id) {
-    fail calls.invalid("Mechanics have reported on this part, so it can't be renamed.")
-  }
-
-  if is_renamed and db.part_has_spares(id) {
-    fail calls.invalid("Someone has spares of this part, so it can't be renamed.")
+  if is_renamed {
+    check_new_name(db, id, part, was: saved)
+    check_unlocked(db, id, :rename)
+    reminders.remove_for_part(edit db, id)
   }
 
   db.parts.put(id, part)
-  if is_renamed { reminders.remove_for_part(edit db, id) }
   shown(id, part).details
 }
 
 export mutation remove(_: Staff, edit db: State, seen: Seen<Part>) {
   id = seen.value.id
   seen.check_unchanged(shown(id, access.part(db, id)))
-  if db.part_has_results(id) {
-    fail calls.invalid("Mechanics have reported on this part, so it can't be removed.")
-  }
-
-  if db.part_has_spares(id) {
-    fail calls.invalid("Someone has spares of this part, so it can't be removed.")
-  }
-
+  check_unlocked(db, id, :remove)
   db.parts.remove(id)
   reminders.remove_for_part(edit db, id)
 }
 
-// Tidies what was typed, and refuses it if its kind has gone or another part has its new name.
-fn to_save(db: State, id: Str, details: PartDetails) -> rows.Part {
+fn tidied(details: PartDetails) -> rows.Part {
   PartDetails { kind_id, donor, name, notes } = details
-  _ = access.kind(db, kind_id)
-  part = rows.Part { kind_id, donor: unicode.trim(donor), name: unicode.trim(name), notes }
-  saved = db.parts.get(id)
-  hidden_text.check_name(part.donor, saved?.donor)
-  hidden_text.check_name(part.name, saved?.name)
-  is_new_name = saved?.donor != part.donor or saved?.name != part.name
-  is_own = saved is some(own) and own.name_keys() == part.name_keys()
-  if is_new_name and db.parts.count_by(it => it.name, part.name_keys()) > Int(is_own) {
+  rows.Part { kind_id, donor: unicode.trim(donor), name: unicode.trim(name), notes }
+}
+
+fn check_new_name(db: State, id: Str, part: rows.Part, was: rows.Part?) {
+  hidden_text.check_name(part.donor, was?.donor)
+  hidden_text.check_name(part.name, was?.name)
+  same_name = db.parts.all_with_key(it => it.name, part.name_keys()).keys()
+  if namesakes.has_other(same_name, id) {
     fail calls.invalid("That part is already listed for this donor.", field: "name")
   }
+}
 
-  part
+type Attempt = rename | remove
+
+// Each refusal is written out, so that `stet build` can tell if it has no Spanish.
+fn check_unlocked(db: State, id: Str, attempt: Attempt) {
+  if db.part_has_results(id) {
+    fail match attempt {
+      :rename => calls.invalid("Mechanics have reported on this part, so it can't be renamed.")
+      :remove => calls.invalid("Mechanics have reported on this part, so it can't be removed.")
+    }
+  }
+
+  if db.part_has_spares(id) {
+    fail match attempt {
+      :rename => calls.invalid("Someone has spares of this part, so it can't be renamed.")
+      :remove => calls.invalid("Someone has spares of this part, so it can't be removed.")
+    }
+  }
 }
