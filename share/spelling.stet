@@ -36,24 +36,50 @@ fn are_letter_and_digit(a: Char, b: Char) -> Bool {
 expect name_key("  Bomba  de AGUA ") == name_key("bomba de água")
 expect name_key("Lada 2107") != name_key("Lada 2106")
 
-// What someone typed, cut at its spaces and dashes. Each piece is looked for by itself.
-pub type SearchTerm { pieces: Set<Text> }
+// ## Searching
 
-pub fn SearchTerm.new(typed: Str) -> SearchTerm {
+// What a search looks through. Its fields are private, so a name can't get in without its key.
+pub type Searchable { name_keys: Text, folded_text: Text }
+
+// `names` can be found under any spelling, and `text` only as it's written.
+pub fn Searchable.new(names: [Str], text: Str = "") -> Searchable {
+  Searchable {
+    name_keys: names.map(name => name_key(name)).join(" "),
+    folded_text: text_search.fold(text),
+  }
+}
+
+// A key has lost the gaps that don't matter. So a word is cut into `pieces` at its spaces and
+// dashes, and each is looked for by itself.
+type Word { written: Text, pieces: Set<Text> }
+
+fn Word.new(typed: Str) -> Word {
+  written = text_search.fold(typed)
   var spaced = ""
-  for character in text_search.fold(typed).chars {
+  for character in written.chars {
     spaced.push_char(if character.is_space() or is_dash(character) { ' ' } else { character })
   }
 
-  SearchTerm { pieces: Set.of(spaced.words().list().map(piece => Text(piece))) }
+  Word { written, pieces: Set.of(spaced.words().list().map(piece => Text(piece))) }
 }
 
-// `key` is a `name_key`, which has lost the gaps that don't matter.
-pub fn SearchTerm.is_in(self, key: Str) -> Bool { @pieces.all(piece => key.contains(piece)) }
+fn Word.is_in(self, searched: Searchable) -> Bool {
+  searched.folded_text.contains(@written)
+    or @pieces.all(piece => searched.name_keys.contains(piece))
+}
 
-// A data table only finds a word as it's written. So a row also gives it this to search, which has
-// those of the search's words that are in its name under any spelling.
-pub fn words_found(words: [Text], name: Str) -> Text {
-  key = name_key(name)
-  words.filter(word => SearchTerm(word).is_in(key)).join(" ")
+// The words that someone typed.
+pub type Search { words: List<Word> }
+
+pub fn Search.new(words: [Text]) -> Search { Search { words: words.map(word => Word(word)) } }
+
+// Whether every word is there.
+pub fn Search.finds(self, searched: Searchable) -> Bool { @words.all(word => word.is_in(searched)) }
+
+// A data table does its own searching, and only finds a word as it's written. So each row is given
+// this text in a field that the table also searches: the typed words that are in the row's name.
+pub fn Search.words_in(self, name: Str) -> Text {
+  if @words.is_empty() { return "" }
+  searched = Searchable([name])
+  @words.filter(word => word.is_in(searched)).map(word => word.written).join(" ")
 }

@@ -1,9 +1,8 @@
 // Every result with its note, from the newest, a page at a time.
 import fields
-import text_search
 import extra/data_table { Query, ServerPage }
 import server/backend { User }
-import ../share/spelling { SearchTerm, name_key }
+import ../share/spelling { Search, Searchable }
 import ../share/tally { Outcome }
 import ./access
 import ./account
@@ -21,13 +20,13 @@ const most_search_words = 20
 export query page(user: User, db: State, query: Query, only_mine: Bool) -> ServerPage<Line> {
   var words = query.search_words()
   words.truncate(most_search_words)
-  sought = words.map(word => (word, SearchTerm(word)))
+  search = Search(words)
   outcomes = Set.of(query.filter_values("outcome"))
   var found = access.reports(db, user)
   found.retain(((key, report)) => {
     (not only_mine or key.2 == user.id)
       and (outcomes.is_empty() or outcomes.has(report.outcome.name))
-      and (words.is_empty() or Line(db, key, report).has_words(sought))
+      and (words.is_empty() or search.finds(Line(db, key, report).searchable()))
   })
 
   found.sort_by(((_, report)) => -report.at.ms())
@@ -47,9 +46,6 @@ fn Line.new(db: State, key: ReportKey, report: Report) -> Line {
   }
 }
 
-// A word may be anywhere as it's written, or in the car's or the part's name under any spelling.
-fn Line.has_words(self, words: [(Text, SearchTerm)]) -> Bool {
-  text = text_search.fold("{@fit.car} {@fit.part} {@mechanic} {@note}")
-  names = "{name_key(@fit.car)} {name_key(@fit.part)}"
-  words.all(((written, word)) => text.contains(written) or word.is_in(names))
+fn Line.searchable(self) -> Searchable {
+  Searchable([@fit.car, @fit.part], text: "{@fit.car} {@fit.part} {@mechanic} {@note}")
 }

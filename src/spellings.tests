@@ -2,7 +2,7 @@
 import calls { Edit }
 import unicode
 import server/scenarios
-import ../share/spelling { SearchTerm, name_key }
+import ../share/spelling { Search, Searchable, name_key }
 import ./account { signed_in }
 import ./cars { CarDetails }
 import ./kinds
@@ -162,12 +162,13 @@ expect name_key("ГАЗ-24") != name_key("GAZ-24")
 test "a search finds a name by each of its spellings, and by any of its text as it's written" {
   var by_key = Map<Text, List<Text>>()
   for (name, _, _) in names_of(3) { by_key.get_or_insert(name_key(name), []).push(name) }
-  for key, names in by_key {
+  for _, names in by_key {
+    listed = Searchable([names[0]])
     for name in names {
       characters = name.chars.map(it => "{it}")
       for from in 0..characters.size {
-        expect SearchTerm(characters[from..].join("")).is_in(key)
-        expect SearchTerm(characters[..from].join("")).is_in(key)
+        expect Search([characters[from..].join("")]).finds(listed)
+        expect Search([characters[..from].join("")]).finds(listed)
       }
     }
   }

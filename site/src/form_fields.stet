@@ -1,7 +1,7 @@
 // What the forms share.
 import messages { translate }
 import widgets/combobox { Option, SearchableSelect }
-import ../../share/spelling { SearchTerm, name_key }
+import ../../share/spelling { Search, Searchable }
 
 // An input and its label. If what's typed is refused, Stet puts the reason after the label, inside
 // the div.
@@ -25,9 +25,9 @@ pub view SaveOrCancel(on.cancel) {
 // A field for choosing one of many by typing.
 pub view Picker(label: Str, name: HtmlName, options: List<Option>, initial: Option? = none) {
   var typed = ""
-  live term = SearchTerm(@typed)
-  live keyed = options.map(it => (it, name_key(it.label)))
-  live matches = @keyed.filter(((_, key)) => @term.is_in(key)).map(((option, _)) => option)
+  live search = Search([@typed])
+  live labeled = options.map(it => (it, Searchable([it.label])))
+  live matches = @labeled.filter(((_, it)) => @search.finds(it)).map(((option, _)) => option)
 
   <div>
     <label>

@@ -2,7 +2,7 @@
 import fields
 import messages { translate }
 import extra/data_table { Query }
-import ../../share/spelling
+import ../../share/spelling { Search }
 import ../../src/book { Book }
 import ../../src/cars { Car }
 import ./car_picture { CarPicture }
@@ -38,26 +38,22 @@ view GridScreen() at "/" in Shell {
 }
 
 // What the table searches, sorts and groups by. The squares are drawn from the part's Entry.
-data GridRow { id: Text, label: Text, kind: Text, found_by: Text }
+// `matched_words` has the search's own words, so that the table finds the part under any spelling.
+data GridRow { id: Text, label: Text, kind: Text, matched_words: Text = "" }
 
 GridRow is fields.Fields
 
-fn rows_of(known: Book, only_disputes: Bool, words: [Text]) -> List<GridRow> {
+fn rows_of(known: Book, only_disputes: Bool) -> List<GridRow> {
   known.chapters.flat_map(chapter => {
     chapter.entries
       .filter(entry => not only_disputes or entry.tallies.any((_, it) => it.verdict() is :disputed))
-      .map(entry => GridRow {
-        id: entry.part.id,
-        label: entry.part.label,
-        kind: chapter.kind.name,
-        found_by: spelling.words_found(words, entry.part.label),
-      })
+      .map(entry => GridRow { id: entry.part.id, label: entry.part.label, kind: chapter.kind.name })
   })
 }
 
 fn columns_of(known: Book) -> List<data_table.Column> {
   var columns: List<data_table.Column> = [
-    data_table.column("label", translate("Donor part"), width: 144, also_shows: ["found_by"]),
+    data_table.column("label", translate("Donor part"), width: 144, also_shows: ["matched_words"]),
     data_table.column("kind", translate("Kind"), filter: true, hidden: true),
   ]
   for car in known.cars {
@@ -71,8 +67,10 @@ view Grid(known: Book) {
   var only_disputes = false
   var query = Query {}
   live cars_by_id = Map.of(known.cars, car => (car.id, car))
+  live search = Search(@query.search_words())
+  live rows = rows_of(known, @only_disputes)
   live table = data_table.table(
-    rows_of(known, @only_disputes, @query.search_words()),
+    @rows.map(row => GridRow { ..row, matched_words: @search.words_in(row.label) }),
     row => row.id,
     columns_of(known),
     @query,

@@ -4,7 +4,7 @@ import fields
 import icons { Icon }
 import messages { translate }
 import extra/data_table { Query }
-import ../../share/spelling
+import ../../share/spelling { Search }
 import ../../src/account
 import ../../src/book { Book }
 import ../../src/parts { Part }
@@ -16,7 +16,8 @@ import ./part_form { EditPartDialog, NewPartDialog }
 import ./reading
 import ./words { say }
 
-data PartRow { part: Part, kind: Text, tried_on: Int, proven_on: Int, found_by: Text = "" }
+// `matched_words` has the search's own words, so that the table finds the part under any spelling.
+data PartRow { part: Part, kind: Text, tried_on: Int, proven_on: Int, matched_words: Text = "" }
 
 PartRow is fields.Fields
 
@@ -66,7 +67,7 @@ fn columns(is_senior: Bool) -> List<data_table.Column> {
     data_table.column("part.details.donor", translate("Donor")),
     data_table.column("part.details.name", translate("Part"), cell_class: "wrap", also_shows: [
       "part.details.notes",
-      "found_by",
+      "matched_words",
     ]),
     data_table.column("kind", translate("Kind"), filter: true),
     data_table.column("proven_on", translate("Cars it's proven on")),
@@ -89,10 +90,10 @@ fn rows_of(known: Book) -> List<PartRow> {
 
 view PartTable(known: Book, lines: Map<Text, List<SignedStock>>, is_senior: Bool, on.edit: Text) {
   var query = Query {}
-  live words = @query.search_words()
+  live search = Search(@query.search_words())
   live rows = rows_of(known)
   live table = data_table.table(
-    @rows.map(row => PartRow { ..row, found_by: spelling.words_found(@words, row.part.label) }),
+    @rows.map(row => PartRow { ..row, matched_words: @search.words_in(row.part.label) }),
     row => row.part.id,
     columns(is_senior),
     @query,
