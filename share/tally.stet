@@ -29,6 +29,9 @@ pub fn Tally.add(edit self, outcome: Outcome) {
   }
 }
 
+// One "wouldn't fit" makes the part a misfit for the car, whatever the others say.
+pub fn Tally.is_misfit(self) -> Bool { @no_fit > 0 }
+
 // The outcomes that anyone has reported.
 pub fn Tally.outcomes(self) -> List<Outcome> {
   // The screens draw a side for each of these, so no side of a dispute is hidden.

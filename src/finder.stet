@@ -6,6 +6,7 @@ import ./access
 import ./account
 import ./cars { Car }
 import ./evidence { Lead, is_sound, misses_none }
+import ./fits { is_reported }
 import ./kinds { Kind }
 import ./lead_rules { backs, is_of_kind }
 import ./parts { Part }
@@ -49,10 +50,6 @@ pub data Found {
 }
 
 pub data Choices { cars: List<Car>, kinds: List<Kind> }
-
-spec fn is_reported(db: State, car: Text, part: Text, outcome: Outcome) -> Bool {
-  any mechanic: Text { db.reports.row((car, part, mechanic))?.outcome == outcome }
-}
 
 spec fn is_backed(db: State, car: Text, part: Text) -> Bool {
   any partner: Text { backs(db, partner, car, part) }
@@ -130,8 +127,8 @@ export query search(user: User, db: State, now: Now, car_id: Text, kind_id: Text
         and (other.fit.car_id, other.fit.part_id) == (car_id, other.part.id)
     }
 
-    counts = tally_of(user, db, car_id, part.id)
-    if counts.no_fit > 0 {
+    counts = fits.tally_of(user, db, car_id, part.id)
+    if counts.is_misfit() {
       found.misfits.push(Misfit { part, tally: counts })
       continue
     }
@@ -202,25 +199,6 @@ fn by_donor_and_name(user: User, db: State, kind_id: Str) -> List<Part> {
   text_order.sort_by(edit of_kind, part => part.details.name)
   text_order.sort_by(edit of_kind, part => part.details.donor)
   of_kind
-}
-
-pub fn tally_of(user: User, db: State, car_id: Str, part_id: Str) -> Tally {
-  claim every outcome: Outcome {
-    result.count(outcome) >= 0
-      and (result.count(outcome) > 0) == is_reported(db, car_id, part_id, outcome)
-  }
-
-  var counts = Tally {}
-  saved = access.reports_on(db, user, car_id, part_id)
-  for done, (_, report) in saved {
-    invariant every outcome: Outcome {
-      counts.count(outcome) == saved[..done].count(it => it.1.outcome == outcome)
-    }
-
-    counts.add(report.outcome)
-  }
-
-  counts
 }
 
 fn offers_of(user: User, db: State, now: Moment, part_id: Str) -> List<Offer> {

@@ -91,3 +91,30 @@ export query one(user: User, db: State, car_id: Text, part_id: Text) -> FitRecor
   record.results.sort_by(signed => -signed.at.ms())
   record
 }
+
+pub spec fn is_reported(db: State, car: Text, part: Text, outcome: Outcome) -> Bool {
+  any mechanic: Text { db.reports.row((car, part, mechanic))?.outcome == outcome }
+}
+
+pub fn tally_of(user: User, db: State, car_id: Str, part_id: Str) -> Tally {
+  claim every outcome: Outcome {
+    result.count(outcome) >= 0
+      and (result.count(outcome) > 0) == is_reported(db, car_id, part_id, outcome)
+  }
+
+  var counts = Tally {}
+  saved = access.reports_on(db, user, car_id, part_id)
+  for done, (_, report) in saved {
+    invariant every outcome: Outcome {
+      counts.count(outcome) == saved[..done].count(it => it.1.outcome == outcome)
+    }
+
+    counts.add(report.outcome)
+  }
+
+  counts
+}
+
+pub fn is_misfit(user: User, db: State, car_id: Str, part_id: Str) -> Bool {
+  tally_of(user, db, car_id, part_id).is_misfit()
+}

@@ -2,7 +2,7 @@
 import calls { Seen }
 import server/backend { Tx, User }
 import ./access
-import ./finder
+import ./fits
 import ./reminders
 import ./reports { Fit }
 import ./rows { Hold, Line, LineKey, SpareCount }
@@ -21,7 +21,7 @@ export mutation add(
 ) -> Text {
   Fit { car_id, part_id, .. } = seen.value
   seen.check_unchanged(reports.fit(db, car_id, part_id))
-  if finder.tally_of(user, db, car_id, part_id).no_fit > 0 {
+  if fits.is_misfit(user, db, car_id, part_id) {
     fail calls.invalid("That part is reported not to fit this car.")
   }
 

@@ -3,7 +3,7 @@ import extra/text_order
 import server/backend { Now, User }
 import ./access
 import ./account
-import ./finder
+import ./fits
 import ./reports { Fit }
 import ./rows { Hold }
 import ./spares { NamedPart, Stock }
@@ -61,6 +61,6 @@ fn shown(user: User, db: State, id: Str, hold: Hold) -> ShownHold {
     owner: account.name_of(db, hold.owner_id),
     holder: account.name_of(db, hold.holder_id),
     ends_at: hold.ends_at,
-    is_misfit: finder.tally_of(user, db, hold.car_id, hold.part_id).no_fit > 0,
+    is_misfit: fits.is_misfit(user, db, hold.car_id, hold.part_id),
   }
 }
