@@ -1,5 +1,5 @@
 // The parts of one kind that are worth trying on one car, who has them, and what else is to hand.
-import calls
+import calls { Seen }
 import locale
 import messages { translate }
 import router
@@ -11,6 +11,7 @@ import ../../src/reports { Fit }
 import ./layout { Shell }
 import ./marks { PartName }
 import ./open_fit
+import ./standing
 import ./words { say }
 
 view FindScreen(edit car: Text = "", edit kind: Text = "") at "/find" in Shell {
@@ -59,13 +60,15 @@ view FindScreen(edit car: Text = "", edit kind: Text = "") at "/find" in Shell {
 
 view ChosenList(car_id: Text, kind_id: Text) {
   // An awaited query would keep the last choice's list on the screen until this one's had come.
-  live reply = Server.finder.search(car_id, kind_id)
+  live request = Server.finder.search(car_id, kind_id)
 
-  if @reply is some(some(found)) {
+  // There's no reply while it's on its way, or if it can't get through. A reply has no list if the
+  // car or the kind has just been removed, and the screen is then about to drop that choice.
+  if @request is some(reply) and reply is some(found) {
     <Findings found={found}/>
   } else {
     <p class="empty" role="status">
-      if @reply.failure is none {
+      if @request.failure is none {
         {translate("Loading the list…")}
       } else {
         {translate("The list couldn't be loaded. It will appear when the connection is back.")}
@@ -85,7 +88,7 @@ view Findings(found: Found) {
     <Shortage found={found}>{translate("None of this car's options has a free spare.")}</Shortage>
   }
   for group in Group.all if found.options.any(it => it.group == group) {
-    <div class="card tone-{tone_of(group)}" id="group-{group.name}">
+    <div class="card tone-{standing.of_group(group).tone}" id="group-{group.name}">
       <h2>{title_of(group)}</h2>
       for option in found.options if option.group == group key option.part.id {
         <OptionRow option={option}/>
@@ -127,13 +130,6 @@ view Shortage(found: Found, children: view()) {
       " {translate("Other spares of this kind are listed below.")}"
     }
   </p>
-}
-
-table tone_of(group: Group) -> Literal {
-  :proven   => "bolted_on"
-  :lead     => "lead"
-  :machined => "machined"
-  :disputed => "disputed"
 }
 
 fn title_of(group: Group) -> Text {
@@ -195,17 +191,7 @@ view OfferRow(fit: Fit, offer: Offer, is_held: Bool) {
     if not is_held {
       <button
         aria-label="{translate("Hold one")}: {fit.part}. {@summary}"
-        on.click={
-          (pressed_under, held) = (choice_in_address(), copy fit)
-          _ = await Server.holds.add(@decision.seen, offer.owner_id)
-          news = if choice_in_address() == pressed_under {
-            translate("It's held for you for 48 hours.")
-          } else {
-            say(:held_for(held.part, held.car))
-          }
-
-          toasts.show(news, kind: :success)
-        }
+        on.click={await hold_one(@decision.seen, offer.owner_id)}
       >
         {translate("Hold one")}
       </button>
@@ -213,5 +199,18 @@ view OfferRow(fit: Fit, offer: Offer, is_held: Bool) {
   </div>
 }
 
-// On a slow connection, this can change before a hold is confirmed.
-fn choice_in_address() -> (Text?, Text?) { (router.query("car"), router.query("kind")) }
+fn hold_one(seen: Seen<Fit>, owner_id: Text) {
+  pressed_under = choice_on_screen()
+  _ = await Server.holds.add(seen, owner_id)
+  has_moved_on = choice_on_screen() != pressed_under
+  toasts.show(confirmation(seen.value, has_moved_on), kind: :success)
+}
+
+// This goes by the address and not by the screen's vars, so that it also changes if they leave.
+fn choice_on_screen() -> (Text?, Text?) { (router.query("car"), router.query("kind")) }
+
+// On a slow connection they may be looking at something else by now, and "it" would mislead them.
+fn confirmation(held: Fit, has_moved_on: Bool) -> Text {
+  if has_moved_on { return say(:held_for(held.part, held.car)) }
+  translate("It's held for you for 48 hours.")
+}

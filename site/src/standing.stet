@@ -2,6 +2,7 @@
 import messages { translate }
 import ../../src/book { Book, Entry }
 import ../../src/cars { Car }
+import ../../src/finder { Group }
 import ./reading
 
 // These are in the order in which someone who needs a part would look through them.
@@ -21,6 +22,14 @@ pub fn Standing.title(self) -> Text {
     :disputed => translate("Mechanics disagree")
     :no_fit => translate("Wouldn't fit")
   }
+}
+
+// Find a part draws each of its groups in this standing's tone.
+pub table of_group(group: Group) -> Standing {
+  :proven   => :proven
+  :lead     => :lead
+  :machined => :machined
+  :disputed => :disputed
 }
 
 fn standing_of(entry: Entry, car: Car) -> Standing? {
