@@ -19,8 +19,9 @@ pub type Group = proven | lead | machined | disputed
 // One person's free spares.
 pub data Offer { key owner_id: Text, owner: Text, free: Int, note: Text }
 
-// An option. Only a lead has `partners`, which are the names of the cars behind it.
-pub data Candidate {
+// A part that's worth trying on the car. Only a lead has `partners`, which are the names of the
+// cars behind it.
+pub data Option {
   fit: Fit,
   part: Part,
   group: Group,
@@ -44,7 +45,7 @@ pub data Misfit { part: Part, tally: Tally }
 
 pub data Found {
   car_id: Text,
-  options: List<Candidate> = [],
+  options: List<Option> = [],
   others: List<OtherSpare> = [],
   misfits: List<Misfit> = [],
 }
@@ -137,7 +138,7 @@ export query search(user: User, db: State, now: Now, car_id: Text, kind_id: Text
     offers = offers_of(user, db, now, part.id)
     is_held = own_holds.any(((_, hold)) => hold.car_id == car_id and hold.part_id == part.id)
     if group_of(counts, is_lead: not partner_ids.is_empty()) is some(group) {
-      found.options.push(Candidate {
+      found.options.push(Option {
         fit: reports.fit(db, car_id, part.id),
         part,
         group,
@@ -178,7 +179,7 @@ fn partners_behind(db: State, leads: [Lead], car_id: Text, part_id: Text) -> Lis
 }
 
 // A lead has no results, and nothing else has partners.
-fn Candidate.support(self) -> Int { @tally.bolted_on + @tally.machined + @partners.size }
+fn Option.support(self) -> Int { @tally.bolted_on + @tally.machined + @partners.size }
 
 // Returns none for a part that isn't an option.
 fn group_of(counts: Tally, is_lead: Bool) -> Group? {

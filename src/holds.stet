@@ -30,7 +30,7 @@ export mutation add(
   if db.holds.has(id) { panic("an id is never used twice") }
   end_expired(edit db, tx.now)
   hold = Hold { part_id, owner_id, car_id, holder_id: tx.user_id, ends_at: tx.now + lifetime }
-  if db.holds.count_by(it => it.square, hold.square()) > 0 {
+  if db.holds.count_by(it => it.result_key, hold.result_key()) > 0 {
     fail calls.invalid("You already hold one of these for this car.")
   }
 
@@ -77,7 +77,7 @@ export mutation hand_over(_: User, edit db: State, edit tx: Tx, id: Text) {
     none => db.lines.remove(hold.line())
   }
 
-  reminders.add_unless_reported(edit db, hold.square())
+  reminders.add_unless_reported(edit db, hold.result_key())
 }
 
 // The job that brings open screens up to date when a hold runs out.

@@ -10,14 +10,14 @@ import ./reports { Fit }
 import ./rows { Report, ReportKey }
 import ./state { State }
 
-pub data Line { id: Text, fit: Fit, mechanic: Text, outcome: Outcome, note: Text, at: Moment }
+pub data LogEntry { id: Text, fit: Fit, mechanic: Text, outcome: Outcome, note: Text, at: Moment }
 
-pub Line is fields.Fields
+pub LogEntry is fields.Fields
 
 // Each word is looked for in every note, so thousands would stall the server.
 const most_search_words = 20
 
-export query page(user: User, db: State, query: Query, only_mine: Bool) -> ServerPage<Line> {
+export query page(user: User, db: State, query: Query, only_mine: Bool) -> ServerPage<LogEntry> {
   var words = query.search_words()
   words.truncate(most_search_words)
   search = Search(words)
@@ -26,17 +26,17 @@ export query page(user: User, db: State, query: Query, only_mine: Bool) -> Serve
   found.retain(((key, report)) => {
     (not only_mine or key.2 == user.id)
       and (outcomes.is_empty() or outcomes.has(report.outcome.name))
-      and (words.is_empty() or search.finds(Line(db, key, report).searchable()))
+      and (words.is_empty() or search.finds(LogEntry(db, key, report).searchable()))
   })
 
   found.sort_by(((_, report)) => -report.at.ms())
-  lines = query.page_of(found).rows.map(((key, report)) => Line(db, key, report))
-  ServerPage { rows: lines, total: found.size, query }
+  entries = query.page_of(found).rows.map(((key, report)) => LogEntry(db, key, report))
+  ServerPage { rows: entries, total: found.size, query }
 }
 
-fn Line.new(db: State, key: ReportKey, report: Report) -> Line {
+fn LogEntry.new(db: State, key: ReportKey, report: Report) -> LogEntry {
   (car_id, part_id, mechanic_id) = key
-  Line {
+  LogEntry {
     id: "{car_id}-{part_id}-{mechanic_id}",
     fit: reports.fit(db, car_id, part_id),
     mechanic: account.name_of(db, mechanic_id),
@@ -46,6 +46,6 @@ fn Line.new(db: State, key: ReportKey, report: Report) -> Line {
   }
 }
 
-fn Line.searchable(self) -> Searchable {
+fn LogEntry.searchable(self) -> Searchable {
   Searchable([@fit.car, @fit.part], text: "{@fit.car} {@fit.part} {@mechanic} {@note}")
 }

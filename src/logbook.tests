@@ -33,10 +33,10 @@ test "the pages have each result once, and a filter counts only its own" {
     pages =
       [1, 2, 3].map(n => yoel.send(Server.logbook.page(Query { page: n, page_size: 10 }, false)))
     expect pages.map(it => it.rows.size) == [10, 10, 4]
-    expect Set.of(pages.flat_map(it => it.rows.map(line => line.id))).size == 24
+    expect Set.of(pages.flat_map(it => it.rows.map(entry => entry.id))).size == 24
 
     failures = yoel.send(Server.logbook.page(Query { filter: "outcome:no_fit" }, false))
-    expect failures.total == 2 and failures.rows.map(line => line.mechanic) == ["Nena", "Yoel"]
+    expect failures.total == 2 and failures.rows.map(entry => entry.mechanic) == ["Nena", "Yoel"]
   })
 }
 

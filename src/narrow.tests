@@ -1,4 +1,5 @@
-// These measure the navigation, and the screens for spares, in both languages.
+// These measure the navigation, the screens for spares and the question about disabling, in both
+// languages.
 import test_tabs { BrowserTab, becomes_true, css, wait }
 import server/scenarios
 import ./cars { CarDetails }
@@ -59,7 +60,7 @@ test "the navigation fits a phone, and every wider screen" {
   })
 }
 
-test "the new screens fit a phone, with the longest names and notes" {
+test "the screens that show spares fit a phone, with the longest names and notes" {
   set_time_limit(2m)
   play(() => {
     shop = shop_with_longest_names()

@@ -4,8 +4,8 @@ import ./access
 import ./rows { ReportKey }
 import ./state { State }
 
-pub fn add_unless_reported(edit db: State, square: ReportKey) {
-  if not db.reports.has(square) { db.reminders.put(square, ()) }
+pub fn add_unless_reported(edit db: State, result_key: ReportKey) {
+  if not db.reports.has(result_key) { db.reminders.put(result_key, ()) }
 }
 
 export mutation dismiss(_: User, edit db: State, edit tx: Tx, car_id: Text, part_id: Text) {

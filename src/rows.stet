@@ -137,7 +137,7 @@ pub data Hold { part_id: Text, owner_id: Text, car_id: Text, holder_id: Text, en
 pub fn Hold.line(self) -> LineKey { (@part_id, @owner_id) }
 
 // Where its holder's result would be.
-pub fn Hold.square(self) -> ReportKey { (@car_id, @part_id, @holder_id) }
+pub fn Hold.result_key(self) -> ReportKey { (@car_id, @part_id, @holder_id) }
 
 // Its row may still be there for a moment after it has run out.
 pub fn Hold.is_running(self, now: Moment) -> Bool { now < @ends_at }
@@ -147,7 +147,7 @@ pub data HoldIndexes {
   owner: store.Index<Text>,
   car: store.Index<Text>,
   holder: store.Index<Text>,
-  square: store.Index<ReportKey>,
+  result_key: store.Index<ReportKey>,
   ends: store.Due,
 }
 
@@ -157,7 +157,7 @@ pub HoldIndexes is store.Indexes<Text, Hold> {
     @owner.add(hold.owner_id)
     @car.add(hold.car_id)
     @holder.add(hold.holder_id)
-    @square.add(hold.square())
+    @result_key.add(hold.result_key())
     @ends.add(hold.ends_at)
   }
 }

@@ -80,7 +80,7 @@ fn check_holds(before: State, after: State, edit tx: Tx) {
   are_few = holds.all_changes(before.holds, (_, _, now) => {
     hold = now else return true
     holds.count_by(it => it.holder, hold.holder_id) <= 10
-      and holds.count_by(it => it.square, (hold.car_id, hold.part_id, hold.holder_id)) <= 1
+      and holds.count_by(it => it.result_key, (hold.car_id, hold.part_id, hold.holder_id)) <= 1
   })
 
   kept_few = tx.keeps_rule("nobody has over ten holds, or two for one car and part", are_few)
@@ -138,11 +138,11 @@ pub fn check_rows(before: State, after: State, edit checks: Checks) {
   kept_listed = checks.keeps_rule("a line names a listed part", is_listed)
   proved require kept_listed
 
-  is_wanted = after.reminders.all_changes(before.reminders, (square, _, now) => {
-    now is none or not after.reports.has(square)
+  is_wanted = after.reminders.all_changes(before.reminders, (key, _, now) => {
+    now is none or not after.reports.has(key)
   })
-    and after.reports.all_changes(before.reports, (square, was, _) => {
-      was is not none or not after.reminders.has(square)
+    and after.reports.all_changes(before.reports, (key, was, _) => {
+      was is not none or not after.reminders.has(key)
     })
 
   kept_wanted = checks.keeps_rule("nobody is reminded of a result that they've given", is_wanted)

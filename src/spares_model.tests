@@ -1,4 +1,5 @@
-// Generated steps are taken both on the server and in a plain model of the ticket's rules.
+// Generated steps are taken both on the server and in a plain model of the rules for spares, holds
+// and reminders.
 import calls { Seen }
 import server/scenarios { TestClient, kill, start, wait }
 import ./account { signed_in }
@@ -156,9 +157,9 @@ fn Model.end_hold(edit self, who: Who, age: Int, is_handover: Bool) {
   @holds.retain(it => it.id != id)
   if not is_handover { return }
   @counts[(held.owner, held.part)] = @count(held.owner, held.part) - 1
-  square = (held.holder, held.car, held.part)
-  if not @has_result(held.holder, held.car, held.part) and not @reminders.has(square) {
-    @reminders.push(square)
+  reminder = (held.holder, held.car, held.part)
+  if not @has_result(held.holder, held.car, held.part) and not @reminders.has(reminder) {
+    @reminders.push(reminder)
   }
 }
 
@@ -256,10 +257,10 @@ fn Model.compare_own_screen(self, who: Who) {
   expect mine.holds.map(it => (copy it.hold.id, it.hold.is_misfit))
     == @holds.filter(it => it.holder == who).map(it => (copy it.id, @is_misfit(it.car, it.part)))
 
-  squares = @reminders.filter(it => it.0 == who)
+  own_reminders = @reminders.filter(it => it.0 == who)
   expect mine.reminders.map(it => (copy it.car_id, copy it.part_id)).sorted()
-    == squares.map(it => (@shop.id(it.1.shown), @shop.id(it.2.shown))).sorted()
-  expect client.send(Server.my_spares.waiting()) == on_lines.size + squares.size
+    == own_reminders.map(it => (@shop.id(it.1.shown), @shop.id(it.2.shown))).sorted()
+  expect client.send(Server.my_spares.waiting()) == on_lines.size + own_reminders.size
 }
 
 fn Model.compare_options(self, car: Auto) {

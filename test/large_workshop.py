@@ -68,7 +68,7 @@ def try_costly_requests(shop):
     for (field, text), power in itertools.product(texts.items(), range(10, 22)):
         expect_quick_answer(shop, {field: text[: 2**power - 100]})
 
-    # Each piece of these words is in every line's names, and a dash makes the search try them all.
+    # Each piece of these words is in every entry's names, and a dash makes the search try them all.
     pieces = [word[a:b] for word in ("1950model", "donor", "part") for a, b in itertools.combinations(range(10), 2)]
     expect_quick_answer(shop, {"search": " ".join("-" * n + "-".join(pieces * 4) for n in range(20))})
 

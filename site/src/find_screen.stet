@@ -4,7 +4,7 @@ import locale
 import messages { translate }
 import router
 import widgets/toasts
-import ../../src/finder { Candidate, Found, Group, Offer, OtherSpare }
+import ../../src/finder { Option, Found, Group, Offer, OtherSpare }
 import ../../src/holds
 import ../../src/parts { Part }
 import ../../src/reports { Fit }
@@ -141,7 +141,7 @@ fn title_of(group: Group) -> Text {
   }
 }
 
-view OptionRow(option: Candidate) {
+view OptionRow(option: Option) {
   status = if option.group is :lead {
     say(:partners(option.partners.size, locale.list(option.partners)))
   } else {

@@ -3,7 +3,7 @@ import messages { translate }
 import extra/data_table { FilterOption, Query }
 import widgets/relative_time { RelativeTime }
 import ../../share/tally { Outcome }
-import ../../src/logbook { Line }
+import ../../src/logbook { LogEntry }
 import ./layout { Shell }
 import ./marks { OutcomeIcon, outcome_name }
 import ./open_fit
@@ -22,7 +22,7 @@ view LogbookScreen(
   live query = Query { search: @search, filter: @filter, page: @page, page_size: @page_size }
   live table = data_table.table(
     @found.rows,
-    line => line.id,
+    entry => entry.id,
     columns(),
     @query,
     server_total: @found.total,
@@ -66,16 +66,19 @@ fn columns() -> List<data_table.Column> {
   ]
 }
 
-view Cell(line: Line, field: Text) {
+view Cell(entry: LogEntry, field: Text) {
   match field {
-    "fit.part" => <button class="plain" on.click={open_fit.show(line.fit.car_id, line.fit.part_id)}>
-      <span class="part-name"><b>{line.fit.part}</b> " " <small>{line.fit.car}</small></span>
+    "fit.part" => <button
+      class="plain"
+      on.click={open_fit.show(entry.fit.car_id, entry.fit.part_id)}
+    >
+      <span class="part-name"><b>{entry.fit.part}</b> " " <small>{entry.fit.car}</small></span>
     </button>
-    "outcome" => <span class="badge tone-{line.outcome.name}">
-      <OutcomeIcon outcome={line.outcome}/>{outcome_name(line.outcome)}
+    "outcome" => <span class="badge tone-{entry.outcome.name}">
+      <OutcomeIcon outcome={entry.outcome}/>{outcome_name(entry.outcome)}
     </span>
-    "note" => if not line.note.is_blank() { <span class="note">{line.note}</span> }
-    "mechanic" => "{line.mechanic}"
-    else => <RelativeTime at={line.at} is_past={true}/>
+    "note" => if not entry.note.is_blank() { <span class="note">{entry.note}</span> }
+    "mechanic" => "{entry.mechanic}"
+    else => <RelativeTime at={entry.at} is_past={true}/>
   }
 }
