@@ -4,11 +4,11 @@ import server/scenarios { TestClient, anonymous, checkpoint, kill, start, wait }
 import ./account { mailed_code, signed_in }
 import ./main { play }
 import ./people
-import ./person_names { imitations }
 import ./reset
 import ./roles { Role }
 import ./helpers/accounts { all_names }
 import ./helpers/answers { race }
+import ./helpers/imitations { imitations }
 
 // Returns someone whom the admin has invited, and their account's id.
 pub fn invited(name: Str, role: Role = :mechanic) -> (TestClient, Text) {
